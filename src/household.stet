@@ -1,0 +1,78 @@
+// Who lives in the house, what has to be done this month, and who may do it.
+import time { Date, YearMonth }
+
+pub const max_siblings = 4
+
+// A sibling's position in the household's list.
+pub type Who = Int where 0 <= it < max_siblings
+
+// How much a sibling dislikes a chore, on a scale of their own choosing.
+pub type Score = u32
+
+// Points carried over from last month. The range keeps the search's sums of squares within an Int.
+pub type Credit = Int where -1_000_000_000 <= it <= 1_000_000_000
+
+// Both ends are days away.
+pub data Absence { first: Date, last: Date }
+
+pub data Sibling {
+  name: Text,
+  born: Date,
+  away: List<Absence> = [],
+  scores: List<Score> = [],  // There's one for each of the household's chores.
+  credit: Credit = 0,
+}
+
+pub data Chore { name: Text, dates: List<Date>, min_age: u8 = 0 }
+
+pub data Household { month: YearMonth, siblings: List<Sibling>, chores: List<Chore> }
+  where siblings.size <= max_siblings
+
+// One occurrence of a chore.
+pub data Job { chore: Size, date: Date, min_age: u8 }
+
+// Someone born on February 29 turns a year older on March 1 in other years.
+fn Sibling.age_on(self, date: Date) -> Int {
+  is_before_birthday =
+    date.month < @born.month or (date.month == @born.month and date.day < @born.day)
+  date.year - @born.year - Int(is_before_birthday)
+}
+
+fn Sibling.is_away_on(self, date: Date) -> Bool {
+  @away.any(absence => absence.first <= date <= absence.last)
+}
+
+pub fn Sibling.can_do(self, job: Job) -> Bool {
+  claim result == (is_home(self, job.date) and is_old_enough(self, job))
+
+  not @is_away_on(job.date) and @age_on(job.date) >= job.min_age
+}
+
+// Lists every job of the month, one chore after another, with each chore's jobs in date order.
+pub fn Household.jobs(self) -> List<Job> {
+  claim every chore, details in @chores {
+    every date in details.dates { result.has(Job { chore, date, min_age: details.min_age }) }
+  }
+
+  claim result.size == @chores.sum(details => details.dates.size)
+
+  var jobs = List<Job>()
+  for chore, details in @chores {
+    for date in details.dates { jobs.push(Job { chore, date, min_age: details.min_age }) }
+  }
+
+  jobs
+}
+
+// The claims compare dates as numbers such as 20270214, so that they share nothing with the code.
+spec fn as_number(date: Date) -> Int { date.year * 10_000 + date.month * 100 + date.day }
+
+pub spec fn is_home(sibling: Sibling, date: Date) -> Bool {
+  every absence in sibling.away {
+    as_number(date) < as_number(absence.first) or as_number(absence.last) < as_number(date)
+  }
+}
+
+pub spec fn is_old_enough(sibling: Sibling, job: Job) -> Bool {
+  as_number(sibling.born) + job.min_age * 10_000 <= as_number(job.date)
+}
