@@ -26,7 +26,7 @@ pub data Sibling {
 pub data Chore { name: Text, dates: List<Date>, min_age: u8 = 0 }
 
 pub data Household { month: YearMonth, siblings: List<Sibling>, chores: List<Chore> }
-  where siblings.size <= max_siblings
+  where siblings.size <= max_siblings, siblings.all(sibling => sibling.scores.size == chores.size)
 
 // One occurrence of a chore.
 pub data Job { chore: Size, date: Date, min_age: u8 }

@@ -1,0 +1,92 @@
+const house = "month 2027-02\nsibling Ann born 2010-05-14\nchore mow sat\n"
+const sheet = "sheet Ann\nscore mow 3\n"
+
+fn parse_texts(household_text: Str, sheets: [Str]) -> Household {
+  parse(File { name: "house", text: household_text }, sheets.map(text => File {
+    name: "ann",
+    text,
+  }))
+}
+
+fn message(household_text: Str, sheets: [Str]) -> Text {
+  _ = parse_texts(household_text, sheets) catch mistake { return mistake.message }
+  "accepted"
+}
+
+fn days_of(schedule: Str) -> List<Int> {
+  text = "{house}chore dust {schedule}"
+  parse_texts(text, ["{sheet}score dust 1"]).chores[1].dates.map(date => Int(date.day))
+}
+
+test "a whole household, with comments and Windows line endings" {
+  home = parse_texts(
+    "\u{feff}# Ours\r\n{house}\r\nchore oven 15 age 14 # hot\r\ncredit Ann -35\r\n",
+    ["sheet Ann\nscore oven 0\nscore mow 9\naway 2027-01-30 to 2027-02-02\naway 2027-02-20"],
+  )
+  [ann] = home.siblings else panic("one sibling")
+  expect "{home.month} {ann.name} {ann.born}" == "2027-02 Ann 2010-05-14"
+  expect ann.scores == [9, 0] and ann.credit == -35
+  expect ann.away.map(absence => "{absence.first} {absence.last}")
+    == ["2027-01-30 2027-02-02", "2027-02-20 2027-02-20"]
+  expect home.chores.map(chore => "{chore.name} {chore.min_age}") == ["mow 0", "oven 14"]
+}
+
+test "a chore's days come out in order, and once each" {
+  expect days_of("daily") == List.filled_by(28, index => index + 1)
+  expect days_of("sun") == [7, 14, 21, 28]
+  expect days_of("28 mon 8 2 mon") == [1, 2, 8, 15, 22, 28]
+}
+
+test "mistakes in the household's file" {
+  expect message("", []) == "house: the household's file is empty"
+  expect message("chore a 1", []) == "house:1: the household's file begins with `month YYYY-MM`"
+  expect message("month 2027-13", []) == "house:1: 2027-13 isn't a month"
+  expect message("month 2027-02", []) == "house: there are no siblings"
+  for (line, expected) in [
+    ("month 2027-03", "expected `sibling …`, `chore NAME DAYS` or `credit NAME POINTS`"),
+    ("sibling Ben", "expected `sibling NAME born YYYY-MM-DD`"),
+    ("sibling Ann born 2012-01-01", "Ann is listed twice"),
+    ("sibling Ben born 2013-02-29", "2013-02-29 isn't a date of the form YYYY-MM-DD"),
+    ("chore mow sun", "mow is listed twice"),
+    ("chore \u{1b}c sun", "a name can't have control characters"),
+    ("chore dust age 3", "say which days dust is done on"),
+    ("chore dust 29", "2027-02 has no day 29"),
+    ("chore dust often", "often isn't `daily`, `mon` to `sun`, or a number"),
+    ("chore dust mon age 3 tue", "`age` comes last, with a whole number from 0 to 255"),
+    ("chore dust mon age -1", "`age` comes last, with a whole number from 0 to 255"),
+    ("credit Ben 1", "no sibling named Ben has been listed"),
+    ("credit Ann 1000000001", "a credit is a whole number, at most a billion either way"),
+  ] {
+    expect message("{house}{line}", [sheet]) == "house:4: {expected}"
+  }
+
+  expect message("{house}credit Ann 1\ncredit Ann 2", [sheet]) == "house:5: Ann has two credits"
+  others = ["B", "C", "D", "E"].map(name => "sibling {name} born 2012-01-01\n").join("")
+  expect message("{house}{others}", []) == "house:7: a chart has at most four siblings"
+}
+
+test "mistakes in the sheets" {
+  expect message(house, []) == "house: Ann has no sheet"
+  expect message(house, [""]) == "ann: the sheet is empty"
+  expect message(house, [house]) == "ann:1: a sheet begins with `sheet NAME`"
+  expect message(house, ["sheet Ben"]) == "ann:1: no sibling named Ben has been listed"
+  expect message(house, [sheet, sheet]) == "ann:1: Ann has two sheets"
+  expect message(house, ["sheet Ann"]) == "ann: mow has no score"
+  expect message(house, ["sheet Ann\nscore mow {each("2.5", "-1", "4294967296", "x")}"])
+    == "ann:2: a score is a whole number from 0 to 4294967295"
+  for (line, expected) in [
+    ("score mow 4", "mow has two scores"),
+    ("score dust 4", "there's no chore named dust"),
+    ("away 2027-02-03 to 2027-02-02", "2027-02-02 is before 2027-02-03"),
+    ("credit Ann 900", "expected `score CHORE NUMBER`, `away DATE` or `away DATE to DATE`"),
+  ] {
+    expect message(house, ["{sheet}{line}"]) == "ann:3: {expected}"
+  }
+}
+
+test "damaged input is read or refused, and never panics" (position: u16, damage: Text) {
+  text = "{house}chore oven 15 age 14\ncredit Ann 5\n@{sheet}score oven 1\naway 2027-02-01"
+  at = Int(position) % text.size
+  (household_text, sheet_text) = "{text[..at]}{damage}{text[at + 1..]}".cut('@')
+  _ = message(household_text, [sheet_text else ""])
+}
