@@ -1,0 +1,42 @@
+// A finished chart. Whatever a search proposes has to pass through here before it can be printed.
+import ./household { Household, Job, Who, is_home, is_old_enough }
+
+// A job with no owner is flagged, because nobody can do it.
+pub data Entry { job: Job, owner: Who? }
+
+pub type Chart { pub readonly home: Household, pub readonly entries: List<Entry> }
+  claim every entry in @entries { is_allowed(@home, entry) }
+
+spec fn is_allowed(home: Household, entry: Entry) -> Bool {
+  if entry.owner is some(who) {
+    who < home.siblings.size
+      and is_home(home.siblings[who], entry.job.date)
+      and is_old_enough(home.siblings[who], entry.job)
+  } else {
+    every sibling in home.siblings {
+      not is_home(sibling, entry.job.date) or not is_old_enough(sibling, entry.job)
+    }
+  }
+}
+
+// Takes an owner for each of `home.jobs()`, and returns none if that breaks a rule.
+pub fn Chart.of(home: Household, owners: [Who?]) -> Chart? {
+  claim if result is some(chart) {
+    chart.home == home
+      and chart.entries.map(entry => entry.job) == home.jobs()
+      and chart.entries.map(entry => entry.owner) == owners
+  }
+
+  jobs = home.jobs()
+  if owners.size != jobs.size { return none }
+  entries = List.filled_by(jobs.size, at => Entry { job: jobs[at], owner: owners[at] })
+  if not entries.all(entry => follows_rules(home, entry)) { return none }
+  Chart { home, entries }
+}
+
+fn follows_rules(home: Household, entry: Entry) -> Bool {
+  claim result == is_allowed(home, entry)
+
+  who = entry.owner else return not home.siblings.any(sibling => sibling.can_do(entry.job))
+  who < home.siblings.size and home.siblings[who].can_do(entry.job)
+}
