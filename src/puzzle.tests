@@ -1,0 +1,22 @@
+import ./samples
+
+// Every job is worth 100 points to both twins. Both are away on the 7th.
+fn twins_with(chores: Str, scores: Str) -> Puzzle {
+  sheets = ["Ann", "Ben"].map(name => "sheet {name};away 2027-02-07;{scores}")
+  twins = "sibling Ann born 2010-01-01;sibling Ben born 2010-01-01"
+  Puzzle.of(samples.parse("{twins};{chores}", sheets.map(sheet => sheet[..])))
+}
+
+test "an uneven chart and a long run each cost more" {
+  puzzle = twins_with("chore cat 1 2 3 4 5 6", "score cat 1")
+  work = 600 * point_cost
+  expect puzzle.cost([0, 0, 1, 1, 0, 1]) == work
+  expect puzzle.cost([0, 0, 1, 0, 0, 1]) == work + 2 * 100 * 100
+  expect puzzle.cost([0, 0, 0, 1, 1, 1]) == work + 2 * long_run_cost
+}
+
+test "a run ends at a flagged turn, and doesn't go on into the next chore" {
+  puzzle = twins_with("chore cat 5 6 7 8 9;chore mow 1", "score cat 1;score mow 1")
+  expect not puzzle.is_in_long_run([0, 0, none, 0, 0, 0], each(0..8))
+  expect puzzle.open_slots() == [0, 1, 3, 4, 5]
+}
