@@ -1,0 +1,65 @@
+// The cooling schedule and the random numbers that both versions of the search share. They use
+// only whole numbers, so a seed gives the same chart on every machine.
+import random
+import ./puzzle { point_cost }
+
+pub type Count = u32 where it >= 1
+
+pub data Settings {
+  seed: u64,
+  searches: Count,
+  tries: Count,  // This is how many changes a search tries for each open slot, at each temperature.
+}
+
+// A search at this temperature accepts half of the changes that add this much to the cost.
+pub type Temperature = Int where 0 <= it <= hottest
+
+const hottest = 64 * point_cost
+
+// The last is 0, at which nothing that adds to the cost is accepted.
+pub const temperatures: List<Temperature> = cooling()
+
+fn cooling() -> List<Temperature> {
+  var steps: List<Temperature> = [hottest]
+  for step in 0..46 { steps.push(steps[step] * 15 / 16) }
+  steps + [0]
+}
+
+// Chooses the slot to try next. Every search visits the same slots in the same order, so that a
+// group of them can load one row of the chart with one instruction.
+pub type Tour { rng: random.Rng }
+
+pub fn Tour.new(seed: u64) -> Tour { Tour { rng: random.stream(seed, 0) } }
+
+pub inline fn Tour.next(edit self, open_slots: [Size]) -> Size {
+  open_slots[Int(@rng.next().mul_high(u64(open_slots.size)))]
+}
+
+// Each search has its own dice, a xorshift generator, which would be stuck if it started at 0.
+pub fn first_roll(seed: u64, search: Size) -> u32 {
+  var rng = random.stream(seed, search + 1)
+  u32(rng.between(1, u32.max_value()))
+}
+
+pub inline fn next_roll(roll: u32) -> u32 {
+  first = roll ^ (roll <<% 13)
+  second = first ^ (first >> 17)
+  second ^ (second <<% 5)
+}
+
+// Chooses one of `count` things by a roll's low half.
+pub inline fn choose(roll: u32, count: u32) -> u32 {
+  require 1 <= count <= 4
+  claim result < count
+
+  ((roll & 0xffff) * count) >> 16
+}
+
+// Returns the most that a change may add to the cost, by a roll's high half. Each further
+// `temperature` is half as likely, which is the Metropolis rule with a piecewise linear logarithm.
+pub fn allowance(roll: u32, temperature: Temperature) -> Int {
+  draw = Int(roll >> 16) + 1
+  exponent = draw.bit_width() - 1
+  logarithm = 256 * exponent + (((256 * draw) >> exponent) - 256)  // It's counted in 256ths.
+  (temperature * (256 * 16 - logarithm)) / 256
+}

@@ -1,0 +1,26 @@
+import random
+import ./chart { Chart }
+import ./samples
+
+test "a reassignment reports just what it adds to the whole chart's cost" (seed: u64) {
+  puzzle = Puzzle.of(samples.any_household(seed))
+  var search = Search.new(puzzle, first_roll(seed, 0)), rng = random.new(seed)
+  for _ in 0..30 {
+    at = rng.choice(puzzle.open_slots()) else return
+    taker = rng.choice(puzzle.slots[at].terms.candidates) else panic("the slot is open")
+    before = puzzle.cost(search.owners)
+    added = search.reassign(puzzle, at, taker)
+    expect puzzle.cost(search.owners) == before + added
+  }
+}
+
+test "any candidate but the owner can be chosen to take a slot" {
+  takers = [0, 0x5556, 0xffff].map(roll => Int(choose_taker([0, 1, 2, 3], 1, u32(roll))))
+  expect takers == [0, 3, 2]
+}
+
+test "a search ends with a chart that follows the rules" (seed: u64) {
+  home = samples.any_household(seed)
+  owners = anneal(Puzzle.of(home), Settings { seed, searches: 1, tries: 1 }, 0)
+  expect Chart.of(home, owners) is not none
+}
