@@ -1,0 +1,63 @@
+import ./household { Chore, Who }
+import ./samples
+
+fn owners_of(chart: Chart) -> Owners { chart.entries.map(entry => entry.owner) }
+
+// Tries every chart that begins with `owners`.
+fn lowest_cost(puzzle: Puzzle, owners: Owners) -> Int {
+  slot = puzzle.slots.get(owners.size) else return puzzle.cost(owners)
+  costs = slot.terms.candidates.map(who => lowest_cost(puzzle, owners + [who]))
+  costs.min() else lowest_cost(puzzle, owners + [none])
+}
+
+test "it finds the very best chart of a few jobs" {
+  whole = samples.any_household(u64(each(0..25)))
+  chores = whole.chores.map(chore => Chore {
+    ..chore,
+    dates: chore.dates.first_items(1 + 4 / whole.chores.size),
+  })
+
+  home = Household { ..whole, chores }
+  puzzle = Puzzle.of(home)
+  chart = best_chart(home, Settings { seed: 1, searches: 32, tries: 2 })
+  expect puzzle.cost(owners_of(chart)) == lowest_cost(puzzle, [])
+}
+
+test "it keeps the first of the searches with the lowest cost" (seed: u64, extra: u8) {
+  home = samples.any_household(seed)
+  puzzle = Puzzle.of(home)
+  settings = Settings { seed, searches: 1 + u32(extra % 20), tries: 1 }
+  charts = List.filled_by(settings.searches, number => plain.anneal(puzzle, settings, number))
+  expect owners_of(best_chart(home, settings)) == charts.min_by(owners => puzzle.cost(owners))
+}
+
+const twins = "sibling Ann born 2010-01-01;sibling Ben born 2010-01-01"
+const quick = Settings { seed: 1, searches: 16, tries: 2 }
+
+fn jobs_of(chart: Chart, who: Who) -> Int { chart.entries.count(entry => entry.owner == who) }
+
+test "each twin gets the chore that they mind less" {
+  home = samples.parse("{twins};chore cat 1 2;chore mow 1 2", [
+    "sheet Ann;score cat 1;score mow 9",
+    "sheet Ben;score cat 900;score mow 100",
+  ])
+  expect owners_of(best_chart(home, quick)) == [0, 0, 1, 1]
+}
+
+test "but not for a long run" {
+  home = samples.parse("{twins};chore cat mon tue;chore mow mon tue", [
+    "sheet Ann;score cat 4;score mow 6",
+    "sheet Ben;score cat 6;score mow 4",
+  ])
+  chart = best_chart(home, quick)
+  expect not Puzzle.of(home).is_in_long_run(owners_of(chart), each(0..16))
+  expect jobs_of(chart, 0) == 8
+}
+
+test "last month's credit is paid back" {
+  home = samples.parse("{twins};chore cat 1 2 3 4 5 6 7 8 9 10;credit Ann 100;credit Ben -100", [
+    "sheet Ann;score cat 1",
+    "sheet Ben;score cat 1",
+  ])
+  expect jobs_of(best_chart(home, quick), 0) == 4
+}
