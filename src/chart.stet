@@ -40,3 +40,17 @@ fn follows_rules(home: Household, entry: Entry) -> Bool {
   who = entry.owner else return not home.siblings.any(sibling => sibling.can_do(entry.job))
   who < home.siblings.size and home.siblings[who].can_do(entry.job)
 }
+
+// Adds up the jobs that `owner` has, by the scores of `judge`.
+pub fn Chart.load(self, owner: Who, judge: Who) -> Int {
+  claim result == @entries
+    .filter(entry => entry.owner == owner)
+    .sum(entry => @home.siblings[judge].scores[entry.job.chore])
+
+  var load = 0
+  for entry in @entries {
+    if entry.owner == owner { load += @home.siblings[judge].scores[entry.job.chore] }
+  }
+
+  load
+}

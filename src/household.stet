@@ -31,6 +31,8 @@ pub data Household { month: YearMonth, siblings: List<Sibling>, chores: List<Cho
 // One occurrence of a chore.
 pub data Job { chore: Size, date: Date, min_age: u8 }
 
+pub fn days_of(month: YearMonth) -> List<Date> { month.first_day().through(month.last_day()) }
+
 // Someone born on February 29 turns a year older on March 1 in other years.
 fn Sibling.age_on(self, date: Date) -> Int {
   is_before_birthday =
@@ -38,7 +40,7 @@ fn Sibling.age_on(self, date: Date) -> Int {
   date.year - @born.year - Int(is_before_birthday)
 }
 
-fn Sibling.is_away_on(self, date: Date) -> Bool {
+pub fn Sibling.is_away_on(self, date: Date) -> Bool {
   @away.any(absence => absence.first <= date <= absence.last)
 }
 

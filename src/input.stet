@@ -107,7 +107,7 @@ fn Draft.add_chore(edit self, line: Line, name: Str, details: [Str]) {
 }
 
 fn parse_days(line: Line, month: YearMonth, word: Str) -> List<Date> {
-  dates = month.first_day().through(month.last_day())
+  dates = household.days_of(month)
   if word == "daily" { return dates }
   if weekdays.find_where(name => name == word) is some(index) {
     return dates.filter(date => date.weekday() == index + 1)

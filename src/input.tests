@@ -13,7 +13,7 @@ fn message(household_text: Str, sheets: [Str]) -> Text {
   "accepted"
 }
 
-fn days_of(schedule: Str) -> List<Int> {
+fn day_numbers(schedule: Str) -> List<Int> {
   text = "{house}chore dust {schedule}"
   parse_texts(text, ["{sheet}score dust 1"]).chores[1].dates.map(date => Int(date.day))
 }
@@ -32,9 +32,9 @@ test "a whole household, with comments and Windows line endings" {
 }
 
 test "a chore's days come out in order, and once each" {
-  expect days_of("daily") == List.filled_by(28, index => index + 1)
-  expect days_of("sun") == [7, 14, 21, 28]
-  expect days_of("28 mon 8 2 mon") == [1, 2, 8, 15, 22, 28]
+  expect day_numbers("daily") == List.filled_by(28, index => index + 1)
+  expect day_numbers("sun") == [7, 14, 21, 28]
+  expect day_numbers("28 mon 8 2 mon") == [1, 2, 8, 15, 22, 28]
 }
 
 test "mistakes in the household's file" {

@@ -1,0 +1,78 @@
+// Words a chart for the fridge door. It shows totals, and never lists anybody's scores.
+import time { Date }
+import unicode
+import ./chart { Chart, Entry }
+import ./fairness
+import ./household { Who }
+
+const weekdays: [Str; 7] = ["Mon", "Tue", "Wed", "Thu", "Fri", "Sat", "Sun"]
+
+pub fn text(chart: Chart) -> Text {
+  sections = [calendar(chart), flagged(chart), loads(chart), credits(chart)]
+  sections.filter(section => not section.is_empty()).join("\n")
+}
+
+fn calendar(chart: Chart) -> Text {
+  home = chart.home
+  var rows: List<List<Text>> = [["Day"] + home.siblings.map(sibling => sibling.name)]
+  for date in household.days_of(home.month) {
+    rows.push([day_label(date)] + List.filled_by(home.siblings.size, who => cell(chart, who, date)))
+  }
+
+  month_name = time.month_names[home.month.month - 1]
+  "Chores for {month_name} {home.month.year}\n{unicode.format_table(rows, [])}"
+}
+
+fn cell(chart: Chart, who: Who, date: Date) -> Text {
+  entries = chart.entries.filter(entry => entry.owner == who and entry.job.date == date)
+  if not entries.is_empty() {
+    return entries.map(entry => chore_name(chart, entry)).join(", ")
+  }
+
+  if chart.home.siblings[who].is_away_on(date) { "(away)" } else { "-" }
+}
+
+fn flagged(chart: Chart) -> Text {
+  entries = chart.entries.filter(entry => entry.owner is none).sorted_by(entry => entry.job.date)
+  if entries.is_empty() { return "" }
+  var rows = List<List<Text>>()
+  for entry in entries {
+    is_house_empty = chart.home.siblings.all(sibling => sibling.is_away_on(entry.job.date))
+    reason = if is_house_empty { "everyone is away" } else { "nobody at home is old enough" }
+    rows.push([day_label(entry.job.date), chore_name(chart, entry), reason])
+  }
+
+  "Flagged: nobody can do these\n{unicode.format_table(rows, [])}"
+}
+
+fn loads(chart: Chart) -> Text {
+  days = household.days_of(chart.home.month)
+  var rows: List<List<Text>> = [["Name", "Days home", "Jobs", "Load", "Out of", "Part"]]
+  for who, sibling in chart.home.siblings {
+    load = chart.load(who, who)
+    whole = List.filled_by(chart.home.siblings.size, owner => chart.load(owner, who)).sum()
+    rows.push([
+      sibling.name,
+      "{days.count(date => not sibling.is_away_on(date))}",
+      "{chart.entries.count(entry => entry.owner == who)}",
+      "{load}",
+      "{whole}",
+      if whole == 0 { "-" } else { "{(200 * load + whole) / (2 * whole)}%" },
+    ])
+  }
+
+  columns = unicode.format_table(rows, [:left, :right, :right, :right, :right, :right])
+  "Loads, each by that person's own scores\n{columns}"
+}
+
+// These lines are in the format of the household's file, so they can be pasted into next month's.
+fn credits(chart: Chart) -> Text {
+  balances = fairness.credits(chart)
+  var section = "Credits for next month (an average job is {fairness.average_job} points)\n"
+  for who, sibling in chart.home.siblings { section.add("credit {sibling.name} {balances[who]}\n") }
+  section
+}
+
+fn day_label(date: Date) -> Text { "{weekdays[date.weekday() - 1]} {"{date.day}".pad_start(2)}" }
+
+fn chore_name(chart: Chart, entry: Entry) -> Text { chart.home.chores[entry.job.chore].name }

@@ -1,0 +1,46 @@
+import ./samples
+
+// Only Ann may mow. She's away on the 2nd and the 3rd, and Ben is away on the 3rd.
+fn small_chart() -> Chart {
+  home = samples.parse(
+    "sibling Ann born 2010-01-01;sibling Ben born 2020-01-01;chore cat 1 2 3;chore mow 1 2 age 14",
+    [
+      "sheet Ann;score cat 2;score mow 6;away 2027-02-02 to 2027-02-03",
+      "sheet Ben;score cat 10;score mow 15;away 2027-02-03",
+    ],
+  )
+  Chart.of(home, [0, 1, none, 0, none]) else panic("the chart follows the rules")
+}
+
+test "the calendar has a row for each day" {
+  lines = calendar(small_chart())
+  expect lines.lines()[..6] == [
+    "Chores for February 2027",
+    "Day     Ann       Ben",
+    "Mon  1  cat, mow  -",
+    "Tue  2  (away)    cat",
+    "Wed  3  (away)    (away)",
+    "Thu  4  -         -",
+  ]
+  expect lines.lines().size == 2 + 28
+}
+
+test "a flagged job comes with its reason" {
+  expect flagged(small_chart()).lines() == [
+    "Flagged: nobody can do these",
+    "Tue  2  mow  nobody at home is old enough",
+    "Wed  3  cat  everyone is away",
+  ]
+}
+
+test "loads are in each person's own scores" {
+  expect loads(small_chart()).lines()[1..] == [
+    "Name  Days home  Jobs  Load  Out of  Part",
+    "Ann          26     2     8      10   80%",
+    "Ben          27     1    10      35   29%",
+  ]
+}
+
+test "Ben owes Ann for half of the one day that they were both home" {
+  expect credits(small_chart()).lines()[1..] == ["credit Ann 100", "credit Ben -100"]
+}
