@@ -4,11 +4,19 @@ import unicode
 import ./chart { Chart, Entry }
 import ./fairness
 import ./household { Who }
+import ./trades { Wish }
 
 const weekdays: [Str; 7] = ["Mon", "Tue", "Wed", "Thu", "Fri", "Sat", "Sun"]
 
 pub fn text(chart: Chart) -> Text {
-  sections = [calendar(chart), flagged(chart), loads(chart), credits(chart)]
+  sections = [
+    calendar(chart),
+    flagged(chart),
+    loads(chart),
+    views(chart),
+    wishes(chart),
+    credits(chart),
+  ]
   sections.filter(section => not section.is_empty()).join("\n")
 }
 
@@ -63,6 +71,40 @@ fn loads(chart: Chart) -> Text {
 
   columns = unicode.format_table(rows, [:left, :right, :right, :right, :right, :right])
   "Loads, each by that person's own scores\n{columns}"
+}
+
+fn views(chart: Chart) -> Text {
+  siblings = chart.home.siblings
+  var rows: List<List<Text>> = [["To"] + siblings.map(sibling => "{sibling.name}'s")]
+  for judge, sibling in siblings {
+    rows.push([sibling.name] + List.filled_by(siblings.size, who => "{chart.load(who, judge)}"))
+  }
+
+  columns = unicode.format_table(rows, [:left, :right, :right, :right, :right])
+  "How heavy each list looks\n{columns}"
+}
+
+fn wishes(chart: Chart) -> Text {
+  found = trades.wishes(chart)
+  if found.is_empty() { return "Nobody would want to trade lists.\n" }
+  var section = "Who would want to trade\n"
+  for wish in found {
+    (name, other) = (chart.home.siblings[wish.who].name, chart.home.siblings[wish.other].name)
+    saving = chart.load(wish.who, wish.who) - chart.load(wish.other, wish.who)
+    section.add("{name} would rather have {other}'s list, which looks {saving} lighter")
+    if found.has(Wish { who: wish.other, other: wish.who }) {
+      section.add(", and {other} wants to swap too")
+    }
+
+    blocked = trades.blocked_jobs(chart, wish)
+    if blocked > 0 {
+      section.add(", but age or absence ties down {blocked.with_noun("job", "jobs")}")
+    }
+
+    section.add(".\n")
+  }
+
+  section
 }
 
 // These lines are in the format of the household's file, so they can be pasted into next month's.

@@ -44,3 +44,30 @@ test "loads are in each person's own scores" {
 test "Ben owes Ann for half of the one day that they were both home" {
   expect credits(small_chart()).lines()[1..] == ["credit Ann 100", "credit Ben -100"]
 }
+
+test "each row of the comparison is by one person's scores" {
+  expect views(small_chart()).lines()[1..] == [
+    "To   Ann's  Ben's",
+    "Ann      8      2",
+    "Ben     25     10",
+  ]
+}
+
+test "a wish to trade says what stands in its way" {
+  expect wishes(small_chart()).lines()[1..] == [
+    "Ann would rather have Ben's list, which looks 6 lighter, but age or absence ties down 2 jobs.",
+  ]
+}
+
+test "a trade that both want, and then none once it's made" {
+  home = samples.parse(
+    "sibling Ann born 2010-01-01;sibling Ben born 2010-01-01;chore cat 1;chore mow 1",
+    ["sheet Ann;score cat 3;score mow 1", "sheet Ben;score cat 10;score mow 50"],
+  )
+  expect wishes(Chart.of(home, [0, 1]) else panic("it follows the rules")).lines()[1..] == [
+    "Ann would rather have Ben's list, which looks 2 lighter, and Ben wants to swap too.",
+    "Ben would rather have Ann's list, which looks 40 lighter, and Ann wants to swap too.",
+  ]
+  expect wishes(Chart.of(home, [1, 0]) else panic("it follows the rules"))
+    == "Nobody would want to trade lists.\n"
+}
