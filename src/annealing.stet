@@ -31,8 +31,8 @@ pub type Tour { rng: random.Rng }
 
 pub fn Tour.new(seed: u64) -> Tour { Tour { rng: random.stream(seed, 0) } }
 
-pub inline fn Tour.next(edit self, open_slots: [Size]) -> Size {
-  open_slots[Int(@rng.next().mul_high(u64(open_slots.size)))]
+pub inline fn Tour.next(edit self, open_count: Size) -> Int {
+  Int(@rng.next().mul_high(u64(open_count)))
 }
 
 // Each search has its own dice, a xorshift generator, which would be stuck if it started at 0.

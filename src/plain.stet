@@ -10,7 +10,7 @@ pub fn anneal(puzzle: Puzzle, settings: Settings, number: Size) -> Owners {
   open_slots = puzzle.open_slots()
   for temperature in temperatures {
     for _ in 0..settings.tries * open_slots.size {
-      at = tour.next(open_slots)
+      at = open_slots[tour.next(open_slots.size)]
       search.roll = next_roll(search.roll)
       owner = search.owners[at] else panic("an open slot always has an owner")
       taker = choose_taker(puzzle.slots[at].terms.candidates, owner, search.roll)
@@ -23,10 +23,10 @@ pub fn anneal(puzzle: Puzzle, settings: Settings, number: Size) -> Owners {
   search.owners
 }
 
-type Search { owners: Owners, balances: BySibling, roll: u32 }
+pub data Search { owners: Owners, balances: BySibling, roll: u32 }
 
 // Starts from a random chart.
-fn Search.new(puzzle: Puzzle, first: u32) -> Search {
+pub fn Search.new(puzzle: Puzzle, first: u32) -> Search {
   var owners = Owners(), roll = first
   for slot in puzzle.slots {
     roll = next_roll(roll)
