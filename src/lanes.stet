@@ -37,7 +37,7 @@ type Group { rows: List<Row>, balances: [Row; max_siblings], rolls: [u32; lane_c
 
 // Returns the charts that the `lane_count` searches from number `first` on end with.
 pub fn anneal(puzzle: Puzzle, settings: Settings, first: Size) -> List<Owners> {
-  if not fits_in_lanes(puzzle) { return anneal_plainly(puzzle, settings, first) }
+  require can_hold(puzzle)
 
   positions = row_positions(puzzle)
   open_slots = puzzle.open_slots().map(at => OpenSlot.of(puzzle.slots[at].terms, positions[at]))
@@ -49,12 +49,8 @@ pub fn anneal(puzzle: Puzzle, settings: Settings, first: Size) -> List<Owners> {
   List.filled_by(lane_count, lane => positions.map(row => Who.of(group.rows[row][lane])))
 }
 
-pub fn anneal_plainly(puzzle: Puzzle, settings: Settings, first: Size) -> List<Owners> {
-  List.filled_by(lane_count, lane => plain.anneal(puzzle, settings, first + lane))
-}
-
 // Returns whether every balance, and every change in cost, fits in an i32 whatever the chart is.
-pub fn fits_in_lanes(puzzle: Puzzle) -> Bool {
+pub fn can_hold(puzzle: Puzzle) -> Bool {
   most_points = puzzle.slots.map(slot => slot.terms.points.max() else 0).max() else 0
   var largest_change = i128(point_cost * most_points + 3 * long_run_cost)
   for who in 0..max_siblings {
@@ -119,7 +115,7 @@ fn Group.new(puzzle: Puzzle, positions: [Size], seed: u64, first: Size) -> Group
   group
 }
 
-// The hot loop. Its wrapping operators spare it the overflow tests, which `fits_in_lanes` has made
+// The hot loop. Its wrapping operators spare it the overflow tests, which `can_hold` has made
 // once for the whole search.
 simd fn try_changes(
   edit group: Group,

@@ -1,9 +1,12 @@
 import ./samples
 
+fn anneal_plainly(puzzle: Puzzle, settings: Settings, first: Size) -> List<Owners> {
+  List.filled_by(lane_count, lane => plain.anneal(puzzle, settings, first + lane))
+}
+
 test "each lane ends with the plain search's chart" (home_seed: u64, seed: u64, first: u16) {
   puzzle = Puzzle.of(samples.any_household(home_seed))
   settings = Settings { seed, searches: 1, tries: 1 }
-  expect fits_in_lanes(puzzle)
   expect anneal(puzzle, settings, first) == anneal_plainly(puzzle, settings, first)
 }
 
@@ -25,14 +28,15 @@ fn puzzle_with_credit(credit: Int) -> Puzzle {
   )
 }
 
-test "the charts agree on both sides of the largest credit that fits in a lane" {
+test "the charts agree at the largest credit that fits in a lane" {
+  sign = each(1, -1)  // The twins' scores differ, so each direction has its own limit.
   var largest = 0
   for bit in reverse 0..29 {
-    if fits_in_lanes(puzzle_with_credit(largest + (1 << bit))) { largest += 1 << bit }
+    if can_hold(puzzle_with_credit(sign * (largest + (1 << bit)))) { largest += 1 << bit }
   }
 
   expect 1_000_000 < largest < 2_000_000
-  puzzle = puzzle_with_credit(each(largest, -largest, largest + 1, 2 * largest, 1_000_000_000))
+  puzzle = puzzle_with_credit(sign * largest)
   settings = Settings { seed: 1, searches: 1, tries: 1 }
   expect anneal(puzzle, settings, 0) == anneal_plainly(puzzle, settings, 0)
 }

@@ -15,7 +15,8 @@ data Options {
   sheets: List<cli.File>,  // a file for each sibling, with their scores and days away
   seed: u64 = 1,           // another seed gives another chart
   searches: Count = 256,   // how many independent searches to run
-  tries: Count = 64,       // how many changes each tries, for each job at each temperature
+  tries: Count = 256,      // how many changes each tries, for each job at each temperature
+  plain: Bool,             // search without SIMD, which is slower and gives the same chart
 }
 
 Options is cli.Cli { household as "HOUSEHOLD", sheets as "SHEET" }
@@ -34,6 +35,7 @@ fn main() -> u8 {
   }
 
   settings = Settings { seed: options.seed, searches: options.searches, tries: options.tries }
-  Console.print(report.text(search.best_chart(home, settings)).trim_end())
+  chart = search.best_chart(home, settings, if options.plain { :plain } else { :lanes })
+  Console.print(report.text(chart).trim_end())
   0
 }

@@ -16,6 +16,7 @@ test "the seed chooses the chart, and the order of the sheets doesn't" with scen
     first = run_command("{quickly} --seed 7")
     expect first.exit_code == 0 and first.stdout.starts_with("Chores for February 2027\n")
     expect run_command("house ben ann --searches 2 --tries 2 --seed 7") == first
+    expect run_command("{quickly} --seed 7 --plain") == first
     expect run_command("{quickly} --seed 8") != first
   })
 }

@@ -3,6 +3,7 @@ import parallel
 import ./annealing { Settings }
 import ./chart { Chart }
 import ./household { Household }
+import ./lanes { lane_count }
 import ./plain
 import ./puzzle { Owners, Puzzle }
 
@@ -10,22 +11,36 @@ const parallel_parts = 64
 
 type Found { cost: Int, owners: Owners }
 
-pub fn best_chart(home: Household, settings: Settings) -> Chart {
+// Both versions give the same chart.
+pub type Version = lanes | plain
+
+pub fn best_chart(home: Household, settings: Settings, version: Version = :lanes) -> Chart {
   puzzle = Puzzle.of(home)
   nothing: Found? = none
   best = parallel.fold(
-    settings.searches,
+    Int(settings.searches).ceil_div(lane_count),
     parallel_parts,
     nothing,
-    (edit best, number) => {
-      owners = plain.anneal(puzzle, settings, number)
-      keep_better(edit best, Found { cost: puzzle.cost(owners), owners })
+    (edit best, group) => {
+      for owners in run_group(puzzle, settings, version, group * lane_count) {
+        keep_better(edit best, Found { cost: puzzle.cost(owners), owners })
+      }
     },
     (edit best, take later) => keep_better(edit best, later),
   )
 
   found = best else panic("there's at least one search")
   Chart.of(home, found.owners) else panic("a search only gives a job to one of its candidates")
+}
+
+// Returns the charts of the searches from number `first` on. The last group may have spare lanes.
+fn run_group(puzzle: Puzzle, settings: Settings, version: Version, first: Size) -> List<Owners> {
+  count = min(lane_count, settings.searches - first)
+  if version is :lanes and lanes.can_hold(puzzle) {
+    return lanes.anneal(puzzle, settings, first)[..count]
+  }
+
+  List.filled_by(count, lane => plain.anneal(puzzle, settings, first + lane))
 }
 
 // A tie goes to the earlier search, so the result doesn't depend on how the work was divided.

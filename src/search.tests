@@ -26,9 +26,12 @@ test "it finds the very best chart of a few jobs" {
 test "it keeps the first of the searches with the lowest cost" (seed: u64, extra: u8) {
   home = samples.any_household(seed)
   puzzle = Puzzle.of(home)
-  settings = Settings { seed, searches: 1 + u32(extra % 20), tries: 1 }
+  settings = Settings { seed, searches: 1 + u32(extra % 40), tries: 1 }
   charts = List.filled_by(settings.searches, number => plain.anneal(puzzle, settings, number))
-  expect owners_of(best_chart(home, settings)) == charts.min_by(owners => puzzle.cost(owners))
+  best = charts.min_by(owners => puzzle.cost(owners))
+  for version in Version.all {
+    expect owners_of(best_chart(home, settings, version)) == best
+  }
 }
 
 const twins = "sibling Ann born 2010-01-01;sibling Ben born 2010-01-01"
@@ -60,4 +63,14 @@ test "last month's credit is paid back" {
     "sheet Ben;score cat 1",
   ])
   expect jobs_of(best_chart(home, quick), 0) == 4
+}
+
+test "a credit that's too large for the lanes is left to the plain version" {
+  credit = each(6_000_000, 20_000_000, 1_000_000_000)
+  home = samples.parse("{twins};chore cat 1 2 3 4;credit Ann {credit};credit Ben {-credit}", [
+    "sheet Ann;score cat 1",
+    "sheet Ben;score cat 1",
+  ])
+  expect not lanes.can_hold(Puzzle.of(home))
+  expect owners_of(best_chart(home, quick)) == [1, 1, 1, 1]
 }
