@@ -1,0 +1,104 @@
+#!/usr/bin/env python3
+"""Runs the built program on whole households, and checks what it prints against the rules alone."""
+import calendar
+import os
+import random
+import re
+import subprocess
+from datetime import date, timedelta
+
+NAMES = ["Ann", "Ben", "Cleo", "Dev"]
+
+
+def run(month, born, chores, scores, away, credits, options):
+    with open("house", "w") as house:
+        print(f"month {month:%Y-%m}", file=house)
+        for name in NAMES:
+            print(f"sibling {name} born {born[name]}\ncredit {name} {credits[name]}", file=house)
+        for chore, (days, age) in chores.items():
+            print("chore", chore, *days, "age", age, file=house)
+    for name in NAMES:
+        with open(name, "w") as sheet:
+            print("sheet", name, file=sheet)
+            sheet.writelines(f"away {day}\n" for day in away[name])
+            sheet.writelines(f"score {chore} {score}\n" for chore, score in scores[name].items())
+    return subprocess.check_output([os.environ["PROGRAM"], "house", *NAMES, *options], text=True)
+
+
+def rows(output, title):
+    """Returns the cells of each line of the section that begins with the title."""
+    for section in output.strip().split("\n\n"):
+        if section.startswith(title):
+            lines = re.sub(r"\n(Mon|Tue|Wed|Thu|Fri|Sat|Sun) +", "\n", section).split("\n")
+            return [re.split(r"  +", line) for line in lines[1:]]
+    return []
+
+
+def check(output, month, born, chores, scores, away, credits):
+    """Returns the new credits, and the longest run at one chore that someone could have broken."""
+
+    def can_do(name, chore, day):
+        birthday = born[name].replace(year=born[name].year + chores[chore][1])
+        return birthday <= month.replace(day=day) not in away[name]
+
+    listed = [(chore, int(day), None) for day, chore, _ in rows(output, "Flagged")]
+    for day, *cells in rows(output, "Chores")[1:]:
+        for name, cell in zip(NAMES, cells, strict=True):
+            if cell not in ("-", "(away)"):
+                listed += [(chore, int(day), name) for chore in cell.split(", ")]
+    due = [(chore, day) for chore, (days, _) in chores.items() for day in days]
+    assert sorted((chore, day) for chore, day, _ in listed) == sorted(due)
+    for chore, day, owner in listed:
+        able = [name for name in NAMES if can_do(name, chore, day)]
+        assert owner in able if able else owner is None, (chore, day, owner)
+
+    def load(owner, judge):
+        return sum(scores[judge][chore] for chore, _, name in listed if name == owner)
+
+    assert [int(row[3]) for row in rows(output, "Loads")[1:]] == [load(n, n) for n in NAMES]
+    wishes = [(a, b) for a in NAMES for b in NAMES if load(b, a) < load(a, a)]
+    assert re.findall(r"(\w+) would rather have (\w+)'s", output) == wishes
+    carried = {name: int(points) for name, points in re.findall(r"credit (\w+) (\S+)", output)}
+    assert sum(carried.values()) == sum(credits.values())
+
+    longest, length, previous = 0, 0, None
+    for chore, day, owner in sorted(listed):
+        if sum(can_do(name, chore, day) for name in NAMES) < 2:
+            owner = None
+        length = length + 1 if owner and previous == (chore, owner) else 1
+        longest, previous = max(longest, length), (chore, owner)
+    return carried, longest
+
+
+def play(months, birth_years, min_ages, options):
+    """Yields the result of each month in turn, carrying the credits forward."""
+    rng = random.Random(1)
+    born = {name: date(year, rng.randint(1, 12), 15) for name, year in zip(NAMES, birth_years)}
+    scores = {name: {f"c{i}": rng.randint(1, 10) for i in range(len(min_ages))} for name in NAMES}
+    credits = dict.fromkeys(NAMES, 0)
+    for number in range(1, months + 1):
+        month = date(2027, number, 1)
+        days = range(1, calendar.monthrange(2027, number)[1] + 1)
+        chores = {f"c{i}": (days[:: [1, 1, 2, 7][i % 4]], age) for i, age in enumerate(min_ages)}
+        away = {}
+        for name in NAMES:
+            first = month.replace(day=rng.choice(days))
+            away[name] = [first + timedelta(n) for n in range(rng.randint(0, 10))]
+        household = (month, born, chores, scores, away, credits)
+        credits, longest = check(run(*household, options), *household)
+        yield max(map(abs, credits.values())), longest
+
+
+AGES_16_TO_8 = [2010, 2012, 2015, 2018]
+
+# Over a year, nobody ends a month even half a job ahead or behind.
+for credit, run_length in play(12, AGES_16_TO_8, [0, 0, 8, 10, 0, 12, 0, 14], []):
+    assert credit < 50 and run_length <= 3, (credit, run_length)
+
+# A small child who can do only one chore neither sinks into debt nor gets it every day.
+for credit, run_length in play(12, [2010, 2012, 2015, 2022], [0, 8, 8, 8, 8, 8, 8, 8], []):
+    assert credit < 300 and run_length <= 3, (credit, run_length)
+
+# Three hundred chores make about 6,000 jobs.
+for credit, run_length in play(1, AGES_16_TO_8, [0, 8, 12] * 100, ["--searches", "16"]):
+    assert credit < 50 and run_length <= 3, (credit, run_length)
