@@ -13,3 +13,16 @@
 4. Credit is never made or lost: what one sibling gains, the others owe. Nobody owes for a day when they were away.
 5. Nobody gets a lighter month by multiplying all of their scores.
 6. The loads and the trades that are printed are true, by each person's own scores.
+
+## Other rules
+- Burdens are evened over the month and not over each day, so one person may have several jobs on a day when another has none.
+- A run counts turns at a chore, so three Saturdays in a row is as long as three days in a row. A flagged turn ends a run, and runs don't carry over between months.
+- Whoever does a job is paid its points, by their own scores, by the others who are home, in proportion to their shares of that day. So someone who is home alone earns no credit.
+- A sheet that scores everything 0 counts as minding every job equally.
+- A wish to trade is shown even if age or absence rules the trade out, and then it says so. A tie is no wish.
+- If searches tie, the earliest one's chart is printed.
+- A February 29 birthday falls on March 1 in other years.
+- A chore on a day that the month doesn't have is refused. Days away outside the month are ignored, so a sheet can be used again.
+- A chore comes up at most once a day. One that's done twice needs two names.
+- A score is at most 4,294,967,295, and a credit at most a billion either way. Credits needn't add up to 0.
+- Names are case-sensitive, and a sibling's `credit` line comes after their `sibling` line.
