@@ -48,7 +48,11 @@ pub fn Chart.load(self, owner: Who, judge: Who) -> Int {
     .sum(entry => @home.siblings[judge].scores[entry.job.chore])
 
   var load = 0
-  for entry in @entries {
+  for at, entry in @entries {
+    invariant load == @entries[..at]
+      .filter(done => done.owner == owner)
+      .sum(done => @home.siblings[judge].scores[done.job.chore])
+
     if entry.owner == owner { load += @home.siblings[judge].scores[entry.job.chore] }
   }
 
