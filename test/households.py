@@ -1,5 +1,8 @@
 #!/usr/bin/env python3
-"""Runs the built program on whole households, and checks what it prints against the rules alone."""
+"""Runs the built program on whole households, and checks what it prints against the rules alone.
+
+It uses the default settings, so it takes seconds on an optimized build and minutes on any other.
+"""
 import calendar
 import os
 import random
