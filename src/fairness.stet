@@ -92,13 +92,7 @@ pub proof fn scale_is_ignored(modest: Scale, loud: Scale, score: Score, shout: S
   if modest.total_score > 0 {
     amount = average_job * modest.job_count * score
     prove average_job * loud.job_count * shout == amount * factor
-    factor_cancels(2 * amount + modest.total_score, 2 * modest.total_score, factor)
   }
-}
-
-proof fn factor_cancels(amount: Int, divisor: Int, factor: Int) {
-  require amount >= 0, divisor > 0, factor > 0
-  claim (amount * factor) / (divisor * factor) == amount / divisor
 }
 
 // Splits a day's jobs among those who are home, as evenly as their ages allow.
