@@ -39,13 +39,19 @@ pub fn Search.new(puzzle: Puzzle, first: u32) -> Search {
   Search { balances: puzzle.balances(owners), owners, roll }
 }
 
-// Chooses evenly among the candidates other than the owner. The last one stands in for the owner.
+// Chooses evenly among the candidates other than the owner.
 fn choose_taker(candidates: [Who], owner: Who, roll: u32) -> Who {
   claim candidates.has(result)
 
-  others = candidates.size - 1
-  chosen = candidates[choose(roll, u32(others))]
-  if chosen == owner { candidates[others] } else { chosen }
+  taker_at(candidates, owner, choose(roll, u32(candidates.size - 1)))
+}
+
+// The last candidate is never chosen, and stands in for the owner.
+pub fn taker_at(candidates: [Who], owner: Who, choice: Int) -> Who {
+  claim candidates.has(result)
+
+  chosen = candidates[choice]
+  if chosen == owner { candidates[candidates.size - 1] } else { chosen }
 }
 
 // Gives a slot to `taker`, and returns how much that added to the cost.

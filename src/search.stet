@@ -4,6 +4,7 @@ import ./annealing { Settings }
 import ./chart { Chart }
 import ./household { Household }
 import ./lanes { lane_count }
+import ./moves { Board }
 import ./plain
 import ./puzzle { Owners, Puzzle }
 
@@ -16,13 +17,14 @@ pub type Version = lanes | plain
 
 pub fn best_chart(home: Household, settings: Settings, version: Version = :lanes) -> Chart {
   puzzle = Puzzle.of(home)
+  board = if version is :lanes { Board.of(puzzle) } else { none }
   nothing: Found? = none
   best = parallel.fold(
     Int(settings.searches).ceil_div(lane_count),
     parallel_parts,
     nothing,
     (edit best, group) => {
-      for owners in run_group(puzzle, settings, version, group * lane_count) {
+      for owners in run_group(puzzle, board, settings, group * lane_count) {
         keep_better(edit best, Found { cost: puzzle.cost(owners), owners })
       }
     },
@@ -34,10 +36,10 @@ pub fn best_chart(home: Household, settings: Settings, version: Version = :lanes
 }
 
 // Returns the charts of the searches from number `first` on. The last group may have spare lanes.
-fn run_group(puzzle: Puzzle, settings: Settings, version: Version, first: Size) -> List<Owners> {
+fn run_group(puzzle: Puzzle, board: Board?, settings: Settings, first: Size) -> List<Owners> {
   count = min(lane_count, settings.searches - first)
-  if version is :lanes and lanes.can_hold(puzzle) {
-    return lanes.anneal(puzzle, settings, first)[..count]
+  if board is some(laid_out) {
+    return lanes.anneal(puzzle, laid_out, settings, first)[..count]
   }
 
   List.filled_by(count, lane => plain.anneal(puzzle, settings, first + lane))

@@ -71,6 +71,6 @@ test "a credit that's too large for the lanes is left to the plain version" {
     "sheet Ann;score cat 1",
     "sheet Ben;score cat 1",
   ])
-  expect not lanes.can_hold(Puzzle.of(home))
+  expect Board.of(Puzzle.of(home)) is none
   expect owners_of(best_chart(home, quick)) == [1, 1, 1, 1]
 }

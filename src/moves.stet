@@ -1,0 +1,124 @@
+// What each possible reassignment of a job does, worked out once and shared by all of the searches.
+//
+// A move gives a job from its owner to one of its other candidates. No move changes the total of
+// the four balances, so three numbers are enough to follow them. There are three ways to split the
+// siblings into two pairs, and a *tilt* is how far the first sibling's pair is above half of the
+// total. The squares of the tilts change by just as much as the squares of the balances do.
+//
+// Every change in cost is even, so the tables hold half of it.
+import ./fairness { BySibling, Terms }
+import ./household { Who, max_siblings }
+import ./plain
+import ./puzzle { Puzzle, long_run_cost, point_cost }
+
+pub const tilt_count = max_siblings - 1
+
+pub type Tilts = [Int; tilt_count]
+
+// This has an entry for each move, at its `move_number`. A lane looks one up with one shuffle.
+pub type Table = [i32; table_size]
+
+pub const table_size = 16
+
+// The moves of a job that more than one sibling can take.
+pub data Moves {
+  other_count: u32 where 1 <= it < max_siblings,  // This is one less than the number of candidates.
+  takers: Table,
+  swings: [Table; tilt_count],  // These are what a move adds to each tilt.
+  // Leaving out long runs, half of what a move adds to the cost is this plus each swing times its
+  // tilt.
+  fixed_costs: Table,
+}
+
+// A job's row in a group's charts, and the position of its moves.
+pub data OpenSlot { row: u32, moves: u32 }
+
+// Nobody owns the two rows on each side of a chore. With those, a step can read a slot's neighbors
+// without asking whether they belong to the same chore.
+pub const padding = 2
+
+// A puzzle, laid out for the lanes. Jobs that have the same terms share their moves.
+pub data Board { open_slots: List<OpenSlot>, moves: List<Moves>, row_count: Size }
+
+// Returns none if the puzzle's numbers are too large for the lanes.
+pub fn Board.of(puzzle: Puzzle) -> Board? {
+  if not fits_in_lanes(puzzle) { return none }
+
+  var moves = List<Moves>(), positions = Map<Terms, u32>(), open_slots = List<OpenSlot>()
+  for at in puzzle.open_slots() {
+    terms = puzzle.slots[at].terms
+    position = positions.get_or_insert(terms, u32(moves.size))
+    if position == moves.size { moves.push(Moves.of(terms, puzzle.opening_credits.sum())) }
+    open_slots.push(OpenSlot { row: u32(row_of(puzzle, at)), moves: position })
+  }
+
+  last_row = if puzzle.slots.is_empty() { 0 } else { row_of(puzzle, puzzle.slots.size - 1) }
+  Board { open_slots, moves, row_count: last_row + 1 + padding }
+}
+
+pub fn row_of(puzzle: Puzzle, at: Size) -> Size { at + padding * (puzzle.slots[at].chore + 1) }
+
+// `choice` is a position among the job's candidates, as the dice choose it.
+pub inline fn move_number(owner: Who, choice: Int) -> Int { max_siblings * choice + owner }
+
+pub fn tilts_of(balances: BySibling) -> Tilts {
+  half = balances.sum().floor_div(2)
+  var tilts = [0; tilt_count]
+  for pair in 0..tilt_count { tilts[pair] = balances[0] + balances[pair + 1] - half }
+  tilts
+}
+
+fn Moves.of(terms: Terms, total_credit: Int) -> Moves {
+  var moves = Moves {
+    other_count: u32(terms.candidates.size - 1),
+    takers: [0; table_size],
+    swings: [[0; table_size]; tilt_count],
+    fixed_costs: [0; table_size],
+  }
+
+  // If the total is odd, each tilt has been rounded up by a half.
+  rounding = total_credit.floor_mod(2)
+  for owner in terms.candidates {
+    for choice in 0..terms.candidates.size - 1 {
+      move = move_number(owner, choice)
+      taker = plain.taker_at(terms.candidates, owner, choice)
+      (before, after) = (tilts_of(terms.transfers[owner]), tilts_of(terms.transfers[taker]))
+
+      // A tilt that moves from t to t + s adds 2st + s² to the sum of squares.
+      var fixed_cost = point_cost * (terms.points[taker] - terms.points[owner])
+      for pair in 0..tilt_count {
+        swing = after[pair] - before[pair]
+        moves.swings[pair][move] = i32(swing)
+        fixed_cost += swing * (swing - rounding)
+      }
+
+      moves.takers[move] = i32(taker)
+      moves.fixed_costs[move] = i32(fixed_cost / 2)
+    }
+  }
+
+  moves
+}
+
+// Returns whether every balance, and every change in cost, fits in an i32 whatever the chart is.
+fn fits_in_lanes(puzzle: Puzzle) -> Bool {
+  most_points = puzzle.slots.map(slot => slot.terms.points.max() else 0).max() else 0
+  var largest_change = i128(point_cost * most_points + 3 * long_run_cost)
+  for who in 0..max_siblings {
+    var lowest = puzzle.opening_credits[who], highest = lowest, widest_swing = 0
+    for slot in puzzle.slots {
+      var low = 0, high = 0
+      for gains in slot.terms.transfers {
+        (low, high) = (min(low, gains[who]), max(high, gains[who]))
+      }
+
+      lowest += low
+      highest += high
+      widest_swing = max(widest_swing, high - low)
+    }
+
+    largest_change += i128(max(widest_swing, 1)) * 2 * max(-lowest, highest)
+  }
+
+  largest_change <= i32.max_value()
+}

@@ -1,0 +1,40 @@
+import ./annealing { first_roll }
+import ./samples
+
+fn cost_without_runs(puzzle: Puzzle, owners: [Who?]) -> Int {
+  turns = List.filled_by(owners.size, at => puzzle.is_in_long_run(owners, at))
+  puzzle.cost(owners) - long_run_cost * turns.count(is_long => is_long)
+}
+
+test "the tables say just what each move does to the tilts and the cost" (seed: u64, extra: i8) {
+  home = samples.any_household(seed)
+  var puzzle = Puzzle.of(home)
+  puzzle.opening_credits[0] += extra  // This makes the total odd as often as it's even.
+  board = Board.of(puzzle) else panic("a sample fits")
+  start = plain.Search.new(puzzle, first_roll(seed, 0))
+  tilts = tilts_of(start.balances)
+  for position, at in puzzle.open_slots() {
+    moves = board.moves[board.open_slots[position].moves]
+    owner = start.owners[at] else panic("the slot is open")
+    for choice in 0..Int(moves.other_count) {
+      move = move_number(owner, choice)
+      var owners = copy start.owners, half = Int(moves.fixed_costs[move])
+      owners[at] = Who(moves.takers[move])
+      for pair, moved in tilts_of(puzzle.balances(owners)) {
+        expect moved == tilts[pair] + moves.swings[pair][move]
+        half += tilts[pair] * moves.swings[pair][move]
+      }
+
+      expect 2 * half == cost_without_runs(puzzle, owners) - cost_without_runs(puzzle, start.owners)
+    }
+  }
+}
+
+test "jobs that have the same terms share their moves" {
+  home = samples.parse(
+    "sibling Ann born 2010-01-01;sibling Ben born 2010-01-01;chore cat daily;chore mow sat",
+    ["sheet Ann;score cat 1;score mow 9", "sheet Ben;score cat 2;score mow 7"],
+  )
+  board = Board.of(Puzzle.of(home)) else panic("a sample fits")
+  expect board.open_slots.size == 32 and board.moves.size == 2
+}
