@@ -3,53 +3,46 @@
 // The charts are stored by slot, so one row holds every lane's owner of one job. In a step, all
 // lanes try to reassign the same slot, each to a taker of its own, and each keeps or drops the
 // change by its own dice. There's no branch that depends on a lane, and no gather.
-import ./annealing { Settings, Temperature, Tour, choose, first_roll, next_roll, temperatures }
-import ./household { Who, max_siblings }
-import ./moves { Board, padding, row_of, table_size, tilt_count, tilts_of }
+import ./annealing { Settings, Tour, first_roll, temperatures }
+import ./dice { Dice, Heat }
+import ./household { Who }
+import ./moves { Board, Moves, Table, mark_of, padding, row_of, table_size, tilt_count, tilts_of }
 import ./plain
 import ./puzzle { Owners, Puzzle, long_run_cost }
+import ./vectors { Bytes, Quarter, Words, lane_count, word_count }
 
-pub const lane_count = 16
+// A row holds the `mark_of` each lane's owner, or 0 for a flagged job or padding.
+pub type Group { rows: List<Bytes>, tilts: [[Words; tilt_count]; 4], dice: Dice }
 
-type Row = [i32; lane_count]
-
-// This owns the flagged jobs, and the padding.
-const nobody: i32 = -1
-
-const half_run_cost: i32 = long_run_cost / 2
-
-type Group { rows: List<Row>, tilts: [Row; tilt_count], rolls: [u32; lane_count] }
-
-// Returns the charts that the `lane_count` searches from number `first` on end with.
-pub fn anneal(puzzle: Puzzle, board: Board, settings: Settings, first: Size) -> List<Owners> {
+// Runs the `lane_count` searches from number `first` on.
+pub fn anneal(puzzle: Puzzle, board: Board, settings: Settings, first: Size) -> Group {
   var group = Group.new(puzzle, board, settings.seed, first), tour = Tour(settings.seed)
   for temperature in temperatures {
-    try_changes(edit group, edit tour, board, settings.tries * board.open_slots.size, temperature)
+    heat = Heat.of(temperature, long_run_cost / 2, no_more_runs)
+    try_changes(edit group, edit tour, board, settings.tries * board.open_slots.size, heat)
   }
 
-  List.filled_by(lane_count, lane => {
-    List.filled_by(puzzle.slots.size, at => Who.of(group.rows[row_of(puzzle, at)][lane]))
-  })
+  group
+}
+
+pub fn Group.chart(self, puzzle: Puzzle, lane: Size) -> Owners {
+  List.filled_by(puzzle.slots.size, at => Who.of(@rows[row_of(puzzle, at)][lane].trailing_zeros()))
 }
 
 // Each lane starts just where the plain search with its number does.
 fn Group.new(puzzle: Puzzle, board: Board, seed: u64, first: Size) -> Group {
-  var group = Group {
-    rows: List.filled(board.row_count, [nobody; lane_count]),
-    tilts: [[0; lane_count]; tilt_count],
-    rolls: [0; lane_count],
-  }
-
+  var rows = List.filled(board.row_count, [u8(0); lane_count])
+  var tilts = [[[i32(0); word_count]; tilt_count]; 4], rolls = [u32(0); lane_count]
   for lane in 0..lane_count {
     start = plain.Search.new(puzzle, first_roll(seed, first + lane))
-    group.rolls[lane] = start.roll
-    for pair, tilt in tilts_of(start.balances) { group.tilts[pair][lane] = i32(tilt) }
+    rolls[lane] = start.roll
+    for pair, tilt in tilts_of(start.balances) { tilts[lane % 4][pair][lane / 4] = i32(tilt) }
     for at, owner in start.owners {
-      if owner is some(who) { group.rows[row_of(puzzle, at)][lane] = i32(who) }
+      if owner is some(who) { rows[row_of(puzzle, at)][lane] = mark_of(who) }
     }
   }
 
-  group
+  Group { rows, tilts, dice: Dice.of(rolls) }
 }
 
 // The hot loop. Its wrapping operators spare it the overflow tests, which `Board.of` has made once
@@ -59,77 +52,107 @@ simd fn try_changes(
   edit shared_tour: Tour,
   board: Board,
   step_count: Int,
-  temperature: Temperature,
+  heat: Heat,
 ) {
-  var tilts = group.tilts, rolls = group.rolls, tour = shared_tour
+  var tilts = group.tilts, dice = group.dice, tour = shared_tour
   for _ in 0..step_count {
     slot = board.open_slots[tour.next(board.open_slots.size)]
     options = board.moves[slot.moves]
     edit near = group.rows[Int(slot.row) - padding..Int(slot.row) + padding + 1]
-    owners = near[padding]
-    var chosen = [i32(0); lane_count]
-    for k in 0..lane_count {
-      rolls[k] = next_roll(rolls[k])
-      chosen[k] = max_siblings * i32(choose(rolls[k], options.other_count)) +% owners[k]
+    dice.roll()
+    proposal = propose(near, options, dice)
+    var accepted = [i32(0); word_count]
+    for quarter in 0..4 {
+      allowances = dice.half_allowances(heat, proposal.run_counts, quarter)
+      var added = proposal.look_up(options.fixed_costs, quarter)
+      var swings = [[i32(0); word_count]; tilt_count]
+      for pair in 0..tilt_count {
+        swings[pair] = proposal.look_up(options.swings[pair], quarter)
+        for k in 0..word_count { added[k] +%= swings[pair][k] *% tilts[quarter][pair][k] }
+      }
+
+      for k in 0..word_count {
+        is_accepted = added[k] <= allowances[k]
+        accepted[k] = if is_accepted {
+          accepted[k] | (i32(0xff) <<% (8 * quarter))
+        } else {
+          accepted[k]
+        }
+
+        for pair in 0..tilt_count {
+          tilt = tilts[quarter][pair][k]
+          tilts[quarter][pair][k] = if is_accepted { tilt +% swings[pair][k] } else { tilt }
+        }
+      }
     }
 
-    takers = look_up(options.takers, chosen)
-    fixed_costs = look_up(options.fixed_costs, chosen)
-    var added = run_costs(near, takers), swings = [[i32(0); lane_count]; tilt_count]
-    for pair in 0..tilt_count {
-      swings[pair] = look_up(options.swings[pair], chosen)
-      for k in 0..lane_count { added[k] +%= swings[pair][k] *% tilts[pair][k] }
-    }
-
-    var kept = owners
-    for k in 0..lane_count {
-      is_accepted = added[k] +% fixed_costs[k] <= half_allowance(rolls[k], i32(temperature))
-      kept[k] = if is_accepted { takers[k] } else { owners[k] }
-      for pair in 0..tilt_count { tilts[pair][k] +%= when(is_accepted, swings[pair][k]) }
-    }
-
-    near[padding] = kept
+    near[padding] = blend(vectors.words_as_bytes(accepted), proposal.takers, near[padding])
   }
 
-  (group.tilts, group.rolls, shared_tour) = (tilts, rolls, tour)
+  (group.tilts, group.dice, shared_tour) = (tilts, dice, tour)
 }
 
-// The mask changes nothing, since an open slot is never owned by `nobody`.
-inline fn look_up(table: moves.Table, chosen: Row) -> Row {
-  var found = [i32(0); lane_count]
-  for k in 0..lane_count { found[k] = table[Int(chosen[k] & (table_size - 1))] }
+// The move that each lane tries in one step.
+type Proposal { move_numbers: Bytes, takers: Bytes, run_counts: Bytes }
+
+// Proposes to reassign the middle one of five rows.
+inline fn propose(near: [Bytes], options: Moves, dice: Dice) -> Proposal {
+  require near.size == 2 * padding + 1
+
+  keys = blend(low_bits, near[padding], dice.choose(options.chooser))
+  var move_numbers = [u8(0); lane_count], takers = [u8(0); lane_count]
+  for k in 0..lane_count {
+    move_numbers[k] = moves.numbers_by_key[Int(keys[k] & 63)]
+    takers[k] = options.takers_by_key[Int(keys[k] & 63)]
+  }
+
+  Proposal { move_numbers, takers, run_counts: count_runs(near, takers) }
+}
+
+inline fn Proposal.look_up(self, table: Table, quarter: Quarter) -> Words {
+  numbers = vectors.bytes_as_words(@move_numbers)
+  var found = [i32(0); word_count]
+  for k in 0..word_count {
+    found[k] = table[Int((numbers[k] >> (8 * quarter)) & (table_size - 1))]
+  }
+
   found
 }
 
-// Returns half of what each lane's long runs would cost more, if the middle of five rows went to
-// its taker.
-inline fn run_costs(near: [Row], takers: Row) -> Row {
+const no_more_runs = 4
+
+// Returns how many more turns would be in long runs if the middle of five rows went to its taker,
+// plus `no_more_runs`.
+//
+// The slot makes three in a row with the two before it, with one on each side, or with the two
+// after it. Four bits hold the mark of whoever has both of such a pair, if anyone does. Taking the
+// taker's bit where that's set, and the owner's where it isn't, leaves two bits if a run is made,
+// none if one is broken, and otherwise one. The two bytes have room for four pairs, so one is
+// empty.
+inline fn count_runs(near: [Bytes], takers: Bytes) -> Bytes {
   require near.size == 2 * padding + 1
 
   (far_before, before, owners, after, far_after) = (near[0], near[1], near[2], near[3], near[4])
-  var added = [i32(0); lane_count]
+  var with_before = blend(low_bits, far_before, after), both_after = [u8(0); lane_count]
   for k in 0..lane_count {
-    // The slot makes three in a row with the two before it, with one on each side, or with the two
-    // after it.
-    like_before =
-      when(far_before[k] == before[k], half_run_cost) +% when(before[k] == after[k], half_run_cost)
-    like_after = when(after[k] == far_after[k], half_run_cost)
-    gained = when(takers[k] == before[k], like_before) +% when(takers[k] == after[k], like_after)
-    lost = when(owners[k] == before[k], like_before) +% when(owners[k] == after[k], like_after)
-    added[k] = gained -% lost
+    with_before[k] &= before[k]
+    both_after[k] = after[k] & far_after[k] & low_bits[k]
   }
 
-  added
+  (first, second) = (blend(with_before, takers, owners), blend(both_after, takers, owners))
+  var counts = [u8(0); lane_count]
+  for k in 0..lane_count {
+    counts[k] = u8(first[k].count_ones()) + u8(second[k].count_ones())
+  }
+
+  counts
 }
 
-inline fn when(condition: Bool, amount: i32) -> i32 {
-  if condition { amount } else { 0 }
-}
+const low_bits: Bytes = [0x0f; lane_count]
 
-// AVX2 can't count leading zeros. But a float's exponent and the top of its fraction are the
-// piecewise linear logarithm that's wanted, and so small a number converts to a float exactly.
-inline fn half_allowance(roll: u32, temperature: i32) -> i32 {
-  draw = F32(i32.wrap(roll >> 16) +% 1)
-  biased_logarithm = i32.wrap(draw.bits() >> 15)
-  (temperature *% (256 * (127 + 16) -% biased_logarithm)) >> 9
+// Takes each bit from `ones` where it's set in `mask`, and otherwise from `zeros`.
+inline fn blend(mask: Bytes, ones: Bytes, zeros: Bytes) -> Bytes {
+  var blended = [u8(0); lane_count]
+  for k in 0..lane_count { blended[k] = (ones[k] & mask[k]) | (zeros[k] & ~mask[k]) }
+  blended
 }

@@ -1,7 +1,8 @@
 import ./samples
 
 fn anneal_in_lanes(puzzle: Puzzle, settings: Settings, first: Size) -> List<Owners> {
-  anneal(puzzle, Board.of(puzzle) else panic("the puzzle fits"), settings, first)
+  group = anneal(puzzle, Board.of(puzzle) else panic("the puzzle fits"), settings, first)
+  List.filled_by(lane_count, lane => group.chart(puzzle, lane))
 }
 
 fn anneal_plainly(puzzle: Puzzle, settings: Settings, first: Size) -> List<Owners> {
@@ -12,14 +13,6 @@ test "each lane ends with the plain search's chart" (home_seed: u64, seed: u64, 
   puzzle = Puzzle.of(samples.any_household(home_seed))
   settings = Settings { seed, searches: 1, tries: 1 }
   expect anneal_in_lanes(puzzle, settings, first) == anneal_plainly(puzzle, settings, first)
-}
-
-test "the float trick gives the plain allowance for every draw" {
-  temperature = each(temperatures[0], temperatures[20], 1, 0)
-  for high in 0..1 << 16 {
-    roll = u32(high << 16) | 0xabcd
-    expect half_allowance(roll, i32(temperature)) == annealing.allowance(roll, temperature) / 2
-  }
 }
 
 fn puzzle_with_credit(credit: Int) -> Puzzle {
@@ -45,4 +38,35 @@ test "the charts agree at the largest credit that fits in a lane" {
   puzzle = puzzle_with_credit(sign * largest)
   settings = Settings { seed: 1, searches: 1, tries: 1 }
   expect anneal_in_lanes(puzzle, settings, 0) == anneal_plainly(puzzle, settings, 0)
+}
+
+// 4 stands for nobody.
+fn row_of_marks(owner: fn(Int) -> Int) -> Bytes {
+  var row = [u8(0); lane_count]
+  for lane in 0..lane_count {
+    row[lane] = Who.of(owner(lane)).map(who => mark_of(who)) else 0
+  }
+
+  row
+}
+
+fn long_runs(turns: [u8]) -> Int {
+  [0, 1, 2].count(at => turns[at] != 0 and turns[at] == turns[at + 1] == turns[at + 2])
+}
+
+test "the runs are counted right whoever the neighbors are" {
+  (owner, taker, far_before, far_after) = (each(0..4), each(0..4), each(0..5), each(0..5))
+  near = [
+    row_of_marks(_ => far_before),
+    row_of_marks(lane => lane % 5),
+    row_of_marks(_ => owner),
+    row_of_marks(lane => lane / 5 % 5),
+    row_of_marks(_ => far_after),
+  ]
+  for lane, count in count_runs(near, row_of_marks(_ => taker)) {
+    var turns = near.map(row => row[lane])
+    before = long_runs(turns)
+    turns[padding] = mark_of(taker)
+    expect count == no_more_runs + long_runs(turns) - before
+  }
 }

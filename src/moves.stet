@@ -6,6 +6,7 @@
 // total. The squares of the tilts change by just as much as the squares of the balances do.
 //
 // Every change in cost is even, so the tables hold half of it.
+import ./dice { Chooser }
 import ./fairness { BySibling, Terms }
 import ./household { Who, max_siblings }
 import ./plain
@@ -20,10 +21,15 @@ pub type Table = [i32; table_size]
 
 pub const table_size = 16
 
+type ByKey = [u8; 64]
+
+// A position among a job's candidates, as the dice choose it.
+type Choice = Int where 0 <= it < max_siblings - 1
+
 // The moves of a job that more than one sibling can take.
 pub data Moves {
-  other_count: u32 where 1 <= it < max_siblings,  // This is one less than the number of candidates.
-  takers: Table,
+  chooser: Chooser,             // This chooses among one fewer than the number of candidates.
+  takers_by_key: ByKey,         // These are marks.
   swings: [Table; tilt_count],  // These are what a move adds to each tilt.
   // Leaving out long runs, half of what a move adds to the cost is this plus each swing times its
   // tilt.
@@ -58,8 +64,26 @@ pub fn Board.of(puzzle: Puzzle) -> Board? {
 
 pub fn row_of(puzzle: Puzzle, at: Size) -> Size { at + padding * (puzzle.slots[at].chore + 1) }
 
-// `choice` is a position among the job's candidates, as the dice choose it.
-pub inline fn move_number(owner: Who, choice: Int) -> Int { max_siblings * choice + owner }
+// In a group's charts, each sibling is one bit, which is there in both halves of a byte.
+pub fn mark_of(who: Who) -> u8 { 0x11 << who }
+
+// A lane makes a move's key from its owner's mark and its dice, and looks up the move's number.
+fn key_of(owner: Who, choice: Choice) -> Int { 16 * choice + (1 << owner) }
+
+fn move_number(owner: Who, choice: Choice) -> Int { max_siblings * choice + owner }
+
+pub const numbers_by_key: ByKey = list_numbers()
+
+fn list_numbers() -> ByKey {
+  var numbers = [u8(0); 64]
+  for owner in 0..max_siblings {
+    for choice in 0..max_siblings - 1 {
+      numbers[key_of(owner, choice)] = u8(move_number(owner, choice))
+    }
+  }
+
+  numbers
+}
 
 pub fn tilts_of(balances: BySibling) -> Tilts {
   half = balances.sum().floor_div(2)
@@ -70,8 +94,8 @@ pub fn tilts_of(balances: BySibling) -> Tilts {
 
 fn Moves.of(terms: Terms, total_credit: Int) -> Moves {
   var moves = Moves {
-    other_count: u32(terms.candidates.size - 1),
-    takers: [0; table_size],
+    chooser: Chooser.of(u16(terms.candidates.size - 1)),
+    takers_by_key: [0; 64],
     swings: [[0; table_size]; tilt_count],
     fixed_costs: [0; table_size],
   }
@@ -92,7 +116,7 @@ fn Moves.of(terms: Terms, total_credit: Int) -> Moves {
         fixed_cost += swing * (swing - rounding)
       }
 
-      moves.takers[move] = i32(taker)
+      moves.takers_by_key[key_of(owner, choice)] = mark_of(taker)
       moves.fixed_costs[move] = i32(fixed_cost / 2)
     }
   }

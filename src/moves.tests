@@ -16,10 +16,10 @@ test "the tables say just what each move does to the tilts and the cost" (seed: 
   for position, at in puzzle.open_slots() {
     moves = board.moves[board.open_slots[position].moves]
     owner = start.owners[at] else panic("the slot is open")
-    for choice in 0..Int(moves.other_count) {
+    for choice in 0..puzzle.slots[at].terms.candidates.size - 1 {
       move = move_number(owner, choice)
       var owners = copy start.owners, half = Int(moves.fixed_costs[move])
-      owners[at] = Who(moves.takers[move])
+      owners[at] = Who(moves.takers_by_key[key_of(owner, choice)].trailing_zeros())
       for pair, moved in tilts_of(puzzle.balances(owners)) {
         expect moved == tilts[pair] + moves.swings[pair][move]
         half += tilts[pair] * moves.swings[pair][move]

@@ -3,10 +3,11 @@ import parallel
 import ./annealing { Settings }
 import ./chart { Chart }
 import ./household { Household }
-import ./lanes { lane_count }
+import ./lanes
 import ./moves { Board }
 import ./plain
 import ./puzzle { Owners, Puzzle }
+import ./vectors { lane_count }
 
 const parallel_parts = 64
 
@@ -23,11 +24,7 @@ pub fn best_chart(home: Household, settings: Settings, version: Version = :lanes
     Int(settings.searches).ceil_div(lane_count),
     parallel_parts,
     nothing,
-    (edit best, group) => {
-      for owners in run_group(puzzle, board, settings, group * lane_count) {
-        keep_better(edit best, Found { cost: puzzle.cost(owners), owners })
-      }
-    },
+    (edit best, group) => run_group(edit best, puzzle, board, settings, group * lane_count),
     (edit best, take later) => keep_better(edit best, later),
   )
 
@@ -35,14 +32,14 @@ pub fn best_chart(home: Household, settings: Settings, version: Version = :lanes
   Chart.of(home, found.owners) else panic("a search only gives a job to one of its candidates")
 }
 
-// Returns the charts of the searches from number `first` on. The last group may have spare lanes.
-fn run_group(puzzle: Puzzle, board: Board?, settings: Settings, first: Size) -> List<Owners> {
-  count = min(lane_count, settings.searches - first)
-  if board is some(laid_out) {
-    return lanes.anneal(puzzle, laid_out, settings, first)[..count]
+// Runs the searches from number `first` on. The last group may have spare lanes.
+fn run_group(edit best: Found?, puzzle: Puzzle, board: Board?, settings: Settings, first: Size) {
+  group = board.map(laid_out => lanes.anneal(puzzle, laid_out, settings, first))
+  for lane in 0..min(lane_count, settings.searches - first) {
+    owners =
+      group.map(done => done.chart(puzzle, lane)) else plain.anneal(puzzle, settings, first + lane)
+    keep_better(edit best, Found { cost: puzzle.cost(owners), owners })
   }
-
-  List.filled_by(count, lane => plain.anneal(puzzle, settings, first + lane))
 }
 
 // A tie goes to the earlier search, so the result doesn't depend on how the work was divided.

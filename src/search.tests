@@ -26,7 +26,7 @@ test "it finds the very best chart of a few jobs" {
 test "it keeps the first of the searches with the lowest cost" (seed: u64, extra: u8) {
   home = samples.any_household(seed)
   puzzle = Puzzle.of(home)
-  settings = Settings { seed, searches: 1 + u32(extra % 40), tries: 1 }
+  settings = Settings { seed, searches: 1 + u32(extra % 140), tries: 1 }
   charts = List.filled_by(settings.searches, number => plain.anneal(puzzle, settings, number))
   best = charts.min_by(owners => puzzle.cost(owners))
   for version in Version.all {

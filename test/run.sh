@@ -14,8 +14,8 @@ diff first second
 
 # Only the built program runs real vector instructions.
 for seed in 0 1 2 18446744073709551615; do
-  chores --seed $seed --searches 40 --tries 16 > lanes
-  chores --seed $seed --searches 40 --tries 16 --plain > plain
+  chores --seed $seed --searches 150 --tries 16 > lanes
+  chores --seed $seed --searches 150 --tries 16 --plain > plain
   diff lanes plain
 done
 
