@@ -34,7 +34,7 @@ pub inline fn Dice.roll(edit self) {
 // since a 32-bit number can be copied to every lane as it's loaded.
 pub type Chooser { scales: [i32; 2] }
 
-pub fn Chooser.of(count: u16) -> Chooser {
+pub fn Chooser.of(count: i16) -> Chooser {
   require 1 <= count <= 4
 
   Chooser { scales: [pack(count << 4, count << 4), pack(count << 12, count << 12)] }
@@ -66,7 +66,7 @@ const highest_logarithm = 256 * (127 + 17) - (1 << 16)
 pub fn Heat.of(temperature: Temperature, penalty: i16, free_count: u8) -> Heat {
   Heat {
     doublers: [pack(2, 0), pack(0, 2)],
-    weights: pack(u16.wrap(-temperature), u16.wrap(-penalty)),
+    weights: pack(i16(-temperature), -penalty),
     base: i32(temperature * highest_logarithm + 512 * Int(penalty) * free_count),
   }
 }

@@ -17,7 +17,7 @@ test "each lane chooses as the plain dice do, for every roll" {
   count = each(1..=4)
   for low in 0..1 << 16 by lane_count {
     rolls = rolls_from(0xabcd_0000 + low, 1)
-    for lane, choice in Dice.of(rolls).choose(Chooser.of(u16(count))) {
+    for lane, choice in Dice.of(rolls).choose(Chooser.of(i16(count))) {
       expect choice >> 4 == annealing.choose(rolls[lane], u32(count))
     }
   }

@@ -6,20 +6,26 @@
 import ./annealing { Settings, Tour, first_roll, temperatures }
 import ./dice { Dice, Heat }
 import ./household { Who }
-import ./moves { Board, Moves, Table, mark_of, padding, row_of, table_size, tilt_count, tilts_of }
+import ./moves { Board, Moves, mark_of, padding, row_of, tilt_count, tilts_of }
 import ./plain
 import ./puzzle { Owners, Puzzle, long_run_cost }
-import ./vectors { Bytes, Quarter, Words, lane_count, word_count }
+import ./tilts { Effects, Tilts, Wide }
+import ./vectors { Bytes, lane_count, word_count }
 
 // A row holds the `mark_of` each lane's owner, or 0 for a flagged job or padding.
-pub type Group { rows: List<Bytes>, tilts: [[Words; tilt_count]; 4], dice: Dice }
+pub type Group { rows: List<Bytes>, tilts: Wide, dice: Dice, tour: Tour }
 
 // Runs the `lane_count` searches from number `first` on.
 pub fn anneal(puzzle: Puzzle, board: Board, settings: Settings, first: Size) -> Group {
-  var group = Group.new(puzzle, board, settings.seed, first), tour = Tour(settings.seed)
+  var group = Group.new(puzzle, board, settings.seed, first)
   for temperature in temperatures {
     heat = Heat.of(temperature, long_run_cost / 2, no_more_runs)
-    try_changes(edit group, edit tour, board, settings.tries * board.open_slots.size, heat)
+    var left = settings.tries * board.open_slots.size
+    while left > 0 {
+      decreases left
+
+      left -= group.advance(board, left, heat)
+    }
   }
 
   group
@@ -42,54 +48,63 @@ fn Group.new(puzzle: Puzzle, board: Board, seed: u64, first: Size) -> Group {
     }
   }
 
-  Group { rows, tilts, dice: Dice.of(rolls) }
+  Group { rows, tilts: Wide { by_pair: tilts }, dice: Dice.of(rolls), tour: Tour(seed) }
 }
 
-// The hot loop. Its wrapping operators spare it the overflow tests, which `Board.of` has made once
-// for the whole search.
-simd fn try_changes(
-  edit group: Group,
-  edit shared_tour: Tour,
+// Changing the tilts' form takes about as long as a few steps, so neither is used for fewer than
+// this.
+const shortest_stretch = 256
+
+// Takes up to `most` steps, with narrow tilts if they're sure to fit, and returns how many it took.
+fn Group.advance(edit self, board: Board, most: Int, heat: Heat) -> Int {
+  require most > 0
+  tested claim 0 < result <= most
+
+  narrow_steps = @tilts.narrow_steps(board)
+  step_count = min(most, max(narrow_steps, shortest_stretch))
+  if step_count <= narrow_steps {
+    var narrow = @tilts.narrow()
+    try_changes(edit @rows, edit narrow, edit @dice, edit @tour, board, step_count, heat)
+    @tilts = narrow.widen()
+  } else {
+    try_changes(edit @rows, edit @tilts, edit @dice, edit @tour, board, step_count, heat)
+  }
+
+  step_count
+}
+
+// The hot loop.
+simd fn try_changes<T: Tilts + Plain>(
+  edit rows: [Bytes],
+  edit saved_tilts: T,
+  edit saved_dice: Dice,
+  edit saved_tour: Tour,
   board: Board,
   step_count: Int,
   heat: Heat,
 ) {
-  var tilts = group.tilts, dice = group.dice, tour = shared_tour
+  var tilts = saved_tilts, dice = saved_dice, tour = saved_tour
   for _ in 0..step_count {
     slot = board.open_slots[tour.next(board.open_slots.size)]
     options = board.moves[slot.moves]
-    edit near = group.rows[Int(slot.row) - padding..Int(slot.row) + padding + 1]
+    edit near = rows[Int(slot.row) - padding..Int(slot.row) + padding + 1]
     dice.roll()
     proposal = propose(near, options, dice)
     var accepted = [i32(0); word_count]
     for quarter in 0..4 {
       allowances = dice.half_allowances(heat, proposal.run_counts, quarter)
-      var added = proposal.look_up(options.fixed_costs, quarter)
-      var swings = [[i32(0); word_count]; tilt_count]
-      for pair in 0..tilt_count {
-        swings[pair] = proposal.look_up(options.swings[pair], quarter)
-        for k in 0..word_count { added[k] +%= swings[pair][k] *% tilts[quarter][pair][k] }
-      }
-
-      for k in 0..word_count {
-        is_accepted = added[k] <= allowances[k]
-        accepted[k] = if is_accepted {
-          accepted[k] | (i32(0xff) <<% (8 * quarter))
-        } else {
-          accepted[k]
-        }
-
-        for pair in 0..tilt_count {
-          tilt = tilts[quarter][pair][k]
-          tilts[quarter][pair][k] = if is_accepted { tilt +% swings[pair][k] } else { tilt }
-        }
-      }
+      tilts.settle(
+        Effects.of(options, proposal.move_numbers, quarter),
+        allowances,
+        quarter,
+        edit accepted,
+      )
     }
 
     near[padding] = blend(vectors.words_as_bytes(accepted), proposal.takers, near[padding])
   }
 
-  (group.tilts, group.dice, shared_tour) = (tilts, dice, tour)
+  (saved_tilts, saved_dice, saved_tour) = (tilts, dice, tour)
 }
 
 // The move that each lane tries in one step.
@@ -107,16 +122,6 @@ inline fn propose(near: [Bytes], options: Moves, dice: Dice) -> Proposal {
   }
 
   Proposal { move_numbers, takers, run_counts: count_runs(near, takers) }
-}
-
-inline fn Proposal.look_up(self, table: Table, quarter: Quarter) -> Words {
-  numbers = vectors.bytes_as_words(@move_numbers)
-  var found = [i32(0); word_count]
-  for k in 0..word_count {
-    found[k] = table[Int((numbers[k] >> (8 * quarter)) & (table_size - 1))]
-  }
-
-  found
 }
 
 const no_more_runs = 4

@@ -70,3 +70,22 @@ test "the runs are counted right whoever the neighbors are" {
     expect count == no_more_runs + long_runs(turns) - before
   }
 }
+
+test "the charts agree when the tilts are wide, narrow, or one and then the other" {
+  (credit, is_narrow_at_first, is_narrow_at_last) =
+    each((18_000, true, true), (23_400, false, true), (40_000, false, false))
+  puzzle = Puzzle.of(
+    samples.parse(
+      "sibling Ann born 2010-01-01;sibling Ben born 2010-01-01;chore cat daily;"
+        + "credit Ann {credit};credit Ben {-credit}",
+      ["sheet Ann;score cat 1", "sheet Ben;score cat 2"],
+    )
+  )
+  board = Board.of(puzzle) else panic("the puzzle fits")
+  settings = Settings { seed: 1, searches: 1, tries: 1 }
+  (start, end) = (Group.new(puzzle, board, 1, 0), anneal(puzzle, board, settings, 0))
+  expect (start.tilts.narrow_steps(board) >= shortest_stretch) == is_narrow_at_first
+  expect (end.tilts.narrow_steps(board) >= shortest_stretch) == is_narrow_at_last
+  expect List.filled_by(lane_count, lane => end.chart(puzzle, lane))
+    == anneal_plainly(puzzle, settings, 0)
+}

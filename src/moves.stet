@@ -6,11 +6,13 @@
 // total. The squares of the tilts change by just as much as the squares of the balances do.
 //
 // Every change in cost is even, so the tables hold half of it.
+import ./annealing { largest_allowance }
 import ./dice { Chooser }
 import ./fairness { BySibling, Terms }
 import ./household { Who, max_siblings }
 import ./plain
 import ./puzzle { Puzzle, long_run_cost, point_cost }
+import ./vectors { pack }
 
 pub const tilt_count = max_siblings - 1
 
@@ -28,9 +30,11 @@ type Choice = Int where 0 <= it < max_siblings - 1
 
 // The moves of a job that more than one sibling can take.
 pub data Moves {
-  chooser: Chooser,             // This chooses among one fewer than the number of candidates.
-  takers_by_key: ByKey,         // These are marks.
-  swings: [Table; tilt_count],  // These are what a move adds to each tilt.
+  chooser: Chooser,      // This chooses among one fewer than the number of candidates.
+  takers_by_key: ByKey,  // These are marks.
+  // A swing is what a move adds to a tilt. Each takes 16 bits, and the third is in the high half.
+  first_two_swings: Table,
+  third_swings: Table,
   // Leaving out long runs, half of what a move adds to the cost is this plus each swing times its
   // tilt.
   fixed_costs: Table,
@@ -44,7 +48,12 @@ pub data OpenSlot { row: u32, moves: u32 }
 pub const padding = 2
 
 // A puzzle, laid out for the lanes. Jobs that have the same terms share their moves.
-pub data Board { open_slots: List<OpenSlot>, moves: List<Moves>, row_count: Size }
+pub data Board {
+  open_slots: List<OpenSlot>,
+  moves: List<Moves>,
+  row_count: Size,
+  steepest_rise: Int,  // No move that's accepted adds more than this to the balances' squares.
+}
 
 // Returns none if the puzzle's numbers are too large for the lanes.
 pub fn Board.of(puzzle: Puzzle) -> Board? {
@@ -54,12 +63,20 @@ pub fn Board.of(puzzle: Puzzle) -> Board? {
   for at in puzzle.open_slots() {
     terms = puzzle.slots[at].terms
     position = positions.get_or_insert(terms, u32(moves.size))
-    if position == moves.size { moves.push(Moves.of(terms, puzzle.opening_credits.sum())) }
+    if position == moves.size {
+      moves.push(try Moves.of(terms, puzzle.opening_credits.sum()))
+    }
+
     open_slots.push(OpenSlot { row: u32(row_of(puzzle, at)), moves: position })
   }
 
   last_row = if puzzle.slots.is_empty() { 0 } else { row_of(puzzle, puzzle.slots.size - 1) }
-  Board { open_slots, moves, row_count: last_row + 1 + padding }
+  Board {
+    open_slots,
+    moves,
+    row_count: last_row + 1 + padding,
+    steepest_rise: largest_allowance + largest_saving(puzzle),
+  }
 }
 
 pub fn row_of(puzzle: Puzzle, at: Size) -> Size { at + padding * (puzzle.slots[at].chore + 1) }
@@ -92,11 +109,12 @@ pub fn tilts_of(balances: BySibling) -> Tilts {
   tilts
 }
 
-fn Moves.of(terms: Terms, total_credit: Int) -> Moves {
+fn Moves.of(terms: Terms, total_credit: Int) -> Moves? {
   var moves = Moves {
-    chooser: Chooser.of(u16(terms.candidates.size - 1)),
+    chooser: Chooser.of(i16(terms.candidates.size - 1)),
     takers_by_key: [0; 64],
-    swings: [[0; table_size]; tilt_count],
+    first_two_swings: [0; table_size],
+    third_swings: [0; table_size],
     fixed_costs: [0; table_size],
   }
 
@@ -109,14 +127,17 @@ fn Moves.of(terms: Terms, total_credit: Int) -> Moves {
       (before, after) = (tilts_of(terms.transfers[owner]), tilts_of(terms.transfers[taker]))
 
       // A tilt that moves from t to t + s adds 2st + s² to the sum of squares.
+      var swings = [i16(0); tilt_count]
       var fixed_cost = point_cost * (terms.points[taker] - terms.points[owner])
       for pair in 0..tilt_count {
         swing = after[pair] - before[pair]
-        moves.swings[pair][move] = i32(swing)
+        swings[pair] = try i16.of(swing)
         fixed_cost += swing * (swing - rounding)
       }
 
       moves.takers_by_key[key_of(owner, choice)] = mark_of(taker)
+      moves.first_two_swings[move] = pack(swings[0], swings[1])
+      moves.third_swings[move] = pack(0, swings[2])
       moves.fixed_costs[move] = i32(fixed_cost / 2)
     }
   }
@@ -124,10 +145,19 @@ fn Moves.of(terms: Terms, total_credit: Int) -> Moves {
   moves
 }
 
+// Returns the most that one move can change the cost of the work and the long runs.
+fn largest_saving(puzzle: Puzzle) -> Int {
+  var most_points = 0
+  for slot in puzzle.slots {
+    most_points = max(most_points, slot.terms.points.max() else 0)
+  }
+
+  point_cost * most_points + 3 * long_run_cost
+}
+
 // Returns whether every balance, and every change in cost, fits in an i32 whatever the chart is.
 fn fits_in_lanes(puzzle: Puzzle) -> Bool {
-  most_points = puzzle.slots.map(slot => slot.terms.points.max() else 0).max() else 0
-  var largest_change = i128(point_cost * most_points + 3 * long_run_cost)
+  var largest_change = i128(largest_saving(puzzle))
   for who in 0..max_siblings {
     var lowest = puzzle.opening_credits[who], highest = lowest, widest_swing = 0
     for slot in puzzle.slots {

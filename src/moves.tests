@@ -20,9 +20,14 @@ test "the tables say just what each move does to the tilts and the cost" (seed: 
       move = move_number(owner, choice)
       var owners = copy start.owners, half = Int(moves.fixed_costs[move])
       owners[at] = Who(moves.takers_by_key[key_of(owner, choice)].trailing_zeros())
+      swings = [
+        i16.wrap(moves.first_two_swings[move]),
+        i16(moves.first_two_swings[move] >> 16),
+        i16(moves.third_swings[move] >> 16),
+      ]
       for pair, moved in tilts_of(puzzle.balances(owners)) {
-        expect moved == tilts[pair] + moves.swings[pair][move]
-        half += tilts[pair] * moves.swings[pair][move]
+        expect moved == tilts[pair] + swings[pair]
+        half += tilts[pair] * swings[pair]
       }
 
       expect 2 * half == cost_without_runs(puzzle, owners) - cost_without_runs(puzzle, start.owners)

@@ -28,7 +28,10 @@ pub inline fn words_as_bytes(words: Words) -> Bytes {
 
 pub inline fn halves_as_words(halves: Halves) -> Words {
   var words = [i32(0); word_count]
-  for k in 0..word_count { words[k] = pack(halves[2 * k], halves[2 * k + 1]) }
+  for k in 0..word_count {
+    words[k] = i32(halves[2 * k]) | (i32(halves[2 * k + 1]) <<% 16)
+  }
+
   words
 }
 
@@ -50,7 +53,15 @@ pub inline fn bytes_as_words(bytes: Bytes) -> Words {
   words
 }
 
-pub inline fn pack(low: u16, high: u16) -> i32 { i32(low) | (i32(high) <<% 16) }
+pub inline fn pack(low: i16, high: i16) -> i32 { i32(u16.wrap(low)) | (i32(high) <<% 16) }
+
+// Adds packed pairs, with no carry from the low number to the high one.
+pub inline fn add_halves(a: Words, b: Words) -> Words {
+  var sums = words_as_halves(a)
+  addends = words_as_halves(b)
+  for k in 0..half_count { sums[k] +%= addends[k] }
+  halves_as_words(sums)
+}
 
 // Takes two pairs of signed 16-bit numbers, multiplies low by low and high by high, and adds the
 // products. That's one instruction for a whole vector, even with a further addition.
