@@ -18,6 +18,15 @@ pub fn Dice.of(rolls: [u32; lane_count]) -> Dice {
   dice
 }
 
+// This goes item by item. If a loop's dice are then copied whole, it stores them in every pass.
+pub inline fn Dice.save(self, edit saved: Dice) {
+  for side in 0..2 {
+    for k in 0..half_count {
+      (saved.low[side][k], saved.high[side][k]) = (@low[side][k], @high[side][k])
+    }
+  }
+}
+
 pub inline fn Dice.roll(edit self) {
   for side in 0..2 {
     for k in 0..half_count {
@@ -44,12 +53,13 @@ pub fn Chooser.of(count: i16) -> Chooser {
 pub inline fn Dice.choose(self, chooser: Chooser) -> Bytes {
   even_scales = vectors.words_as_halves([chooser.scales[0]; word_count])
   odd_scales = vectors.words_as_halves([chooser.scales[1]; word_count])
-  var choices = [u16(0); half_count]
+  var even = [u16(0); half_count], odd = [u16(0); half_count], choices = [u16(0); half_count]
   for k in 0..half_count {
-    even = u16((u32(@low[0][k]) * u32(even_scales[k])) >> 16)
-    odd = u16((u32(@low[1][k]) * u32(odd_scales[k])) >> 16)
-    choices[k] = even | (odd & 0xff00)
+    even[k] = u16((u32(@low[0][k]) * u32(even_scales[k])) >> 16)
+    odd[k] = u16((u32(@low[1][k]) * u32(odd_scales[k])) >> 16)
   }
+
+  for k in 0..half_count { choices[k] = (even[k] & 0x00ff) | (odd[k] & 0xff00) }
 
   vectors.halves_as_bytes(choices)
 }

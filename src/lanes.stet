@@ -3,17 +3,23 @@
 // The charts are stored by slot, so one row holds every lane's owner of one job. In a step, all
 // lanes try to reassign the same slot, each to a taker of its own, and each keeps or drops the
 // change by its own dice. There's no branch that depends on a lane, and no gather.
-import ./annealing { Settings, Tour, first_roll, temperatures }
+import ./annealing { Settings, Tour, first_roll, next_roll, temperatures }
 import ./dice { Dice, Heat }
 import ./household { Who }
-import ./moves { Board, Moves, mark_of, padding, row_of, tilt_count, tilts_of }
+import ./moves { Board, OpenSlot, mark_of, padding, row_of, tilt_count, tilts_of }
 import ./plain
 import ./puzzle { Owners, Puzzle, long_run_cost }
 import ./tilts { Effects, Tilts, Wide }
 import ./vectors { Bytes, lane_count, word_count }
 
-// A row holds the `mark_of` each lane's owner, or 0 for a flagged job or padding.
-pub type Group { rows: List<Bytes>, tilts: Wide, dice: Dice, tour: Tour }
+pub type Group {
+  // Each has the `mark_of` every lane's owner, or 0 for a flagged job or padding.
+  rows: List<Bytes>,
+  tilts: Wide,
+  tour: Tour,
+  next: Int,   // This is the open slot that the next step tries.
+  dice: Dice,  // These have already been rolled for that step.
+}
 
 // Runs the `lane_count` searches from number `first` on.
 pub fn anneal(puzzle: Puzzle, board: Board, settings: Settings, first: Size) -> Group {
@@ -41,14 +47,16 @@ fn Group.new(puzzle: Puzzle, board: Board, seed: u64, first: Size) -> Group {
   var tilts = [[[i32(0); word_count]; tilt_count]; 4], rolls = [u32(0); lane_count]
   for lane in 0..lane_count {
     start = plain.Search.new(puzzle, first_roll(seed, first + lane))
-    rolls[lane] = start.roll
+    rolls[lane] = next_roll(start.roll)
     for pair, tilt in tilts_of(start.balances) { tilts[lane % 4][pair][lane / 4] = i32(tilt) }
     for at, owner in start.owners {
       if owner is some(who) { rows[row_of(puzzle, at)][lane] = mark_of(who) }
     }
   }
 
-  Group { rows, tilts: Wide { by_pair: tilts }, dice: Dice.of(rolls), tour: Tour(seed) }
+  var tour = Tour(seed)
+  next = tour.next(board.open_slots.size)
+  Group { rows, tilts: Wide { by_pair: tilts }, tour, next, dice: Dice.of(rolls) }
 }
 
 // Changing the tilts' form takes about as long as a few steps, so neither is used for fewer than
@@ -63,57 +71,56 @@ fn Group.advance(edit self, board: Board, most: Int, heat: Heat) -> Int {
   narrow_steps = @tilts.narrow_steps(board)
   step_count = min(most, max(narrow_steps, shortest_stretch))
   if step_count <= narrow_steps {
-    var narrow = @tilts.narrow()
-    try_changes(edit @rows, edit narrow, edit @dice, edit @tour, board, step_count, heat)
-    @tilts = narrow.widen()
+    try_changes(edit self, @tilts.narrow(), board, step_count, heat)
   } else {
-    try_changes(edit @rows, edit @tilts, edit @dice, edit @tour, board, step_count, heat)
+    try_changes(edit self, @tilts, board, step_count, heat)
   }
 
   step_count
 }
 
-// The hot loop.
+// The hot loop. A step is a long chain of instructions, so the next one's slot and dice are worked
+// out ahead of it, to give the processor something else to do.
 simd fn try_changes<T: Tilts + Plain>(
-  edit rows: [Bytes],
-  edit saved_tilts: T,
-  edit saved_dice: Dice,
-  edit saved_tour: Tour,
+  edit group: Group,
+  start: T,
   board: Board,
   step_count: Int,
   heat: Heat,
 ) {
-  var tilts = saved_tilts, dice = saved_dice, tour = saved_tour
+  var tilts = copy start, dice = copy group.dice, tour = group.tour, next = group.next
+  var slot = board.open_slots[next]
+  var proposal = propose(group.rows, slot, board, dice)
   for _ in 0..step_count {
-    slot = board.open_slots[tour.next(board.open_slots.size)]
-    options = board.moves[slot.moves]
-    edit near = rows[Int(slot.row) - padding..Int(slot.row) + padding + 1]
+    next = tour.next(board.open_slots.size)
+    rolled = copy dice
     dice.roll()
-    proposal = propose(near, options, dice)
+
+    options = board.moves[slot.moves]
     var accepted = [i32(0); word_count]
     for quarter in 0..4 {
-      allowances = dice.half_allowances(heat, proposal.run_counts, quarter)
-      tilts.settle(
-        Effects.of(options, proposal.move_numbers, quarter),
-        allowances,
-        quarter,
-        edit accepted,
-      )
+      allowances = rolled.half_allowances(heat, proposal.run_counts, quarter)
+      effects = Effects.of(options, proposal.move_numbers, quarter)
+      tilts.settle(effects, allowances, quarter, edit accepted)
     }
 
-    near[padding] = blend(vectors.words_as_bytes(accepted), proposal.takers, near[padding])
+    edit owners = group.rows[slot.row]
+    owners = blend(vectors.words_as_bytes(accepted), proposal.takers, owners)
+    slot = board.open_slots[next]
+    proposal = propose(group.rows, slot, board, dice)
   }
 
-  (saved_tilts, saved_dice, saved_tour) = (tilts, dice, tour)
+  tilts.save(edit group.tilts)
+  dice.save(edit group.dice)
+  (group.tour, group.next) = (tour, next)
 }
 
 // The move that each lane tries in one step.
 type Proposal { move_numbers: Bytes, takers: Bytes, run_counts: Bytes }
 
-// Proposes to reassign the middle one of five rows.
-inline fn propose(near: [Bytes], options: Moves, dice: Dice) -> Proposal {
-  require near.size == 2 * padding + 1
-
+inline fn propose(rows: [Bytes], slot: OpenSlot, board: Board, dice: Dice) -> Proposal {
+  near = rows[Int(slot.row) - padding..Int(slot.row) + padding + 1]
+  options = board.moves[slot.moves]
   keys = blend(low_bits, near[padding], dice.choose(options.chooser))
   var move_numbers = [u8(0); lane_count], takers = [u8(0); lane_count]
   for k in 0..lane_count {

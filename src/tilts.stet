@@ -10,6 +10,9 @@ pub data Wide { by_pair: [[Words; tilt_count]; 4] }
 pub type Narrow { first_two: [Words; 4], third: [Words; 4] }
 
 pub trait Tilts {
+  // This goes item by item, as `Dice.save` does, and for the same reason.
+  save(self, edit saved: Wide)
+
   // Makes the moves, in a quarter of the lanes, that add no more than their allowances to half the
   // cost. It sets those lanes' bytes in `accepted` to 0xff.
   //
@@ -32,13 +35,22 @@ pub inline fn Effects.of(options: Moves, move_numbers: Bytes, quarter: Quarter) 
 inline fn look_up(table: Table, numbers: Words, quarter: Quarter) -> Words {
   var found = [i32(0); word_count]
   for k in 0..word_count {
-    found[k] = table[Int((numbers[k] >> (8 * quarter)) & (table_size - 1))]
+    // A signed shift would leave the remainder to be taken, and the shuffle otherwise does that.
+    found[k] = table[Int((u32.wrap(numbers[k]) >> (8 * quarter)) % table_size)]
   }
 
   found
 }
 
 pub Wide is Tilts {
+  inline fn save(self, edit saved: Wide) {
+    for quarter in 0..4 {
+      for pair in 0..tilt_count {
+        for k in 0..word_count { saved.by_pair[quarter][pair][k] = @by_pair[quarter][pair][k] }
+      }
+    }
+  }
+
   inline fn settle(
     edit self,
     move: Effects,
@@ -61,6 +73,16 @@ pub Wide is Tilts {
 }
 
 pub Narrow is Tilts {
+  inline fn save(self, edit saved: Wide) {
+    for quarter in 0..4 {
+      for k in 0..word_count {
+        saved.by_pair[quarter][0][k] = i32(i16.wrap(@first_two[quarter][k]))
+        saved.by_pair[quarter][1][k] = @first_two[quarter][k] >> 16
+        saved.by_pair[quarter][2][k] = @third[quarter][k] >> 16
+      }
+    }
+  }
+
   inline fn settle(
     edit self,
     move: Effects,
@@ -109,17 +131,4 @@ pub fn Wide.narrow(self) -> Narrow {
   }
 
   narrow
-}
-
-pub fn Narrow.widen(self) -> Wide {
-  var wide = Wide { by_pair: [[[0; word_count]; tilt_count]; 4] }
-  for quarter in 0..4 {
-    for k in 0..word_count {
-      wide.by_pair[quarter][0][k] = i32(i16.wrap(@first_two[quarter][k]))
-      wide.by_pair[quarter][1][k] = @first_two[quarter][k] >> 16
-      wide.by_pair[quarter][2][k] = @third[quarter][k] >> 16
-    }
-  }
-
-  wide
 }

@@ -6,7 +6,9 @@ fn with_one_lane(tilts: [Int; tilt_count], lane: Int) -> Wide {
 
 test "narrowing loses nothing" (first: i16, second: i16, third: i16, lane: u8) {
   wide = with_one_lane([first, second, third], lane % 64)
-  expect wide.narrow().widen() == wide
+  var saved = with_one_lane([0, 0, 0], 0)
+  wide.narrow().save(edit saved)
+  expect saved == wide
 }
 
 test "one lane's tilts can't reach the edge of 16 bits in the steps that are allowed" {
