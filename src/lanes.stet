@@ -5,10 +5,9 @@
 // change by its own dice. There's no branch that depends on a lane, and no gather.
 import ./annealing { Settings, Tour, first_roll, next_roll, temperatures }
 import ./dice { Dice, Heat }
-import ./household { Who }
 import ./moves { Board, OpenSlot, mark_of, padding, row_of, tilt_count, tilts_of }
 import ./plain
-import ./puzzle { Owners, Puzzle, long_run_cost }
+import ./puzzle { Owner, Owners, Puzzle, long_run_cost }
 import ./tilts { Effects, Tilts, Wide }
 import ./vectors { Bytes, lane_count, word_count }
 
@@ -38,7 +37,10 @@ pub fn anneal(puzzle: Puzzle, board: Board, settings: Settings, first: Size) -> 
 }
 
 pub fn Group.chart(self, puzzle: Puzzle, lane: Size) -> Owners {
-  List.filled_by(puzzle.slots.size, at => Who.of(@rows[row_of(puzzle, at)][lane].trailing_zeros()))
+  List.filled_by(
+    puzzle.slots.size,
+    at => Owner.of(@rows[row_of(puzzle, at)][lane].trailing_zeros()),
+  )
 }
 
 // Each lane starts just where the plain search with its number does.

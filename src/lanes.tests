@@ -44,7 +44,7 @@ test "the charts agree at the largest credit that fits in a lane" {
 fn row_of_marks(owner: fn(Int) -> Int) -> Bytes {
   var row = [u8(0); lane_count]
   for lane in 0..lane_count {
-    row[lane] = Who.of(owner(lane)).map(who => mark_of(who)) else 0
+    row[lane] = Owner.of(owner(lane)).map(who => mark_of(who)) else 0
   }
 
   row

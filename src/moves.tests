@@ -1,7 +1,8 @@
 import ./annealing { first_roll }
+import ./puzzle { Owner }
 import ./samples
 
-fn cost_without_runs(puzzle: Puzzle, owners: [Who?]) -> Int {
+fn cost_without_runs(puzzle: Puzzle, owners: [Owner?]) -> Int {
   turns = List.filled_by(owners.size, at => puzzle.is_in_long_run(owners, at))
   puzzle.cost(owners) - long_run_cost * turns.count(is_long => is_long)
 }
@@ -19,7 +20,7 @@ test "the tables say just what each move does to the tilts and the cost" (seed: 
     for choice in 0..puzzle.slots[at].terms.candidates.size - 1 {
       move = move_number(owner, choice)
       var owners = copy start.owners, half = Int(moves.fixed_costs[move])
-      owners[at] = Who(moves.takers_by_key[key_of(owner, choice)].trailing_zeros())
+      owners[at] = Owner(moves.takers_by_key[key_of(owner, choice)].trailing_zeros())
       swings = [
         i16.wrap(moves.first_two_swings[move]),
         i16(moves.first_two_swings[move] >> 16),

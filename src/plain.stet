@@ -2,7 +2,7 @@
 import ./annealing { Settings, Tour, allowance, choose, first_roll, next_roll, temperatures }
 import ./fairness { BySibling }
 import ./household { Who, max_siblings }
-import ./puzzle { Owners, Puzzle, long_run_cost, point_cost }
+import ./puzzle { Owner, Owners, Puzzle, long_run_cost, point_cost }
 
 // Returns the chart that the search with this number ends with.
 pub fn anneal(puzzle: Puzzle, settings: Settings, number: Size) -> Owners {
@@ -27,13 +27,12 @@ pub data Search { owners: Owners, balances: BySibling, roll: u32 }
 
 // Starts from a random chart.
 pub fn Search.new(puzzle: Puzzle, first: u32) -> Search {
-  var owners = Owners(), roll = first
-  for slot in puzzle.slots {
+  var owners: Owners = List.filled(puzzle.slots.size, none), roll = first
+  for at, slot in puzzle.slots {
     roll = next_roll(roll)
     candidates = slot.terms.candidates
-    owners.push(
-      if candidates.is_empty() { none } else { candidates[choose(roll, u32(candidates.size))] }
-    )
+    if candidates.is_empty() { continue }
+    owners[at] = Owner(candidates[choose(roll, u32(candidates.size))])
   }
 
   Search { balances: puzzle.balances(owners), owners, roll }
@@ -59,7 +58,7 @@ fn Search.reassign(edit self, puzzle: Puzzle, at: Size, taker: Who) -> Int {
   owner = @owners[at] else panic("an open slot always has an owner")
   before = @cost_near(puzzle, at)
   terms = puzzle.slots[at].terms
-  @owners[at] = taker
+  @owners[at] = Owner(taker)
   for who in 0..max_siblings {
     @balances[who] += terms.transfers[taker][who] - terms.transfers[owner][who]
   }

@@ -1,5 +1,6 @@
 import random
 import ./chart { Chart }
+import ./puzzle { widen }
 import ./samples
 
 test "a reassignment reports just what it adds to the whole chart's cost" (seed: u64) {
@@ -22,5 +23,5 @@ test "any candidate but the owner can be chosen to take a slot" {
 test "a search ends with a chart that follows the rules" (seed: u64) {
   home = samples.any_household(seed)
   owners = anneal(Puzzle.of(home), Settings { seed, searches: 1, tries: 1 }, 0)
-  expect Chart.of(home, owners) is not none
+  expect Chart.of(home, widen(owners)) is not none
 }

@@ -18,8 +18,13 @@ pub data Puzzle {
   opening_credits: BySibling,
 }
 
+// A `Who` in one byte, since many charts are kept at once.
+pub type Owner = u8 where it < max_siblings
+
 // An owner for each slot, or none where nobody can do the job.
-pub type Owners = List<Who?>
+pub type Owners = List<Owner?>
+
+pub fn widen(owners: [Owner?]) -> List<Who?> { owners.map(owner => owner.map(who => Who(who))) }
 
 pub fn Puzzle.of(home: Household) -> Puzzle {
   jobs = home.jobs()
@@ -40,7 +45,7 @@ pub fn Puzzle.open_slots(self) -> List<Size> {
   open
 }
 
-pub fn Puzzle.balances(self, owners: [Who?]) -> BySibling {
+pub fn Puzzle.balances(self, owners: [Owner?]) -> BySibling {
   var balances = @opening_credits
   for at, slot in @slots {
     owner = owners[at] else continue
@@ -51,7 +56,7 @@ pub fn Puzzle.balances(self, owners: [Who?]) -> BySibling {
 }
 
 // Returns whether `at` is the third or later of one sibling's turns in a row at a chore.
-pub fn Puzzle.is_in_long_run(self, owners: [Who?], at: Int) -> Bool {
+pub fn Puzzle.is_in_long_run(self, owners: [Owner?], at: Int) -> Bool {
   2 <= at < @slots.size
     and @slots[at - 2].chore == @slots[at].chore
     and owners[at] is not none
@@ -59,7 +64,7 @@ pub fn Puzzle.is_in_long_run(self, owners: [Who?], at: Int) -> Bool {
     and owners[at - 2] == owners[at]
 }
 
-pub fn Puzzle.cost(self, owners: [Who?]) -> Int {
+pub fn Puzzle.cost(self, owners: [Owner?]) -> Int {
   var cost = @balances(owners).sum(balance => balance * balance)
   for at, slot in @slots {
     if owners[at] is some(owner) { cost += point_cost * slot.terms.points[owner] }

@@ -6,7 +6,7 @@ import ./household { Household }
 import ./lanes
 import ./moves { Board }
 import ./plain
-import ./puzzle { Owners, Puzzle }
+import ./puzzle { Owners, Puzzle, widen }
 import ./vectors { lane_count }
 
 const parallel_parts = 64
@@ -29,7 +29,8 @@ pub fn best_chart(home: Household, settings: Settings, version: Version = :lanes
   )
 
   found = best else panic("there's at least one search")
-  Chart.of(home, found.owners) else panic("a search only gives a job to one of its candidates")
+  Chart.of(home, widen(found.owners))
+    else panic("a search only gives a job to one of its candidates")
 }
 
 // Runs the searches from number `first` on. The last group may have spare lanes.

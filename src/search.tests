@@ -1,12 +1,15 @@
 import ./household { Chore, Who }
+import ./puzzle { Owner }
 import ./samples
 
-fn owners_of(chart: Chart) -> Owners { chart.entries.map(entry => entry.owner) }
+fn owners_of(chart: Chart) -> Owners {
+  chart.entries.map(entry => entry.owner.map(who => Owner(who)))
+}
 
 // Tries every chart that begins with `owners`.
 fn lowest_cost(puzzle: Puzzle, owners: Owners) -> Int {
   slot = puzzle.slots.get(owners.size) else return puzzle.cost(owners)
-  costs = slot.terms.candidates.map(who => lowest_cost(puzzle, owners + [who]))
+  costs = slot.terms.candidates.map(who => lowest_cost(puzzle, owners + [Owner(who)]))
   costs.min() else lowest_cost(puzzle, owners + [none])
 }
 
