@@ -12,6 +12,8 @@ pub const average_job = 100
 // A share is counted in parts of a job, so that a job can be split among up to four.
 const parts_per_job = 1200
 
+const most_turns = 31  // A chore comes up at most once a day.
+
 // A number for each sibling. In a household of fewer than four, the rest are 0.
 pub type BySibling = [Int; max_siblings]
 
@@ -22,13 +24,14 @@ pub data Terms {
   transfers: [BySibling; max_siblings],  // If `doer` does it, `who` gains `transfers[doer][who]`.
 }
 
-// Returns the terms of each of `home.jobs()`.
-pub fn terms(home: Household) -> List<Terms> {
+// Returns the terms of each of `home.jobs()`. Many of a chore's turns have the same, and share
+// them.
+pub fn terms(home: Household) -> List<Frozen<Terms>> {
   claim every job in result { is_balanced(job.transfers) }
 
   jobs = home.jobs()
   scales = home.siblings.map(sibling => Scale.of(sibling, jobs))
-  var shares_by_date = Map<Date, BySibling>(), all_terms = List<Terms>()
+  var shares_by_date = Map<Date, BySibling>(), all_terms = List<Frozen<Terms>>()
   for job in jobs {
     shares = shares_by_date.get_or_insert_by(job.date, () => shares_on(home, jobs, job.date))
     var candidates = List<Who>(), points = [0; max_siblings]
@@ -40,7 +43,10 @@ pub fn terms(home: Household) -> List<Terms> {
       transfers[who] = pay(who, points[who], shares)
     }
 
-    all_terms.push(Terms { candidates, points, transfers })
+    made = Terms { candidates, points, transfers }
+    earlier = all_terms.last_items(most_turns).last_where(known => known.value == made)
+    shared = if earlier is some(known) { copy known } else { Frozen.of(made) }
+    all_terms.push(shared)
   }
 
   all_terms

@@ -59,7 +59,7 @@ pub data Board {
 pub fn Board.of(puzzle: Puzzle) -> Board? {
   if not fits_in_lanes(puzzle) { return none }
 
-  var moves = List<Moves>(), positions = Map<Terms, u32>(), open_slots = List<OpenSlot>()
+  var moves = List<Moves>(), positions = Map<Frozen<Terms>, u32>(), open_slots = List<OpenSlot>()
   for at in puzzle.open_slots() {
     terms = puzzle.slots[at].terms
     position = positions.get_or_insert(terms, u32(moves.size))

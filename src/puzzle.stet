@@ -10,7 +10,7 @@ pub const point_cost = 128
 pub const long_run_cost = 150 * point_cost
 
 // A job's place in the chart.
-pub data Slot { chore: Size, terms: Terms }
+pub data Slot { chore: Size, terms: Frozen<Terms> }
 
 pub data Puzzle {
   // These are in the order of `Household.jobs`, so a chore's turns are adjacent.
