@@ -19,12 +19,13 @@ pub type Version = lanes | plain
 pub fn best_chart(home: Household, settings: Settings, version: Version = :lanes) -> Chart {
   puzzle = Puzzle.of(home)
   board = if version is :lanes { Board.of(puzzle) } else { none }
+  batch_size = if board is none { 1 } else { lane_count }
   nothing: Found? = none
   best = parallel.fold(
-    Int(settings.searches).ceil_div(lane_count),
+    Int(settings.searches).ceil_div(batch_size),
     parallel_parts,
     nothing,
-    (edit best, group) => run_group(edit best, puzzle, board, settings, group * lane_count),
+    (edit best, batch) => run_batch(edit best, puzzle, board, settings, batch * batch_size),
     (edit best, take later) => keep_better(edit best, later),
   )
 
@@ -33,14 +34,21 @@ pub fn best_chart(home: Household, settings: Settings, version: Version = :lanes
     else panic("a search only gives a job to one of its candidates")
 }
 
-// Runs the searches from number `first` on. The last group may have spare lanes.
-fn run_group(edit best: Found?, puzzle: Puzzle, board: Board?, settings: Settings, first: Size) {
-  group = board.map(laid_out => lanes.anneal(puzzle, laid_out, settings, first))
-  for lane in 0..min(lane_count, settings.searches - first) {
-    owners =
-      group.map(done => done.chart(puzzle, lane)) else plain.anneal(puzzle, settings, first + lane)
-    keep_better(edit best, Found { cost: puzzle.cost(owners), owners })
+// Runs the plain search with number `first`, or a group from there on. The last may have spare
+// lanes.
+fn run_batch(edit best: Found?, puzzle: Puzzle, board: Board?, settings: Settings, first: Size) {
+  if board is some(laid_out) {
+    group = lanes.anneal(puzzle, laid_out, settings, first)
+    for lane in 0..min(lane_count, settings.searches - first) {
+      keep_better(edit best, Found.of(puzzle, group.chart(puzzle, lane)))
+    }
+  } else {
+    keep_better(edit best, Found.of(puzzle, plain.anneal(puzzle, settings, first)))
   }
+}
+
+fn Found.of(puzzle: Puzzle, take owners: Owners) -> Found {
+  Found { cost: puzzle.cost(owners), owners }
 }
 
 // A tie goes to the earlier search, so the result doesn't depend on how the work was divided.
