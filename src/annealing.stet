@@ -60,7 +60,7 @@ pub const largest_allowance = 16 * hottest
 // Returns the most that a change may add to the cost, by a roll's high half. Each further
 // `temperature` is half as likely, which is the Metropolis rule with a piecewise linear logarithm.
 pub fn allowance(roll: u32, temperature: Temperature) -> Int {
-  tested claim 0 <= result <= largest_allowance
+  claim 0 <= result <= largest_allowance
 
   draw = Int(roll >> 16) + 1
   exponent = draw.bit_width() - 1

@@ -18,7 +18,8 @@ pub fn Dice.of(rolls: [u32; lane_count]) -> Dice {
   dice
 }
 
-// This goes item by item. If a loop's dice are then copied whole, it stores them in every pass.
+// This copies item by item. If the dice were copied whole after a loop, the compiler would store
+// them in each of its passes.
 pub inline fn Dice.save(self, edit saved: Dice) {
   for side in 0..2 {
     for k in 0..half_count {

@@ -68,7 +68,7 @@ const shortest_stretch = 256
 // Takes up to `most` steps, with narrow tilts if they're sure to fit, and returns how many it took.
 fn Group.advance(edit self, board: Board, most: Int, heat: Heat) -> Int {
   require most > 0
-  tested claim 0 < result <= most
+  claim 0 < result <= most
 
   narrow_steps = @tilts.narrow_steps(board)
   step_count = min(most, max(narrow_steps, shortest_stretch))

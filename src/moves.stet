@@ -16,8 +16,6 @@ import ./vectors { pack }
 
 pub const tilt_count = max_siblings - 1
 
-pub type Tilts = [Int; tilt_count]
-
 // This has an entry for each move, at its `move_number`. A lane looks one up with one shuffle.
 pub type Table = [i32; table_size]
 
@@ -102,7 +100,7 @@ fn list_numbers() -> ByKey {
   numbers
 }
 
-pub fn tilts_of(balances: BySibling) -> Tilts {
+pub fn tilts_of(balances: BySibling) -> [Int; tilt_count] {
   half = balances.sum().floor_div(2)
   var tilts = [0; tilt_count]
   for pair in 0..tilt_count { tilts[pair] = balances[0] + balances[pair + 1] - half }

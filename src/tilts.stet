@@ -10,7 +10,7 @@ pub data Wide { by_pair: [[Words; tilt_count]; 4] }
 pub type Narrow { first_two: [Words; 4], third: [Words; 4] }
 
 pub trait Tilts {
-  // This goes item by item, as `Dice.save` does, and for the same reason.
+  // This copies item by item, as `Dice.save` does, and for the same reason.
   save(self, edit saved: Wide)
 
   // Makes the moves, in a quarter of the lanes, that add no more than their allowances to half the
@@ -35,7 +35,7 @@ pub inline fn Effects.of(options: Moves, move_numbers: Bytes, quarter: Quarter) 
 inline fn look_up(table: Table, numbers: Words, quarter: Quarter) -> Words {
   var found = [i32(0); word_count]
   for k in 0..word_count {
-    // A signed shift would leave the remainder to be taken, and the shuffle otherwise does that.
+    // Written this way, the remainder is left to the shuffle, and takes no instruction of its own.
     found[k] = table[Int((u32.wrap(numbers[k]) >> (8 * quarter)) % table_size)]
   }
 

@@ -19,5 +19,15 @@ for seed in 0 1 2 18446744073709551615; do
   diff lanes plain
 done
 
+# These credits need 32-bit tilts only at first, and throughout.
+for credit in 38500 500000; do
+  sed "s/^credit Ann .*/credit Ann $credit/" "$example/household.txt" > house
+  for flag in "" --plain; do
+    "$PROGRAM" house "$example/ann.txt" "$example/ben.txt" "$example/cleo.txt" "$example/dev.txt" \
+      --searches 70 --tries 4 $flag > "owed$flag"
+  done
+  diff owed owed--plain
+done
+
 # Only Ann may clean the oven, and she's away.
 grep -qx 'Sat 13  oven  nobody at home is old enough' first
