@@ -45,9 +45,19 @@ Credits are in points, and an average job is 100. A sibling with a positive cred
 ## How it searches
 A chart's cost is the sum of the squares of the credits that it leaves, plus the points of all the work, plus a penalty for each turn at a chore past the second in a row (src/puzzle.stet). Each search starts from a random chart, and tries random reassignments, accepting fewer bad ones as it cools through 48 temperatures. The cheapest of the final charts is printed. It's a good chart, but not always the best that exists.
 
-src/plain.stet is one search in plain code. src/lanes.stet runs sixteen at once, one in each SIMD lane, all trying the same slot in each step. Groups of sixteen run on all cores. If a household's sums wouldn't fit in 32-bit lanes, as with a credit of many millions, the plain version runs instead.
+src/plain.stet is one search in plain code. src/lanes.stet runs 64 at once, one in each SIMD lane, all trying the same slot in each step. Groups of 64 run on all cores, so the default number of searches uses up to four.
 
-On four cores with AVX-512, the example's 142 jobs take about 0.3 seconds, or 7 with `--plain`. 6,000 jobs take about 17 seconds and 17 MB.
+- src/moves.stet works out what each possible reassignment does, once for all searches. It follows the four balances with three numbers, the *tilts*.
+- src/tilts.stet keeps those in 16 bits while they're sure to fit, and otherwise in 32. If a household's sums wouldn't fit in 32 bits, as with a credit of many millions, the plain version runs instead.
+- src/dice.stet has the lanes' random numbers, and src/vectors.stet says which lane is where in a vector.
+
+On four cores with AVX-512, the example's 142 jobs take about 0.05 seconds, or 9 with `--plain`. bench/households.py writes the households below. With only AVX2, they take about four times as long.
+
+| Jobs | Default | `--searches 4096` | Memory |
+|-|-|-|-|
+| 150 | 0.06 s | 0.85 s | 2.1 MB |
+| 600 | 0.25 s | 3.6 s | 2.6 MB |
+| 6,000 | 2.3 s | | 6 MB |
 
 ## What's proved, checked and tested
 **Checked on every run, by a check that's proved right.** A chart is printed only if every job has exactly one owner who is home and old enough, or is flagged and nobody can do it. That the searches always pass this check is tested.
@@ -58,7 +68,7 @@ On four cores with AVX-512, the example's 142 jobs take about 0.3 seconds, or 7 
 - A load is the sum of one person's scores for the jobs on a list, and a wish to trade is found exactly when the other list's load is lower.
 
 **Only tested.**
-- The SIMD version gives the plain version's chart, and a seed always gives the same chart.
+- The SIMD version gives the plain version's chart, which includes that its numbers fit their lanes, and a seed always gives the same chart.
 - Nobody owes for a day away, and a day's jobs are split as evenly as ages allow.
 - The charts are even and avoid long runs. For a few jobs, they're compared with every possible chart.
 - Reading the files, and printing the result. test/households.py checks a year of printed charts against the rules.
