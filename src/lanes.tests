@@ -1,3 +1,4 @@
+import ./household { Household }
 import ./samples
 
 fn anneal_in_lanes(puzzle: Puzzle, settings: Settings, first: Size) -> List<Owners> {
@@ -27,17 +28,42 @@ fn puzzle_with_credit(credit: Int) -> Puzzle {
 
 test "the charts agree at the largest credit that fits in a lane" {
   sign = each(1, -1)  // The twins' scores differ, so each direction has its own limit.
-  var largest = 0
-  for bit in reverse 0..29 {
-    if Board.of(puzzle_with_credit(sign * (largest + (1 << bit)))) is not none {
-      largest += 1 << bit
-    }
-  }
-
+  largest = samples.largest(29, credit => Board.of(puzzle_with_credit(sign * credit)) is not none)
   expect 1_000_000 < largest < 2_000_000
   puzzle = puzzle_with_credit(sign * largest)
   settings = Settings { seed: 1, searches: 1, tries: 1 }
   expect anneal_in_lanes(puzzle, settings, 0) == anneal_plainly(puzzle, settings, 0)
+}
+
+fn expect_same_charts(puzzle: Puzzle) {
+  settings = Settings { seed: 1, searches: 1, tries: 1 }
+  expect anneal_in_lanes(puzzle, settings, 0) == anneal_plainly(puzzle, settings, 0)
+}
+
+fn fits(home: Household) -> Bool { Board.of(Puzzle.of(home)) is not none }
+
+test "the charts agree at the most lopsided score whose costs fit" {
+  score = samples.largest(14, tried => fits(samples.with_steep_costs(tried)))
+  expect 500 < score < 2000
+  expect_same_charts(Puzzle.of(samples.with_steep_costs(score)))
+}
+
+test "the charts agree at the most lopsided score whose swings fit" {
+  score = samples.largest(14, tried => fits(samples.with_wide_swings(tried)))
+  expect 5000 < score < 10_000
+  expect_same_charts(Puzzle.of(samples.with_wide_swings(score)))
+}
+
+fn starts_narrow(home: Household) -> Bool {
+  puzzle = Puzzle.of(home)
+  board = Board.of(puzzle) else return false
+  Group.new(puzzle, board, 1, 0).tilts.narrow_steps(board) >= shortest_stretch
+}
+
+test "the charts agree on each side of the most lopsided score that starts with narrow tilts" {
+  score = samples.largest(10, tried => starts_narrow(samples.with_steep_costs(tried)))
+  expect 100 < score < 1000
+  expect_same_charts(Puzzle.of(samples.with_steep_costs(score + each(0, 1))))
 }
 
 // 4 stands for nobody.

@@ -44,3 +44,17 @@ test "jobs that have the same terms share their moves" {
   board = Board.of(Puzzle.of(home)) else panic("a sample fits")
   expect board.open_slots.size == 32 and board.moves.size == 2
 }
+
+test "a swing that's too wide for 16 bits is refused, even though every cost would fit" {
+  score = samples.largest(14, tried => {
+    Board.of(Puzzle.of(samples.with_wide_swings(tried))) is not none
+  })
+
+  board = Board.of(Puzzle.of(samples.with_wide_swings(score))) else panic("it's the last that fits")
+
+  // The widest is what Cleo and Dev pay together, so it's even.
+  expect board.moves[0].first_two_swings.map(both => Int(i16.wrap(both))).max() == 32_766
+
+  too_wide = Puzzle.of(samples.with_wide_swings(score + 1))
+  expect fits_in_lanes(too_wide) and Board.of(too_wide) is none
+}

@@ -45,3 +45,44 @@ pub fn any_household(seed: u64) -> Household {
 
   Household { month: YearMonth { year: 2027, month: 2 }, siblings, chores }
 }
+
+// Ann scores the drain `score`, and all else 1. Hundreds of chores that only she can do make that
+// worth up to 58,000 points, without giving a search many jobs to try.
+fn lopsided(score: Int, credits: Str, first_day_count: Int) -> Household {
+  later_days = List.filled_by(27, day => "{day + 2}").join(" ")
+  names = List.filled_by(20 + first_day_count, index => "chore{index}")
+  var text = "sibling Ann born 2010-01-01;sibling Ben born 2021-01-01;sibling Cleo born 2015-01-01;"
+    + "sibling Dev born 2015-01-01;{credits};chore drain 1"
+  var scores = ""
+  for index, name in names {
+    text.add(
+      if index < 20 { ";chore {name} {later_days} age 14" } else { ";chore {name} 1 age 10" }
+    )
+    scores.add(";score {name} 1")
+  }
+
+  parse(text, [
+    "sheet Ann;score drain {score}{scores}",
+    "sheet Ben;score drain 0{scores}",
+    "sheet Cleo;score drain 1{scores}",
+    "sheet Dev;score drain 1{scores}",
+  ])
+}
+
+// As the score grows, this one's costs outgrow 32 bits while its swings still fit in 16.
+pub fn with_steep_costs(score: Int) -> Household { lopsided(score, "", 3) }
+
+// This one's swings are the first to overflow, since its credits keep the balances near 0.
+pub fn with_wide_swings(score: Int) -> Household {
+  lopsided(score, "credit Ann -16600;credit Ben 1000;credit Cleo 7800;credit Dev 7800", 24)
+}
+
+// Bisects for the largest number below `1 << bits` that passes.
+pub fn largest(bits: Int, passes: fn(Int) -> Bool) -> Int {
+  var found = 0
+  for bit in reverse 0..bits {
+    if passes(found + (1 << bit)) { found += 1 << bit }
+  }
+
+  found
+}

@@ -77,3 +77,9 @@ test "a credit that's too large for the lanes is left to the plain version" {
   expect Board.of(Puzzle.of(home)) is none
   expect owners_of(best_chart(home, quick)) == [1, 1, 1, 1]
 }
+
+test "so is a score that's too lopsided for them" {
+  home = each(samples.with_steep_costs(1_000_000), samples.with_wide_swings(10_000))
+  expect Board.of(Puzzle.of(home)) is none
+  expect owners_of(best_chart(home, quick)) == owners_of(best_chart(home, quick, :plain))
+}

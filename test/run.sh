@@ -29,5 +29,26 @@ for credit in 38500 500000; do
   diff owed owed--plain
 done
 
+# Ann's score for the drain makes one job's swings wide. The first has to be checked against 16 bits
+# every few hundred steps, the second starts in 32, and the third is too lopsided for the lanes.
+for household in "290 0" "100 35000" "1000000 0"; do
+  set -- $household
+  {
+    echo "month 2027-02"
+    printf 'sibling %s born 2010-01-01\n' Ann Ben Cleo Dev
+    printf 'credit Ann %s\nchore drain 1\n' "$2"
+    printf 'chore c%s daily\n' $(seq 18)
+  } > house
+  for name in Ann Ben Cleo Dev; do
+    if [ $name = Ann ]; then score=$1; else score=1; fi
+    printf 'sheet %s\nscore drain %s\n' $name "$score" > $name
+    printf 'score c%s 1\n' $(seq 18) >> $name
+  done
+  for flag in "" --plain; do
+    "$PROGRAM" house Ann Ben Cleo Dev --searches 70 --tries 2 $flag > "lopsided$flag"
+  done
+  diff lopsided lopsided--plain
+done
+
 # Only Ann may clean the oven, and she's away.
 grep -qx 'Sat 13  oven  nobody at home is old enough' first
