@@ -1,10 +1,11 @@
 // A finished chart. Whatever a search proposes has to pass through here before it can be printed.
-import ./household { Household, Job, Who, is_home, is_old_enough }
+import ./household { Household, Job, Who, is_home, is_old_enough, jobs_of }
 
 // A job with no owner is flagged, because nobody can do it.
 pub data Entry { job: Job, owner: Who? }
 
 pub type Chart { pub readonly home: Household, pub readonly entries: List<Entry> }
+  claim @entries.map(entry => entry.job) == jobs_of(@home.chores)
   claim every entry in @entries { is_allowed(@home, entry) }
 
 spec fn is_allowed(home: Household, entry: Entry) -> Bool {

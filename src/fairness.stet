@@ -5,7 +5,9 @@
 // whom pays for the share of that day's work that was theirs.
 import time { Date }
 import ./chart { Chart }
-import ./household { Household, Job, Score, Sibling, Who, max_siblings }
+import ./household {
+  Household, Job, Score, Sibling, Who, is_able, is_candidate, is_home, jobs_of, max_siblings,
+}
 
 pub const average_job = 100
 
@@ -18,32 +20,36 @@ const most_turns = 31  // A chore comes up at most once a day.
 pub type BySibling = [Int; max_siblings]
 
 // What's at stake in one job.
-pub data Terms {
-  candidates: List<Who>,  // These are the siblings who can do it.
-  points: BySibling,
-  transfers: [BySibling; max_siblings],  // If `doer` does it, `who` gains `transfers[doer][who]`.
+pub type Terms {
+  pub readonly candidates: List<Who>,  // These are the siblings who can do it.
+  pub readonly points: BySibling,
+  // If `doer` does it, `who` gains `transfers[doer][who]`.
+  pub readonly transfers: [BySibling; max_siblings],
 }
+  claim @candidates.size <= max_siblings
+  claim every doer in 0..max_siblings { @points[doer] >= 0 and @transfers[doer].sum() == 0 }
 
 // Returns the terms of each of `home.jobs()`. Many of a chore's turns have the same, and share
 // them.
 pub fn terms(home: Household) -> List<Frozen<Terms>> {
-  claim every job in result { is_balanced(job.transfers) }
+  spec all_jobs = jobs_of(home.chores)
+  claim result.size == all_jobs.size
+  claim every at, job in all_jobs { has_terms(home, job, result[at].value) }
+  claim every at, job in all_jobs { spares_the_absent(home, job, result[at].value) }
 
   jobs = home.jobs()
   scales = home.siblings.map(sibling => Scale.of(sibling, jobs))
   var shares_by_date = Map<Date, BySibling>(), all_terms = List<Frozen<Terms>>()
-  for job in jobs {
-    shares = shares_by_date.get_or_insert_by(job.date, () => shares_on(home, jobs, job.date))
-    var candidates = List<Who>(), points = [0; max_siblings]
-    var transfers = [[0; max_siblings]; max_siblings]
-    for who, sibling in home.siblings {
-      if not sibling.can_do(job) { continue }
-      candidates.push(who)
-      points[who] = scales[who].points(sibling.scores[job.chore])
-      transfers[who] = pay(who, points[who], shares)
+  for at, job in jobs {
+    invariant every date, known in shares_by_date { are_shares(home, date, known) }
+    invariant all_terms.size == at
+    invariant every done in 0..at {
+      has_terms(home, jobs[done], all_terms[done].value)
+        and spares_the_absent(home, jobs[done], all_terms[done].value)
     }
 
-    made = Terms { candidates, points, transfers }
+    shares = shares_by_date.get_or_insert_by(job.date, () => shares_on(home, jobs, job.date))
+    made = Terms.of(home, job, scales, shares)
     earlier = all_terms.last_items(most_turns).last_where(known => known.value == made)
     shared = if earlier is some(known) { copy known } else { Frozen.of(made) }
     all_terms.push(shared)
@@ -52,21 +58,106 @@ pub fn terms(home: Household) -> List<Frozen<Terms>> {
   all_terms
 }
 
-spec fn is_balanced(transfers: [BySibling; max_siblings]) -> Bool {
-  every doer in 0..max_siblings { transfers[doer].sum() == 0 }
+fn Terms.of(home: Household, job: Job, scales: [Scale], shares: BySibling) -> Terms {
+  proved require are_shares(home, job.date, shares), scales.size == home.siblings.size
+  proved require every who, sibling in home.siblings {
+    is_scale(sibling, jobs_of(home.chores), scales[who])
+  }
+
+  claim has_terms(home, job, result)
+  claim spares_the_absent(home, job, result)
+
+  var candidates = List<Who>(), points = [0; max_siblings]
+  var transfers = [[0; max_siblings]; max_siblings]
+  for who, sibling in home.siblings {
+    invariant candidates == range_list(0, who).filter(done => is_candidate(home, job, done))
+    invariant every doer in 0..max_siblings {
+      if doer < who and is_candidate(home, job, doer) {
+        points[doer] == worth(home.siblings[doer], jobs_of(home.chores), job)
+          and points[doer] >= 0
+          and is_pay(doer, points[doer], shares, transfers[doer])
+          and transfers[doer].sum() == 0
+      } else {
+        points[doer] == 0 and transfers[doer] == [0; max_siblings]
+      }
+    }
+
+    if not sibling.can_do(job) { continue }
+    candidates.push(who)
+    points[who] = scales[who].points(sibling.scores[job.chore])
+    transfers[who] = pay(who, points[who], shares)
+  }
+
+  prove every who in 0..max_siblings {
+    is_there(home, job, who) or doable_count(home, job.date, who) == 0
+  }
+
+  Terms { candidates, points, transfers }
+}
+
+// This allows only one set of terms for each job.
+pub spec fn has_terms(home: Household, job: Job, stakes: Terms) -> Bool {
+  opaque
+  jobs = jobs_of(home.chores)
+  stakes.candidates == range_list(0, home.siblings.size).filter(who => is_candidate(home, job, who))
+    and every doer in 0..max_siblings {
+      if is_candidate(home, job, doer) {
+        stakes.points[doer] == worth(home.siblings[doer], jobs, job)
+          and is_pay(doer, stakes.points[doer], day_shares(home, job.date), stakes.transfers[doer])
+      } else {
+        stakes.points[doer] == 0 and stakes.transfers[doer] == [0; max_siblings]
+      }
+    }
+}
+
+// Whoever does the job, it leaves alone the credit of those who are away that day.
+pub spec fn spares_the_absent(home: Household, job: Job, stakes: Terms) -> Bool {
+  every who in 0..max_siblings {
+    is_there(home, job, who) or every doer in 0..max_siblings { stakes.transfers[doer][who] == 0 }
+  }
+}
+
+pub spec fn is_there(home: Household, job: Job, who: Int) -> Bool {
+  0 <= who < home.siblings.size and is_home(home.siblings[who], job.date)
 }
 
 // Returns the credit that each sibling carries into next month. A negative one is a debt.
 pub fn credits(chart: Chart) -> BySibling {
+  spec stakes = terms(chart.home)
   claim result.sum() == chart.home.siblings.sum(sibling => sibling.credit)
+
+  // A sibling's credit changes by the terms of the jobs on their days at home, and by nothing else.
+  claim every who, sibling in chart.home.siblings {
+    result[who] == sibling.credit + gains_at_home(chart, stakes, who, chart.entries.size)
+  }
 
   var balances = opening_credits(chart.home)
   for at, job_terms in terms(chart.home) {
+    invariant balances.sum() == chart.home.siblings.sum(sibling => sibling.credit)
+    invariant every who, sibling in chart.home.siblings {
+      balances[who] == sibling.credit + gains_at_home(chart, stakes, who, at)
+    }
+
     doer = chart.entries[at].owner else continue
     for who in 0..max_siblings { balances[who] += job_terms.transfers[doer][who] }
   }
 
   balances
+}
+
+// Adds up what `who` gains from the chart's first `count` jobs, leaving out their days away.
+pub spec fn gains_at_home(chart: Chart, stakes: [Frozen<Terms>], who: Who, count: Int) -> Int {
+  require count <= chart.entries.size, count <= stakes.size
+
+  if count <= 0 { return 0 }
+  entry = chart.entries[count - 1]
+  gain = if entry.owner is some(doer) and is_there(chart.home, entry.job, who) {
+    stakes[count - 1].transfers[doer][who]
+  } else {
+    0
+  }
+
+  gains_at_home(chart, stakes, who, count - 1) + gain
 }
 
 pub fn opening_credits(home: Household) -> BySibling {
@@ -78,13 +169,42 @@ pub fn opening_credits(home: Household) -> BySibling {
 // The number of jobs that a sibling can do this month, and the total of their scores for those.
 type Scale { job_count: Size, total_score: Int } where total_score >= 0
 
+spec fn score_for(sibling: Sibling, job: Job) -> Int { sibling.scores.get(job.chore) else 0 }
+
+spec fn job_count(sibling: Sibling, jobs: [Job]) -> Int { jobs.count(job => is_able(sibling, job)) }
+
+spec fn total_score(sibling: Sibling, jobs: [Job]) -> Int {
+  jobs.filter(job => is_able(sibling, job)).sum(job => score_for(sibling, job))
+}
+
+spec fn is_scale(sibling: Sibling, jobs: [Job], scale: Scale) -> Bool {
+  scale.job_count == job_count(sibling, jobs) and scale.total_score == total_score(sibling, jobs)
+}
+
+// A job's points are its score, as a percentage of the average score of the jobs that one can do.
+spec fn worth(sibling: Sibling, jobs: [Job], job: Job) -> Int {
+  percentage(score_for(sibling, job), job_count(sibling, jobs), total_score(sibling, jobs))
+}
+
+spec fn percentage(score: Int, count: Int, total: Int) -> Int {
+  if total == 0 { 100 } else { rounded(100 * count * score, total) }
+}
+
+spec fn rounded(amount: Int, divisor: Int) -> Int {
+  if divisor == 0 { 0 } else { (2 * amount + divisor) / (2 * divisor) }
+}
+
 fn Scale.of(sibling: Sibling, jobs: [Job]) -> Scale {
+  claim is_scale(sibling, jobs, result)
+
   doable = jobs.filter(job => sibling.can_do(job))
   Scale { job_count: doable.size, total_score: doable.sum(job => Int(sibling.scores[job.chore])) }
 }
 
 // Someone who scores everything 0 minds every job equally, just like someone who scores it all 5.
 fn Scale.points(self, score: Score) -> Int {
+  claim result == percentage(score, @job_count, @total_score), result >= 0
+
   if @total_score == 0 { return average_job }
   divide_rounding(average_job * @job_count * score, @total_score)
 }
@@ -103,17 +223,51 @@ pub proof fn scale_is_ignored(modest: Scale, loud: Scale, score: Score, shout: S
 
 // Splits a day's jobs among those who are home, as evenly as their ages allow.
 fn shares_on(home: Household, jobs: [Job], date: Date) -> BySibling {
+  proved require jobs == jobs_of(home.chores)
+  claim are_shares(home, date, result)
+
   var doable = [0; max_siblings]
   for who, sibling in home.siblings {
+    invariant every done in 0..max_siblings {
+      doable[done] == if done < who { doable_count(home, date, done) } else { 0 }
+    }
+
     doable[who] = jobs.count(job => job.date == date and sibling.can_do(job))
   }
 
   split(doable)
 }
 
+// No list has more than 2^48 items, but a proof has to be told.
+spec fn doable_count(home: Household, date: Date, who: Int) -> Int {
+  claim 0 <= result <= 1 << 48
+
+  min(jobs_of(home.chores).count(job => job.date == date and is_candidate(home, job, who)), 1 << 48)
+}
+
+spec fn day_shares(home: Household, date: Date) -> BySibling {
+  split([
+    doable_count(home, date, 0),
+    doable_count(home, date, 1),
+    doable_count(home, date, 2),
+    doable_count(home, date, 3),
+  ])
+}
+
+spec fn are_shares(home: Household, date: Date, shares: BySibling) -> Bool {
+  shares == day_shares(home, date) and every who in 0..max_siblings {
+    if doable_count(home, date, who) == 0 { shares[who] == 0 }
+  }
+}
+
 // Takes the number of jobs that each sibling can do. An older one can do all that a younger one
 // can, so the youngest few are limited, together, by what the oldest of them can do.
 fn split(doable: BySibling) -> BySibling {
+  require doable.all(count => count >= 0)
+  claim every who in 0..max_siblings {
+    if doable[who] == 0 { result[who] == 0 }
+  }
+
   youngest_first = [0, 1, 2, 3].sorted_by(who => doable[who])
   var shares = [0; max_siblings], given = 0
   for rank, who in youngest_first {
@@ -134,6 +288,7 @@ fn pay(doer: Who, points: Int, shares: BySibling) -> BySibling {
   require points >= 0, shares.all(share => share >= 0), shares[doer] > 0
   claim result.sum() == 0
   claim result[doer] >= 0
+  claim is_pay(doer, points, shares, result)
   claim every who in 0..max_siblings {
     if shares[who] == 0 { result[who] == 0 }
   }
@@ -147,6 +302,13 @@ fn pay(doer: Who, points: Int, shares: BySibling) -> BySibling {
   }
 
   gains
+}
+
+// Each of the others pays for their share of the job, and the doer gets all of that.
+spec fn is_pay(doer: Int, points: Int, shares: BySibling, gains: BySibling) -> Bool {
+  gains.sum() == 0 and every who in 0..max_siblings {
+    who == doer or gains[who] == -rounded(points * shares[who], shares.sum())
+  }
 }
 
 fn divide_rounding(amount: Int, divisor: Int) -> Int { (2 * amount + divisor) / (2 * divisor) }

@@ -45,7 +45,7 @@ pub fn Sibling.is_away_on(self, date: Date) -> Bool {
 }
 
 pub fn Sibling.can_do(self, job: Job) -> Bool {
-  claim result == (is_home(self, job.date) and is_old_enough(self, job))
+  claim result == is_able(self, job)
 
   not @is_away_on(job.date) and @age_on(job.date) >= job.min_age
 }
@@ -57,19 +57,41 @@ pub fn Household.jobs(self) -> List<Job> {
   }
 
   claim result.size == @chores.sum(details => details.dates.size)
+  claim result == jobs_of(@chores)
 
   var jobs = List<Job>()
   for chore, details in @chores {
-    for date in details.dates { jobs.push(Job { chore, date, min_age: details.min_age }) }
+    invariant jobs == jobs_of(@chores[..chore])
+
+    for turn, date in details.dates {
+      invariant jobs == jobs_of(@chores[..chore]) + turns_of(details, chore)[..turn]
+
+      jobs.push(Job { chore, date, min_age: details.min_age })
+    }
   }
 
   jobs
+}
+
+pub spec fn jobs_of(chores: [Chore]) -> [Job] {
+  claim every job in result { job.chore < chores.size }
+  claim every later in 0..result.size {
+    every earlier in 0..later { result[earlier].chore <= result[later].chore }
+  }
+
+  last = chores.last() else return []
+  jobs_of(chores[..chores.size - 1]) + turns_of(last, chores.size - 1)
+}
+
+spec fn turns_of(details: Chore, chore: Size) -> [Job] {
+  details.dates.map(date => Job { chore, date, min_age: details.min_age })
 }
 
 // The claims compare dates as numbers such as 20270214, so that they share nothing with the code.
 spec fn as_number(date: Date) -> Int { date.year * 10_000 + date.month * 100 + date.day }
 
 pub spec fn is_home(sibling: Sibling, date: Date) -> Bool {
+  opaque
   every absence in sibling.away {
     as_number(date) < as_number(absence.first) or as_number(absence.last) < as_number(date)
   }
@@ -77,4 +99,16 @@ pub spec fn is_home(sibling: Sibling, date: Date) -> Bool {
 
 pub spec fn is_old_enough(sibling: Sibling, job: Job) -> Bool {
   as_number(sibling.born) + job.min_age * 10_000 <= as_number(job.date)
+}
+
+pub spec fn is_able(sibling: Sibling, job: Job) -> Bool {
+  opaque
+
+  claim if result { is_home(sibling, job.date) }
+
+  is_home(sibling, job.date) and is_old_enough(sibling, job)
+}
+
+pub spec fn is_candidate(home: Household, job: Job, who: Int) -> Bool {
+  0 <= who < home.siblings.size and is_able(home.siblings[who], job)
 }
