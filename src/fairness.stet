@@ -3,6 +3,8 @@
 // Scores are private, so they can't be compared as they are. They're scaled into points, of which
 // each sibling's average job has 100. Whoever does a job is then paid for it by the others, each of
 // whom pays for the share of that day's work that was theirs.
+part proofs/fairness
+
 import time { Date }
 import ./chart { Chart }
 import ./household {
@@ -221,6 +223,34 @@ pub proof fn scale_is_ignored(modest: Scale, loud: Scale, score: Score, shout: S
   }
 }
 
+// The two households are the same, except that each sibling's scores have been multiplied by a
+// factor of their own.
+pub spec fn is_louder(modest: Household, loud: Household, factors: [Int]) -> Bool {
+  loud.chores == modest.chores
+    and loud.siblings.size == modest.siblings.size == factors.size
+    and every who, factor in factors {
+      is_multiplied(modest.siblings[who], loud.siblings[who], factor)
+    }
+}
+
+spec fn is_multiplied(modest: Sibling, loud: Sibling, factor: Int) -> Bool {
+  factor > 0
+    and (loud.born, loud.away, loud.credit) == (modest.born, modest.away, modest.credit)
+    and loud.scores.size == modest.scores.size
+    and every chore, score in modest.scores { loud.scores[chore] == factor * score }
+}
+
+// The searches and the credits see the scores only through the terms.
+pub proof fn loudness_changes_no_terms(modest: Household, loud: Household, factors: [Int]) {
+  require is_louder(modest, loud, factors), terms(modest) returns _, terms(loud) returns _
+  claim terms(loud) == terms(modest)
+
+  (first, second) = (terms(modest), terms(loud))
+  prove every at, job in jobs_of(modest.chores) { first[at].value == second[at].value } by {
+    terms_agree(modest, loud, factors, job, first[at].value, second[at].value)
+  }
+}
+
 // Splits a day's jobs among those who are home, as evenly as their ages allow.
 fn shares_on(home: Household, jobs: [Job], date: Date) -> BySibling {
   proved require jobs == jobs_of(home.chores)
@@ -263,14 +293,20 @@ spec fn are_shares(home: Household, date: Date, shares: BySibling) -> Bool {
 // Takes the number of jobs that each sibling can do. An older one can do all that a younger one
 // can, so the youngest few are limited, together, by what the oldest of them can do.
 fn split(doable: BySibling) -> BySibling {
-  require doable.all(count => count >= 0)
+  require doable.all(count => 0 <= count <= 1 << 48)
+  claim never panics
   claim every who in 0..max_siblings {
     if doable[who] == 0 { result[who] == 0 }
   }
 
-  youngest_first = [0, 1, 2, 3].sorted_by(who => doable[who])
+  everyone: [Who; max_siblings] = [0, 1, 2, 3]
+  youngest_first = everyone.sorted_by(who => doable[who])
   var shares = [0; max_siblings], given = 0
   for rank, who in youngest_first {
+    invariant every later in rank..max_siblings {
+      0 <= given <= doable[youngest_first[later]] * parts_per_job
+    }
+
     var share = Int.max_value()
     for others, oldest in youngest_first[rank..] {
       share = min(share, (doable[oldest] * parts_per_job - given) / (others + 1))
