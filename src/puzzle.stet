@@ -1,4 +1,6 @@
 // The month as the searches see it, and the cost that they try to lower.
+part proofs/puzzle
+
 import ./fairness { BySibling, Terms }
 import ./household { Household, Who, max_siblings }
 
@@ -37,8 +39,12 @@ pub fn Puzzle.of(home: Household) -> Puzzle {
 
 // Returns the slots that more than one sibling can take.
 pub fn Puzzle.open_slots(self) -> List<Size> {
+  claim result == open_of(self)
+
   var open = List<Size>()
   for at, slot in @slots {
+    invariant open == open_before(self, at)
+
     if slot.terms.candidates.size > 1 { open.push(at) }
   }
 
@@ -46,8 +52,14 @@ pub fn Puzzle.open_slots(self) -> List<Size> {
 }
 
 pub fn Puzzle.balances(self, owners: [Owner?]) -> BySibling {
+  claim are_balances(self, owners, result)
+
   var balances = @opening_credits
   for at, slot in @slots {
+    invariant every who in 0..max_siblings {
+      balances[who] == balance_before(self, owners, who, at)
+    }
+
     owner = owners[at] else continue
     for who in 0..max_siblings { balances[who] += slot.terms.transfers[owner][who] }
   }
@@ -57,6 +69,8 @@ pub fn Puzzle.balances(self, owners: [Owner?]) -> BySibling {
 
 // Returns whether `at` is the third or later of one sibling's turns in a row at a chore.
 pub fn Puzzle.is_in_long_run(self, owners: [Owner?], at: Int) -> Bool {
+  claim Int(result) == long_runs_at(self, owners, at)
+
   2 <= at < @slots.size
     and @slots[at - 2].chore == @slots[at].chore
     and owners[at] is not none
@@ -65,11 +79,132 @@ pub fn Puzzle.is_in_long_run(self, owners: [Owner?], at: Int) -> Bool {
 }
 
 pub fn Puzzle.cost(self, owners: [Owner?]) -> Int {
+  claim result == cost_of(self, owners)
+
   var cost = @balances(owners).sum(balance => balance * balance)
   for at, slot in @slots {
+    invariant cost == unevenness(self, owners) + work_before(self, owners, at)
+
     if owners[at] is some(owner) { cost += point_cost * slot.terms.points[owner] }
     if @is_in_long_run(owners, at) { cost += long_run_cost }
   }
 
   cost
+}
+
+// The rest of this file says the same in exact arithmetic, for the claims about the searches.
+
+pub spec fn open_of(puzzle: Puzzle) -> [Int] { open_before(puzzle, puzzle.slots.size) }
+
+spec fn open_before(puzzle: Puzzle, end: Int) -> [Int] {
+  require end <= puzzle.slots.size
+  claim result.size <= max(end, 0)
+  claim every at in result { is_open(puzzle, at) }
+
+  if end <= 0 { return [] }
+  earlier = open_before(puzzle, end - 1)
+  if is_open(puzzle, end - 1) { earlier + [end - 1] } else { earlier }
+}
+
+pub spec fn is_open(puzzle: Puzzle, at: Int) -> Bool {
+  0 <= at < puzzle.slots.size and puzzle.slots[at].terms.candidates.size > 1
+}
+
+pub spec fn owner_at(owners: [Owner?], at: Int) -> Owner? {
+  if 0 <= at < owners.size { owners[at] } else { none }
+}
+
+// Every job is with one of its candidates, if it has any.
+pub spec fn is_valid(puzzle: Puzzle, owners: [Owner?]) -> Bool {
+  owners.size == puzzle.slots.size
+    and every at, slot in puzzle.slots { may_own(slot.terms.candidates, owners[at]) }
+}
+
+pub spec fn may_own(candidates: [Who], owner: Owner?) -> Bool {
+  if owner is some(who) { candidates.has(Who(who)) } else { candidates.is_empty() }
+}
+
+pub spec fn balance_of(puzzle: Puzzle, owners: [Owner?], who: Who) -> Int {
+  balance_before(puzzle, owners, who, puzzle.slots.size)
+}
+
+pub spec fn balance_before(puzzle: Puzzle, owners: [Owner?], who: Who, end: Int) -> Int {
+  require end <= puzzle.slots.size
+
+  if end <= 0 { return puzzle.opening_credits[who] }
+  earlier = balance_before(puzzle, owners, who, end - 1)
+  owner = owner_at(owners, end - 1) else return earlier
+  earlier + puzzle.slots[end - 1].terms.transfers[owner][who]
+}
+
+pub spec fn are_balances(puzzle: Puzzle, owners: [Owner?], balances: BySibling) -> Bool {
+  every who in 0..max_siblings { balances[who] == balance_of(puzzle, owners, who) }
+}
+
+pub spec fn square(number: Int) -> Int { number * number }
+
+pub spec fn unevenness(puzzle: Puzzle, owners: [Owner?]) -> Int {
+  square(balance_of(puzzle, owners, 0))
+    + square(balance_of(puzzle, owners, 1))
+    + square(balance_of(puzzle, owners, 2))
+    + square(balance_of(puzzle, owners, 3))
+}
+
+pub spec fn long_runs_at(puzzle: Puzzle, owners: [Owner?], at: Int) -> Int {
+  if not 2 <= at < puzzle.slots.size { return 0 }
+  owner = owner_at(owners, at) else return 0
+  Int(
+    puzzle.slots[at - 2].chore == puzzle.slots[at].chore
+      and owner_at(owners, at - 1) == owner
+      and owner_at(owners, at - 2) == owner
+  )
+}
+
+// Counts the turns in long runs that the slot at `at` can have a part in.
+pub spec fn long_runs_near(puzzle: Puzzle, owners: [Owner?], at: Int) -> Int {
+  long_runs_at(puzzle, owners, at)
+    + long_runs_at(puzzle, owners, at + 1)
+    + long_runs_at(puzzle, owners, at + 2)
+}
+
+// This is the cost of the work and the long runs.
+spec fn work_before(puzzle: Puzzle, owners: [Owner?], end: Int) -> Int {
+  require end <= puzzle.slots.size
+
+  if end <= 0 { return 0 }
+  earlier = work_before(puzzle, owners, end - 1)
+  owner = owner_at(owners, end - 1) else return earlier
+  earlier
+    + point_cost * puzzle.slots[end - 1].terms.points[owner]
+    + long_run_cost * long_runs_at(puzzle, owners, end - 1)
+}
+
+pub spec fn cost_of(puzzle: Puzzle, owners: [Owner?]) -> Int {
+  opaque
+  unevenness(puzzle, owners) + work_before(puzzle, owners, puzzle.slots.size)
+}
+
+// What giving one job to `taker` does to the balances and to the whole chart's cost.
+pub proof fn effect_of_move(puzzle: Puzzle, owners: [Owner?], at: Int, owner: Owner, taker: Owner) {
+  spec moved = owners.with_item_at(at, taker)
+  spec terms = puzzle.slots[at].terms
+
+  require 0 <= at < owners.size == puzzle.slots.size, owners[at] == owner
+
+  claim every who in 0..max_siblings {
+    balance_of(puzzle, moved, who) - balance_of(puzzle, owners, who)
+      == terms.transfers[taker][who] - terms.transfers[owner][who]
+  } by {
+    balance_moves(puzzle, owners, at, owner, taker, who, owners.size)
+  }
+
+  claim cost_of(puzzle, moved) - cost_of(puzzle, owners)
+    == unevenness(puzzle, moved)
+      - unevenness(puzzle, owners)
+      + point_cost * (terms.points[taker] - terms.points[owner])
+      + long_run_cost * (long_runs_near(puzzle, moved, at) - long_runs_near(puzzle, owners, at))
+
+  unfold cost_of(puzzle, moved)
+  unfold cost_of(puzzle, owners)
+  work_moves(puzzle, owners, at, owner, taker, owners.size)
 }
