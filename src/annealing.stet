@@ -32,7 +32,26 @@ pub type Tour { rng: random.Rng }
 pub fn Tour.new(seed: u64) -> Tour { Tour { rng: random.stream(seed, 0) } }
 
 pub inline fn Tour.next(edit self, open_count: Size) -> Int {
+  claim result == (old self).pick(open_count), identical(self, (old self).moved_on())
+
   Int(@rng.next().mul_high(u64(open_count)))
+}
+
+pub spec fn Tour.pick(self, open_count: Int) -> Int {
+  opaque
+
+  claim if open_count > 0 { 0 <= result < open_count }
+
+  var rng = @rng
+  bits = rng.next()
+  Int(bits) * open_count / (1 << 64)
+}
+
+pub spec fn Tour.moved_on(self) -> Tour {
+  opaque
+  var rng = @rng
+  _ = rng.next()
+  Tour { rng }
 }
 
 // Each search has its own dice, a xorshift generator, which would be stuck if it started at 0.
@@ -51,8 +70,15 @@ pub inline fn next_roll(roll: u32) -> u32 {
 pub inline fn choose(roll: u32, count: u32) -> u32 {
   require 1 <= count <= 4
   claim result < count
+  claim result == chosen(roll, count)
 
   ((roll & 0xffff) * count) >> 16
+}
+
+pub spec fn chosen(roll: u32, count: Int) -> Int {
+  claim if count > 0 { 0 <= result < count }
+
+  Int(roll) % 65_536 * count / 65_536
 }
 
 pub const largest_allowance = 16 * hottest

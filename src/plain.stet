@@ -1,34 +1,60 @@
 // One search, written plainly. It defines what each lane of the vector version has to do.
-import ./annealing { Settings, Tour, allowance, choose, first_roll, next_roll, temperatures }
+import ./annealing {
+  Settings, Temperature, Tour, allowance, choose, chosen, first_roll, next_roll, temperatures,
+}
 import ./fairness { BySibling }
 import ./household { Who, max_siblings }
-import ./puzzle { Owner, Owners, Puzzle, long_run_cost, point_cost }
+import ./model { State, cooled, first_owners, outcome, rolled, steps, taker_of, tried }
+import ./puzzle {
+  Owner, Owners, Puzzle, are_balances, cost_of, effect_of_move, is_open, long_run_cost,
+  long_runs_near, point_cost, unevenness,
+}
 
 // Returns the chart that the search with this number ends with.
 pub fn anneal(puzzle: Puzzle, settings: Settings, number: Size) -> Owners {
+  claim result == outcome(puzzle, settings, number)
+
   var search = Search.new(puzzle, first_roll(settings.seed, number)), tour = Tour(settings.seed)
   open_slots = puzzle.open_slots()
-  for temperature in temperatures {
-    for _ in 0..settings.tries * open_slots.size {
-      at = open_slots[tour.next(open_slots.size)]
-      search.roll = next_roll(search.roll)
-      owner = search.owners[at] else panic("an open slot always has an owner")
-      taker = choose_taker(puzzle.slots[at].terms.candidates, owner, search.roll)
-      if search.reassign(puzzle, at, taker) > allowance(search.roll, temperature) {
-        _ = search.reassign(puzzle, at, owner)
-      }
+  step_count = settings.tries * open_slots.size
+  spec first = search.state(tour)
+  for stage, temperature in temperatures {
+    invariant search.is_sound(puzzle)
+    invariant identical(search.state(tour), cooled(puzzle, first, step_count, stage))
+
+    spec warmer = search.state(tour)
+    for done in 0..step_count {
+      invariant search.is_sound(puzzle)
+      invariant identical(search.state(tour), steps(puzzle, warmer, temperature, done))
+
+      proof unfold model.step(puzzle, search.state(tour), temperature)
+      search.try_change(puzzle, open_slots[tour.next(open_slots.size)], temperature)
     }
   }
 
+  proof unfold outcome(puzzle, settings, number)
   search.owners
 }
 
 pub data Search { owners: Owners, balances: BySibling, roll: u32 }
 
+spec fn Search.state(self, tour: Tour) -> State { State { owners: @owners, roll: @roll, tour } }
+
+pub spec fn Search.is_sound(self, puzzle: Puzzle) -> Bool {
+  @owners.size == puzzle.slots.size and are_balances(puzzle, @owners, @balances)
+}
+
 // Starts from a random chart.
 pub fn Search.new(puzzle: Puzzle, first: u32) -> Search {
+  claim result.owners == first_owners(puzzle, first, puzzle.slots.size)
+  claim result.roll == rolled(first, puzzle.slots.size), result.is_sound(puzzle)
+
   var owners: Owners = List.filled(puzzle.slots.size, none), roll = first
   for at, slot in puzzle.slots {
+    invariant roll == rolled(first, at), owners.size == puzzle.slots.size
+    invariant owners[..at] == first_owners(puzzle, first, at)
+    invariant every later in at..owners.size { owners[later] is none }
+
     roll = next_roll(roll)
     candidates = slot.terms.candidates
     if candidates.is_empty() { continue }
@@ -38,9 +64,23 @@ pub fn Search.new(puzzle: Puzzle, first: u32) -> Search {
   Search { balances: puzzle.balances(owners), owners, roll }
 }
 
+fn Search.try_change(edit self, puzzle: Puzzle, at: Size, temperature: Temperature) {
+  proved require @is_sound(puzzle), is_open(puzzle, at)
+  claim @is_sound(puzzle), @roll == next_roll(old @roll)
+  claim @owners == tried(puzzle, old @owners, at, @roll, temperature)
+
+  @roll = next_roll(@roll)
+  owner = @owners[at] else panic("an open slot always has an owner")
+  taker = choose_taker(puzzle.slots[at].terms.candidates, owner, @roll)
+  if @reassign(puzzle, at, taker) > allowance(@roll, temperature) {
+    _ = @reassign(puzzle, at, owner)
+  }
+}
+
 // Chooses evenly among the candidates other than the owner.
 fn choose_taker(candidates: [Who], owner: Who, roll: u32) -> Who {
   claim candidates.has(result)
+  claim result == taker_of(candidates, owner, chosen(roll, candidates.size - 1))
 
   taker_at(candidates, owner, choose(roll, u32(candidates.size - 1)))
 }
@@ -48,14 +88,21 @@ fn choose_taker(candidates: [Who], owner: Who, roll: u32) -> Who {
 // The last candidate is never chosen, and stands in for the owner.
 pub fn taker_at(candidates: [Who], owner: Who, choice: Int) -> Who {
   claim candidates.has(result)
+  claim result == taker_of(candidates, owner, choice)
 
-  chosen = candidates[choice]
-  if chosen == owner { candidates[candidates.size - 1] } else { chosen }
+  picked = candidates[choice]
+  if picked == owner { candidates[candidates.size - 1] } else { picked }
 }
 
 // Gives a slot to `taker`, and returns how much that added to the cost.
 fn Search.reassign(edit self, puzzle: Puzzle, at: Size, taker: Who) -> Int {
+  proved require @is_sound(puzzle), at < puzzle.slots.size
+  claim @is_sound(puzzle), @roll == old @roll
+  claim @owners == (old @owners).with_item_at(at, Owner(taker))
+  claim result == cost_of(puzzle, @owners) - cost_of(puzzle, old @owners)
+
   owner = @owners[at] else panic("an open slot always has an owner")
+  proof effect_of_move(puzzle, @owners, at, owner, Owner(taker))
   before = @cost_near(puzzle, at)
   terms = puzzle.slots[at].terms
   @owners[at] = Owner(taker)
@@ -68,6 +115,9 @@ fn Search.reassign(edit self, puzzle: Puzzle, at: Size, taker: Who) -> Int {
 
 // Returns the cost of the balances, and of the runs that a slot can be part of.
 fn Search.cost_near(self, puzzle: Puzzle, at: Size) -> Int {
+  proved require @is_sound(puzzle)
+  claim result == unevenness(puzzle, @owners) + long_run_cost * long_runs_near(puzzle, @owners, at)
+
   var cost = @balances.sum(balance => balance * balance)
   for turn in at..at + 3 {
     if puzzle.is_in_long_run(@owners, turn) { cost += long_run_cost }
