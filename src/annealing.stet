@@ -88,8 +88,15 @@ pub const largest_allowance = 16 * hottest
 pub fn allowance(roll: u32, temperature: Temperature) -> Int {
   claim 0 <= result <= largest_allowance
 
-  draw = Int(roll >> 16) + 1
+  (temperature * (256 * 16 - logarithm(Int(roll >> 16) + 1))) / 256
+}
+
+pub type Draw = Int where 1 <= it <= 1 << 16
+
+// It's counted in 256ths.
+pub fn logarithm(draw: Draw) -> Int {
+  claim 0 <= result <= 256 * 16
+
   exponent = draw.bit_width() - 1
-  logarithm = 256 * exponent + (((256 * draw) >> exponent) - 256)  // It's counted in 256ths.
-  (temperature * (256 * 16 - logarithm)) / 256
+  256 * exponent + (((256 * draw) >> exponent) - 256)
 }

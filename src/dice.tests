@@ -14,7 +14,7 @@ test "each lane rolls as the plain dice do" (before: [u32; lane_count]) {
 }
 
 test "each lane chooses as the plain dice do, for every roll" {
-  count = each(1..=4)
+  count = each(1..=most_choices)
   for low in 0..1 << 16 by lane_count {
     rolls = rolls_from(0xabcd_0000 + low, 1)
     for lane, choice in Dice.of(rolls).choose(Chooser.of(i16(count))) {
