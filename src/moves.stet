@@ -6,15 +6,20 @@
 // total. The squares of the tilts change by just as much as the squares of the balances do.
 //
 // Every change in cost is even, so the tables hold half of it.
+part proofs/moves
+
 import ./annealing { largest_allowance }
-import ./dice { Chooser }
+import ./dice { Chooser, most_choices }
 import ./fairness { BySibling, Terms }
 import ./household { Who, max_siblings }
+import ./model { taker_of }
 import ./plain
-import ./puzzle { Puzzle, long_run_cost, point_cost }
-import ./vectors { pack }
+import ./puzzle { Puzzle, long_run_cost, open_of, point_cost }
+import ./vectors { high_half, low_half, pack }
 
 pub const tilt_count = max_siblings - 1
+
+pub type Pair = Int where 0 <= it < tilt_count
 
 // This has an entry for each move, at its `move_number`. A lane looks one up with one shuffle.
 pub type Table = [i32; table_size]
@@ -24,7 +29,7 @@ pub const table_size = 16
 type ByKey = [u8; 64]
 
 // A position among a job's candidates, as the dice choose it.
-type Choice = Int where 0 <= it < max_siblings - 1
+pub type Choice = Int where 0 <= it < most_choices
 
 // The moves of a job that more than one sibling can take.
 pub data Moves {
@@ -55,10 +60,19 @@ pub data Board {
 
 // Returns none if the puzzle's numbers are too large for the lanes.
 pub fn Board.of(puzzle: Puzzle) -> Board? {
+  claim if result is some(board) { board.has_moves_of(puzzle) }
+
   if not fits_in_lanes(puzzle) { return none }
 
   var moves = List<Moves>(), positions = Map<Frozen<Terms>, u32>(), open_slots = List<OpenSlot>()
-  for at in puzzle.open_slots() {
+  for done, at in puzzle.open_slots() {
+    invariant every known, index in positions {
+      index < moves.size and moves[index].is_of(known.value, rounding_of(puzzle))
+    }
+
+    invariant open_slots.size == done
+    invariant every index, slot in open_slots { slot.is_of(puzzle, open_of(puzzle)[index], moves) }
+
     terms = puzzle.slots[at].terms
     position = positions.get_or_insert(terms, u32(moves.size))
     if position == moves.size {
@@ -77,15 +91,36 @@ pub fn Board.of(puzzle: Puzzle) -> Board? {
   }
 }
 
+pub spec fn Board.has_moves_of(self, puzzle: Puzzle) -> Bool {
+  opaque
+  @open_slots.size == open_of(puzzle).size
+    and every index, at in open_of(puzzle) { @open_slots[index].is_of(puzzle, at, @moves) }
+}
+
+pub spec fn OpenSlot.is_of(self, puzzle: Puzzle, at: Int, moves: [Moves]) -> Bool {
+  0 <= at < puzzle.slots.size
+    and @row == exact_row(puzzle, at)
+    and @moves < moves.size
+    and moves[@moves].is_of(puzzle.slots[at].terms.value, rounding_of(puzzle))
+}
+
+pub spec fn rounding_of(puzzle: Puzzle) -> Int { puzzle.opening_credits.sum().floor_mod(2) }
+
+pub spec fn exact_row(puzzle: Puzzle, at: Int) -> Int {
+  require 0 <= at < puzzle.slots.size
+
+  at + padding * (puzzle.slots[at].chore + 1)
+}
+
 pub fn row_of(puzzle: Puzzle, at: Size) -> Size { at + padding * (puzzle.slots[at].chore + 1) }
 
 // In a group's charts, each sibling is one bit, which is there in both halves of a byte.
 pub fn mark_of(who: Who) -> u8 { 0x11 << who }
 
 // A lane makes a move's key from its owner's mark and its dice, and looks up the move's number.
-fn key_of(owner: Who, choice: Choice) -> Int { 16 * choice + (1 << owner) }
+pub fn key_of(owner: Who, choice: Choice) -> Int { 16 * choice + (1 << owner) }
 
-fn move_number(owner: Who, choice: Choice) -> Int { max_siblings * choice + owner }
+pub fn move_number(owner: Who, choice: Choice) -> Int { max_siblings * choice + owner }
 
 pub const numbers_by_key: ByKey = list_numbers()
 
@@ -101,13 +136,21 @@ fn list_numbers() -> ByKey {
 }
 
 pub fn tilts_of(balances: BySibling) -> [Int; tilt_count] {
+  claim every pair in 0..tilt_count {
+    result[pair] == balances[0] + balances[pair + 1] - balances.sum().floor_div(2)
+  }
+
   half = balances.sum().floor_div(2)
   var tilts = [0; tilt_count]
   for pair in 0..tilt_count { tilts[pair] = balances[0] + balances[pair + 1] - half }
   tilts
 }
 
+// Returns none if a swing is too wide for 16 bits.
 fn Moves.of(terms: Terms, total_credit: Int) -> Moves? {
+  proved require 2 <= terms.candidates.size <= most_choices + 1
+  claim if result is some(moves) { moves.is_of(terms, total_credit.floor_mod(2)) }
+
   var moves = Moves {
     chooser: Chooser.of(i16(terms.candidates.size - 1)),
     takers_by_key: [0; 64],
@@ -118,30 +161,96 @@ fn Moves.of(terms: Terms, total_credit: Int) -> Moves? {
 
   // If the total is odd, each tilt has been rounded up by a half.
   rounding = total_credit.floor_mod(2)
-  for owner in terms.candidates {
-    for choice in 0..terms.candidates.size - 1 {
-      move = move_number(owner, choice)
-      taker = plain.taker_at(terms.candidates, owner, choice)
-      (before, after) = (tilts_of(terms.transfers[owner]), tilts_of(terms.transfers[taker]))
+  choice_count = terms.candidates.size - 1
+  for position, owner in terms.candidates {
+    invariant moves.chooser.count() == choice_count
+    invariant every done in terms.candidates[..position] {
+      every choice in 0..choice_count { moves.has_move(terms, rounding, done, choice) }
+    }
 
-      // A tilt that moves from t to t + s adds 2st + s² to the sum of squares.
-      var swings = [i16(0); tilt_count]
-      var fixed_cost = point_cost * (terms.points[taker] - terms.points[owner])
-      for pair in 0..tilt_count {
-        swing = after[pair] - before[pair]
-        swings[pair] = try i16.of(swing)
-        fixed_cost += swing * (swing - rounding)
+    for choice in 0..choice_count {
+      invariant moves.chooser.count() == choice_count
+      invariant every done in terms.candidates[..position] {
+        every other in 0..choice_count { moves.has_move(terms, rounding, done, other) }
       }
 
-      moves.takers_by_key[key_of(owner, choice)] = mark_of(taker)
-      moves.first_two_swings[move] = pack(swings[0], swings[1])
-      moves.third_swings[move] = pack(0, swings[2])
-      moves.fixed_costs[move] = i32(fixed_cost / 2)
+      invariant every done in 0..choice { moves.has_move(terms, rounding, owner, done) }
+
+      if not moves.add(terms, rounding, owner, choice) { return none }
     }
   }
 
   moves
 }
+
+// Fills in one move, or returns false if its swings don't fit.
+fn Moves.add(edit self, terms: Terms, rounding: Int, owner: Who, choice: Choice) -> Bool {
+  proved require 0 <= rounding <= 1
+  claim @chooser == old @chooser
+  claim if result { @has_move(terms, rounding, owner, choice) }
+  claim every other in 0..max_siblings {
+    every other_choice in 0..most_choices {
+      if result and (old self).has_move(terms, rounding, other, other_choice) {
+        @has_move(terms, rounding, other, other_choice)
+      }
+    }
+  }
+
+  move = move_number(owner, choice)
+  taker = plain.taker_at(terms.candidates, owner, choice)
+  (before, after) = (tilts_of(terms.transfers[owner]), tilts_of(terms.transfers[taker]))
+
+  // A tilt that moves from t to t + s adds 2st + s² to the sum of squares.
+  var swings = [i16(0); tilt_count]
+  var fixed_cost = point_cost * (terms.points[taker] - terms.points[owner])
+  for pair in 0..tilt_count {
+    swing = after[pair] - before[pair]
+    swings[pair] = i16.of(swing) else return false
+    fixed_cost += swing * (swing - rounding)
+  }
+
+  prove every pair in 0..tilt_count { swings[pair] == swing_of(terms, owner, taker, pair) }
+  prove fixed_cost == fixed_cost_of(terms, rounding, owner, taker)
+  proof fixed_cost_is_even(terms, rounding, owner, taker)
+  @takers_by_key[key_of(owner, choice)] = mark_of(taker)
+  @first_two_swings[move] = pack(swings[0], swings[1])
+  @third_swings[move] = pack(0, swings[2])
+  @fixed_costs[move] = i32(fixed_cost / 2)
+  true
+}
+
+pub spec fn Moves.is_of(self, terms: Terms, rounding: Int) -> Bool {
+  opaque
+  @chooser.count() == terms.candidates.size - 1 and every owner in terms.candidates {
+    every choice in 0..@chooser.count() { @has_move(terms, rounding, owner, choice) }
+  }
+}
+
+pub spec fn Moves.has_move(self, terms: Terms, rounding: Int, owner: Who, choice: Choice) -> Bool {
+  if choice >= terms.candidates.size { return false }
+  (move, taker) = (move_number(owner, choice), taker_of(terms.candidates, owner, choice))
+  @takers_by_key[key_of(owner, choice)] == mark_of(taker)
+    and low_half(@first_two_swings[move]) == swing_of(terms, owner, taker, 0)
+    and high_half(@first_two_swings[move]) == swing_of(terms, owner, taker, 1)
+    and low_half(@third_swings[move]) == 0
+    and high_half(@third_swings[move]) == swing_of(terms, owner, taker, 2)
+    and 2 * @fixed_costs[move] == fixed_cost_of(terms, rounding, owner, taker)
+}
+
+pub spec fn swing_of(terms: Terms, owner: Who, taker: Who, pair: Pair) -> Int {
+  (before, after) = (terms.transfers[owner], terms.transfers[taker])
+  after[0] + after[pair + 1] - before[0] - before[pair + 1]
+}
+
+pub spec fn fixed_cost_of(terms: Terms, rounding: Int, owner: Who, taker: Who) -> Int {
+  opaque
+  point_cost * (terms.points[taker] - terms.points[owner])
+    + rounded_square(swing_of(terms, owner, taker, 0), rounding)
+    + rounded_square(swing_of(terms, owner, taker, 1), rounding)
+    + rounded_square(swing_of(terms, owner, taker, 2), rounding)
+}
+
+pub spec fn rounded_square(number: Int, rounding: Int) -> Int { number * (number - rounding) }
 
 // Returns the most that one move can change the cost of the work and the long runs.
 fn largest_saving(puzzle: Puzzle) -> Int {
