@@ -14,7 +14,10 @@ import ./fairness { BySibling, Terms }
 import ./household { Who, max_siblings }
 import ./model { taker_of }
 import ./plain
-import ./puzzle { Puzzle, long_run_cost, open_of, point_cost }
+import ./puzzle {
+  Owner, Puzzle, balance_before, balance_of, effect_of_move, long_run_cost, open_of, point_cost,
+  square, unevenness,
+}
 import ./vectors { high_half, low_half, pack }
 
 pub const tilt_count = max_siblings - 1
@@ -61,6 +64,9 @@ pub data Board {
 // Returns none if the puzzle's numbers are too large for the lanes.
 pub fn Board.of(puzzle: Puzzle) -> Board? {
   claim if result is some(board) { board.has_moves_of(puzzle) }
+  claim if result is some(board) {
+    is_small(puzzle) and board.steepest_rise == largest_allowance + saving_of(puzzle)
+  }
 
   if not fits_in_lanes(puzzle) { return none }
 
@@ -254,8 +260,12 @@ pub spec fn rounded_square(number: Int, rounding: Int) -> Int { number * (number
 
 // Returns the most that one move can change the cost of the work and the long runs.
 fn largest_saving(puzzle: Puzzle) -> Int {
+  claim result == saving_of(puzzle)
+
   var most_points = 0
-  for slot in puzzle.slots {
+  for at, slot in puzzle.slots {
+    invariant most_points == most_points_before(puzzle, at)
+
     most_points = max(most_points, slot.terms.points.max() else 0)
   }
 
@@ -264,10 +274,16 @@ fn largest_saving(puzzle: Puzzle) -> Int {
 
 // Returns whether every balance, and every change in cost, fits in an i32 whatever the chart is.
 fn fits_in_lanes(puzzle: Puzzle) -> Bool {
+  claim result == is_small(puzzle)
+
   var largest_change = i128(largest_saving(puzzle))
   for who in 0..max_siblings {
+    invariant largest_change == saving_of(puzzle) + changes_before(puzzle, who)
+
     var lowest = puzzle.opening_credits[who], highest = lowest, widest_swing = 0
-    for slot in puzzle.slots {
+    for at, slot in puzzle.slots {
+      invariant Reach { lowest, highest, widest_swing } == reach_before(puzzle, who, at)
+
       var low = 0, high = 0
       for gains in slot.terms.transfers {
         (low, high) = (min(low, gains[who]), max(high, gains[who]))
@@ -282,4 +298,90 @@ fn fits_in_lanes(puzzle: Puzzle) -> Bool {
   }
 
   largest_change <= i32.max_value()
+}
+
+pub spec fn tilt_of(puzzle: Puzzle, owners: [Owner?], pair: Pair) -> Int {
+  opaque
+  balance_of(puzzle, owners, 0)
+    + balance_of(puzzle, owners, pair + 1)
+    - puzzle.opening_credits.sum().floor_div(2)
+}
+
+// This is the balances' sum of squares, less a constant.
+pub spec fn spread_of(puzzle: Puzzle, owners: [Owner?]) -> Int {
+  opaque
+  rounded_square(tilt_of(puzzle, owners, 0), rounding_of(puzzle))
+    + rounded_square(tilt_of(puzzle, owners, 1), rounding_of(puzzle))
+    + rounded_square(tilt_of(puzzle, owners, 2), rounding_of(puzzle))
+}
+
+// The tilts and the tables give a move's exact cost, apart from long runs.
+pub proof fn effect_on_tilts(
+  puzzle: Puzzle,
+  owners: [Owner?],
+  at: Int,
+  owner: Owner,
+  taker: Owner,
+) {
+  spec moved = owners.with_item_at(at, taker)
+  spec terms = puzzle.slots[at].terms.value
+  spec rise = unevenness(puzzle, moved) - unevenness(puzzle, owners)
+
+  require 0 <= at < owners.size == puzzle.slots.size, owners[at] == owner
+
+  claim every pair in 0..tilt_count {
+    tilt_of(puzzle, moved, pair)
+      == tilt_of(puzzle, owners, pair) + swing_of(terms, owner, taker, pair)
+  }
+
+  claim rise == spread_of(puzzle, moved) - spread_of(puzzle, owners)
+  claim rise + point_cost * (terms.points[taker] - terms.points[owner])
+    == fixed_cost_of(terms, rounding_of(puzzle), owner, taker)
+      + 2 * swing_of(terms, owner, taker, 0) * tilt_of(puzzle, owners, 0)
+      + 2 * swing_of(terms, owner, taker, 1) * tilt_of(puzzle, owners, 1)
+      + 2 * swing_of(terms, owner, taker, 2) * tilt_of(puzzle, owners, 2)
+
+  tilts_swing(puzzle, owners, at, owner, taker)
+  spread_follows_unevenness(puzzle, owners)
+  spread_follows_unevenness(puzzle, moved)
+  unfold spread_of(puzzle, moved)
+  unfold spread_of(puzzle, owners)
+  unfold fixed_cost_of(terms, rounding_of(puzzle), owner, taker)
+  square_moves(tilt_of(puzzle, owners, 0), swing_of(terms, owner, taker, 0), rounding_of(puzzle))
+  square_moves(tilt_of(puzzle, owners, 1), swing_of(terms, owner, taker, 1), rounding_of(puzzle))
+  square_moves(tilt_of(puzzle, owners, 2), swing_of(terms, owner, taker, 2), rounding_of(puzzle))
+}
+
+// In a puzzle that `fits_in_lanes` accepts, every chart's tilts fit in 32 bits.
+pub proof fn tilts_fit(puzzle: Puzzle, owners: [Owner?], pair: Pair) {
+  require is_small(puzzle)
+  claim i32.min_value() <= tilt_of(puzzle, owners, pair) <= i32.max_value()
+
+  unfold is_small(puzzle)
+  unfold changes_before(puzzle, max_siblings) 5
+  unfold tilt_of(puzzle, owners, pair)
+  total_is_kept(puzzle, owners, puzzle.slots.size)
+  balance_fits(puzzle, owners, 0)
+  balance_fits(puzzle, owners, 1)
+  balance_fits(puzzle, owners, 2)
+  balance_fits(puzzle, owners, 3)
+}
+
+// So does the cost of every move, apart from long runs.
+pub proof fn costs_fit(puzzle: Puzzle, owners: [Owner?], at: Int, owner: Owner, taker: Owner) {
+  spec points = puzzle.slots[at].terms.points
+  spec rise = unevenness(puzzle, owners.with_item_at(at, taker)) - unevenness(puzzle, owners)
+
+  require is_small(puzzle), 0 <= at < owners.size == puzzle.slots.size, owners[at] == owner
+
+  claim i32.min_value() <= rise + point_cost * (points[taker] - points[owner]) <= i32.max_value()
+
+  unfold is_small(puzzle)
+  unfold changes_before(puzzle, max_siblings) 5
+  saving_is_enough(puzzle, at, owner)
+  saving_is_enough(puzzle, at, taker)
+  change_fits(puzzle, owners, at, owner, taker, 0)
+  change_fits(puzzle, owners, at, owner, taker, 1)
+  change_fits(puzzle, owners, at, owner, taker, 2)
+  change_fits(puzzle, owners, at, owner, taker, 3)
 }
