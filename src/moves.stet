@@ -35,16 +35,17 @@ type ByKey = [u8; 64]
 pub type Choice = Int where 0 <= it < most_choices
 
 // The moves of a job that more than one sibling can take.
-pub data Moves {
-  chooser: Chooser,      // This chooses among one fewer than the number of candidates.
-  takers_by_key: ByKey,  // These are marks.
+pub type Moves {
+  pub readonly chooser: Chooser,      // This chooses among one fewer than the number of candidates.
+  pub readonly takers_by_key: ByKey,  // These are marks.
   // A swing is what a move adds to a tilt. Each takes 16 bits, and the third is in the high half.
-  first_two_swings: Table,
-  third_swings: Table,
+  pub readonly first_two_swings: Table,
+  pub readonly third_swings: Table,
   // Leaving out long runs, half of what a move adds to the cost is this plus each swing times its
   // tilt.
-  fixed_costs: Table,
+  pub readonly fixed_costs: Table,
 }
+  claim every word in @third_swings { low_half(word) == 0 }
 
 // A job's row in a group's charts, and the position of its moves.
 pub data OpenSlot { row: u32, moves: u32 }
@@ -58,8 +59,10 @@ pub data Board {
   open_slots: List<OpenSlot>,
   moves: List<Moves>,
   row_count: Size,
-  steepest_rise: Int,  // No move that's accepted adds more than this to the balances' squares.
+  steepest_rise: Rise,  // No move that's accepted adds more than this to the balances' squares.
 }
+
+pub type Rise = Int where it > 0
 
 // Returns none if the puzzle's numbers are too large for the lanes.
 pub fn Board.of(puzzle: Puzzle) -> Board? {
@@ -238,7 +241,6 @@ pub spec fn Moves.has_move(self, terms: Terms, rounding: Int, owner: Who, choice
   @takers_by_key[key_of(owner, choice)] == mark_of(taker)
     and low_half(@first_two_swings[move]) == swing_of(terms, owner, taker, 0)
     and high_half(@first_two_swings[move]) == swing_of(terms, owner, taker, 1)
-    and low_half(@third_swings[move]) == 0
     and high_half(@third_swings[move]) == swing_of(terms, owner, taker, 2)
     and 2 * @fixed_costs[move] == fixed_cost_of(terms, rounding, owner, taker)
 }

@@ -14,6 +14,7 @@ pub type Words = [i32; word_count]
 
 pub type Lane = Int where 0 <= it < lane_count
 pub type Quarter = Int where 0 <= it < 4
+pub type Word = Int where 0 <= it < word_count
 
 pub inline fn halves_as_bytes(halves: Halves) -> Bytes {
   claim every k in 0..half_count { Int(result[2 * k]) + 256 * result[2 * k + 1] == halves[k] }
