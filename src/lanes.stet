@@ -3,13 +3,26 @@
 // The charts are stored by slot, so one row holds every lane's owner of one job. In a step, all
 // lanes try to reassign the same slot, each to a taker of its own, and each keeps or drops the
 // change by its own dice. There's no branch that depends on a lane, and no gather.
-import ./annealing { Settings, Tour, first_roll, next_roll, temperatures }
+part proofs/lanes
+
+import ./annealing {
+  Settings, Temperature, Tour, allowance, chosen, first_roll, largest_allowance, next_roll,
+  temperatures,
+}
 import ./dice { Dice, Heat }
-import ./moves { Board, OpenSlot, mark_of, padding, row_of, tilt_count, tilts_of }
+import ./household { Who }
+import ./model { State, cooled, outcome, step, steps, taker_of, tried }
+import ./moves {
+  Board, Moves, OpenSlot, exact_row, mark_of, padding, rounded_square, rounding_of, row_count_of,
+  row_of, spread_of, tilt_count, tilt_of, tilts_of,
+}
 import ./plain
-import ./puzzle { Owner, Owners, Puzzle, long_run_cost }
-import ./tilts { Effects, Tilts, Wide }
-import ./vectors { Bytes, lane_count, word_count }
+import ./puzzle {
+  Owner, Owners, Puzzle, cost_of, is_by_chore, is_open, is_valid, long_run_cost, long_runs_at,
+  long_runs_near, open_of, owner_at, point_cost, unevenness, effect_of_move,
+}
+import ./tilts { Effects, Narrow, Tilts, Trial, Trio, Wide, bound_of, effect_of, narrow_spread }
+import ./vectors { Bytes, Lane, byte_at, lane_count, word_count }
 
 pub type Group {
   // Each has the `mark_of` every lane's owner, or 0 for a flagged job or padding.
@@ -18,25 +31,134 @@ pub type Group {
   tour: Tour,
   next: Int,   // This is the open slot that the next step tries.
   dice: Dice,  // These have already been rolled for that step.
+  pub readonly puzzle: ProofOnly<Puzzle>,
+  pub readonly states: ProofOnly<List<State>>,  // These are where the model's searches have got to.
+}
+  claim @states.size == lane_count
+  claim every lane in 0..lane_count {
+    is_in_step(@puzzle, @states[lane], @tour, @next, @dice.roll_of(lane))
+      and is_chart_of(@puzzle, @states[lane].owners, @rows, lane, @tilts.trio(lane % 4, lane / 4))
+  }
+
+// A lane is one roll and one slot ahead of the model.
+spec fn is_in_step(puzzle: Puzzle, state: State, tour: Tour, next: Int, roll: u32) -> Bool {
+  opaque
+  roll == next_roll(state.roll)
+    and next == state.tour.pick(open_of(puzzle).size)
+    and identical(tour, state.tour.moved_on())
+}
+
+spec fn is_chart_of(
+  puzzle: Puzzle,
+  owners: [Owner?],
+  rows: [Bytes],
+  lane: Lane,
+  tilts: Trio,
+) -> Bool {
+  is_valid_chart(puzzle, owners)
+    and has_marks(puzzle, owners, rows, lane)
+    and has_tilts(puzzle, owners, tilts)
+}
+
+spec fn is_valid_chart(puzzle: Puzzle, owners: [Owner?]) -> Bool {
+  opaque
+
+  claim if result { owners.size == puzzle.slots.size }
+
+  is_valid(puzzle, owners)
+}
+
+spec fn has_tilts(puzzle: Puzzle, owners: [Owner?], tilts: Trio) -> Bool {
+  tilts[0] == tilt_of(puzzle, owners, 0)
+    and tilts[1] == tilt_of(puzzle, owners, 1)
+    and tilts[2] == tilt_of(puzzle, owners, 2)
+}
+
+spec fn has_marks(puzzle: Puzzle, owners: [Owner?], rows: [Bytes], lane: Lane) -> Bool {
+  opaque
+
+  claim if result { rows.size == row_count_of(puzzle) }
+
+  rows.size == row_count_of(puzzle) and every row in 0..rows.size {
+    rows[row][lane] == mark_in(puzzle, owners, row, puzzle.slots.size)
+  }
+}
+
+// The mark that belongs in a row, once the slots before `end` have been written.
+spec fn mark_in(puzzle: Puzzle, owners: [Owner?], row: Int, end: Int) -> u8 {
+  require end <= puzzle.slots.size
+
+  if end <= 0 { return 0 }
+  if row == exact_row(puzzle, end - 1) { return mark_for(owner_at(owners, end - 1)) }
+  mark_in(puzzle, owners, row, end - 1)
+}
+
+spec fn mark_for(owner: Owner?) -> u8 {
+  if owner is some(who) { mark_of(who) } else { 0 }
 }
 
 // Runs the `lane_count` searches from number `first` on.
-pub fn anneal(puzzle: Puzzle, board: Board, settings: Settings, first: Size) -> Group {
+pub fn anneal(puzzle: Puzzle, board: Board, settings: Settings, first: u32) -> Group {
+  proved require board.is_of(puzzle)
+  claim result.puzzle == puzzle
+  claim every lane in 0..lane_count {
+    result.states[lane].owners == outcome(puzzle, settings, Int(first) + lane)
+  }
+
   var group = Group.new(puzzle, board, settings.seed, first)
-  for temperature in temperatures {
+  step_count = settings.tries * board.open_slots.size
+  spec starts = group.states
+  proof unfold board.has_moves_of(puzzle)
+  for stage, temperature in temperatures {
+    invariant identical(group.puzzle, puzzle)
+    invariant every lane in 0..lane_count {
+      identical(group.states[lane], cooled(puzzle, starts[lane], step_count, stage))
+    }
+
+    spec warmer = group.states
     heat = Heat.of(temperature, long_run_cost / 2, no_more_runs)
-    var left = settings.tries * board.open_slots.size
+    var left = step_count
     while left > 0 {
       decreases left
+      invariant 0 <= left <= step_count, identical(group.puzzle, puzzle)
+      invariant every lane in 0..lane_count {
+        identical(group.states[lane], steps(puzzle, warmer[lane], temperature, step_count - left))
+      }
 
-      left -= group.advance(board, left, heat)
+      taken = group.advance(board, left, heat)
+      prove every lane in 0..lane_count {
+        identical(
+          group.states[lane],
+          steps(puzzle, warmer[lane], temperature, step_count - left + taken),
+        )
+      } by {
+        steps_add_up(puzzle, warmer[lane], temperature, step_count - left, taken)
+      }
+
+      left -= taken
     }
+  }
+
+  prove every lane in 0..lane_count {
+    group.states[lane].owners == outcome(puzzle, settings, Int(first) + lane)
+  } by {
+    unfold outcome(puzzle, settings, Int(first) + lane)
   }
 
   group
 }
 
-pub fn Group.chart(self, puzzle: Puzzle, lane: Size) -> Owners {
+pub fn Group.chart(self, puzzle: Puzzle, lane: Lane) -> Owners {
+  proved require puzzle == @puzzle
+  claim result == @states[lane].owners
+
+  prove every at in 0..puzzle.slots.size {
+    exact_row(puzzle, at) < @rows.size
+      and Owner.of(@rows[exact_row(puzzle, at)][lane].trailing_zeros()) == @states[lane].owners[at]
+  } by {
+    row_has_owner(puzzle, @states[lane].owners, @rows, lane, at)
+  }
+
   List.filled_by(
     puzzle.slots.size,
     at => Owner.of(@rows[row_of(puzzle, at)][lane].trailing_zeros()),
@@ -44,21 +166,77 @@ pub fn Group.chart(self, puzzle: Puzzle, lane: Size) -> Owners {
 }
 
 // Each lane starts just where the plain search with its number does.
-fn Group.new(puzzle: Puzzle, board: Board, seed: u64, first: Size) -> Group {
-  var rows = List.filled(board.row_count, [u8(0); lane_count])
-  var tilts = [[[i32(0); word_count]; tilt_count]; 4], rolls = [u32(0); lane_count]
+fn Group.new(puzzle: Puzzle, board: Board, seed: u64, first: u32) -> Group {
+  proved require board.is_of(puzzle)
+  claim identical(result.puzzle, puzzle)
+  claim every lane in 0..lane_count {
+    identical(
+      result.states[lane],
+      model.start(puzzle, first_roll(seed, Int(first) + lane), Tour(seed)),
+    )
+  }
+
+  var rows = List.filled(board.row_count, [u8(0); lane_count]), rolls = [u32(0); lane_count]
+  var tilts = Wide { by_pair: [[[0; word_count]; tilt_count]; 4] }, tour = Tour(seed)
+  spec var states = List<State>()
   for lane in 0..lane_count {
-    start = plain.Search.new(puzzle, first_roll(seed, first + lane))
+    invariant states.size == lane, rows.size == board.row_count
+    invariant every done in 0..lane {
+      identical(states[done], model.start(puzzle, first_roll(seed, Int(first) + done), tour))
+        and rolls[done] == next_roll(states[done].roll)
+        and is_chart_of(puzzle, states[done].owners, rows, done, tilts.trio(done % 4, done / 4))
+    }
+
+    invariant every row in 0..rows.size {
+      every later in lane..lane_count { rows[row][later] == 0 }
+    }
+
+    roll = first_roll(seed, Int(first) + lane)
+    start = plain.Search.new(puzzle, roll)
+    spec states += [model.start(puzzle, roll, tour)]
     rolls[lane] = next_roll(start.roll)
-    for pair, tilt in tilts_of(start.balances) { tilts[lane % 4][pair][lane / 4] = i32(tilt) }
-    for at, owner in start.owners {
-      if owner is some(who) { rows[row_of(puzzle, at)][lane] = mark_of(who) }
+    tilts.put(lane, tilts_of(start.balances))
+    spec earlier_rows = rows
+    write_marks(edit rows, puzzle, start.owners, lane)
+    proof start_is_sound(puzzle, roll, start, tilts.trio(lane % 4, lane / 4))
+    prove every done in 0..lane { has_marks(puzzle, states[done].owners, rows, done) } by {
+      unfold has_marks(puzzle, states[done].owners, earlier_rows, done)
+      unfold has_marks(puzzle, states[done].owners, rows, done)
     }
   }
 
-  var tour = Tour(seed)
+  proof unfold board.has_moves_of(puzzle)
   next = tour.next(board.open_slots.size)
-  Group { rows, tilts: Wide { by_pair: tilts }, tour, next, dice: Dice.of(rolls) }
+  dice = Dice.of(rolls)
+  prove every lane in 0..lane_count {
+    is_in_step(puzzle, states[lane], tour, next, dice.roll_of(lane))
+  } by {
+    unfold is_in_step(puzzle, states[lane], tour, next, dice.roll_of(lane))
+  }
+
+  Group { rows, tilts, tour, next, dice, puzzle: proof_only(puzzle), states: proof_only(states) }
+}
+
+fn write_marks(edit rows: List<Bytes>, puzzle: Puzzle, owners: [Owner?], lane: Lane) {
+  proved require rows.size == row_count_of(puzzle), owners.size == puzzle.slots.size
+  proved require every row in 0..rows.size { rows[row][lane] == 0 }
+  claim has_marks(puzzle, owners, rows, lane)
+  claim rows.size == (old rows).size, are_others_kept(old rows, rows, lane)
+
+  for at, owner in owners {
+    invariant rows.size == (old rows).size, are_others_kept(old rows, rows, lane)
+    invariant every row in 0..rows.size { rows[row][lane] == mark_in(puzzle, owners, row, at) }
+
+    rows[row_of(puzzle, at)][lane] = if owner is some(who) { mark_of(who) } else { 0 }
+  }
+}
+
+spec fn are_others_kept(before: [Bytes], after: [Bytes], lane: Lane) -> Bool {
+  require before.size == after.size
+
+  every row in 0..after.size {
+    every other in 0..lane_count { other == lane or after[row][other] == before[row][other] }
+  }
 }
 
 // Changing the tilts' form takes about as long as a few steps, so neither is used for fewer than
@@ -68,17 +246,60 @@ const shortest_stretch = 256
 // Takes up to `most` steps, with narrow tilts if they're sure to fit, and returns how many it took.
 fn Group.advance(edit self, board: Board, most: Int, heat: Heat) -> Int {
   require most > 0
+  proved require can_step(@puzzle, board, heat)
   claim 0 < result <= most
+  claim identical(@puzzle, old @puzzle)
+  claim every lane in 0..lane_count {
+    identical(@states[lane], steps(@puzzle, old @states[lane], heat.temperature, result))
+  }
 
   narrow_steps = @tilts.narrow_steps(board)
   step_count = min(most, max(narrow_steps, shortest_stretch))
   if step_count <= narrow_steps {
+    prove every lane in 0..lane_count {
+      stays_within(@puzzle, @states[lane], heat.temperature, step_count, Narrow.largest)
+    } by {
+      tilts = @tilts.trio(lane % 4, lane / 4)
+      stays_narrow(@puzzle, board, @states[lane], tilts, heat.temperature, step_count, narrow_steps)
+    }
+
     try_changes(edit self, @tilts.narrow(), board, step_count, heat)
   } else {
+    prove every lane in 0..lane_count {
+      stays_within(@puzzle, @states[lane], heat.temperature, step_count, Wide.largest)
+    } by {
+      stays_wide(@puzzle, @states[lane], heat.temperature, step_count)
+    }
+
     try_changes(edit self, @tilts, board, step_count, heat)
   }
 
   step_count
+}
+
+spec fn can_step(puzzle: Puzzle, board: Board, heat: Heat) -> Bool {
+  board.is_of(puzzle)
+    and board.open_slots.size == open_of(puzzle).size > 0
+    and 2 * heat.penalty == long_run_cost
+    and heat.free_count == no_more_runs
+}
+
+// None of the model's tilts is larger than `largest` after any of its next `count` steps.
+spec fn stays_within(
+  puzzle: Puzzle,
+  state: State,
+  temperature: Temperature,
+  count: Int,
+  largest: Int,
+) -> Bool {
+  opaque
+  every done in 1..=count {
+    is_within(puzzle, steps(puzzle, state, temperature, done).owners, largest)
+  }
+}
+
+spec fn is_within(puzzle: Puzzle, owners: [Owner?], largest: Int) -> Bool {
+  every pair in 0..tilt_count { -largest - 1 <= tilt_of(puzzle, owners, pair) <= largest }
 }
 
 // The hot loop. A step is a long chain of instructions, so the next one's slot and dice are worked
@@ -90,24 +311,52 @@ simd fn try_changes<T: Tilts + Plain>(
   step_count: Int,
   heat: Heat,
 ) {
+  spec puzzle = old group.puzzle
+  spec firsts = old group.states
+  proved require can_step(puzzle, board, heat), step_count >= 0
+  proved require every lane in 0..lane_count {
+    start.trio(lane % 4, lane / 4) == group.tilts.trio(lane % 4, lane / 4)
+      and stays_within(puzzle, firsts[lane], heat.temperature, step_count, T.largest)
+  }
+
+  claim identical(group.puzzle, puzzle)
+  claim every lane in 0..lane_count {
+    identical(group.states[lane], steps(puzzle, firsts[lane], heat.temperature, step_count))
+  }
+
   var tilts = copy start, dice = copy group.dice, tour = group.tour, next = group.next
   var slot = board.open_slots[next]
   var proposal = propose(group.rows, slot, board, dice)
-  for _ in 0..step_count {
+  for done in 0..step_count {
+    invariant 0 <= next < board.open_slots.size, slot == board.open_slots[next]
+    invariant proposal.is_of(group.rows, slot, board, dice)
+    invariant every lane in 0..lane_count {
+      state = steps(puzzle, firsts[lane], heat.temperature, done)
+      is_in_step(puzzle, state, tour, next, dice.roll_of(lane))
+        and is_chart_of(puzzle, state.owners, group.rows, lane, tilts.trio(lane % 4, lane / 4))
+    }
+
+    spec (rows, earlier_tilts, earlier_tour, position) = (group.rows, tilts, tour, next)
     next = tour.next(board.open_slots.size)
     rolled = copy dice
     dice.roll()
 
-    options = board.moves[slot.moves]
-    var accepted = [i32(0); word_count]
-    for quarter in 0..4 {
-      allowances = rolled.half_allowances(heat, proposal.run_counts, quarter)
-      effects = Effects.of(options, proposal.move_numbers, quarter)
-      tilts.settle(effects, allowances, quarter, edit accepted)
+    settle(edit tilts, edit group.rows[slot.row], board.moves[slot.moves], proposal, rolled, heat)
+    prove every lane in 0..lane_count {
+      state = steps(puzzle, firsts[lane], heat.temperature, done + 1)
+      is_in_step(puzzle, state, tour, next, dice.roll_of(lane))
+        and is_chart_of(puzzle, state.owners, group.rows, lane, tilts.trio(lane % 4, lane / 4))
+    } by {
+      earlier = steps(puzzle, firsts[lane], heat.temperature, done)
+      (before, after) = (earlier_tilts.trio(lane % 4, lane / 4), tilts.trio(lane % 4, lane / 4))
+      next_is_within(puzzle, firsts[lane], heat.temperature, step_count, T.largest, done)
+      keeps_in_step(puzzle, earlier, heat.temperature, earlier_tour, position, rolled.roll_of(lane))
+      lane_takes_step(
+        puzzle, board, heat, earlier.owners, position, rolled, proposal, lane, rows, group.rows,
+        before, after, T.largest,
+      )
     }
 
-    edit owners = group.rows[slot.row]
-    owners = blend(vectors.words_as_bytes(accepted), proposal.takers, owners)
     slot = board.open_slots[next]
     proposal = propose(group.rows, slot, board, dice)
   }
@@ -115,15 +364,110 @@ simd fn try_changes<T: Tilts + Plain>(
   tilts.save(edit group.tilts)
   dice.save(edit group.dice)
   (group.tour, group.next) = (tour, next)
+  group.states = proof_only(firsts.map(first => steps(puzzle, first, heat.temperature, step_count)))
+}
+
+// Carries out the proposals of the lanes that accept theirs.
+inline fn settle<T: Tilts + Plain>(
+  edit tilts: T,
+  edit owners: Bytes,
+  options: Moves,
+  proposal: Proposal,
+  dice: Dice,
+  heat: Heat,
+) {
+  claim every lane in 0..lane_count {
+    trial = proposal.trial(options, dice, heat, (old tilts).trio(lane % 4, lane / 4), lane)
+    trial.leaves(tilts.trio(lane % 4, lane / 4), T.largest)
+      and owners[lane] == if trial.is_accepted() { proposal.takers[lane] } else { old owners[lane] }
+  }
+
+  var accepted = [i32(0); word_count]
+  for quarter in 0..4 {
+    invariant every k in 0..word_count {
+      every other in 0..4 {
+        trial = proposal.trial(options, dice, heat, (old tilts).trio(other, k), 4 * k + other)
+        if other < quarter {
+          trial.leaves(tilts.trio(other, k), T.largest)
+            and byte_at(accepted[k], other) == if trial.is_accepted() { 0xff } else { 0 }
+        } else {
+          tilts.trio(other, k) == (old tilts).trio(other, k) and byte_at(accepted[k], other) == 0
+        }
+      }
+    }
+
+    allowances = dice.half_allowances(heat, proposal.run_counts, quarter)
+    effects = Effects.of(options, proposal.move_numbers, quarter)
+    tilts.settle(effects, allowances, quarter, edit accepted)
+  }
+
+  owners = blend(vectors.words_as_bytes(accepted), proposal.takers, owners)
 }
 
 // The move that each lane tries in one step.
 type Proposal { move_numbers: Bytes, takers: Bytes, run_counts: Bytes }
+  claim every count in @run_counts { count < 64 }
+
+spec fn Proposal.trial(
+  self,
+  options: Moves,
+  dice: Dice,
+  heat: Heat,
+  tilts: Trio,
+  lane: Lane,
+) -> Trial {
+  opaque
+
+  claim result.tilts == tilts
+
+  Trial {
+    tilts,
+    effect: effect_of(options, @move_numbers[lane] % moves.table_size),
+    allowance: heat.half_allowance(dice.roll_of(lane), @run_counts[lane]),
+  }
+}
+
+spec fn Proposal.is_of(self, rows: [Bytes], slot: OpenSlot, board: Board, dice: Dice) -> Bool {
+  opaque
+
+  claim if result { slot.moves < board.moves.size and slot.row < rows.size }
+
+  padding <= slot.row < rows.size - padding
+    and slot.moves < board.moves.size
+    and every lane in 0..lane_count {
+      options = board.moves[slot.moves]
+      key = 16 * chosen(dice.roll_of(lane), options.chooser.count()) + rows[slot.row][lane] % 16
+      @move_numbers[lane] == moves.numbers_by_key[key]
+        and @takers[lane] == options.takers_by_key[key]
+        and is_run_count(marks_near(rows, slot.row, lane), @takers[lane], @run_counts[lane])
+    }
+}
+
+spec fn marks_near(rows: [Bytes], row: Int, lane: Lane) -> [u8; 5] {
+  require padding <= row < rows.size - padding
+
+  [
+    rows[row - 2][lane],
+    rows[row - 1][lane],
+    rows[row][lane],
+    rows[row + 1][lane],
+    rows[row + 2][lane],
+  ]
+}
 
 inline fn propose(rows: [Bytes], slot: OpenSlot, board: Board, dice: Dice) -> Proposal {
+  claim result.is_of(rows, slot, board, dice)
+
   near = rows[Int(slot.row) - padding..Int(slot.row) + padding + 1]
   options = board.moves[slot.moves]
-  keys = blend(low_bits, near[padding], dice.choose(options.chooser))
+  choices = dice.choose(options.chooser)
+  keys = blend(low_bits, near[padding], choices)
+  prove every k in 0..lane_count {
+    keys[k] & 63 == 16 * chosen(dice.roll_of(k), options.chooser.count()) + near[padding][k] % 16
+  } by {
+    key_has_both(near[padding][k], choices[k])
+  }
+
   var move_numbers = [u8(0); lane_count], takers = [u8(0); lane_count]
   for k in 0..lane_count {
     move_numbers[k] = moves.numbers_by_key[Int(keys[k] & 63)]
@@ -145,6 +489,9 @@ const no_more_runs = 4
 // empty.
 inline fn count_runs(near: [Bytes], takers: Bytes) -> Bytes {
   require near.size == 2 * padding + 1
+  claim every lane in 0..lane_count {
+    result[lane] < 64 and is_run_count(marks_near(near, padding, lane), takers[lane], result[lane])
+  }
 
   (far_before, before, owners, after, far_after) = (near[0], near[1], near[2], near[3], near[4])
   var with_before = blend(low_bits, far_before, after), both_after = [u8(0); lane_count]
@@ -159,14 +506,40 @@ inline fn count_runs(near: [Bytes], takers: Bytes) -> Bytes {
     counts[k] = u8(first[k].count_ones()) + u8(second[k].count_ones())
   }
 
+  prove every lane in 0..lane_count {
+    is_run_count(marks_near(near, padding, lane), takers[lane], counts[lane])
+  } by {
+    bits_count_runs(marks_near(near, padding, lane), takers[lane], counts[lane])
+  }
+
   counts
+}
+
+spec fn is_run_count(marks: [u8; 5], taker: u8, count: Int) -> Bool {
+  opaque
+  if (every mark in marks { mark == 0 or is_mark(mark) }) and is_mark(marks[2]) and is_mark(taker) {
+    count == no_more_runs + threes(marks, taker) - threes(marks, marks[2])
+  }
+}
+
+spec fn is_mark(mark: u8) -> Bool { mark is 0x11 | 0x22 | 0x44 | 0x88 }
+
+// Counts the threes in a row that `mark` would make in the middle of five.
+spec fn threes(marks: [u8; 5], mark: u8) -> Int {
+  Int(marks[0] == mark and marks[1] == mark)
+    + Int(marks[1] == mark and marks[3] == mark)
+    + Int(marks[3] == mark and marks[4] == mark)
 }
 
 const low_bits: Bytes = [0x0f; lane_count]
 
 // Takes each bit from `ones` where it's set in `mask`, and otherwise from `zeros`.
 inline fn blend(mask: Bytes, ones: Bytes, zeros: Bytes) -> Bytes {
+  claim every k in 0..lane_count { result[k] == blended_byte(mask[k], ones[k], zeros[k]) }
+
   var blended = [u8(0); lane_count]
   for k in 0..lane_count { blended[k] = (ones[k] & mask[k]) | (zeros[k] & ~mask[k]) }
   blended
 }
+
+spec fn blended_byte(mask: u8, ones: u8, zeros: u8) -> u8 { (ones & mask) | (zeros & ~mask) }

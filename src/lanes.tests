@@ -1,7 +1,7 @@
 import ./household { Household }
 import ./samples
 
-fn anneal_in_lanes(puzzle: Puzzle, settings: Settings, first: Size) -> List<Owners> {
+fn anneal_in_lanes(puzzle: Puzzle, settings: Settings, first: u32) -> List<Owners> {
   group = anneal(puzzle, Board.of(puzzle) else panic("the puzzle fits"), settings, first)
   List.filled_by(lane_count, lane => group.chart(puzzle, lane))
 }

@@ -66,10 +66,7 @@ pub type Rise = Int where it > 0
 
 // Returns none if the puzzle's numbers are too large for the lanes.
 pub fn Board.of(puzzle: Puzzle) -> Board? {
-  claim if result is some(board) { board.has_moves_of(puzzle) }
-  claim if result is some(board) {
-    is_small(puzzle) and board.steepest_rise == largest_allowance + saving_of(puzzle)
-  }
+  claim if result is some(board) { board.is_of(puzzle) }
 
   if not fits_in_lanes(puzzle) { return none }
 
@@ -98,6 +95,17 @@ pub fn Board.of(puzzle: Puzzle) -> Board? {
     row_count: last_row + 1 + padding,
     steepest_rise: largest_allowance + largest_saving(puzzle),
   }
+}
+
+pub spec fn Board.is_of(self, puzzle: Puzzle) -> Bool {
+  is_small(puzzle)
+    and @has_moves_of(puzzle)
+    and @row_count == row_count_of(puzzle)
+    and @steepest_rise == largest_allowance + saving_of(puzzle)
+}
+
+pub spec fn row_count_of(puzzle: Puzzle) -> Int {
+  (if puzzle.slots.is_empty() { 0 } else { exact_row(puzzle, puzzle.slots.size - 1) }) + 1 + padding
 }
 
 pub spec fn Board.has_moves_of(self, puzzle: Puzzle) -> Bool {

@@ -1,4 +1,5 @@
 import ./annealing { first_roll }
+import ./household { Household }
 import ./puzzle { Owner }
 import ./samples
 
@@ -9,8 +10,9 @@ fn cost_without_runs(puzzle: Puzzle, owners: [Owner?]) -> Int {
 
 test "the tables say just what each move does to the tilts and the cost" (seed: u64, extra: i8) {
   home = samples.any_household(seed)
-  var puzzle = Puzzle.of(home)
-  puzzle.opening_credits[0] += extra  // This makes the total odd as often as it's even.
+  var siblings = home.siblings
+  siblings[0].credit += extra  // This makes the total odd as often as it's even.
+  puzzle = Puzzle.of(Household { ..home, siblings })
   board = Board.of(puzzle) else panic("a sample fits")
   start = plain.Search.new(puzzle, first_roll(seed, 0))
   tilts = tilts_of(start.balances)

@@ -64,7 +64,7 @@ pub fn Search.new(puzzle: Puzzle, first: u32) -> Search {
   Search { balances: puzzle.balances(owners), owners, roll }
 }
 
-fn Search.try_change(edit self, puzzle: Puzzle, at: Size, temperature: Temperature) {
+inline fn Search.try_change(edit self, puzzle: Puzzle, at: Size, temperature: Temperature) {
   proved require @is_sound(puzzle), is_open(puzzle, at)
   claim @is_sound(puzzle), @roll == next_roll(old @roll)
   claim @owners == tried(puzzle, old @owners, at, @roll, temperature)

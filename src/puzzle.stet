@@ -14,10 +14,18 @@ pub const long_run_cost = 150 * point_cost
 // A job's place in the chart.
 pub data Slot { chore: Size, terms: Frozen<Terms> }
 
-pub data Puzzle {
-  // These are in the order of `Household.jobs`, so a chore's turns are adjacent.
-  slots: List<Slot>,
-  opening_credits: BySibling,
+pub type Puzzle {
+  pub readonly slots: List<Slot>,  // These are in the order of `Household.jobs`.
+  pub readonly opening_credits: BySibling,
+}
+  claim is_by_chore(@slots)
+
+// A chore's turns are adjacent.
+pub spec fn is_by_chore(slots: [Slot]) -> Bool {
+  opaque
+  every later in 0..slots.size {
+    every earlier in 0..later { slots[earlier].chore <= slots[later].chore }
+  }
 }
 
 // A `Who` in one byte, since many charts are kept at once.

@@ -37,8 +37,10 @@ pub fn best_chart(home: Household, settings: Settings, version: Version = :lanes
 // Runs the plain search with number `first`, or a group from there on. The last may have spare
 // lanes.
 fn run_batch(edit best: Found?, puzzle: Puzzle, board: Board?, settings: Settings, first: Size) {
+  proved require if board is some(laid_out) { laid_out.is_of(puzzle) }
+
   if board is some(laid_out) {
-    group = lanes.anneal(puzzle, laid_out, settings, first)
+    group = lanes.anneal(puzzle, laid_out, settings, u32(first))
     for lane in 0..min(lane_count, settings.searches - first) {
       keep_better(edit best, Found.of(puzzle, group.chart(puzzle, lane)))
     }

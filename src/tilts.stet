@@ -6,7 +6,8 @@ part proofs/tilts
 
 import ./moves { Board, Moves, Pair, Table, table_size, tilt_count }
 import ./vectors {
-  Bytes, Quarter, Word, Words, byte_at, dot, high_half, low_half, pack, word_count,
+  Bytes, Lane, Quarter, Word, Words, byte_at, dot, high_half, lane_count, low_half, pack,
+  word_count,
 }
 
 // Each is indexed by quarter. A narrow one is packed as the swings in `Moves` are.
@@ -298,6 +299,15 @@ pub const narrow_spread = Narrow.largest * (Narrow.largest - 1)
 
 pub spec fn bound_of(tilts: Trio) -> Int {
   tilts.sum(tilt => Int(tilt).abs() * (Int(tilt).abs() + 1))
+}
+
+pub fn Wide.put(edit self, lane: Lane, tilts: [Int; tilt_count]) {
+  claim every pair in 0..tilt_count { @trio(lane % 4, lane / 4)[pair] == tilts[pair] }
+  claim every other in 0..lane_count {
+    other == lane or @trio(other % 4, other / 4) == (old self).trio(other % 4, other / 4)
+  }
+
+  for pair, tilt in tilts { @by_pair[lane % 4][pair][lane / 4] = i32(tilt) }
 }
 
 pub fn Wide.narrow(self) -> Narrow {
