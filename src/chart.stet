@@ -8,7 +8,7 @@ pub type Chart { pub readonly home: Household, pub readonly entries: List<Entry>
   claim @entries.map(entry => entry.job) == jobs_of(@home.chores)
   claim every entry in @entries { is_allowed(@home, entry) }
 
-spec fn is_allowed(home: Household, entry: Entry) -> Bool {
+pub spec fn is_allowed(home: Household, entry: Entry) -> Bool {
   if entry.owner is some(who) {
     who < home.siblings.size
       and is_home(home.siblings[who], entry.job.date)
@@ -20,8 +20,15 @@ spec fn is_allowed(home: Household, entry: Entry) -> Bool {
   }
 }
 
+pub spec fn are_allowed(home: Household, owners: [Who?]) -> Bool {
+  jobs = jobs_of(home.chores)
+  owners.size == jobs.size
+    and every at, job in jobs { is_allowed(home, Entry { job, owner: owners[at] }) }
+}
+
 // Takes an owner for each of `home.jobs()`, and returns none if that breaks a rule.
 pub fn Chart.of(home: Household, owners: [Who?]) -> Chart? {
+  claim (result is not none) == are_allowed(home, owners)
   claim if result is some(chart) {
     chart.home == home
       and chart.entries.map(entry => entry.job) == home.jobs()

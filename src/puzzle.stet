@@ -1,8 +1,8 @@
 // The month as the searches see it, and the cost that they try to lower.
 part proofs/puzzle
 
-import ./fairness { BySibling, Terms }
-import ./household { Household, Who, max_siblings }
+import ./fairness { BySibling, Terms, has_terms }
+import ./household { Household, Who, jobs_of, max_siblings }
 
 // The cost of each point of work. A balance costs its square, so a higher number here lets the
 // search give people more of the jobs that they mind least, and leave more to next month's credits.
@@ -34,15 +34,37 @@ pub type Owner = u8 where it < max_siblings
 // An owner for each slot, or none where nobody can do the job.
 pub type Owners = List<Owner?>
 
-pub fn widen(owners: [Owner?]) -> List<Who?> { owners.map(owner => owner.map(who => Who(who))) }
+pub fn widen(owners: [Owner?]) -> List<Who?> {
+  claim result.size == owners.size
+  claim every at, owner in owners { result[at] == as_who(owner) }
+
+  owners.map(owner => owner.map(who => Who(who)))
+}
+
+pub spec fn as_who(owner: Owner?) -> Who? {
+  if owner is some(who) { Who(who) } else { none }
+}
 
 pub fn Puzzle.of(home: Household) -> Puzzle {
+  claim result.is_of(home)
+
   jobs = home.jobs()
   terms = fairness.terms(home)
   Puzzle {
     slots: List.filled_by(jobs.size, at => Slot { chore: jobs[at].chore, terms: terms[at] }),
     opening_credits: fairness.opening_credits(home),
   }
+}
+
+pub spec fn Puzzle.is_of(self, home: Household) -> Bool {
+  jobs = jobs_of(home.chores)
+  @slots.size == jobs.size
+    and (every at, job in jobs {
+      @slots[at].chore == job.chore and has_terms(home, job, @slots[at].terms.value)
+    })
+    and every who in 0..max_siblings {
+      @opening_credits[who] == if who < home.siblings.size { home.siblings[who].credit } else { 0 }
+    }
 }
 
 // Returns the slots that more than one sibling can take.

@@ -1,12 +1,16 @@
 // Runs many independent searches on all cores, and keeps the best chart.
+part proofs/search
+
 import parallel
-import ./annealing { Settings }
-import ./chart { Chart }
-import ./household { Household }
+import ./annealing { Count, Settings }
+import ./chart { Chart, Entry, are_allowed, is_allowed }
+import ./household { Household, Job, Who, is_candidate }
+import ./fairness { Terms, has_terms }
+import ./model { outcome }
 import ./lanes
 import ./moves { Board }
 import ./plain
-import ./puzzle { Owners, Puzzle, widen }
+import ./puzzle { Owner, Owners, Puzzle, as_who, cost_of, may_own, widen }
 import ./vectors { lane_count }
 
 const parallel_parts = 64
@@ -17,36 +21,132 @@ type Found { cost: Int, owners: Owners }
 pub type Version = lanes | plain
 
 pub fn best_chart(home: Household, settings: Settings, version: Version = :lanes) -> Chart {
+  claim Chart.of never returned none
+  claim result.home == home
+  claim is_best_chart(Puzzle.of(home), settings, result)
+
   puzzle = Puzzle.of(home)
   board = if version is :lanes { Board.of(puzzle) } else { none }
-  batch_size = if board is none { 1 } else { lane_count }
-  nothing: Found? = none
-  best = parallel.fold(
-    Int(settings.searches).ceil_div(batch_size),
-    parallel_parts,
-    nothing,
-    (edit best, batch) => run_batch(edit best, puzzle, board, settings, batch * batch_size),
-    (edit best, take later) => keep_better(edit best, later),
+  owners = widen(best_owners(puzzle, board, settings))
+  proof outcome_is_allowed(
+    home,
+    puzzle,
+    settings,
+    winner(puzzle, settings, 0, settings.searches),
+    owners,
   )
-
-  found = best else panic("there's at least one search")
-  Chart.of(home, widen(found.owners))
-    else panic("a search only gives a job to one of its candidates")
+  Chart.of(home, owners) else panic("a search only gives a job to one of its candidates")
 }
 
-// Runs the plain search with number `first`, or a group from there on. The last may have spare
-// lanes.
-fn run_batch(edit best: Found?, puzzle: Puzzle, board: Board?, settings: Settings, first: Size) {
-  proved require if board is some(laid_out) { laid_out.is_of(puzzle) }
+// This doesn't mention the version, and allows only one chart.
+pub spec fn is_best_chart(puzzle: Puzzle, settings: Settings, chart: Chart) -> Bool {
+  best = outcome(puzzle, settings, winner(puzzle, settings, 0, settings.searches))
+  chart.entries.size == best.size
+    and every at, entry in chart.entries { entry.owner == as_who(best[at]) }
+}
 
-  if board is some(laid_out) {
-    group = lanes.anneal(puzzle, laid_out, settings, u32(first))
-    for lane in 0..min(lane_count, settings.searches - first) {
-      keep_better(edit best, Found.of(puzzle, group.chart(puzzle, lane)))
-    }
-  } else {
-    keep_better(edit best, Found.of(puzzle, plain.anneal(puzzle, settings, first)))
+// The number of the search, from `first` up to `end`, whose chart is the first of the cheapest.
+pub spec fn winner(puzzle: Puzzle, settings: Settings, first: u32, end: u32) -> u32 {
+  require first < end
+  claim first <= result < end
+  claim every other in first..end {
+    final_cost(puzzle, settings, result) <= final_cost(puzzle, settings, other)
   }
+
+  claim every other in first..result {
+    final_cost(puzzle, settings, result) < final_cost(puzzle, settings, other)
+  }
+
+  last = end - 1
+  if first == last { return last }
+  earlier = winner(puzzle, settings, first, last)
+  if final_cost(puzzle, settings, earlier) <= final_cost(puzzle, settings, last) {
+    earlier
+  } else {
+    last
+  }
+}
+
+pub spec fn final_cost(puzzle: Puzzle, settings: Settings, number: u32) -> Int {
+  cost_of(puzzle, outcome(puzzle, settings, number))
+}
+
+pub proof fn versions_agree(home: Household, settings: Settings) {
+  require best_chart(home, settings, :lanes) returns _, best_chart(home, settings, :plain) returns _
+  claim best_chart(home, settings, :lanes) == best_chart(home, settings, :plain)
+}
+
+// Shares the searches out among the cores, in whole groups if there's a board.
+fn best_owners(puzzle: Puzzle, board: Board?, settings: Settings) -> Owners {
+  proved require if board is some(laid_out) { laid_out.is_of(puzzle) }
+  claim result == outcome(puzzle, settings, winner(puzzle, settings, 0, settings.searches))
+
+  batch_size = if board is none { 1 } else { lane_count }
+  starts = divide(settings.searches, batch_size)
+  parts = parallel.filled_by(
+    starts.size - 1,
+    at => run(puzzle, board, settings, starts[at], starts[at + 1]),
+  )
+  var best: Found? = none
+  for at, later in parts {
+    invariant is_best(puzzle, settings, 0, starts[at], best)
+
+    proof winners_join(puzzle, settings, 0, starts[at], starts[at + 1], best, later)
+    keep_better(edit best, later)
+  }
+
+  found = best else panic("there's at least one search")
+  found.owners
+}
+
+// Returns the number of each part's first search, and then `count`.
+fn divide(count: Count, batch_size: Int) -> List<u32> {
+  require 1 <= batch_size <= lane_count
+  claim result.size > 1 and result[0] == 0 and result[result.size - 1] == count
+  claim every at in 1..result.size { result[at - 1] <= result[at] }
+
+  batch_count = Int(count).ceil_div(batch_size)
+  part_count = min(batch_count, parallel_parts)
+  List.filled_by(part_count + 1, at => u32(min(at * batch_count / part_count * batch_size, count)))
+}
+
+// Runs the searches from number `first` up to `end`. The last group may have spare lanes.
+fn run(puzzle: Puzzle, board: Board?, settings: Settings, first: u32, end: u32) -> Found? {
+  proved require if board is some(laid_out) { laid_out.is_of(puzzle) }
+  proved require first <= end
+  claim is_best(puzzle, settings, first, end, result)
+
+  var best: Found? = none, next = first
+  while next < end {
+    invariant first <= next <= end, is_best(puzzle, settings, first, next, best)
+
+    if board is some(laid_out) {
+      group = lanes.anneal(puzzle, laid_out, settings, next)
+      spec group_start = next
+      for lane in 0..min(lane_count, Int(end - next)) {
+        invariant next == group_start + lane, is_best(puzzle, settings, first, next, best)
+
+        found = Found.of(puzzle, group.chart(puzzle, lane))
+        proof winner_goes_on(puzzle, settings, first, next, best, found)
+        keep_better(edit best, found)
+        next += 1
+      }
+    } else {
+      found = Found.of(puzzle, plain.anneal(puzzle, settings, next))
+      proof winner_goes_on(puzzle, settings, first, next, best, found)
+      keep_better(edit best, found)
+      next += 1
+    }
+  }
+
+  best
+}
+
+spec fn is_best(puzzle: Puzzle, settings: Settings, first: u32, end: u32, best: Found?) -> Bool {
+  found = best else return first == end
+  first < end
+    and found.owners == outcome(puzzle, settings, winner(puzzle, settings, first, end))
+    and found.cost == cost_of(puzzle, found.owners)
 }
 
 fn Found.of(puzzle: Puzzle, take owners: Owners) -> Found {
@@ -55,7 +155,14 @@ fn Found.of(puzzle: Puzzle, take owners: Owners) -> Found {
 
 // A tie goes to the earlier search, so the result doesn't depend on how the work was divided.
 fn keep_better(edit best: Found?, take later: Found?) {
+  claim best == better_of(old best, later)
+
   challenger = later else return
   if best is some(earlier) and earlier.cost <= challenger.cost { return }
   best = challenger
+}
+
+spec fn better_of(earlier: Found?, later: Found?) -> Found? {
+  (some(first), some(second)) = (earlier, later) else return earlier else later
+  if second.cost < first.cost { later } else { earlier }
 }

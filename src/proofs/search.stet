@@ -1,0 +1,68 @@
+// Why the chart doesn't depend on how the searches are divided, and why it follows the rules.
+part of search
+
+proof fn winner_goes_on(
+  puzzle: Puzzle,
+  settings: Settings,
+  first: u32,
+  next: u32,
+  best: Found?,
+  found: Found,
+) {
+  require next < u32.max_value(), is_best(puzzle, settings, first, next, best)
+  require found.owners == outcome(puzzle, settings, next),
+    found.cost == cost_of(puzzle, found.owners)
+  claim is_best(puzzle, settings, first, next + 1, better_of(best, found))
+}
+
+proof fn winners_join(
+  puzzle: Puzzle,
+  settings: Settings,
+  first: u32,
+  middle: u32,
+  end: u32,
+  earlier: Found?,
+  later: Found?,
+) {
+  require is_best(puzzle, settings, first, middle, earlier),
+    is_best(puzzle, settings, middle, end, later)
+  claim is_best(puzzle, settings, first, end, better_of(earlier, later))
+
+  if first < middle < end {
+    (left, right) = (winner(puzzle, settings, first, middle), winner(puzzle, settings, middle, end))
+    is_right = final_cost(puzzle, settings, right) < final_cost(puzzle, settings, left)
+    prove winner(puzzle, settings, first, end) == if is_right { right } else { left }
+  }
+}
+
+proof fn candidate_is_allowed(home: Household, job: Job, terms: Terms, owner: Owner?) {
+  require has_terms(home, job, terms), may_own(terms.candidates, owner)
+  claim is_allowed(home, Entry { job, owner: as_who(owner) })
+
+  unfold has_terms(home, job, terms)
+  prove every who in 0..home.siblings.size {
+    terms.candidates.has(who) == is_candidate(home, job, who)
+  }
+}
+
+proof fn outcome_is_allowed(
+  home: Household,
+  puzzle: Puzzle,
+  settings: Settings,
+  number: u32,
+  owners: [Who?],
+) {
+  spec found = outcome(puzzle, settings, number)
+
+  require puzzle.is_of(home), owners.size == found.size
+  require every at, owner in found { owners[at] == as_who(owner) }
+
+  claim are_allowed(home, owners)
+
+  model.outcome_is_valid(puzzle, settings, number)
+  prove every at, job in household.jobs_of(home.chores) {
+    is_allowed(home, Entry { job, owner: owners[at] })
+  } by {
+    candidate_is_allowed(home, job, puzzle.slots[at].terms.value, found[at])
+  }
+}
