@@ -251,6 +251,17 @@ pub proof fn loudness_changes_no_terms(modest: Household, loud: Household, facto
   }
 }
 
+pub proof fn loudness_changes_no_credits(modest: Chart, loud: Chart, factors: [Int]) {
+  require is_louder(modest.home, loud.home, factors), modest.entries == loud.entries
+  require credits(modest) returns _, credits(loud) returns _
+  require terms(modest.home) returns _, terms(loud.home) returns _
+  claim every who in 0..factors.size { credits(loud)[who] == credits(modest)[who] } by {
+    same_gains(modest, loud, factors, terms(modest.home), who, modest.entries.size)
+  }
+
+  loudness_changes_no_terms(modest.home, loud.home, factors)
+}
+
 // Splits a day's jobs among those who are home, as evenly as their ages allow.
 fn shares_on(home: Household, jobs: [Job], date: Date) -> BySibling {
   proved require jobs == jobs_of(home.chores)

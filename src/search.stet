@@ -5,7 +5,7 @@ import parallel
 import ./annealing { Count, Settings }
 import ./chart { Chart, Entry, are_allowed, is_allowed }
 import ./household { Household, Job, Who, is_candidate }
-import ./fairness { Terms, has_terms }
+import ./fairness { Terms, has_terms, is_louder }
 import ./model { outcome }
 import ./lanes
 import ./moves { Board }
@@ -74,6 +74,27 @@ pub spec fn final_cost(puzzle: Puzzle, settings: Settings, number: u32) -> Int {
 pub proof fn versions_agree(home: Household, settings: Settings) {
   require best_chart(home, settings, :lanes) returns _, best_chart(home, settings, :plain) returns _
   claim best_chart(home, settings, :lanes) == best_chart(home, settings, :plain)
+}
+
+// Nobody gets a lighter month by multiplying all of their scores.
+pub proof fn loudness_gains_nothing(
+  modest: Household,
+  loud: Household,
+  factors: [Int],
+  settings: Settings,
+  version: Version,
+) {
+  spec (first, second) =
+    (best_chart(modest, settings, version), best_chart(loud, settings, version))
+
+  require is_louder(modest, loud, factors)
+  require best_chart(modest, settings, version) returns _,
+    best_chart(loud, settings, version) returns _
+  require Puzzle.of(modest) returns _, Puzzle.of(loud) returns _
+
+  claim first.entries == second.entries
+
+  same_puzzle(modest, loud, factors, Puzzle.of(modest), Puzzle.of(loud))
 }
 
 // Shares the searches out among the cores, in whole groups if there's a board.

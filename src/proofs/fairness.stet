@@ -74,7 +74,7 @@ proof fn same_pay(doer: Who, points: Int, shares: BySibling, first: BySibling, s
   prove first[doer] == second[doer] by { cases doer }
 }
 
-proof fn terms_agree(
+pub proof fn terms_agree(
   modest: Household,
   loud: Household,
   factors: [Int],
@@ -107,5 +107,24 @@ proof fn terms_agree(
       shares = day_shares(modest, job.date)
       same_pay(doer, first.points[doer], shares, first.transfers[doer], second.transfers[doer])
     }
+  }
+}
+
+proof fn same_gains(
+  modest: Chart,
+  loud: Chart,
+  factors: [Int],
+  stakes: [Frozen<Terms>],
+  who: Who,
+  count: Int,
+) {
+  require is_louder(modest.home, loud.home, factors), modest.entries == loud.entries
+  require count <= modest.entries.size, count <= stakes.size, who < factors.size
+  claim gains_at_home(loud, stakes, who, count) == gains_at_home(modest, stakes, who, count)
+
+  if count > 0 {
+    same_gains(modest, loud, factors, stakes, who, count - 1)
+    unfold is_home(modest.home.siblings[who], modest.entries[count - 1].job.date)
+    unfold is_home(loud.home.siblings[who], modest.entries[count - 1].job.date)
   }
 }

@@ -66,3 +66,29 @@ proof fn outcome_is_allowed(
     candidate_is_allowed(home, job, puzzle.slots[at].terms.value, found[at])
   }
 }
+
+proof fn same_puzzle(
+  modest: Household,
+  loud: Household,
+  factors: [Int],
+  first: Puzzle,
+  second: Puzzle,
+) {
+  require is_louder(modest, loud, factors), first.is_of(modest), second.is_of(loud)
+  claim first == second
+
+  prove every at, job in household.jobs_of(modest.chores) {
+    first.slots[at] == second.slots[at]
+  } by {
+    fairness.terms_agree(
+      modest,
+      loud,
+      factors,
+      job,
+      first.slots[at].terms.value,
+      second.slots[at].terms.value,
+    )
+  }
+
+  prove first.opening_credits == second.opening_credits
+}
