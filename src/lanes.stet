@@ -150,6 +150,7 @@ pub fn anneal(puzzle: Puzzle, board: Board, settings: Settings, first: u32) -> G
 
 pub fn Group.chart(self, puzzle: Puzzle, lane: Lane) -> Owners {
   proved require puzzle == @puzzle
+  claim never panics
   claim result == @states[lane].owners
 
   prove every at in 0..puzzle.slots.size {
@@ -168,6 +169,7 @@ pub fn Group.chart(self, puzzle: Puzzle, lane: Lane) -> Owners {
 // Each lane starts just where the plain search with its number does.
 fn Group.new(puzzle: Puzzle, board: Board, seed: u64, first: u32) -> Group {
   proved require board.is_of(puzzle)
+  claim never panics except [Puzzle.balances]
   claim identical(result.puzzle, puzzle)
   claim every lane in 0..lane_count {
     identical(
@@ -195,6 +197,7 @@ fn Group.new(puzzle: Puzzle, board: Board, seed: u64, first: u32) -> Group {
     start = plain.Search.new(puzzle, roll)
     spec states += [model.start(puzzle, roll, tour)]
     rolls[lane] = next_roll(start.roll)
+    proof moves.balances_fit(puzzle, start.owners, start.balances)
     tilts.put(lane, tilts_of(start.balances))
     spec earlier_rows = rows
     write_marks(edit rows, puzzle, start.owners, lane)
@@ -227,6 +230,7 @@ fn write_marks(edit rows: List<Bytes>, puzzle: Puzzle, owners: [Owner?], lane: L
     invariant rows.size == (old rows).size, are_others_kept(old rows, rows, lane)
     invariant every row in 0..rows.size { rows[row][lane] == mark_in(puzzle, owners, row, at) }
 
+    proof row_is_inside(puzzle, at)
     rows[row_of(puzzle, at)][lane] = if owner is some(who) { mark_of(who) } else { 0 }
   }
 }
@@ -247,12 +251,14 @@ const shortest_stretch = 256
 fn Group.advance(edit self, board: Board, most: Int, heat: Heat) -> Int {
   require most > 0
   proved require can_step(@puzzle, board, heat)
+  claim never panics
   claim 0 < result <= most
   claim identical(@puzzle, old @puzzle)
   claim every lane in 0..lane_count {
     identical(@states[lane], steps(@puzzle, old @states[lane], heat.temperature, result))
   }
 
+  proof tilts_are_small(self)
   narrow_steps = @tilts.narrow_steps(board)
   step_count = min(most, max(narrow_steps, shortest_stretch))
   if step_count <= narrow_steps {
@@ -263,6 +269,7 @@ fn Group.advance(edit self, board: Board, most: Int, heat: Heat) -> Int {
       stays_narrow(@puzzle, board, @states[lane], tilts, heat.temperature, step_count, narrow_steps)
     }
 
+    proof tilts_are_narrow(@tilts)
     try_changes(edit self, @tilts.narrow(), board, step_count, heat)
   } else {
     prove every lane in 0..lane_count {
@@ -319,17 +326,20 @@ simd fn try_changes<T: Tilts + Plain>(
       and stays_within(puzzle, firsts[lane], heat.temperature, step_count, T.largest)
   }
 
+  claim never panics
   claim identical(group.puzzle, puzzle)
   claim every lane in 0..lane_count {
     identical(group.states[lane], steps(puzzle, firsts[lane], heat.temperature, step_count))
   }
 
   var tilts = copy start, dice = copy group.dice, tour = group.tour, next = group.next
+  proof keeps_in_step(puzzle, firsts[0], heat.temperature, tour, next, dice.roll_of(0))
+  proof slot_is_inside(puzzle, board, next)
   var slot = board.open_slots[next]
   var proposal = propose(group.rows, slot, board, dice)
   for done in 0..step_count {
     invariant 0 <= next < board.open_slots.size, slot == board.open_slots[next]
-    invariant proposal.is_of(group.rows, slot, board, dice)
+    invariant proposal.is_of(group.rows, slot, board, dice), group.rows.size == board.row_count
     invariant every lane in 0..lane_count {
       state = steps(puzzle, firsts[lane], heat.temperature, done)
       is_in_step(puzzle, state, tour, next, dice.roll_of(lane))
@@ -357,6 +367,7 @@ simd fn try_changes<T: Tilts + Plain>(
       )
     }
 
+    proof slot_is_inside(puzzle, board, next)
     slot = board.open_slots[next]
     proposal = propose(group.rows, slot, board, dice)
   }

@@ -15,8 +15,8 @@ import ./household { Who, max_siblings }
 import ./model { taker_of }
 import ./plain
 import ./puzzle {
-  Owner, Puzzle, balance_before, balance_of, effect_of_move, long_run_cost, open_of, point_cost,
-  square, unevenness,
+  Owner, Puzzle, are_balances, balance_before, balance_of, effect_of_move, long_run_cost, open_of,
+  point_cost, square, unevenness,
 }
 import ./vectors { high_half, low_half, pack }
 
@@ -362,10 +362,12 @@ pub proof fn effect_on_tilts(
   square_moves(tilt_of(puzzle, owners, 2), swing_of(terms, owner, taker, 2), rounding_of(puzzle))
 }
 
-// In a puzzle that `fits_in_lanes` accepts, every chart's tilts fit in 32 bits.
+pub const largest_tilt = 1 << 30
+
+// In a puzzle that `fits_in_lanes` accepts, every chart's tilts fit in 32 bits, with one to spare.
 pub proof fn tilts_fit(puzzle: Puzzle, owners: [Owner?], pair: Pair) {
   require is_small(puzzle)
-  claim i32.min_value() <= tilt_of(puzzle, owners, pair) <= i32.max_value()
+  claim -largest_tilt <= tilt_of(puzzle, owners, pair) <= largest_tilt
 
   unfold is_small(puzzle)
   unfold changes_before(puzzle, max_siblings) 5

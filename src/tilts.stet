@@ -4,7 +4,7 @@
 // in a large household's random first chart, or after a huge credit, so there's a wide form too.
 part proofs/tilts
 
-import ./moves { Board, Moves, Pair, Table, table_size, tilt_count }
+import ./moves { Board, Moves, Pair, Table, largest_tilt, table_size, tilt_count }
 import ./vectors {
   Bytes, Lane, Quarter, Word, Words, byte_at, dot, high_half, lane_count, low_half, pack,
   word_count,
@@ -277,6 +277,8 @@ inline fn byte_of(quarter: Quarter) -> i32 { i32(0xff) <<% (8 * quarter) }
 // A search accepts only so much more cost in a step, and that limits how fast the sum of its tilts'
 // squares can grow. Each square is taken as |t|(|t| ± 1), to allow for the tilts' rounding.
 pub fn Wide.narrow_steps(self, board: Board) -> Int {
+  proved require @is_within(largest_tilt)
+  claim never panics
   claim result >= 0
   claim every quarter in 0..4 {
     every k in 0..word_count {
@@ -287,11 +289,26 @@ pub fn Wide.narrow_steps(self, board: Board) -> Int {
   var highest = 0
   for tilts in @by_pair {
     for k in 0..word_count {
-      highest = max(highest, tilts.sum(row => Int(row[k]).abs() * (Int(row[k]).abs() + 1)))
+      highest = max(highest, bound(tilts[0][k]) + bound(tilts[1][k]) + bound(tilts[2][k]))
     }
   }
 
   max(narrow_spread - highest, 0) / board.steepest_rise
+}
+
+fn bound(tilt: i32) -> Int {
+  proved require -largest_tilt <= tilt <= largest_tilt
+  claim 0 <= result <= largest_tilt * (largest_tilt + 1)
+
+  Int(tilt).abs() * (Int(tilt).abs() + 1)
+}
+
+pub spec fn Wide.is_within(self, largest: Int) -> Bool {
+  every quarter in 0..4 {
+    every k in 0..word_count {
+      every pair in 0..tilt_count { -largest <= @by_pair[quarter][pair][k] <= largest }
+    }
+  }
 }
 
 // Tilts whose rounded squares add up to no more than this fit in 16 bits.
@@ -311,6 +328,7 @@ pub fn Wide.put(edit self, lane: Lane, tilts: [Int; tilt_count]) {
 }
 
 pub fn Wide.narrow(self) -> Narrow {
+  proved require @is_within(Narrow.largest)
   claim every quarter in 0..4 {
     every k in 0..word_count { result.trio(quarter, k) == @trio(quarter, k) }
   }

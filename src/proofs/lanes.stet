@@ -46,6 +46,17 @@ proof fn row_is_inside(puzzle: Puzzle, at: Int) {
   rows_are_apart(puzzle, at, puzzle.slots.size - 1)
 }
 
+proof fn slot_is_inside(puzzle: Puzzle, board: Board, position: Int) {
+  spec slot = board.open_slots[position]
+
+  require board.is_of(puzzle), 0 <= position < board.open_slots.size
+
+  claim padding <= slot.row < board.row_count - padding and slot.moves < board.moves.size
+
+  unfold board.has_moves_of(puzzle)
+  row_is_inside(puzzle, open_of(puzzle)[position])
+}
+
 proof fn row_near(
   puzzle: Puzzle,
   owners: [Owner?],
@@ -587,5 +598,49 @@ proof fn stays_narrow(
     steps_rise_little(puzzle, state, temperature, done, board.steepest_rise)
     mul_monotonic(done, allowed, board.steepest_rise)
     spread_bounds_tilts(puzzle, steps(puzzle, state, temperature, done).owners, tilts)
+  }
+}
+
+proof fn tilts_are_small(group: Group) {
+  require moves.is_small(group.puzzle)
+  claim group.tilts.is_within(moves.largest_tilt)
+
+  prove every quarter in 0..4 {
+    every k in 0..word_count {
+      every pair in 0..tilt_count {
+        -moves.largest_tilt <= group.tilts.by_pair[quarter][pair][k] <= moves.largest_tilt
+      }
+    }
+  } by {
+    owners = group.states[4 * k + quarter].owners
+    prove has_tilts(group.puzzle, owners, group.tilts.trio(quarter, k))
+    moves.tilts_fit(group.puzzle, owners, pair)
+  }
+}
+
+proof fn trio_is_narrow(tilts: Trio) {
+  require bound_of(tilts) <= narrow_spread
+  claim every pair in 0..tilt_count { -Narrow.largest <= tilts[pair] <= Narrow.largest }
+
+  rounded_square_is_bounded(tilts[0], 0)
+  rounded_square_is_bounded(tilts[1], 0)
+  rounded_square_is_bounded(tilts[2], 0)
+}
+
+proof fn tilts_are_narrow(tilts: Wide) {
+  require every quarter in 0..4 {
+    every k in 0..word_count { bound_of(tilts.trio(quarter, k)) <= narrow_spread }
+  }
+
+  claim tilts.is_within(Narrow.largest)
+
+  prove every quarter in 0..4 {
+    every k in 0..word_count {
+      every pair in 0..tilt_count {
+        -Narrow.largest <= tilts.by_pair[quarter][pair][k] <= Narrow.largest
+      }
+    }
+  } by {
+    trio_is_narrow(tilts.trio(quarter, k))
   }
 }

@@ -225,3 +225,18 @@ proof fn change_fits(
   swing_is_in_reach(puzzle, at, taker, owner, who, end)
   squares_differ_by(before, after, max(reach.widest_swing, 1), max(-reach.lowest, reach.highest))
 }
+
+pub proof fn balances_fit(puzzle: Puzzle, owners: [Owner?], balances: BySibling) {
+  require is_small(puzzle), are_balances(puzzle, owners, balances)
+  claim every who in 0..max_siblings { i32.min_value() <= balances[who] <= i32.max_value() }
+  claim every pair in 0..tilt_count {
+    -largest_tilt <= balances[0] + balances[pair + 1] - balances.sum().floor_div(2) <= largest_tilt
+  }
+
+  unfold is_small(puzzle)
+  unfold changes_before(puzzle, max_siblings) 5
+  balance_fits(puzzle, owners, 0)
+  balance_fits(puzzle, owners, 1)
+  balance_fits(puzzle, owners, 2)
+  balance_fits(puzzle, owners, 3)
+}
