@@ -9,6 +9,8 @@ import random
 import re
 import subprocess
 from datetime import date, timedelta
+from fractions import Fraction
+from itertools import combinations
 
 NAMES = ["Ann", "Ben", "Cleo", "Dev"]
 
@@ -37,6 +39,45 @@ def rows(output, title):
     return []
 
 
+def nearest(number):
+    return int(number + Fraction(1, 2))
+
+
+def even_shares(doable):
+    """Takes the jobs that each can do, and settles first the group that has the least to share."""
+    shares = {}
+    while len(shares) < len(NAMES):
+        rest = [name for name in NAMES if name not in shares]
+        groups = [group for size in range(len(rest)) for group in combinations(rest, size + 1)]
+
+        def each_gets(group):
+            jobs = set().union(*(doable[name] for name in (*group, *shares)))
+            return Fraction(len(jobs) - sum(shares.values()), len(group))
+
+        poorest = min(groups, key=each_gets)
+        shares.update(dict.fromkeys(poorest, each_gets(poorest)))
+    return shares
+
+
+def new_credits(listed, can_do, scores, credits):
+    """Pays for each job as NOTES.md says."""
+    doable = {name: [job[:2] for job in listed if can_do(name, *job[:2])] for name in NAMES}
+    totals = {name: sum(scores[name][chore] for chore, _ in doable[name]) for name in NAMES}
+    shares = {
+        today: even_shares({n: {chore for chore, day in doable[n] if day == today} for n in NAMES})
+        for today in {day for _, day, _ in listed}
+    }
+    balances = dict(credits)
+    for chore, day, doer in listed:
+        if doer:
+            points = nearest(Fraction(100 * len(doable[doer]) * scores[doer][chore], totals[doer]))
+            for name, share in shares[day].items():
+                payment = nearest(points * share / sum(shares[day].values()))
+                balances[name] -= payment
+                balances[doer] += payment
+    return balances
+
+
 def check(output, month, born, chores, scores, away, credits):
     """Returns the new credits, and the longest run at one chore that someone could have broken."""
 
@@ -58,10 +99,33 @@ def check(output, month, born, chores, scores, away, credits):
     def load(owner, judge):
         return sum(scores[judge][chore] for chore, _, name in listed if name == owner)
 
-    assert [int(row[3]) for row in rows(output, "Loads")[1:]] == [load(n, n) for n in NAMES]
-    wishes = [(a, b) for a in NAMES for b in NAMES if load(b, a) < load(a, a)]
-    assert re.findall(r"(\w+) would rather have (\w+)'s", output) == wishes
+    def load_row(name):
+        days = range(1, calendar.monthrange(month.year, month.month)[1] + 1)
+        days_home = sum(month.replace(day=day) not in away[name] for day in days)
+        job_count = sum(owner == name for _, _, owner in listed)
+        own, whole = load(name, name), sum(load(owner, name) for owner in NAMES)
+        part = nearest(Fraction(100 * own, whole))
+        return f"{name} {days_home} {job_count} {own} {whole} {part}%"
+
+    def wish(name, other):
+        saving = load(name, name) - load(other, name)
+        line = f"{name} would rather have {other}'s list, which looks {saving} lighter"
+        if load(name, other) < load(other, other):
+            line += f", and {other} wants to swap too"
+        swap = {name: other, other: name}
+        tied = sum(not can_do(swap[who], chore, day) for chore, day, who in listed if who in swap)
+        if tied:
+            line += f", but age or absence ties down {tied:,} job{'s' * (tied > 1)}"
+        return [line + "."]
+
+    assert [" ".join(row) for row in rows(output, "Loads")[1:]] == list(map(load_row, NAMES))
+    views = [[judge] + [str(load(owner, judge)) for owner in NAMES] for judge in NAMES]
+    assert rows(output, "How heavy")[1:] == views
+    wishes = [wish(a, b) for a in NAMES for b in NAMES if load(b, a) < load(a, a)]
+    assert rows(output, "Who would want") == wishes
+    assert ("Nobody would want to trade lists." in output) == (not wishes)
     carried = {name: int(points) for name, points in re.findall(r"credit (\w+) (\S+)", output)}
+    assert carried == new_credits(listed, can_do, scores, credits)
     assert sum(carried.values()) == sum(credits.values())
 
     longest, length, previous = 0, 0, None
