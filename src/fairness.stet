@@ -217,10 +217,7 @@ pub proof fn scale_is_ignored(modest: Scale, loud: Scale, score: Score, shout: S
   require loud.job_count == modest.job_count, loud.total_score == modest.total_score * factor
   claim loud.points(shout) == modest.points(score)
 
-  if modest.total_score > 0 {
-    amount = average_job * modest.job_count * score
-    prove average_job * loud.job_count * shout == amount * factor
-  }
+  same_percentage(score, modest.job_count, modest.total_score, factor)
 }
 
 // The two households are the same, except that each sibling's scores have been multiplied by a
