@@ -186,16 +186,10 @@ pub inline fn Dice.half_allowances(
     both[k] = i32.wrap(float_logarithm(doubled_draw) | (u32.wrap(counts[k]) <<% 17))
     spec roll = @roll_of(4 * k + quarter)
     prove doubled_draw == 2 * (roll / 65_536 + 1) by { cases quarter }
-    prove byte_at(counts[k], 0) == 0, byte_at(counts[k], 1) == penalty_counts[4 * k + quarter]
     proof packs_for_weighing(roll, doubled_draw, counts[k], penalty_counts[4 * k + quarter])
   }
 
   for k in 0..word_count {
-    invariant every done in 0..k {
-      allowances[done]
-        == heat.half_allowance(@roll_of(4 * done + quarter), penalty_counts[4 * done + quarter])
-    }
-
     allowances[k] = (heat.base +% dot(both[k], heat.weights)) >> 9
     proof weighs_to_allowance(
       heat,

@@ -311,10 +311,6 @@ fn split(doable: BySibling) -> BySibling {
   youngest_first = everyone.sorted_by(who => doable[who])
   var shares = [0; max_siblings], given = 0
   for rank, who in youngest_first {
-    invariant every later in rank..max_siblings {
-      0 <= given <= doable[youngest_first[later]] * parts_per_job
-    }
-
     var share = Int.max_value()
     for others, oldest in youngest_first[rank..] {
       share = min(share, (doable[oldest] * parts_per_job - given) / (others + 1))

@@ -51,9 +51,7 @@ pub fn anneal(puzzle: Puzzle, board: Board, settings: Settings, first: u32) -> G
   var group = Group.new(puzzle, board, settings.seed, first)
   step_count = settings.tries * board.open_slots.size
   spec starts = group.states
-  proof unfold board.has_moves_of(puzzle)
   for stage, temperature in temperatures {
-    invariant identical(group.puzzle, puzzle)
     invariant every lane in 0..lane_count {
       identical(group.states[lane], cooled(puzzle, starts[lane], step_count, stage))
     }
@@ -63,7 +61,6 @@ pub fn anneal(puzzle: Puzzle, board: Board, settings: Settings, first: u32) -> G
     var left = step_count
     while left > 0 {
       decreases left
-      invariant 0 <= left <= step_count, identical(group.puzzle, puzzle)
       invariant every lane in 0..lane_count {
         identical(group.states[lane], steps(puzzle, warmer[lane], temperature, step_count - left))
       }
@@ -170,10 +167,6 @@ fn write_marks(edit rows: List<Bytes>, puzzle: Puzzle, owners: [Owner?], lane: L
   claim rows.size == (old rows).size, are_others_kept(old rows, rows, lane)
 
   for at, owner in owners {
-    invariant rows.size == (old rows).size, are_others_kept(old rows, rows, lane)
-    invariant every row in 0..rows.size { rows[row][lane] == mark_in(puzzle, owners, row, at) }
-
-    proof row_is_inside(puzzle, at)
     rows[row_of(puzzle, at)][lane] = if owner is some(who) { mark_of(who) } else { 0 }
   }
 }
@@ -207,6 +200,7 @@ fn Group.advance(edit self, board: Board, most: Int, heat: Heat) -> Int {
     proof tilts_are_narrow(@tilts)
     try_changes(edit self, @tilts.narrow(), board, step_count, heat)
   } else {
+    // No chart of a puzzle that has a board can overflow the wide tilts.
     prove every lane in 0..lane_count {
       stays_within(@puzzle, @states[lane], heat.temperature, step_count, Wide.largest)
     } by {

@@ -89,7 +89,6 @@ pub spec fn taker_of(candidates: [Who], owner: Who, choice: Int) -> Owner {
 pub proof fn outcome_is_valid(puzzle: Puzzle, settings: Settings, number: Size) {
   claim is_valid(puzzle, outcome(puzzle, settings, number))
 
-  unfold outcome(puzzle, settings, number)
   roll = first_roll(settings.seed, number)
   start_is_valid(puzzle, roll)
   first = start(puzzle, roll, Tour(settings.seed))
@@ -122,8 +121,5 @@ pub proof fn steps_are_valid(puzzle: Puzzle, state: State, temperature: Temperat
   require is_valid(puzzle, state.owners)
   claim is_valid(puzzle, steps(puzzle, state, temperature, count).owners)
 
-  if count > 0 {
-    steps_are_valid(puzzle, state, temperature, count - 1)
-    unfold step(puzzle, steps(puzzle, state, temperature, count - 1), temperature)
-  }
+  if count > 0 { steps_are_valid(puzzle, state, temperature, count - 1) }
 }

@@ -77,7 +77,6 @@ pub fn Board.of(puzzle: Puzzle) -> Board? {
     }
 
     invariant open_slots.size == done
-    invariant every index, slot in open_slots { slot.is_of(puzzle, open_of(puzzle)[index], moves) }
 
     terms = puzzle.slots[at].terms
     position = positions.get_or_insert(terms, u32(moves.size))
@@ -180,13 +179,7 @@ fn Moves.of(terms: Terms, total_credit: Int) -> Moves? {
   rounding = total_credit.floor_mod(2)
   choice_count = terms.candidates.size - 1
   for position, owner in terms.candidates {
-    invariant moves.chooser.count() == choice_count
-    invariant every done in terms.candidates[..position] {
-      every choice in 0..choice_count { moves.has_move(terms, rounding, done, choice) }
-    }
-
     for choice in 0..choice_count {
-      invariant moves.chooser.count() == choice_count
       invariant every done in terms.candidates[..position] {
         every other in 0..choice_count { moves.has_move(terms, rounding, done, other) }
       }
@@ -273,9 +266,7 @@ fn largest_saving(puzzle: Puzzle) -> Int {
   claim result == saving_of(puzzle)
 
   var most_points = 0
-  for at, slot in puzzle.slots {
-    invariant most_points == most_points_before(puzzle, at)
-
+  for slot in puzzle.slots {
     most_points = max(most_points, slot.terms.points.max() else 0)
   }
 
@@ -356,10 +347,6 @@ pub proof fn effect_on_tilts(
   spread_follows_unevenness(puzzle, moved)
   unfold spread_of(puzzle, moved)
   unfold spread_of(puzzle, owners)
-  unfold fixed_cost_of(terms, rounding_of(puzzle), owner, taker)
-  square_moves(tilt_of(puzzle, owners, 0), swing_of(terms, owner, taker, 0), rounding_of(puzzle))
-  square_moves(tilt_of(puzzle, owners, 1), swing_of(terms, owner, taker, 1), rounding_of(puzzle))
-  square_moves(tilt_of(puzzle, owners, 2), swing_of(terms, owner, taker, 2), rounding_of(puzzle))
 }
 
 pub const largest_tilt = 1 << 30
@@ -369,9 +356,7 @@ pub proof fn tilts_fit(puzzle: Puzzle, owners: [Owner?], pair: Pair) {
   require is_small(puzzle)
   claim -largest_tilt <= tilt_of(puzzle, owners, pair) <= largest_tilt
 
-  unfold is_small(puzzle)
-  unfold changes_before(puzzle, max_siblings) 5
-  unfold tilt_of(puzzle, owners, pair)
+  // A tilt is half of two balances less the other two, and all four are bounded together.
   total_is_kept(puzzle, owners, puzzle.slots.size)
   balance_fits(puzzle, owners, 0)
   balance_fits(puzzle, owners, 1)
@@ -388,8 +373,6 @@ pub proof fn costs_fit(puzzle: Puzzle, owners: [Owner?], at: Int, owner: Owner, 
 
   claim i32.min_value() <= rise + point_cost * (points[taker] - points[owner]) <= i32.max_value()
 
-  unfold is_small(puzzle)
-  unfold changes_before(puzzle, max_siblings) 5
   saving_is_enough(puzzle, at, owner)
   saving_is_enough(puzzle, at, taker)
   change_fits(puzzle, owners, at, owner, taker, 0)

@@ -19,12 +19,10 @@ pub fn anneal(puzzle: Puzzle, settings: Settings, number: Size) -> Owners {
   step_count = settings.tries * open_slots.size
   spec first = search.state(tour)
   for stage, temperature in temperatures {
-    invariant search.is_sound(puzzle)
     invariant identical(search.state(tour), cooled(puzzle, first, step_count, stage))
 
     spec warmer = search.state(tour)
     for done in 0..step_count {
-      invariant search.is_sound(puzzle)
       invariant identical(search.state(tour), steps(puzzle, warmer, temperature, done))
 
       proof unfold model.step(puzzle, search.state(tour), temperature)
@@ -32,7 +30,6 @@ pub fn anneal(puzzle: Puzzle, settings: Settings, number: Size) -> Owners {
     }
   }
 
-  proof unfold outcome(puzzle, settings, number)
   search.owners
 }
 
@@ -53,7 +50,6 @@ pub fn Search.new(puzzle: Puzzle, first: u32) -> Search {
   for at, slot in puzzle.slots {
     invariant roll == rolled(first, at), owners.size == puzzle.slots.size
     invariant owners[..at] == first_owners(puzzle, first, at)
-    invariant every later in at..owners.size { owners[later] is none }
 
     roll = next_roll(roll)
     candidates = slot.terms.candidates

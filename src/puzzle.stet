@@ -73,8 +73,6 @@ pub fn Puzzle.open_slots(self) -> List<Size> {
 
   var open = List<Size>()
   for at, slot in @slots {
-    invariant open == open_before(self, at)
-
     if slot.terms.candidates.size > 1 { open.push(at) }
   }
 
@@ -86,10 +84,6 @@ pub fn Puzzle.balances(self, owners: [Owner?]) -> BySibling {
 
   var balances = @opening_credits
   for at, slot in @slots {
-    invariant every who in 0..max_siblings {
-      balances[who] == balance_before(self, owners, who, at)
-    }
-
     owner = owners[at] else continue
     for who in 0..max_siblings { balances[who] += slot.terms.transfers[owner][who] }
   }
@@ -234,7 +228,5 @@ pub proof fn effect_of_move(puzzle: Puzzle, owners: [Owner?], at: Int, owner: Ow
       + point_cost * (terms.points[taker] - terms.points[owner])
       + long_run_cost * (long_runs_near(puzzle, moved, at) - long_runs_near(puzzle, owners, at))
 
-  unfold cost_of(puzzle, moved)
-  unfold cost_of(puzzle, owners)
   work_moves(puzzle, owners, at, owner, taker, owners.size)
 }

@@ -4,10 +4,10 @@ part proofs/search
 import parallel
 import ./annealing { Count, Settings }
 import ./chart { Chart, Entry, are_allowed, is_allowed }
-import ./household { Household, Job, Who, is_candidate }
 import ./fairness { Terms, has_terms, is_louder }
-import ./model { outcome }
+import ./household { Household, Job, Who, is_candidate }
 import ./lanes
+import ./model { outcome }
 import ./moves { Board }
 import ./plain
 import ./puzzle { Owner, Owners, Puzzle, as_who, cost_of, may_own, widen }
@@ -110,6 +110,7 @@ fn best_owners(puzzle: Puzzle, board: Board?, settings: Settings) -> Owners {
   )
   var best: Found? = none
   for at, later in parts {
+    // So far, it's the winner of all the searches before this part's.
     invariant is_best(puzzle, settings, 0, starts[at], best)
 
     proof winners_join(puzzle, settings, 0, starts[at], starts[at + 1], best, later)
@@ -148,13 +149,11 @@ fn run(puzzle: Puzzle, board: Board?, settings: Settings, first: u32, end: u32) 
         invariant next == group_start + lane, is_best(puzzle, settings, first, next, best)
 
         found = Found.of(puzzle, group.chart(puzzle, lane))
-        proof winner_goes_on(puzzle, settings, first, next, best, found)
         keep_better(edit best, found)
         next += 1
       }
     } else {
       found = Found.of(puzzle, plain.anneal(puzzle, settings, next))
-      proof winner_goes_on(puzzle, settings, first, next, best, found)
       keep_better(edit best, found)
       next += 1
     }

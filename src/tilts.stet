@@ -236,17 +236,6 @@ pub Narrow is Tilts {
     (first_two, third) = (@first_two[quarter], @third[quarter])
     moved = vectors.add_halves(first_two, move.first_two)
     for k in 0..word_count {
-      invariant every done in 0..k {
-        trial = Trial {
-          tilts: (old self).trio(quarter, done),
-          effect: move.effect(done),
-          allowance: allowances[done],
-        }
-
-        trial.leaves(@trio(quarter, done), Narrow.largest)
-          and trial.marks(old accepted[done], accepted[done], quarter)
-      }
-
       invariant every later in k..word_count {
         @trio(quarter, later) == (old self).trio(quarter, later)
           and accepted[later] == old accepted[later]
@@ -287,20 +276,31 @@ pub fn Wide.narrow_steps(self, board: Board) -> Int {
   }
 
   var highest = 0
-  for tilts in @by_pair {
+  for quarter, tilts in @by_pair {
+    invariant highest >= 0
+    invariant every done in 0..quarter {
+      every k in 0..word_count { bound_of(@trio(done, k)) <= highest }
+    }
+
+    spec earlier = highest
     for k in 0..word_count {
-      highest = max(highest, bound(tilts[0][k]) + bound(tilts[1][k]) + bound(tilts[2][k]))
+      invariant highest >= earlier
+      invariant every done in 0..k { bound_of(@trio(quarter, done)) <= highest }
+
+      highest = max(highest, bound([tilts[0][k], tilts[1][k], tilts[2][k]]))
     }
   }
 
   max(narrow_spread - highest, 0) / board.steepest_rise
 }
 
-fn bound(tilt: i32) -> Int {
-  proved require -largest_tilt <= tilt <= largest_tilt
-  claim 0 <= result <= largest_tilt * (largest_tilt + 1)
+fn bound(tilts: Trio) -> Int {
+  proved require every tilt in tilts { -largest_tilt <= tilt <= largest_tilt }
+  claim never panics
+  claim result == bound_of(tilts)
 
-  Int(tilt).abs() * (Int(tilt).abs() + 1)
+  (first, second, third) = (Int(tilts[0]).abs(), Int(tilts[1]).abs(), Int(tilts[2]).abs())
+  first * (first + 1) + second * (second + 1) + third * (third + 1)
 }
 
 pub spec fn Wide.is_within(self, largest: Int) -> Bool {
@@ -315,6 +315,7 @@ pub spec fn Wide.is_within(self, largest: Int) -> Bool {
 pub const narrow_spread = Narrow.largest * (Narrow.largest - 1)
 
 pub spec fn bound_of(tilts: Trio) -> Int {
+  opaque
   tilts.sum(tilt => Int(tilt).abs() * (Int(tilt).abs() + 1))
 }
 

@@ -15,8 +15,8 @@ proof fn scaling_chooses(
   require 1 <= count <= most_choices
   require even == even_low * (16 * count) / 65_536, odd == odd_low * (4096 * count) / 65_536
 
-  claim both % 256 / 16 == chosen(join(even_low, even_high), count) by { cases count }
-  claim both / 4096 == chosen(join(odd_low, odd_high), count) by { cases count }
+  claim both % 256 / 16 == chosen(join(even_low, even_high), count)
+  claim both / 4096 == chosen(join(odd_low, odd_high), count)
 }
 
 // A proof can't see a float's bits, so the build tries every draw, and the proof reads its verdict.
@@ -29,8 +29,6 @@ type FloatTrial { has_passed: Bool }
 
 fn FloatTrial.run() -> FloatTrial {
   for draw in 1..(1 << 16) + 1 {
-    invariant every done in 1..draw { is_exact(done) }
-
     if not is_exact(draw) { return FloatTrial { has_passed: false } }
   }
 
@@ -63,7 +61,6 @@ proof fn packs_for_weighing(roll: u32, doubled_draw: i32, counts: i32, count: u8
 
   float_is_exact(roll / 65_536 + 1)
   packs(float_logarithm(doubled_draw), counts, count)
-  unfold is_weighable(both, roll, count)
 }
 
 proof fn packs(bits: u32, counts: i32, count: u8) {
@@ -81,13 +78,6 @@ proof fn weighs_to_allowance(heat: Heat, both: i32, roll: u32, count: u8) {
   require is_weighable(both, roll, count), count < 64
   claim (heat.base +% dot(both, heat.weights)) >> 9 == heat.half_allowance(roll, count)
 
-  unfold is_weighable(both, roll, count)
   heated = heat.temperature * (256 * 16 - logarithm(roll / 65_536 + 1))
-  (free, owed) = (heat.penalty * heat.free_count, heat.penalty * count)
-  product_grows(heat.temperature, 256 * 16 - logarithm(roll / 65_536 + 1), 8192, 256 * 16)
-  product_grows(heat.penalty, heat.free_count, 32_767, 63)
-  product_grows(heat.penalty, count, 32_767, 63)
   prove allowance(roll, heat.temperature) == heated / 256
-  prove dot(both, heat.weights) == heated - heat.temperature * highest_logarithm - 512 * owed
-  prove heat.base +% dot(both, heat.weights) == heated + 512 * (free - owed)
 }

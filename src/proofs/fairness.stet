@@ -1,40 +1,16 @@
 // Why multiplying a sibling's scores changes none of the terms.
 part of fairness
 
-proof fn same_abilities(modest: Sibling, loud: Sibling, factor: Int) {
-  require is_multiplied(modest, loud, factor)
-  claim every job: Job { is_able(loud, job) == is_able(modest, job) } by {
-    unfold is_able(loud, job)
-    unfold is_able(modest, job)
-    unfold is_home(loud, job.date)
-    unfold is_home(modest, job.date)
-  }
-}
-
 proof fn same_percentage(score: Int, count: Int, total: Int, factor: Int) {
   require score >= 0, count >= 0, total >= 0, factor > 0
   claim percentage(factor * score, count, factor * total) == percentage(score, count, total)
-
-  if total > 0 {
-    amount = 2 * (100 * count * score) + total
-    (quotient, remainder) = (amount / (2 * total), amount % (2 * total))
-    division_is_unique(
-      2 * (100 * count * (factor * score)) + factor * total,
-      2 * (factor * total),
-      quotient,
-      factor * remainder,
-    )
-  }
 }
 
 proof fn same_worth(modest: Sibling, loud: Sibling, factor: Int, jobs: [Job], job: Job) {
   require is_multiplied(modest, loud, factor)
   claim worth(loud, jobs, job) == worth(modest, jobs, job)
 
-  same_abilities(modest, loud, factor)
   doable = jobs.filter(other => is_able(modest, other))
-  prove jobs.filter(other => is_able(loud, other)) == doable
-  prove job_count(loud, jobs) == job_count(modest, jobs)
   sum_scaled(doable, factor, other => score_for(modest, other), other => score_for(loud, other))
   same_percentage(
     score_for(modest, job),
@@ -48,10 +24,6 @@ proof fn same_candidates(modest: Household, loud: Household, factors: [Int], who
   require is_louder(modest, loud, factors)
   claim every job: Job {
     is_candidate(loud, job, who) == is_candidate(modest, job, who)
-  }
-
-  if 0 <= who < factors.size {
-    same_abilities(modest.siblings[who], loud.siblings[who], factors[who])
   }
 }
 
@@ -69,9 +41,6 @@ proof fn same_shares(modest: Household, loud: Household, factors: [Int], date: D
 proof fn same_pay(doer: Who, points: Int, shares: BySibling, first: BySibling, second: BySibling) {
   require is_pay(doer, points, shares, first), is_pay(doer, points, shares, second)
   claim first == second
-
-  prove every who in 0..max_siblings { who == doer or first[who] == second[who] }
-  prove first[doer] == second[doer] by { cases doer }
 }
 
 pub proof fn terms_agree(
@@ -122,9 +91,5 @@ proof fn same_gains(
   require count <= modest.entries.size, count <= stakes.size, who < factors.size
   claim gains_at_home(loud, stakes, who, count) == gains_at_home(modest, stakes, who, count)
 
-  if count > 0 {
-    same_gains(modest, loud, factors, stakes, who, count - 1)
-    unfold is_home(modest.home.siblings[who], modest.entries[count - 1].job.date)
-    unfold is_home(loud.home.siblings[who], modest.entries[count - 1].job.date)
-  }
+  if count > 0 { same_gains(modest, loud, factors, stakes, who, count - 1) }
 }

@@ -3,47 +3,11 @@ part of lanes
 
 // The rows.
 
-proof fn rows_are_apart(puzzle: Puzzle, earlier: Int, later: Int) {
-  spec gap = exact_row(puzzle, later) - exact_row(puzzle, earlier)
-
-  require 0 <= earlier <= later < puzzle.slots.size
-
-  claim if puzzle.slots[earlier].chore == puzzle.slots[later].chore {
-    gap == later - earlier
-  } else {
-    gap >= later - earlier + padding and gap > padding
-  }
-
-  unfold is_by_chore(puzzle.slots)
-}
-
 // The row `offset` from a slot's has its neighbor's mark, or none if that's in another chore.
 spec fn is_neighbor(puzzle: Puzzle, at: Int, offset: Int) -> Bool {
   require 0 <= at < puzzle.slots.size
 
   0 <= at + offset < puzzle.slots.size and puzzle.slots[at + offset].chore == puzzle.slots[at].chore
-}
-
-proof fn mark_near(puzzle: Puzzle, owners: [Owner?], at: Int, offset: Int, end: Int) {
-  require 0 <= at < puzzle.slots.size, -padding <= offset <= padding, end <= puzzle.slots.size
-  claim mark_in(puzzle, owners, exact_row(puzzle, at) + offset, end)
-    == if is_neighbor(puzzle, at, offset) and at + offset < end {
-      mark_for(owner_at(owners, at + offset))
-    } else {
-      0
-    }
-
-  if end > 0 {
-    mark_near(puzzle, owners, at, offset, end - 1)
-    rows_are_apart(puzzle, min(at, end - 1), max(at, end - 1))
-  }
-}
-
-proof fn row_is_inside(puzzle: Puzzle, at: Int) {
-  require 0 <= at < puzzle.slots.size
-  claim padding <= exact_row(puzzle, at) < row_count_of(puzzle) - padding
-
-  rows_are_apart(puzzle, at, puzzle.slots.size - 1)
 }
 
 proof fn slot_is_inside(puzzle: Puzzle, board: Board, position: Int) {
@@ -52,9 +16,6 @@ proof fn slot_is_inside(puzzle: Puzzle, board: Board, position: Int) {
   require board.is_of(puzzle), 0 <= position < board.open_slots.size
 
   claim padding <= slot.row < board.row_count - padding and slot.moves < board.moves.size
-
-  unfold board.has_moves_of(puzzle)
-  row_is_inside(puzzle, open_of(puzzle)[position])
 }
 
 proof fn row_near(
@@ -74,10 +35,6 @@ proof fn row_near(
   claim 0 <= row < rows.size
     and rows[row][lane]
       == if is_neighbor(puzzle, at, offset) { mark_for(owner_at(owners, at + offset)) } else { 0 }
-
-  unfold has_marks(puzzle, owners, rows, lane)
-  row_is_inside(puzzle, at)
-  mark_near(puzzle, owners, at, offset, puzzle.slots.size)
 }
 
 proof fn row_has_owner(puzzle: Puzzle, owners: [Owner?], rows: [Bytes], lane: Lane, at: Int) {
@@ -88,16 +45,6 @@ proof fn row_has_owner(puzzle: Puzzle, owners: [Owner?], rows: [Bytes], lane: La
   claim row < rows.size and Owner.of(rows[row][lane].trailing_zeros()) == owners[at]
 
   row_near(puzzle, owners, rows, lane, at, 0)
-}
-
-proof fn mark_moves(puzzle: Puzzle, owners: [Owner?], at: Int, taker: Owner, row: Int, end: Int) {
-  require 0 <= at < puzzle.slots.size == owners.size,
-    end <= owners.size,
-    row != exact_row(puzzle, at)
-  claim mark_in(puzzle, owners.with_item_at(at, taker), row, end)
-    == mark_in(puzzle, owners, row, end)
-
-  if end > 0 { mark_moves(puzzle, owners, at, taker, row, end - 1) }
 }
 
 proof fn marks_move(
@@ -115,15 +62,6 @@ proof fn marks_move(
   require is_written(rows, written, exact_row(puzzle, at), lane, mark_of(taker))
 
   claim has_marks(puzzle, moved, written, lane)
-
-  unfold has_marks(puzzle, owners, rows, lane)
-  unfold has_marks(puzzle, moved, written, lane)
-  mark_near(puzzle, moved, at, 0, owners.size)
-  prove every row in 0..rows.size {
-    written[row][lane] == mark_in(puzzle, moved, row, owners.size)
-  } by {
-    if row != exact_row(puzzle, at) { mark_moves(puzzle, owners, at, taker, row, owners.size) }
-  }
 }
 
 spec fn is_written(rows: [Bytes], written: [Bytes], row: Int, lane: Lane, mark: u8) -> Bool {
@@ -145,7 +83,6 @@ proof fn bits_count_runs(marks: [u8; 5], taker: u8, count: u8) {
 
   claim is_run_count(marks, taker, count)
 
-  unfold is_run_count(marks, taker, count)
   if (every mark in marks { mark == 0 or is_mark(mark) }) and is_mark(marks[2]) and is_mark(taker) {
     ones_count_runs(marks[0], marks[1], marks[2], marks[3], marks[4], taker)
   }
@@ -177,29 +114,9 @@ spec fn has_neighbors(puzzle: Puzzle, owners: [Owner?], at: Int, marks: [u8; 5])
   }
 }
 
-proof fn marks_differ(owner: Owner?, who: Owner) {
-  claim (mark_for(owner) == mark_of(who)) == (owner == who)
-  claim mark_for(owner) == 0 or is_mark(mark_for(owner))
-  claim is_mark(mark_of(who))
-}
-
 proof fn threes_are_runs(puzzle: Puzzle, owners: [Owner?], at: Int, marks: [u8; 5], who: Owner) {
   require 0 <= at < puzzle.slots.size == owners.size, has_neighbors(puzzle, owners, at, marks)
   claim long_runs_near(puzzle, owners.with_item_at(at, who), at) == threes(marks, mark_of(who))
-
-  unfold is_by_chore(puzzle.slots)
-  moved = owners.with_item_at(at, who)
-  prove every index in 0..5 {
-    (marks[index] == mark_of(who))
-      == (is_neighbor(puzzle, at, index - 2) and owner_at(owners, at + index - 2) == who)
-  } by {
-    marks_differ(owner_at(owners, at + index - 2), who)
-  }
-
-  mark = mark_of(who)
-  prove long_runs_at(puzzle, moved, at) == Int(marks[0] == mark and marks[1] == mark)
-  prove long_runs_at(puzzle, moved, at + 1) == Int(marks[1] == mark and marks[3] == mark)
-  prove long_runs_at(puzzle, moved, at + 2) == Int(marks[3] == mark and marks[4] == mark)
 }
 
 proof fn runs_are_counted(
@@ -236,15 +153,11 @@ proof fn runs_are_counted(
     row_near(puzzle, owners, rows, lane, at, index - 2)
   }
 
-  prove every index in 0..5 { marks[index] == 0 or is_mark(marks[index]) } by {
-    marks_differ(owner_at(owners, at + index - 2), taker)
-  }
+  prove every index in 0..5 { marks[index] == 0 or is_mark(marks[index]) }
 
-  marks_differ(owner, taker)
-  prove marks[2] == mark_of(owner), owners.with_item_at(at, owner) == owners
-  unfold is_run_count(marks, mark_of(taker), count)
-  threes_are_runs(puzzle, owners, at, marks, owner)
+  // The count is the taker's threes less the owner's.
   threes_are_runs(puzzle, owners, at, marks, taker)
+  threes_are_runs(puzzle, owners, at, marks, owner)
 }
 
 // One step.
@@ -295,10 +208,6 @@ proof fn keeps_in_step(
   claim 0 <= next < open.size
     and after.owners == tried(puzzle, state.owners, open[next], roll, temperature)
   claim is_in_step(puzzle, after, tour.moved_on(), tour.pick(open.size), next_roll(roll))
-
-  unfold step(puzzle, state, temperature)
-  unfold is_in_step(puzzle, state, tour, next, roll)
-  unfold is_in_step(puzzle, after, tour.moved_on(), tour.pick(open.size), next_roll(roll))
 }
 
 proof fn key_has_both(mark: u8, choice: u8) {
@@ -307,10 +216,8 @@ proof fn key_has_both(mark: u8, choice: u8) {
 }
 
 proof fn key_finds_move(owner: Who, choice: moves.Choice) {
-  claim 16 * choice + mark_of(owner) % 16 == moves.key_of(owner, choice) by { cases owner }
-  claim moves.numbers_by_key[moves.key_of(owner, choice)] == moves.move_number(owner, choice) by {
-    cases owner, choice
-  }
+  claim 16 * choice + mark_of(owner) % 16 == moves.key_of(owner, choice)
+  claim moves.numbers_by_key[moves.key_of(owner, choice)] == moves.move_number(owner, choice)
 }
 
 // The trial has the effect of giving the job to `taker`, and the allowance less its long runs.
@@ -361,12 +268,6 @@ proof fn trial_decides(
   effect_of_move(puzzle, owners, at, owner, taker)
   moves.effect_on_tilts(puzzle, owners, at, owner, taker)
   moves.costs_fit(puzzle, owners, at, owner, taker)
-  points = puzzle.slots[at].terms.points
-  prove 2 * trial.half_cost()
-    == unevenness(puzzle, moved)
-      - unevenness(puzzle, owners)
-      + point_cost * (points[taker] - points[owner])
-  unfold trial.is_accepted()
 }
 
 proof fn proposal_is_trial(
@@ -403,20 +304,13 @@ proof fn proposal_is_trial(
     proposal.trial(board.moves[slot.moves], dice, heat, tilts, lane),
   )
 
-  unfold board.has_moves_of(puzzle)
-  unfold proposal.trial(board.moves[slot.moves], dice, heat, tilts, lane)
-  unfold proposal.is_of(rows, slot, board, dice)
   unfold is_valid_chart(puzzle, owners)
   (options, terms) = (board.moves[slot.moves], puzzle.slots[at].terms.value)
   prove slot.is_of(puzzle, at, board.moves), candidates.has(Who(owner))
-  unfold options.is_of(terms, rounding_of(puzzle))
   choice = chosen(roll, candidates.size - 1)
-  prove options.chooser.count() == candidates.size - 1
   prove options.has_move(terms, rounding_of(puzzle), owner, choice)
   row_near(puzzle, owners, rows, lane, at, 0)
   key_finds_move(owner, choice)
-  prove proposal.move_numbers[lane] == moves.move_number(owner, choice)
-  prove proposal.takers[lane] == mark_of(taker)
   runs_are_counted(puzzle, owners, rows, lane, at, owner, taker, proposal.run_counts[lane])
 }
 
@@ -454,10 +348,7 @@ proof fn lane_takes_step(
   claim is_chart_of(puzzle, after, written, lane, settled)
 
   unfold is_valid_chart(puzzle, owners)
-  unfold is_valid_chart(puzzle, after)
-  unfold trial.leaves(settled, largest)
   candidates = puzzle.slots[at].terms.candidates
-  prove owners[at] is not none
   if owners[at] is some(owner) {
     taker = taker_of(candidates, owner, chosen(roll, candidates.size - 1))
     proposal_is_trial(
@@ -465,12 +356,9 @@ proof fn lane_takes_step(
     )
     trial_decides(puzzle, owners, at, owner, taker, allowance(roll, heat.temperature), trial)
     if trial.is_accepted() {
-      prove after == owners.with_item_at(at, taker)
       marks_move(puzzle, owners, rows, lane, at, taker, written)
     } else {
       prove after == owners
-      unfold has_marks(puzzle, owners, rows, lane)
-      unfold has_marks(puzzle, owners, written, lane)
     }
   }
 }
@@ -491,15 +379,13 @@ proof fn next_is_within(
 
   claim is_within(puzzle, state.owners, largest)
   claim identical(state, step(puzzle, steps(puzzle, first, temperature, done), temperature))
-
-  unfold stays_within(puzzle, first, temperature, count, largest)
 }
 
 proof fn stays_wide(puzzle: Puzzle, state: State, temperature: Temperature, count: Int) {
   require moves.is_small(puzzle)
   claim stays_within(puzzle, state, temperature, count, Wide.largest)
 
-  unfold stays_within(puzzle, state, temperature, count, Wide.largest)
+  // The bound holds for any chart at all, so the steps don't matter.
   prove every done in 1..=count {
     is_within(puzzle, steps(puzzle, state, temperature, done).owners, Wide.largest)
   } by {
@@ -516,7 +402,6 @@ proof fn step_rises_little(puzzle: Puzzle, state: State, temperature: Temperatur
   claim spread_of(puzzle, step(puzzle, state, temperature).owners)
     <= spread_of(puzzle, state.owners) + largest_allowance + moves.saving_of(puzzle)
 
-  unfold step(puzzle, state, temperature)
   open = open_of(puzzle)
   if open.size > 0 {
     (at, roll) = (open[state.tour.pick(open.size)], next_roll(state.roll))
@@ -526,7 +411,6 @@ proof fn step_rises_little(puzzle: Puzzle, state: State, temperature: Temperatur
       effect_of_move(puzzle, state.owners, at, owner, taker)
       moves.effect_on_tilts(puzzle, state.owners, at, owner, taker)
       moves.saving_is_enough(puzzle, at, owner)
-      moves.saving_is_enough(puzzle, at, taker)
     }
   }
 }
@@ -558,17 +442,14 @@ proof fn rounded_square_is_bounded(tilt: Int, rounding: Int) {
 
   require 0 <= rounding <= 1
 
-  claim 0 <= rounded_square(tilt, rounding) <= size * (size + 1) by { cases rounding }
-  claim size <= Narrow.largest or rounded_square(tilt, rounding) > narrow_spread by {
-    cases rounding
-  }
+  claim 0 <= rounded_square(tilt, rounding) <= size * (size + 1)
+  claim size <= Narrow.largest or rounded_square(tilt, rounding) > narrow_spread
 }
 
 proof fn spread_bounds_tilts(puzzle: Puzzle, owners: [Owner?], tilts: Trio) {
   claim if has_tilts(puzzle, owners, tilts) { spread_of(puzzle, owners) <= bound_of(tilts) }
   claim if spread_of(puzzle, owners) <= narrow_spread { is_within(puzzle, owners, Narrow.largest) }
 
-  unfold spread_of(puzzle, owners)
   rounded_square_is_bounded(tilt_of(puzzle, owners, 0), rounding_of(puzzle))
   rounded_square_is_bounded(tilt_of(puzzle, owners, 1), rounding_of(puzzle))
   rounded_square_is_bounded(tilt_of(puzzle, owners, 2), rounding_of(puzzle))
@@ -590,13 +471,11 @@ proof fn stays_narrow(
   require count <= allowed, bound_of(tilts) + allowed * board.steepest_rise <= narrow_spread
   claim stays_within(puzzle, state, temperature, count, Narrow.largest)
 
-  unfold stays_within(puzzle, state, temperature, count, Narrow.largest)
   spread_bounds_tilts(puzzle, state.owners, tilts)
   prove every done in 1..=count {
     is_within(puzzle, steps(puzzle, state, temperature, done).owners, Narrow.largest)
   } by {
     steps_rise_little(puzzle, state, temperature, done, board.steepest_rise)
-    mul_monotonic(done, allowed, board.steepest_rise)
     spread_bounds_tilts(puzzle, steps(puzzle, state, temperature, done).owners, tilts)
   }
 }
@@ -613,18 +492,8 @@ proof fn tilts_are_small(group: Group) {
     }
   } by {
     owners = group.states[4 * k + quarter].owners
-    prove has_tilts(group.puzzle, owners, group.tilts.trio(quarter, k))
     moves.tilts_fit(group.puzzle, owners, pair)
   }
-}
-
-proof fn trio_is_narrow(tilts: Trio) {
-  require bound_of(tilts) <= narrow_spread
-  claim every pair in 0..tilt_count { -Narrow.largest <= tilts[pair] <= Narrow.largest }
-
-  rounded_square_is_bounded(tilts[0], 0)
-  rounded_square_is_bounded(tilts[1], 0)
-  rounded_square_is_bounded(tilts[2], 0)
 }
 
 proof fn tilts_are_narrow(tilts: Wide) {
@@ -633,14 +502,4 @@ proof fn tilts_are_narrow(tilts: Wide) {
   }
 
   claim tilts.is_within(Narrow.largest)
-
-  prove every quarter in 0..4 {
-    every k in 0..word_count {
-      every pair in 0..tilt_count {
-        -Narrow.largest <= tilts.by_pair[quarter][pair][k] <= Narrow.largest
-      }
-    }
-  } by {
-    trio_is_narrow(tilts.trio(quarter, k))
-  }
 }

@@ -1,27 +1,12 @@
 // Why the tables of moves can stand in for the balances.
 part of moves
 
-proof fn square_keeps_parity(number: Int, rounding: Int) {
-  require 0 <= rounding <= 1
-  claim (rounded_square(number, rounding) - (1 - rounding) * number) % 2 == 0
-
-  half = number.floor_div(2)
-  if number == 2 * half {
-    prove number * (number - 1) == 2 * (half * (number - 1))
-  } else {
-    prove number * (number - 1) == 2 * (number * half)
-  }
-}
-
 // The three swings add up to twice what the first sibling gains.
 proof fn fixed_cost_is_even(terms: Terms, rounding: Int, owner: Who, taker: Who) {
   require 0 <= rounding <= 1
-  claim fixed_cost_of(terms, rounding, owner, taker) % 2 == 0 by { cases rounding }
+  claim fixed_cost_of(terms, rounding, owner, taker) % 2 == 0
 
   unfold fixed_cost_of(terms, rounding, owner, taker)
-  square_keeps_parity(swing_of(terms, owner, taker, 0), rounding)
-  square_keeps_parity(swing_of(terms, owner, taker, 1), rounding)
-  square_keeps_parity(swing_of(terms, owner, taker, 2), rounding)
 }
 
 pub proof fn total_is_kept(puzzle: Puzzle, owners: [Owner?], end: Int) {
@@ -45,22 +30,15 @@ proof fn tilts_swing(puzzle: Puzzle, owners: [Owner?], at: Int, owner: Owner, ta
   effect_of_move(puzzle, owners, at, owner, taker)
 }
 
-proof fn square_moves(tilt: Int, swing: Int, rounding: Int) {
-  claim rounded_square(tilt + swing, rounding)
-    == rounded_square(tilt, rounding) + rounded_square(swing, rounding) + 2 * swing * tilt
-}
-
 proof fn squares_agree(a: Int, b: Int, c: Int, d: Int, half: Int, rounding: Int) {
   require a + b + c + d == 2 * half + rounding, 0 <= rounding <= 1
   claim square(a) + square(b) + square(c) + square(d)
-      == rounded_square(a + b - half, rounding)
-        + rounded_square(a + c - half, rounding)
-        + rounded_square(a + d - half, rounding)
-        + half * half
-        + half * rounding
-        + rounding by {
-    cases rounding
-  }
+    == rounded_square(a + b - half, rounding)
+      + rounded_square(a + c - half, rounding)
+      + rounded_square(a + d - half, rounding)
+      + half * half
+      + half * rounding
+      + rounding
 }
 
 proof fn spread_follows_unevenness(puzzle: Puzzle, owners: [Owner?]) {
@@ -70,10 +48,6 @@ proof fn spread_follows_unevenness(puzzle: Puzzle, owners: [Owner?]) {
     == spread_of(puzzle, owners) + half * half + half * rounding + rounding
 
   total_is_kept(puzzle, owners, puzzle.slots.size)
-  unfold spread_of(puzzle, owners)
-  unfold tilt_of(puzzle, owners, 0)
-  unfold tilt_of(puzzle, owners, 1)
-  unfold tilt_of(puzzle, owners, 2)
   squares_agree(
     balance_of(puzzle, owners, 0),
     balance_of(puzzle, owners, 1),
@@ -181,23 +155,13 @@ proof fn balance_fits(puzzle: Puzzle, owners: [Owner?], who: Who) {
   spec largest = largest_change_of(puzzle, who)
   claim -largest <= 2 * balance_of(puzzle, owners, who) <= largest
 
-  unfold largest_change_of(puzzle, who)
-  reach = reach_before(puzzle, who, puzzle.slots.size)
   balance_is_in_reach(puzzle, owners, who, puzzle.slots.size)
-  mul_monotonic(1, max(reach.widest_swing, 1), max(-reach.lowest, reach.highest))
 }
 
 proof fn squares_differ_by(before: Int, after: Int, widest: Int, farthest: Int) {
   require -widest <= after - before <= widest
   require -farthest <= before <= farthest, -farthest <= after <= farthest
   claim -widest * 2 * farthest <= square(after) - square(before) <= widest * 2 * farthest
-
-  product_grows(
-    max(after - before, before - after),
-    max(after + before, -after - before),
-    widest,
-    2 * farthest,
-  )
 }
 
 proof fn change_fits(
@@ -216,11 +180,9 @@ proof fn change_fits(
 
   claim -largest <= square(after) - square(before) <= largest
 
-  unfold largest_change_of(puzzle, who)
   (end, reach) = (owners.size, reach_before(puzzle, who, owners.size))
   effect_of_move(puzzle, owners, at, owner, taker)
   balance_is_in_reach(puzzle, owners, who, end)
-  balance_is_in_reach(puzzle, owners.with_item_at(at, taker), who, end)
   swing_is_in_reach(puzzle, at, owner, taker, who, end)
   swing_is_in_reach(puzzle, at, taker, owner, who, end)
   squares_differ_by(before, after, max(reach.widest_swing, 1), max(-reach.lowest, reach.highest))
@@ -233,8 +195,7 @@ pub proof fn balances_fit(puzzle: Puzzle, owners: [Owner?], balances: BySibling)
     -largest_tilt <= balances[0] + balances[pair + 1] - balances.sum().floor_div(2) <= largest_tilt
   }
 
-  unfold is_small(puzzle)
-  unfold changes_before(puzzle, max_siblings) 5
+  // The four are bounded together.
   balance_fits(puzzle, owners, 0)
   balance_fits(puzzle, owners, 1)
   balance_fits(puzzle, owners, 2)

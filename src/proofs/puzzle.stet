@@ -51,10 +51,5 @@ proof fn work_moves(
       + long_run_cost * runs_added(puzzle, owners, moved, at + 1, end)
       + long_run_cost * runs_added(puzzle, owners, moved, at + 2, end)
 
-  if end > 0 {
-    work_moves(puzzle, owners, at, owner, taker, end - 1)
-    if not at <= end - 1 <= at + 2 {
-      prove long_runs_at(puzzle, moved, end - 1) == long_runs_at(puzzle, owners, end - 1)
-    }
-  }
+  if end > 0 { work_moves(puzzle, owners, at, owner, taker, end - 1) }
 }

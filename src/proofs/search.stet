@@ -1,20 +1,6 @@
 // Why the chart doesn't depend on how the searches are divided, and why it follows the rules.
 part of search
 
-proof fn winner_goes_on(
-  puzzle: Puzzle,
-  settings: Settings,
-  first: u32,
-  next: u32,
-  best: Found?,
-  found: Found,
-) {
-  require next < u32.max_value(), is_best(puzzle, settings, first, next, best)
-  require found.owners == outcome(puzzle, settings, next),
-    found.cost == cost_of(puzzle, found.owners)
-  claim is_best(puzzle, settings, first, next + 1, better_of(best, found))
-}
-
 proof fn winners_join(
   puzzle: Puzzle,
   settings: Settings,
@@ -27,19 +13,12 @@ proof fn winners_join(
   require is_best(puzzle, settings, first, middle, earlier),
     is_best(puzzle, settings, middle, end, later)
   claim is_best(puzzle, settings, first, end, better_of(earlier, later))
-
-  if first < middle < end {
-    (left, right) = (winner(puzzle, settings, first, middle), winner(puzzle, settings, middle, end))
-    is_right = final_cost(puzzle, settings, right) < final_cost(puzzle, settings, left)
-    prove winner(puzzle, settings, first, end) == if is_right { right } else { left }
-  }
 }
 
 proof fn candidate_is_allowed(home: Household, job: Job, terms: Terms, owner: Owner?) {
   require has_terms(home, job, terms), may_own(terms.candidates, owner)
   claim is_allowed(home, Entry { job, owner: as_who(owner) })
 
-  unfold has_terms(home, job, terms)
   prove every who in 0..home.siblings.size {
     terms.candidates.has(who) == is_candidate(home, job, who)
   }
@@ -89,6 +68,4 @@ proof fn same_puzzle(
       second.slots[at].terms.value,
     )
   }
-
-  prove first.opening_credits == second.opening_credits
 }

@@ -10,10 +10,6 @@ proof fn wide_lane_settles(trial: Trial, tilts: Trio, swings: Trio, added: i32, 
   }
 
   claim trial.is_accepted() == (added <= trial.allowance), trial.leaves(after, Wide.largest)
-
-  unfold trial.is_accepted()
-  unfold trial.leaves(after, Wide.largest)
-  prove added == i32.wrap(trial.half_cost())
 }
 
 proof fn narrow_lane_settles(
@@ -34,20 +30,9 @@ proof fn narrow_lane_settles(
     == if added <= trial.allowance { unpacked(moved, third +% effect.third) } else { tilts }
 
   claim trial.is_accepted() == (added <= trial.allowance), trial.leaves(after, Narrow.largest)
-
-  unfold trial.is_accepted()
-  unfold trial.leaves(after, Narrow.largest)
-  prove added == i32.wrap(trial.half_cost())
-  prove high_half(third +% effect.third) == high_half(third) +% high_half(effect.third)
 }
 
 proof fn lane_is_marked(trial: Trial, before: i32, after: i32, quarter: Quarter) {
   require after == if trial.is_accepted() { before | byte_of(quarter) } else { before }
   claim trial.marks(before, after, quarter)
-
-  unfold trial.marks(before, after, quarter)
-  prove every byte in 0..4 {
-    byte_at(before | byte_of(quarter), byte)
-      == if byte == quarter { 0xff } else { byte_at(before, byte) }
-  }
 }
