@@ -5,6 +5,7 @@
 - **Should a younger sibling do less?** Here, only when there aren't enough jobs that they're old enough for. Otherwise an 8-year-old has the same share as a 16-year-old.
 - **How do two people's scores compare?** Each sheet is scaled so that its owner's average job is worth 100 points. So scoring everything high gains nothing.
 - **Are scores taken at their word?** Here they are. A sibling who gives a huge score to a chore that only they can do earns a huge credit for it, which the others owe. A parent who doubts the sheets should agree on a scale, such as 1 to 10.
+- **What if a credit grows past a billion?** It's printed as it is, and next month's file is refused until someone lowers it. That takes a credit that was already close to the limit.
 - **Is four a limit?** The spec has four siblings. One to four are accepted, and a fifth is refused.
 
 ## Rules that must always hold

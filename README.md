@@ -48,8 +48,9 @@ A chart's cost is the sum of the squares of the credits that it leaves, plus the
 src/plain.stet is one search in plain code. src/lanes.stet runs 64 at once, one in each SIMD lane, all trying the same slot in each step. Groups of 64 run on all cores, so the default number of searches uses up to four.
 
 - src/moves.stet works out what each possible reassignment does, once for all searches. It follows the four balances with three numbers, the *tilts*.
-- src/tilts.stet keeps those in 16 bits while they're sure to fit, and otherwise in 32. If a household's sums wouldn't fit in 32 bits, as with a credit of many millions, the plain version runs instead.
+- src/tilts.stet keeps those in 16 bits while they're sure to fit, and otherwise in 32.
 - src/dice.stet has the lanes' random numbers, and src/vectors.stet says which lane is where in a vector.
+- src/model.stet says what one search has to do, for the proofs of both versions. Their lemmas are in src/proofs/.
 
 On four cores with AVX-512, the example's 142 jobs take about 0.05 seconds, or 9 with `--plain`. bench/households.py writes the households below. With only AVX2, they take about four times as long.
 
@@ -59,16 +60,24 @@ On four cores with AVX-512, the example's 142 jobs take about 0.05 seconds, or 9
 | 600 | 0.25 s | 3.6 s | 2.6 MB |
 | 6,000 | 2.3 s | | 6 MB |
 
+If a household's numbers might not fit in the lanes, the plain version runs instead. It gives the same chart, but takes about 200 times as long. A credit of two million can cause that, and so can one lopsided score in a household with hundreds of jobs: one score of a million, among scores of 1 to 10, makes the 600 jobs take 40 seconds.
+
 ## What's proved, checked and tested
-**Checked on every run, by a check that's proved right.** A chart is printed only if every job has exactly one owner who is home and old enough, or is flagged and nobody can do it. That the searches always pass this check is tested.
+The proofs start from a household that has been read, and stop before anything is printed. They're about runs that finish, except where they say that something can't panic.
 
 **Proved.**
-- The new credits add up to the same total as the old ones.
-- A score's points stay the same if it and that sibling's total are multiplied by the same number. Adding up that total is only tested.
-- A load is the sum of one person's scores for the jobs on a list, and a wish to trade is found exactly when the other list's load is lower.
+- Every job has exactly one owner who is home and old enough, or is flagged and nobody can do it. The chart that the searches find always passes that check, which is also made on every run (`best_chart`, `Chart.of`).
+- The chart is the cheapest of the searches' final charts, and the earliest if they tie. It depends only on the household, the seed and the numbers of searches and tries, and the SIMD version gives the plain version's (`best_chart`, `versions_agree`).
+- That includes that the lanes' wrapping arithmetic is exact, in 16 bits and in 32, and that stepping the lanes can't panic (`Group.advance`). One fact, that a float's bits give the logarithm of a roll, comes from the build trying all 65,536 cases.
+- A job's points are its score as a rounded percentage of that sibling's average, and the others pay for it in proportion to their shares of the day (`terms`).
+- A sibling's new credit is their old one plus what they gained or paid on their days at home, so nobody owes for a day away. The new credits add up to the same total as the old ones (`credits`).
+- If any siblings multiply all of their scores, each by a positive whole number, the chart and the credits stay the same (`loudness_gains_nothing`, `loudness_changes_no_credits`).
+- A load is the sum of one person's scores for the jobs on a list, and a wish to trade is found exactly when the other list's load is lower (`Chart.load`, `wishes`).
 
 **Only tested.**
-- The SIMD version gives the plain version's chart, which includes that its numbers fit their lanes, and a seed always gives the same chart.
-- Nobody owes for a day away, and a day's jobs are split as evenly as ages allow.
+- A day's jobs are split into shares as evenly as ages allow.
 - The charts are even and avoid long runs. For a few jobs, they're compared with every possible chart.
-- Reading the files, and printing the result. test/households.py checks a year of printed charts against the rules.
+- Ordinary households fit in the lanes, and so are searched quickly.
+- Nothing else panics. Other arithmetic is checked as it runs, so an overflow would stop the program and not give a wrong chart.
+- The built program's vector instructions do what the source says. test/run.sh compares its two versions, with large credits and lopsided scores too.
+- Reading the files and the options, counting the jobs that tie down a trade, and printing the result. test/households.py checks a year of printed charts against the rules, and works out every load, wish and credit for itself.
