@@ -33,6 +33,17 @@ test "the credits that are printed can be pasted into the next month's file" wit
   })
 }
 
+test "a small child who does every job that they may ends the month owing nothing" with scenarios {
+  with_tool(() => {
+    write_file("house", house.replace("Ben born 2010", "Ben born 2022") + "chore cook daily age 10")
+    write_file("ann", "sheet Ann\nscore cat 1\nscore cook 9")
+    write_file("ben", "sheet Ben\nscore cat 1\nscore cook 9")
+    printed = run_command(quickly).stdout
+    expect printed.count("  cook  cat\n") == 28
+    expect printed.lines().last_items(2) == ["credit Ann 0", "credit Ben 0"]
+  })
+}
+
 test "a month with no chores still has a chart" with scenarios {
   with_tool(() => {
     write_file("house", "month 9999-12\nsibling Ann born 2010-01-01")
