@@ -21,6 +21,9 @@ const most_turns = 31  // A chore comes up at most once a day.
 // A number for each sibling. In a household of fewer than four, the rest are 0.
 pub type BySibling = [Int; max_siblings]
 
+// Says which of the siblings are in it.
+pub type Team = [Bool; max_siblings]
+
 // What's at stake in one job.
 pub type Terms {
   pub readonly candidates: List<Who>,  // These are the siblings who can do it.
@@ -133,6 +136,13 @@ pub fn credits(chart: Chart) -> BySibling {
     result[who] == sibling.credit + gains_at_home(chart, stakes, who, chart.entries.size)
   }
 
+  // Nobody owes for being too young.
+  claim every team: Team {
+    if does_all_it_can(chart, team) {
+      team_sum(team, result) >= team_sum(team, opening_credits(chart.home))
+    }
+  }
+
   var balances = opening_credits(chart.home)
   for at, job_terms in terms(chart.home) {
     invariant balances.sum() == chart.home.siblings.sum(sibling => sibling.credit)
@@ -145,6 +155,24 @@ pub fn credits(chart: Chart) -> BySibling {
   }
 
   balances
+}
+
+// Every job that one of the team can do is done by one of the team.
+spec fn does_all_it_can(chart: Chart, team: Team) -> Bool {
+  every entry in chart.entries {
+    every who in 0..max_siblings {
+      if team[who] and is_candidate(chart.home, entry.job, who) {
+        entry.owner is some(doer) and team[doer]
+      }
+    }
+  }
+}
+
+pub spec fn team_sum(team: Team, amounts: BySibling) -> Int {
+  Int(team[0]) * amounts[0]
+    + Int(team[1]) * amounts[1]
+    + Int(team[2]) * amounts[2]
+    + Int(team[3]) * amounts[3]
 }
 
 // Adds up what `who` gains from the chart's first `count` jobs, leaving out their days away.

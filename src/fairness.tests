@@ -72,3 +72,15 @@ test "multiplying one sibling's scores changes no job's terms" (seed: u64, facto
   siblings[0].scores = siblings[0].scores.map(score => score * (u32(factor) + 1))
   expect terms(Household { ..home, siblings }) == terms(home)
 }
+
+test "siblings who between them do every job that they can lose no credit" (seed: u64, team: Team) {
+  home = samples.any_household(seed)
+  owners = terms(home).map(job => job.candidates.min_by(who => not team[who]))
+  balances = credits_of(home, owners)
+  var gained = 0
+  for who, sibling in home.siblings {
+    if team[who] { gained += balances[who] - sibling.credit }
+  }
+
+  expect gained >= 0
+}
