@@ -40,7 +40,7 @@ Each sibling writes a sheet of their own, with a score for every chore. A higher
 
 By Ann's own scores, her jobs add up to 131, and everybody's to 681. All four parts can be under 25%, because people tend to get what they mind least. Someone "would want to trade" if another's whole list adds up to less than theirs, again by their own scores.
 
-Credits are in points, and an average job is 100. A sibling with a positive credit did more than their share, and gets less to do next month.
+Credits are in points, and an average job is 100. A sibling with a positive credit did more than their share, and gets less to do next month. Debt that a child couldn't have avoided, even by doing every job that they're old enough for, is refunded and doesn't carry over (src/refunds.stet).
 
 ## How it searches
 A chart's cost is the sum of the squares of the credits that it leaves, plus the points of all the work, plus a penalty for each turn at a chore past the second in a row (src/puzzle.stet). Each search starts from a random chart, and tries random reassignments, accepting fewer bad ones as it cools through 48 temperatures. The cheapest of the final charts is printed. It's a good chart, but not always the best that exists.
@@ -70,12 +70,14 @@ The proofs start from a household that has been read, and stop before anything i
 - The chart is the cheapest of the searches' final charts, and the earliest if they tie. It depends only on the household, the seed and the numbers of searches and tries, and the SIMD version gives the plain version's (`best_chart`, `versions_agree`).
 - That includes that the lanes' wrapping arithmetic is exact, in 16 bits and in 32, and that stepping the lanes can't panic (`Group.advance`). One fact, that a float's bits give the logarithm of a roll, comes from the build trying all 65,536 cases.
 - A job's points are its score as a rounded percentage of that sibling's average, and the others pay for it in proportion to their shares of the day (`terms`).
-- A sibling's new credit is their old one plus what they gained or paid on their days at home, so nobody owes for a day away. The new credits add up to the same total as the old ones (`credits`).
+- A sibling's credit changes only by what they gained or paid on their days at home, and by refunds, so nobody owes for a day away. The new credits add up to the same total as the old ones (`credits`, `earnings`).
+- Siblings who between them do every job that they can lose no credit, taken together. A refund only gives back what someone paid for jobs that they were too young for (`credits`, `refunds.of`).
 - If any siblings multiply all of their scores, each by a positive whole number, the chart and the credits stay the same (`loudness_gains_nothing`, `loudness_changes_no_credits`).
 - A load is the sum of one person's scores for the jobs on a list, and a wish to trade is found exactly when the other list's load is lower (`Chart.load`, `wishes`).
 
 **Only tested.**
 - A day's jobs are split into shares as evenly as ages allow.
+- Refunds are no larger than they need to be, and working them out always finishes. Small children's debts don't grow from month to month.
 - The charts are even and avoid long runs. For a few jobs, they're compared with every possible chart.
 - Ordinary households fit in the lanes, and so are searched quickly.
 - Nothing else panics. Other arithmetic is checked as it runs, so an overflow would stop the program and not give a wrong chart.

@@ -5,11 +5,13 @@
 // whom pays for the share of that day's work that was theirs.
 part proofs/fairness
 
+import arrays
 import time { Date }
 import ./chart { Chart }
 import ./household {
   Household, Job, Score, Sibling, Who, is_able, is_candidate, is_home, jobs_of, max_siblings,
 }
+import ./refunds
 
 pub const average_job = 100
 
@@ -17,6 +19,8 @@ pub const average_job = 100
 const parts_per_job = 1200
 
 const most_turns = 31  // A chore comes up at most once a day.
+
+const everyone: [Who; max_siblings] = [0, 1, 2, 3]
 
 // A number for each sibling. In a household of fewer than four, the rest are 0.
 pub type BySibling = [Int; max_siblings]
@@ -128,12 +132,10 @@ pub spec fn is_there(home: Household, job: Job, who: Int) -> Bool {
 
 // Returns the credit that each sibling carries into next month. A negative one is a debt.
 pub fn credits(chart: Chart) -> BySibling {
-  spec stakes = terms(chart.home)
+  spec refunded = refunds.gains(refunds.of(chart.entries, terms(chart.home), earnings(chart)))
   claim result.sum() == chart.home.siblings.sum(sibling => sibling.credit)
-
-  // A sibling's credit changes by the terms of the jobs on their days at home, and by nothing else.
   claim every who, sibling in chart.home.siblings {
-    result[who] == sibling.credit + gains_at_home(chart, stakes, who, chart.entries.size)
+    result[who] == sibling.credit + earnings(chart)[who] + refunded[who]
   }
 
   // Nobody owes for being too young.
@@ -141,20 +143,35 @@ pub fn credits(chart: Chart) -> BySibling {
     if does_all_it_can(chart, team) {
       team_sum(team, result) >= team_sum(team, opening_credits(chart.home))
     }
+  } by {
+    team_leaves_nothing(chart, terms(chart.home), team)
   }
 
-  var balances = opening_credits(chart.home)
+  earned = earnings(chart)
+  given_back = refunds.gains(refunds.of(chart.entries, terms(chart.home), earned))
+  opening = opening_credits(chart.home)
+  arrays.map(everyone, who => opening[who] + earned[who] + given_back[who])
+}
+
+fn earnings(chart: Chart) -> BySibling {
+  spec stakes = terms(chart.home)
+  claim result.sum() == 0
+
+  // A sibling earns and pays by the terms of the jobs on their days at home, and by nothing else.
+  claim every who in 0..max_siblings {
+    result[who] == gains_at_home(chart, stakes, who, chart.entries.size)
+  }
+
+  var earned = [0; max_siblings]
   for at, job_terms in terms(chart.home) {
-    invariant balances.sum() == chart.home.siblings.sum(sibling => sibling.credit)
-    invariant every who, sibling in chart.home.siblings {
-      balances[who] == sibling.credit + gains_at_home(chart, stakes, who, at)
-    }
+    invariant earned.sum() == 0
+    invariant every who in 0..max_siblings { earned[who] == gains_at_home(chart, stakes, who, at) }
 
     doer = chart.entries[at].owner else continue
-    for who in 0..max_siblings { balances[who] += job_terms.transfers[doer][who] }
+    for who in 0..max_siblings { earned[who] += job_terms.transfers[doer][who] }
   }
 
-  balances
+  earned
 }
 
 // Every job that one of the team can do is done by one of the team.
@@ -191,6 +208,11 @@ pub spec fn gains_at_home(chart: Chart, stakes: [Frozen<Terms>], who: Who, count
 }
 
 pub fn opening_credits(home: Household) -> BySibling {
+  claim result.sum() == home.siblings.sum(sibling => sibling.credit)
+  claim every who in 0..max_siblings {
+    result[who] == if who < home.siblings.size { home.siblings[who].credit } else { 0 }
+  }
+
   var balances = [0; max_siblings]
   for who, sibling in home.siblings { balances[who] = sibling.credit }
   balances
@@ -280,11 +302,13 @@ pub proof fn loudness_changes_no_credits(modest: Chart, loud: Chart, factors: [I
   require is_louder(modest.home, loud.home, factors), modest.entries == loud.entries
   require credits(modest) returns _, credits(loud) returns _
   require terms(modest.home) returns _, terms(loud.home) returns _
-  claim every who in 0..factors.size { credits(loud)[who] == credits(modest)[who] } by {
-    same_gains(modest, loud, factors, terms(modest.home), who, modest.entries.size)
-  }
+  require earnings(modest) returns _, earnings(loud) returns _
+  claim every who in 0..factors.size { credits(loud)[who] == credits(modest)[who] }
 
   loudness_changes_no_terms(modest.home, loud.home, factors)
+  prove every who in 0..max_siblings { earnings(loud)[who] == earnings(modest)[who] } by {
+    same_gains(modest, loud, factors, terms(modest.home), who, modest.entries.size)
+  }
 }
 
 // Splits a day's jobs among those who are home, as evenly as their ages allow.
@@ -335,7 +359,6 @@ fn split(doable: BySibling) -> BySibling {
     if doable[who] == 0 { result[who] == 0 }
   }
 
-  everyone: [Who; max_siblings] = [0, 1, 2, 3]
   youngest_first = everyone.sorted_by(who => doable[who])
   var shares = [0; max_siblings], given = 0
   for rank, who in youngest_first {

@@ -8,6 +8,7 @@ import os
 import random
 import re
 import subprocess
+from collections import Counter
 from datetime import date, timedelta
 from fractions import Fraction
 from itertools import combinations
@@ -67,15 +68,51 @@ def new_credits(listed, can_do, scores, credits):
         today: even_shares({n: {chore for chore, day in doable[n] if day == today} for n in NAMES})
         for today in {day for _, day, _ in listed}
     }
-    balances = dict(credits)
+
+    def payments(chore, day, doer):
+        points = nearest(Fraction(100 * len(doable[doer]) * scores[doer][chore], totals[doer]))
+        whole = sum(shares[day].values())
+        return {name: nearest(points * share / whole) for name, share in shares[day].items()}
+
+    balances, jobs = dict(credits), []
     for chore, day, doer in listed:
         if doer:
-            points = nearest(Fraction(100 * len(doable[doer]) * scores[doer][chore], totals[doer]))
-            for name, share in shares[day].items():
-                payment = nearest(points * share / sum(shares[day].values()))
+            offers = {n: payments(chore, day, n) for n in NAMES if can_do(n, chore, day)}
+            jobs.append((doer, offers))
+            for name, payment in offers[doer].items():
                 balances[name] -= payment
                 balances[doer] += payment
+    for (doer, payer), amount in refunds(jobs).items():
+        balances[doer] -= amount
+        balances[payer] += amount
     return balances
+
+
+def refunds(jobs):
+    """Takes each job's doer, and what everyone would pay each sibling who could do it."""
+    charged, given = Counter(), Counter()
+    for doer, offers in jobs:
+        charged.update({(doer, n): paid for n, paid in offers[doer].items() if n not in offers})
+
+    def shortfall(team):
+        lost = sum(amount * ((doer in team) - (n in team)) for (doer, n), amount in given.items())
+        for doer, offers in jobs:
+            takers = [doer] if doer in team else [name for name in team if name in offers]
+            if takers:
+                lost -= max(sum(offers[t][n] for n in NAMES if n not in team) for t in takers)
+            else:
+                lost += sum(offers[doer][name] for name in team)
+        return lost
+
+    teams = [[name for at, name in enumerate(NAMES) if bits >> at & 1] for bits in range(16)]
+    while team := next((team for team in teams if shortfall(team) > 0), None):
+        pairs = [(doer, payer) for doer in NAMES for payer in team if doer not in team]
+        unpaid, left = {pair: (charged - given)[pair] for pair in pairs}, shortfall(team)
+        for pair in filter(unpaid.get, pairs):
+            part = left * unpaid[pair] // sum(unpaid.values())
+            given[pair] += part
+            left, unpaid[pair] = left - part, 0
+    return given
 
 
 def check(output, month, born, chores, scores, away, credits):
@@ -137,11 +174,13 @@ def check(output, month, born, chores, scores, away, credits):
     return carried, longest
 
 
-def play(months, birth_years, min_ages, options):
+def play(months, birth_years, min_ages, options, agreed_scores=()):
     """Yields the result of each month in turn, carrying the credits forward."""
     rng = random.Random(1)
     born = {name: date(year, rng.randint(1, 12), 15) for name, year in zip(NAMES, birth_years)}
     scores = {name: {f"c{i}": rng.randint(1, 10) for i in range(len(min_ages))} for name in NAMES}
+    for sheet in scores.values():
+        sheet.update(zip(list(sheet), agreed_scores))
     credits = dict.fromkeys(NAMES, 0)
     for number in range(1, months + 1):
         month = date(2027, number, 1)
@@ -165,6 +204,11 @@ for credit, run_length in play(12, AGES_16_TO_8, [0, 0, 8, 10, 0, 12, 0, 14], []
 # A small child who can do only one chore neither sinks into debt nor gets it every day.
 for credit, run_length in play(12, [2010, 2012, 2015, 2022], [0, 8, 8, 8, 8, 8, 8, 8], []):
     assert credit < 300 and run_length <= 3, (credit, run_length)
+
+# Nor does the debt of one, two or three small children grow, if all agree that their chore is light.
+for birth_years in [2010, 2012, 2015, 2022], [2010, 2012, 2021, 2022], [2010, 2020, 2021, 2022]:
+    for credit, _ in play(12, birth_years, [0, 8, 8, 8, 8], [], agreed_scores=[1, 8, 6, 9, 7]):
+        assert credit < 300, (birth_years, credit)
 
 # Three hundred chores make about 6,000 jobs.
 for credit, run_length in play(1, AGES_16_TO_8, [0, 8, 12] * 100, ["--searches", "16"]):

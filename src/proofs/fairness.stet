@@ -1,4 +1,5 @@
-// Why multiplying a sibling's scores changes none of the terms.
+// Why multiplying a sibling's scores changes none of the terms, and why a team that does all that
+// it can is refunded.
 part of fairness
 
 proof fn same_percentage(score: Int, count: Int, total: Int, factor: Int) {
@@ -88,8 +89,23 @@ proof fn same_gains(
   count: Int,
 ) {
   require is_louder(modest.home, loud.home, factors), modest.entries == loud.entries
-  require count <= modest.entries.size, count <= stakes.size, who < factors.size
+  require count <= modest.entries.size, count <= stakes.size
   claim gains_at_home(loud, stakes, who, count) == gains_at_home(modest, stakes, who, count)
 
   if count > 0 { same_gains(modest, loud, factors, stakes, who, count - 1) }
+}
+
+proof fn team_leaves_nothing(chart: Chart, stakes: [Frozen<Terms>], team: Team) {
+  require stakes.size == chart.entries.size
+  require every at, job in jobs_of(chart.home.chores) {
+    has_terms(chart.home, job, stakes[at].value)
+  }
+
+  claim if does_all_it_can(chart, team) { refunds.leaves_nothing(chart.entries, stakes, team) }
+
+  prove every at, entry in chart.entries {
+    every who in stakes[at].candidates { is_candidate(chart.home, entry.job, who) }
+  } by {
+    unfold has_terms(chart.home, entry.job, stakes[at].value)
+  }
 }

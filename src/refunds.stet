@@ -1,0 +1,198 @@
+// Refunds the debt that no chart could have spared the young.
+//
+// Siblings help to pay for jobs that they're too young for, and earn that back with the jobs that
+// they can do. If those are too few or too light, the debt would grow until they were old enough to
+// work it off. So a team that would lose credit even by doing all that it can gets that much back.
+import ./chart { Entry }
+import ./fairness { BySibling, Team, Terms, team_sum }
+import ./household { Who, max_siblings }
+
+// A team comes after every team that's a part of it.
+const teams: List<Team> = List.filled_by(1 << max_siblings, bits => [
+  (bits & 1) != 0,
+  (bits & 2) != 0,
+  (bits & 4) != 0,
+  (bits & 8) != 0,
+])
+
+// It's indexed by who did the jobs, and then by who paid for them.
+pub type Payments = [BySibling; max_siblings]
+
+const no_payments: Payments = [[0; max_siblings]; max_siblings]
+
+// Returns what each doer gives back to each payer. `stakes` has the terms of each entry, and
+// `earned` what they add up to for each sibling.
+pub fn of(entries: [Entry], stakes: [Frozen<Terms>], earned: BySibling) -> Payments {
+  proved require stakes.size == entries.size
+
+  claim every team: Team {
+    if leaves_nothing(entries, stakes, team) {
+      team_sum(team, earned) + team_sum(team, gains(result)) >= 0
+    }
+  }
+
+  // Only what was paid for a job that the payer couldn't do is ever given back.
+  claim every doer in 0..max_siblings {
+    every payer in 0..max_siblings {
+      result[doer][payer] == 0
+        or 0 < result[doer][payer] <= charged(entries, stakes, doer, payer, entries.size)
+    }
+  }
+
+  charges = charges_to_the_young(entries, stakes)
+  best_cases = teams.map(team => total(team, earned) + missed(entries, stakes, team))
+  var refunds = no_payments
+  loop {
+    invariant are_within(refunds, charges)
+
+    refunded = gains(refunds)
+    shortfalls = List.filled_by(teams.size, at => -best_cases[at] - total(teams[at], refunded))
+    at = shortfalls.find_where(shortfall => shortfall > 0) else return refunds
+    refund(edit refunds, charges, teams[at], shortfalls[at])
+  }
+}
+
+// Returns what the refunds do to each sibling's credit.
+pub fn gains(refunds: Payments) -> BySibling {
+  claim result.sum() == 0
+  claim every who in 0..max_siblings {
+    result[who] == refunds.sum(given => given[who]) - refunds[who].sum()
+  }
+
+  var net = [0; max_siblings]
+  for who in 0..max_siblings {
+    net[who] = refunds.sum(given => given[who]) - refunds[who].sum()
+  }
+
+  net
+}
+
+// Adds up what each sibling paid for jobs that they couldn't have done.
+fn charges_to_the_young(entries: [Entry], stakes: [Frozen<Terms>]) -> Payments {
+  proved require stakes.size == entries.size
+  claim are_charges(entries, stakes, entries.size, result)
+
+  var charges = no_payments
+  for at, terms in stakes {
+    invariant are_charges(entries, stakes, at, charges)
+
+    doer = entries[at].owner else continue
+    for payer in 0..max_siblings {
+      if not terms.candidates.has(payer) { charges[doer][payer] -= terms.transfers[doer][payer] }
+    }
+  }
+
+  charges
+}
+
+// Returns how much more the team would earn if it took every job that it could from the others.
+fn missed(entries: [Entry], stakes: [Frozen<Terms>], team: Team) -> Int {
+  proved require stakes.size == entries.size
+  claim if leaves_nothing(entries, stakes, team) { result == 0 }
+
+  var more = 0
+  for at, terms in stakes {
+    doer = entries[at].owner else continue
+    if team[doer] { continue }
+    takers = terms.candidates.filter(who => team[who])
+    best = takers.map(taker => total(team, terms.transfers[taker])).max() else continue
+    more += best - total(team, terms.transfers[doer])
+  }
+
+  more
+}
+
+fn total(team: Team, amounts: BySibling) -> Int {
+  claim result == team_sum(team, amounts)
+
+  var sum = 0
+  for who in 0..max_siblings {
+    if team[who] { sum += amounts[who] }
+  }
+
+  sum
+}
+
+// Makes up `amount` with the same fraction of each charge that the team has paid to the others, and
+// hasn't had back.
+fn refund(edit refunds: Payments, charges: Payments, team: Team, amount: Int) {
+  require amount > 0
+  claim if are_within(old refunds, charges) { are_within(refunds, charges) }
+
+  var pool = 0, left = amount
+  for doer in 0..max_siblings {
+    if not team[doer] {
+      pool += total(team, charges[doer]) - total(team, refunds[doer])
+    }
+  }
+
+  for doer in 0..max_siblings {
+    for payer in 0..max_siblings {
+      charge = charges[doer][payer] - refunds[doer][payer]
+      if team[doer] or not team[payer] or charge == 0 { continue }
+      given = part_of(charge, left, pool)
+      refunds[doer][payer] += given
+      pool -= charge
+      left -= given
+    }
+  }
+}
+
+// A team can only fall short by paying for jobs that it can't do, so the pool is always enough.
+fn part_of(charge: Int, left: Int, pool: Int) -> Int {
+  require charge > 0, 0 <= left <= pool
+  claim 0 <= result <= charge
+
+  charge * left / pool
+}
+
+// Nobody outside the team has a job that one of the team can do.
+pub spec fn leaves_nothing(entries: [Entry], stakes: [Frozen<Terms>], team: Team) -> Bool {
+  require stakes.size == entries.size
+
+  every at, entry in entries {
+    if entry.owner is some(doer) and not team[doer] {
+      every who in stakes[at].candidates { not team[who] }
+    }
+  }
+}
+
+// What `payer` paid for those of the first `count` jobs that `doer` did and that they couldn't.
+pub spec fn charged(
+  entries: [Entry],
+  stakes: [Frozen<Terms>],
+  doer: Who,
+  payer: Who,
+  count: Int,
+) -> Int {
+  require count <= entries.size, count <= stakes.size
+
+  if count <= 0 { return 0 }
+  terms = stakes[count - 1]
+  is_charge = entries[count - 1].owner == doer and not terms.candidates.has(payer)
+  earlier = charged(entries, stakes, doer, payer, count - 1)
+  if is_charge { earlier - terms.transfers[doer][payer] } else { earlier }
+}
+
+spec fn are_charges(
+  entries: [Entry],
+  stakes: [Frozen<Terms>],
+  count: Int,
+  charges: Payments,
+) -> Bool {
+  require count <= entries.size, count <= stakes.size
+
+  every doer in 0..max_siblings {
+    every payer in 0..max_siblings {
+      charges[doer][payer] == charged(entries, stakes, doer, payer, count)
+    }
+  }
+}
+
+spec fn are_within(refunds: Payments, charges: Payments) -> Bool {
+  every doer in 0..max_siblings {
+    every payer in 0..max_siblings {
+      refunds[doer][payer] == 0 or 0 < refunds[doer][payer] <= charges[doer][payer]
+    }
+  }
+}
