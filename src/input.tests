@@ -90,3 +90,8 @@ test "damaged input is read or refused, and never panics" (position: u16, damage
   (household_text, sheet_text) = "{text[..at]}{damage}{text[at + 1..]}".cut('@')
   _ = message(household_text, [sheet_text else ""])
 }
+
+test "a comment ends at a carriage return or a line separator, and hides no days away" {
+  home = parse_texts(house, ["{sheet}# camp{each("\r", "\u{2028}")}away 2027-02-06"])
+  expect home.siblings[0].away.map(absence => "{absence.first}") == ["2027-02-06"]
+}
