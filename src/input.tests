@@ -95,3 +95,30 @@ test "a comment ends at a carriage return or a line separator, and hides no days
   home = parse_texts(house, ["{sheet}# camp{each("\r", "\u{2028}")}away 2027-02-06"])
   expect home.siblings[0].away.map(absence => "{absence.first}") == ["2027-02-06"]
 }
+
+// These are all that Unicode counts as ending a line.
+const line_endings: List<Text> = [
+  "\n",
+  "\r\n",
+  "\r",
+  "\u{b}",
+  "\u{c}",
+  "\u{85}",
+  "\u{2028}",
+  "\u{2029}",
+]
+
+test "it doesn't matter how each line ends, or whether it has a comment" (choices: [u8; 10]) {
+  text =
+    "{house}chore oven 15\ncredit Ann 5\n@{sheet}score oven 1\naway 2027-02-01\naway 2027-02-09"
+  var varied = ""
+  for at, line in text.lines() {
+    comment = if choices[at] >= 128 { "# note" } else { "" }
+    varied.add("{line}{comment}{line_endings[choices[at] % line_endings.size]}")
+  }
+
+  ([plain_house, plain_sheet], [varied_house, varied_sheet]) =
+    (text.split('@').list(), varied.split('@').list()) else panic("there are two files")
+  expect message(varied_house, ["{varied_sheet}score oven 2"]) == "ann:6: oven has two scores"
+  expect parse_texts(varied_house, [varied_sheet]) == parse_texts(plain_house, [plain_sheet])
+}
