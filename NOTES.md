@@ -31,3 +31,4 @@
 - A chore comes up at most once a day. One that's done twice needs two names.
 - A score is at most 4,294,967,295, and a credit at most a billion either way. Credits needn't add up to 0.
 - Names are case-sensitive, and a sibling's `credit` line comes after their `sibling` line.
+- A line, and so a comment, ends at any of Unicode's line breaks, such as a lone carriage return.

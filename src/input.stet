@@ -1,5 +1,6 @@
 // Reads the household's file, and the sheet that each sibling fills in. README.md has their format.
 import time { Date, YearMonth }
+import unicode
 import ./household { Absence, Chore, Credit, Household, Score, Sibling, max_siblings }
 
 const weekdays: List<Text> = ["mon", "tue", "wed", "thu", "fri", "sat", "sun"]
@@ -18,12 +19,19 @@ fn File.mistake(self, message: Str) -> Mistake { Mistake { message: "{@name}: {m
 
 fn File.lines(self) -> List<Line> {
   var lines = List<Line>()
-  for index, text in @text.trim_prefix("\u{feff}").lines() {
+  texts = @text.lines().flat_map(text => unicode.split_where(text, is_line_break))
+  for index, text in texts {
     words = text.cut('#').0.words().list()
     if not words.is_empty() { lines.push(Line { place: "{@name}:{index + 1}", words }) }
   }
 
   lines
+}
+
+// An editor may show any of these as the end of a line, besides LF and CR LF. If a comment ran on
+// past one, it would hide the next line.
+fn is_line_break(char: Char) -> Bool {
+  char is '\r' | '\u{b}' | '\u{c}' | '\u{85}' | '\u{2028}' | '\u{2029}'
 }
 
 pub fn parse(file: File, sheets: [File]) -> Household {
