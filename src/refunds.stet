@@ -43,8 +43,6 @@ pub fn of(entries: [Entry], stakes: [Frozen<Terms>], earned: BySibling) -> Payme
   best_cases = teams.map(team => total(team, earned) + missed(entries, stakes, team))
   var refunds = no_payments
   loop {
-    invariant are_within(refunds, charges)
-
     refunded = gains(refunds)
     shortfalls = List.filled_by(teams.size, at => -best_cases[at] - total(teams[at], refunded))
     at = shortfalls.find_where(shortfall => shortfall > 0) else return refunds

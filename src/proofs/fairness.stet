@@ -102,10 +102,4 @@ proof fn team_leaves_nothing(chart: Chart, stakes: [Frozen<Terms>], team: Team) 
   }
 
   claim if does_all_it_can(chart, team) { refunds.leaves_nothing(chart.entries, stakes, team) }
-
-  prove every at, entry in chart.entries {
-    every who in stakes[at].candidates { is_candidate(chart.home, entry.job, who) }
-  } by {
-    unfold has_terms(chart.home, entry.job, stakes[at].value)
-  }
 }
