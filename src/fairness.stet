@@ -5,7 +5,6 @@
 // whom pays for the share of that day's work that was theirs.
 part proofs/fairness
 
-import arrays
 import time { Date }
 import ./chart { Chart }
 import ./household {
@@ -19,8 +18,6 @@ pub const average_job = 100
 const parts_per_job = 1200
 
 const most_turns = 31  // A chore comes up at most once a day.
-
-const everyone: [Who; max_siblings] = [0, 1, 2, 3]
 
 // A number for each sibling. In a household of fewer than four, the rest are 0.
 pub type BySibling = [Int; max_siblings]
@@ -149,8 +146,11 @@ pub fn credits(chart: Chart) -> BySibling {
 
   earned = earnings(chart)
   given_back = refunds.gains(refunds.of(chart.entries, terms(chart.home), earned))
-  opening = opening_credits(chart.home)
-  arrays.map(everyone, who => opening[who] + earned[who] + given_back[who])
+  add(opening_credits(chart.home), add(earned, given_back))
+}
+
+fn add(first: BySibling, second: BySibling) -> BySibling {
+  [first[0] + second[0], first[1] + second[1], first[2] + second[2], first[3] + second[3]]
 }
 
 fn earnings(chart: Chart) -> BySibling {
@@ -359,6 +359,7 @@ fn split(doable: BySibling) -> BySibling {
     if doable[who] == 0 { result[who] == 0 }
   }
 
+  everyone: [Who; max_siblings] = [0, 1, 2, 3]
   youngest_first = everyone.sorted_by(who => doable[who])
   var shares = [0; max_siblings], given = 0
   for rank, who in youngest_first {
