@@ -44,6 +44,74 @@ test "a small child who does every job that they may ends the month owing nothin
   })
 }
 
+// Returns what a successful run prints after the days, having checked that it warns of nothing.
+fn summary_of(command: Str) -> Text {
+  result = run_command(command)
+  expect result.exit_code == 0 and result.stderr == ""
+  result.stdout.cut_text("Loads, each by that person's own scores\n").1 else ""
+}
+
+test "a hated job still goes to the only one who can do it" with scenarios {
+  with_tool(() => {
+    write_file(
+      "house",
+      """
+        month 2027-02
+        sibling Ann born 2010-01-01
+        sibling Ben born 2014-02-14
+        chore oven 13 20 27 age 13
+        chore bathroom 6 20
+        chore cat 1 2
+        chore table 3
+        """,
+    )
+    write_file(
+      "ann",
+      "sheet Ann\naway 2027-02-20\n"
+        + "score oven 100\nscore bathroom 9\nscore cat 2\nscore table 1",
+    )
+    write_file(
+      "ben",
+      "sheet Ben\naway 2027-02-27\n"
+        + "score oven 3\nscore bathroom 100\nscore cat 4\nscore table 2",
+    )
+    expect summary_of("house ann ben") == """
+      Name  Days home  Jobs  Load  Out of  Part
+      Ann          27     6   214     323   66%
+      Ben          27     2   103     219   47%
+
+      How heavy each list looks
+      To   Ann's  Ben's
+      Ann    214    109
+      Ben    116    103
+
+      Who would want to trade
+      Ann would rather have Ben's list, which looks 105 lighter, but age or absence ties down 4 jobs.
+
+      Credits for next month (an average job is 100 points)
+      credit Ann 21
+      credit Ben -21
+
+      """
+  })
+}
+
+test "a small child still gets the one chore that they can do" with scenarios {
+  with_tool(() => {
+    write_file(
+      "house",
+      "month 2027-02\nsibling Ann born 2010-01-01\nsibling Dev born 2022-06-01\n"
+        + "chore table 1 2\nchore cook 1 2 age 12",
+    )
+    write_file("ann", "sheet Ann\nscore table 1\nscore cook 8")
+    write_file("dev", "sheet Dev\nscore table 1\nscore cook 8")
+    result = run_command("house ann dev")
+    expect result.exit_code == 0 and result.stderr == ""
+    expect result.stdout.contains("Mon  1  cook  table\nTue  2  cook  table\n")
+    expect result.stdout.ends_with("credit Ann 0\ncredit Dev 0\n")
+  })
+}
+
 test "a month with no chores still has a chart" with scenarios {
   with_tool(() => {
     write_file("house", "month 9999-12\nsibling Ann born 2010-01-01")

@@ -213,3 +213,39 @@ for birth_years in [2010, 2012, 2015, 2022], [2010, 2012, 2021, 2022], [2010, 20
 # Three hundred chores make about 6,000 jobs.
 for credit, run_length in play(1, AGES_16_TO_8, [0, 8, 12] * 100, ["--searches", "16"]):
     assert credit < 50 and run_length <= 3, (credit, run_length)
+
+# The nine chores of a family of four in March 2027, of which the last four come up the least.
+MARCH = date(2027, 3, 1)
+WEEKDAYS = {
+    "table": range(7), "cat": range(7), "dishes": range(7), "sweep": [0, 2, 4], "cook": range(5),
+    "trash": [1, 4], "laundry": [2, 6], "vacuum": [5], "bathroom": [5],
+}
+DAYS = {
+    chore: [day for day in range(1, 32) if MARCH.replace(day=day).weekday() in weekdays]
+    for chore, weekdays in WEEKDAYS.items()
+}
+
+
+def quadruplets(sheets):
+    """Returns a household with no days away, credits or age limits."""
+    born = dict.fromkeys(NAMES, date(2010, 1, 1))
+    chores = {chore: (days, 0) for chore, days in DAYS.items()}
+    scores = {name: dict(zip(DAYS, sheet, strict=True)) for name, sheet in zip(NAMES, sheets)}
+    return MARCH, born, chores, scores, dict.fromkeys(NAMES, []), dict.fromkeys(NAMES, 0)
+
+
+# Whatever the seed, nobody here gets a job that they hate.
+family = quadruplets([
+    [5, 3, 5, 3, 7, 7, 100, 100, 7],
+    [1, 5, 3, 3, 8, 3, 100, 5, 10],
+    [1, 6, 4, 4, 5, 100, 2, 5, 10],
+    [1, 6, 5, 3, 3, 1, 8, 100, 6],
+])
+for seed in range(1, 11):
+    output = run(*family, ["--seed", str(seed)])
+    check(output, *family)
+    for _, *cells in rows(output, "Chores")[1:]:
+        for sheet, cell in zip(family[3].values(), cells):
+            assert all(sheet.get(chore) != 100 for chore in cell.split(", ")), (seed, cells)
+    loads = [int(row[3]) for row in rows(output, "Loads")[1:]]
+    assert sum(loads) <= 510, (seed, loads)
