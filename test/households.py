@@ -11,7 +11,9 @@ import subprocess
 from collections import Counter
 from datetime import date, timedelta
 from fractions import Fraction
-from itertools import combinations
+from itertools import combinations, groupby
+
+import costs
 
 NAMES = ["Ann", "Ben", "Cleo", "Dev"]
 
@@ -60,8 +62,8 @@ def even_shares(doable):
     return shares
 
 
-def new_credits(listed, can_do, scores, credits):
-    """Pays for each job as NOTES.md says."""
+def price(listed, can_do, scores):
+    """Returns, for each job, each candidate's points and what everyone would pay them for it."""
     doable = {name: [job[:2] for job in listed if can_do(name, *job[:2])] for name in NAMES}
     totals = {name: sum(scores[name][chore] for chore, _ in doable[name]) for name in NAMES}
     shares = {
@@ -69,15 +71,20 @@ def new_credits(listed, can_do, scores, credits):
         for today in {day for _, day, _ in listed}
     }
 
-    def payments(chore, day, doer):
+    def terms(chore, day, doer):
         points = nearest(Fraction(100 * len(doable[doer]) * scores[doer][chore], totals[doer]))
         whole = sum(shares[day].values())
-        return {name: nearest(points * share / whole) for name, share in shares[day].items()}
+        return points, {n: nearest(points * share / whole) for n, share in shares[day].items()}
 
+    return [{n: terms(*job[:2], n) for n in NAMES if can_do(n, *job[:2])} for job in listed]
+
+
+def new_credits(listed, can_do, scores, credits):
+    """Pays for each job as NOTES.md says."""
     balances, jobs = dict(credits), []
-    for chore, day, doer in listed:
+    for (_, _, doer), terms in zip(listed, price(listed, can_do, scores)):
         if doer:
-            offers = {n: payments(chore, day, n) for n in NAMES if can_do(n, chore, day)}
+            offers = {name: payments for name, (_, payments) in terms.items()}
             jobs.append((doer, offers))
             for name, payment in offers[doer].items():
                 balances[name] -= payment
@@ -115,8 +122,8 @@ def refunds(jobs):
     return given
 
 
-def check(output, month, born, chores, scores, away, credits):
-    """Returns the new credits, and the longest run at one chore that someone could have broken."""
+def read_chart(output, month, born, chores, away):
+    """Returns each job's chore, day and owner, and a function that says who can do a job."""
 
     def can_do(name, chore, day):
         birthday = born[name].replace(year=born[name].year + chores[chore][1])
@@ -127,6 +134,12 @@ def check(output, month, born, chores, scores, away, credits):
         for name, cell in zip(NAMES, cells, strict=True):
             if cell not in ("-", "(away)"):
                 listed += [(chore, int(day), name) for chore in cell.split(", ")]
+    return listed, can_do
+
+
+def check(output, month, born, chores, scores, away, credits):
+    """Returns the new credits, and the longest run at one chore that someone could have broken."""
+    listed, can_do = read_chart(output, month, born, chores, away)
     due = [(chore, day) for chore, (days, _) in chores.items() for day in days]
     assert sorted((chore, day) for chore, day, _ in listed) == sorted(due)
     for chore, day, owner in listed:
@@ -172,6 +185,28 @@ def check(output, month, born, chores, scores, away, credits):
         length = length + 1 if owner and previous == (chore, owner) else 1
         longest, previous = max(longest, length), (chore, owner)
     return carried, longest
+
+
+def waste(output, month, born, chores, scores, away, credits):
+    """Returns how far the chart's cost is above the floor, in percent."""
+    listed, can_do = read_chart(output, month, born, chores, away)
+    listed.sort()
+    every_option, as_printed = [], []
+    for _, jobs in groupby(zip(listed, price(listed, can_do, scores)), lambda job: job[0][0]):
+        every_option.append([])
+        as_printed.append([])
+        for (_, _, owner), terms in jobs:
+            turn = {
+                doer: (points, [(name == doer) * sum(paid.values()) - paid[name] for name in NAMES])
+                for doer, (points, paid) in terms.items()
+            } or {None: (0, [0] * len(NAMES))}
+            every_option[-1].append(turn)
+            as_printed[-1].append({owner: turn[owner]})
+
+    opening = [credits[name] for name in NAMES]
+    cost, floor = costs.cost(as_printed, opening), costs.floor(every_option, opening)
+    assert floor <= cost
+    return 100 * (cost / floor - 1)
 
 
 def play(months, birth_years, min_ages, options, agreed_scores=()):
@@ -249,3 +284,36 @@ for seed in range(1, 11):
             assert all(sheet.get(chore) != 100 for chore in cell.split(", ")), (seed, cells)
     loads = [int(row[3]) for row in rows(output, "Loads")[1:]]
     assert sum(loads) <= 510, (seed, loads)
+
+
+def any_family(rng, hated_scores):
+    """Each scores from 1 to 10, but for one or two of the less frequent chores. Half of the
+    families have younger children, age limits, days away and credits."""
+    sheets = [[rng.randint(1, 10) for _ in DAYS] for _ in NAMES]
+    for sheet in sheets if hated_scores else []:
+        for at in rng.sample(range(5, 9), rng.randint(1, 2)):
+            sheet[at] = rng.choice(hated_scores)
+    month, born, chores, scores, away, credits = quadruplets(sheets)
+    if rng.random() < 0.5:
+        for name, year in zip(NAMES, AGES_16_TO_8):
+            born[name], credits[name] = date(year, 5, 15), rng.randint(-200, 200)
+            first = month.replace(day=rng.randint(1, 31))
+            away[name] = [first + timedelta(n) for n in range(rng.randint(0, 7))]
+        chores = {chore: (days, rng.choice([0, 0, 8, 10, 12])) for chore, days in DAYS.items()}
+    return month, born, chores, scores, away, credits
+
+
+# With no options, a chart costs only a few percent more than the best one could.
+rng = random.Random(1)
+for hated_scores, count, most, most_on_average in [
+    ([], 10, 3, 1.5),
+    ([100], 30, 5, 2),
+    ([20, 50, 100, 300], 20, 10, 2),
+]:
+    wastes = []
+    for _ in range(count):
+        family = any_family(rng, hated_scores)
+        output = run(*family, [])
+        check(output, *family)
+        wastes.append(round(waste(output, *family), 1))
+    assert max(wastes) <= most and sum(wastes) / count <= most_on_average, (hated_scores, wastes)
