@@ -8,7 +8,6 @@
 - **How do two people's scores compare?** Each sheet is scaled so that its owner's average job is worth 100 points. So scoring everything high gains nothing.
 - **Are scores taken at their word?** Here they are. A sibling who gives a huge score to a chore that only they can do may be spared every other job that month. One who gives it to a rare chore that anyone can do may be handed most of the rest, which they seem not to mind. A parent who doubts the sheets should agree on a scale, such as 1 to 10.
 - **How private are the scores?** "How heavy each list looks" adds up each sibling's scores for every list, so a list of one job shows everyone's score for it. The alternative is to print only each person's own load, and who would trade.
-- **Should the chart follow heavy jobs' scores more closely?** The search is no hotter when jobs are heavy, so it seldom moves them. With daily jobs scored 5 and weekly ones 30 or 100, loads came out a third above what `--tries 16384` found. The alternatives are more tries, which take longer, or a hotter start, which changes every seed's chart.
 - **What if a credit grows past a billion?** It's printed as it is, and next month's file is refused until someone lowers it. That takes a credit that was already close to the limit.
 - **Should a lopsided score be refused, or warned of?** Here it's accepted, and may silently make the search 200 times as slow. One score of a million takes 311 jobs from 0.1 seconds to 19.
 - **Is four a limit?** The spec has four siblings. One to four are accepted, and a fifth is refused.
@@ -21,6 +20,7 @@
 5. Nobody gets a lighter month by multiplying all of their scores.
 6. The loads and the trades that are printed are true, by each person's own scores.
 7. Nobody owes for being too young: siblings who between them do every job that they can lose no credit, taken together.
+8. A family that hates a few chores gets a good chart without trying other seeds or options. It needn't be the best one.
 
 ## Other rules
 - Burdens are evened over the month and not over each day, so one person may have several jobs on a day when another has none.

@@ -43,7 +43,7 @@ By Ann's own scores, her jobs add up to 131, and everybody's to 681. All four pa
 Credits are in points, and an average job is 100. A sibling with a positive credit did more than their share, and gets less to do next month. Debt that a child couldn't have avoided, even by doing every job that they're old enough for, is refunded and doesn't carry over (src/refunds.stet).
 
 ## How it searches
-A chart's cost is the sum of the squares of the credits that it leaves, plus the points of all the work, plus a penalty for each turn at a chore past the second in a row (src/puzzle.stet). Each search starts from a random chart, and tries random reassignments, accepting fewer bad ones as it cools through 48 temperatures. The cheapest of the final charts is printed. It isn't always the best that exists. If some jobs are ten or twenty times as bad as others, far more `--tries`, such as 16384, can find a much better one.
+A chart's cost is the sum of the squares of the credits that it leaves, plus the points of all the work, plus a penalty for each turn at a chore past the second in a row (src/puzzle.stet). Each search starts by giving every job to whoever minds it least, give or take about one average job at random, since heavy jobs seldom move later. It then tries random reassignments, accepting fewer bad ones as it cools through 48 temperatures. The cheapest of the final charts is printed. It isn't always the best that exists.
 
 src/plain.stet is one search in plain code. src/lanes.stet runs 64 at once, one in each SIMD lane, all trying the same slot in each step. Groups of 64 run on all cores, so the default number of searches uses up to four.
 
@@ -79,6 +79,7 @@ The proofs start from a household that has been read, and stop before anything i
 - A day's jobs are split into shares as evenly as ages allow.
 - Refunds are no larger than they need to be, and working them out always finishes. Small children's debts don't grow from month to month.
 - The charts are even and avoid long runs, though a child who is old enough for just one chore may get it every day. For a few jobs, they're compared with every possible chart.
+- A chart is close to the best, even if some chores are hated. For 60 drawn families, its cost averages about 1% above a floor that no chart is below (test/costs.py), and is at most 10% above.
 - Ordinary households fit in the lanes, and so are searched quickly.
 - Nothing else panics. Other arithmetic is checked as it runs, so an overflow would stop the program and not give a wrong chart.
 - The built program's vector instructions do what the source says. test/run.sh compares its two versions, with large credits and lopsided scores too.

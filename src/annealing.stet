@@ -1,6 +1,7 @@
 // The cooling schedule and the random numbers that both versions of the search share. They use
 // only whole numbers, so a seed gives the same chart on every machine.
 import random
+import ./household { Who }
 import ./puzzle { point_cost }
 
 pub type Count = u32 where it >= 1
@@ -14,7 +15,9 @@ pub data Settings {
 // A search at this temperature accepts half of the changes that add this much to the cost.
 pub type Temperature = Int where 0 <= it <= hottest
 
-const hottest = 64 * point_cost
+// Any hotter, and a search shakes heavy jobs loose from where they started, and then cools too fast
+// to put them back. Much cooler, and it can't rearrange the light ones around their long runs.
+const hottest = 18 * point_cost
 
 // The last is 0, at which nothing that adds to the cost is accepted.
 pub const temperatures: List<Temperature> = cooling()
@@ -64,6 +67,17 @@ pub inline fn next_roll(roll: u32) -> u32 {
   first = roll ^ (roll <<% 13)
   second = first ^ (first >> 17)
   second ^ (second <<% 5)
+}
+
+// A job starts with whoever minds it least, once fewer than this many points have been added at
+// random for each candidate. So light jobs start with anyone, and searches differ on near ties.
+const blur = 128
+
+// Each sibling's comes from their own byte of the roll.
+pub fn handicap(roll: u32, who: Who) -> Int {
+  claim 0 <= result < blur
+
+  Int(roll >> (8 * who)) % blur
 }
 
 // Chooses one of `count` things by a roll's low half.

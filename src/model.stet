@@ -1,10 +1,11 @@
 // What one search has to do, for proofs alone. The plain version and each lane are proved to follow
 // it, which is why they agree. It judges each change by the cost of the whole chart.
 import ./annealing {
-  Settings, Temperature, Tour, allowance, chosen, first_roll, next_roll, temperatures,
+  Settings, Temperature, Tour, allowance, chosen, first_roll, handicap, next_roll, temperatures,
 }
+import ./fairness { Terms }
 import ./household { Who }
-import ./puzzle { Owner, Puzzle, cost_of, is_open, is_valid, open_of, owner_at }
+import ./puzzle { Owner, Puzzle, cost_of, is_open, is_valid, may_own, open_of, owner_at }
 
 pub spec data State { owners: List<Owner?>, roll: u32, tour: Tour }
 
@@ -26,12 +27,32 @@ pub spec fn first_owners(puzzle: Puzzle, roll: u32, count: Int) -> [Owner?] {
   claim result.size == count
 
   if count == 0 { return [] }
-  candidates = puzzle.slots[count - 1].terms.candidates
-  first_owners(puzzle, roll, count - 1) + [first_owner(candidates, rolled(roll, count))]
+  terms = puzzle.slots[count - 1].terms.value
+  first_owners(puzzle, roll, count - 1) + [first_owner(terms, rolled(roll, count))]
 }
 
-pub spec fn first_owner(candidates: [Who], roll: u32) -> Owner? {
-  if candidates.is_empty() { none } else { Owner(candidates[chosen(roll, candidates.size)]) }
+pub spec fn first_owner(terms: Terms, roll: u32) -> Owner? {
+  opaque
+
+  claim may_own(terms.candidates, result)
+
+  if terms.candidates.is_empty() { return none }
+  Owner(keenest(terms, roll, terms.candidates.size))
+}
+
+// Of the first `count` candidates, it's the first whose points and handicap add up to the least.
+pub spec fn keenest(terms: Terms, roll: u32, count: Int) -> Who {
+  require 1 <= count <= terms.candidates.size
+  claim terms.candidates.has(result)
+
+  last = terms.candidates[count - 1]
+  if count == 1 { return last }
+  earlier = keenest(terms, roll, count - 1)
+  if terms.points[last] + handicap(roll, last) < terms.points[earlier] + handicap(roll, earlier) {
+    last
+  } else {
+    earlier
+  }
 }
 
 pub spec fn rolled(roll: u32, count: Int) -> u32 {
@@ -101,7 +122,7 @@ pub proof fn start_is_valid(puzzle: Puzzle, roll: u32) {
   prove every count in 0..=puzzle.slots.size {
     every at in 0..count {
       first_owners(puzzle, roll, count)[at]
-        == first_owner(puzzle.slots[at].terms.candidates, rolled(roll, at + 1))
+        == first_owner(puzzle.slots[at].terms.value, rolled(roll, at + 1))
     }
   }
 }

@@ -1,10 +1,13 @@
 // One search, written plainly. It defines what each lane of the vector version has to do.
 import ./annealing {
-  Settings, Temperature, Tour, allowance, choose, chosen, first_roll, next_roll, temperatures,
+  Settings, Temperature, Tour, allowance, choose, chosen, first_roll, handicap, next_roll,
+  temperatures,
 }
-import ./fairness { BySibling }
+import ./fairness { BySibling, Terms }
 import ./household { Who, max_siblings }
-import ./model { State, cooled, first_owners, outcome, rolled, steps, taker_of, tried }
+import ./model {
+  State, cooled, first_owner, first_owners, keenest, outcome, rolled, steps, taker_of, tried,
+}
 import ./puzzle {
   Owner, Owners, Puzzle, are_balances, cost_of, effect_of_move, is_open, long_run_cost,
   long_runs_near, point_cost, unevenness,
@@ -41,7 +44,8 @@ pub spec fn Search.is_sound(self, puzzle: Puzzle) -> Bool {
   @owners.size == puzzle.slots.size and are_balances(puzzle, @owners, @balances)
 }
 
-// Starts from a random chart.
+// Gives each job to one of those who mind it least. A heavy job has to start in the right hands,
+// since moving one upsets an even chart by more than any temperature allows.
 pub fn Search.new(puzzle: Puzzle, first: u32) -> Search {
   claim result.owners == first_owners(puzzle, first, puzzle.slots.size)
   claim result.roll == rolled(first, puzzle.slots.size), result.is_sound(puzzle)
@@ -52,12 +56,25 @@ pub fn Search.new(puzzle: Puzzle, first: u32) -> Search {
     invariant owners[..at] == first_owners(puzzle, first, at)
 
     roll = next_roll(roll)
-    candidates = slot.terms.candidates
-    if candidates.is_empty() { continue }
-    owners[at] = Owner(candidates[choose(roll, u32(candidates.size))])
+    owners[at] = choose_owner(slot.terms, roll)
   }
 
   Search { balances: puzzle.balances(owners), owners, roll }
+}
+
+fn choose_owner(terms: Terms, roll: u32) -> Owner? {
+  claim result == first_owner(terms, roll)
+
+  var owner = try terms.candidates.first()
+  for at in 1..terms.candidates.size {
+    invariant owner == keenest(terms, roll, at)
+
+    rival = terms.candidates[at]
+    saving = terms.points[owner] - terms.points[rival]
+    if saving > handicap(roll, rival) - handicap(roll, owner) { owner = rival }
+  }
+
+  Owner(owner)
 }
 
 inline fn Search.try_change(edit self, puzzle: Puzzle, at: Size, temperature: Temperature) {

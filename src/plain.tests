@@ -25,3 +25,18 @@ test "a search ends with a chart that follows the rules" (seed: u64) {
   owners = anneal(Puzzle.of(home), Settings { seed, searches: 1, tries: 1 }, 0)
   expect Chart.of(home, widen(owners)) is not none
 }
+
+test "searches differ on who starts with a job, but none picks someone who hates it" {
+  home = samples.parse(
+    ["Ann", "Ben", "Cleo"].map(name => "sibling {name} born 2010-01-01;").join("")
+      + "chore drain 1;chore cat daily",
+    [
+      "sheet Ann;score drain 100;score cat 1",
+      "sheet Ben;score drain 1;score cat 2",
+      "sheet Cleo;score drain 2;score cat 2",
+    ],
+  )
+  puzzle = Puzzle.of(home)
+  owners = List.filled_by(256, number => Search.new(puzzle, first_roll(1, number)).owners[0])
+  expect not owners.has(0) and owners.has(1) and owners.has(2)
+}

@@ -1,7 +1,7 @@
 // The tilts of a whole group, and the part of a step that depends on them.
 //
 // Tilts nearly always fit in 16 bits, and one instruction then multiplies two of them. They may not
-// in a large household's random first chart, or after a huge credit, so there's a wide form too.
+// in a large household's first chart, or after a huge credit, so there's a wide form too.
 part proofs/tilts
 
 import ./moves { Board, Moves, Pair, Table, largest_tilt, table_size, tilt_count }
