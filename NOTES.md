@@ -9,7 +9,6 @@
 - **Are scores taken at their word?** Here they are. A sibling who gives a huge score to a chore that only they can do may be spared every other job that month. One who gives it to a rare chore that anyone can do may be handed most of the rest, which they seem not to mind. A parent who doubts the sheets should agree on a scale, such as 1 to 10.
 - **How private are the scores?** "How heavy each list looks" adds up each sibling's scores for every list, so a list of one job shows everyone's score for it. The alternative is to print only each person's own load, and who would trade.
 - **What if a credit grows past a billion?** It's printed as it is, and next month's file is refused until someone lowers it. That takes a credit that was already close to the limit.
-- **Should a lopsided score be refused, or warned of?** Here it's accepted, and may silently make the search 200 times as slow. One score of a million takes 311 jobs from 0.1 seconds to 19.
 - **Is four a limit?** The spec has four siblings. One to four are accepted, and a fifth is refused.
 
 ## Rules that must always hold
@@ -34,5 +33,6 @@
 - A chore on a day that the month doesn't have is refused. Days away outside the month are ignored, so a sheet can be used again.
 - A chore comes up at most once a day. One that's done twice needs two names.
 - A score is at most 4,294,967,295, and a credit at most a billion either way. Credits needn't add up to 0.
+- The warning that a run will be slow names nobody and gives no score. A run with `--plain` gets none.
 - Names are case-sensitive, and a sibling's `credit` line comes after their `sibling` line.
 - A line, and so a comment, ends at any of Unicode's line breaks, such as a lone carriage return.

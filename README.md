@@ -60,7 +60,7 @@ On four cores with AVX-512, the example's 142 jobs take about 0.05 seconds, or 9
 | 600 | 0.25 s | 3.6 s | 2.6 MB |
 | 6,000 | 2.3 s | | 6 MB |
 
-If a household's numbers might not fit in the lanes, the plain version runs instead. It gives the same chart, but takes about 200 times as long. A credit of two million can cause that, and so can one lopsided score in a household with hundreds of jobs: one score of a million, among scores of 1 to 10, makes the 600 jobs take 40 seconds.
+If a household's numbers might not fit in the lanes, the plain version runs instead. It gives the same chart, but takes about 200 times as long, so one line on standard error first says that it will be slow. No other successful run prints anything there. A credit of two million can cause that, and so can one lopsided score in a household with hundreds of jobs: one score of a million, among scores of 1 to 10, makes the 600 jobs take 40 seconds.
 
 ## What's proved, checked and tested
 The proofs start from a household that has been read, and stop before anything is printed. They're about runs that finish, except where they say that something can't panic.
@@ -80,7 +80,7 @@ The proofs start from a household that has been read, and stop before anything i
 - Refunds are no larger than they need to be, and working them out always finishes. Small children's debts don't grow from month to month.
 - The charts are even and avoid long runs, though a child who is old enough for just one chore may get it every day. For a few jobs, they're compared with every possible chart.
 - A chart is close to the best, even if some chores are hated. For 60 drawn families, its cost averages about 1% above a floor that no chart is below (test/costs.py), and is at most 10% above.
-- Ordinary households fit in the lanes, and so are searched quickly.
+- Ordinary households fit in the lanes, and so are searched quickly. Those that don't are warned before the search starts.
 - Nothing else panics. Other arithmetic is checked as it runs, so an overflow would stop the program and not give a wrong chart.
 - The built program's vector instructions do what the source says. test/run.sh compares its two versions, with large credits and lopsided scores too.
 - Reading the files and the options, counting the jobs that tie down a trade, and printing the result. test/households.py checks a year of printed charts against the rules, and works out every load, wish and credit for itself.

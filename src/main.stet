@@ -34,6 +34,10 @@ fn main() -> u8 {
     }
   }
 
+  if not options.plain and search.is_too_large_for_lanes(home) {
+    io.print_error("chores: this will be slow, because of a very large score or credit")
+  }
+
   settings = Settings { seed: options.seed, searches: options.searches, tries: options.tries }
   chart = search.best_chart(home, settings, if options.plain { :plain } else { :lanes })
   Console.print(report.text(chart).trim_end())

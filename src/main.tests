@@ -120,6 +120,28 @@ test "a month with no chores still has a chart" with scenarios {
   })
 }
 
+const warning = "chores: this will be slow, because of a very large score or credit\n"
+
+test "a huge credit is warned of, and the chart is still made" with scenarios {
+  with_tool(() => {
+    credits = "credit Ann 1000000000\ncredit Ben -1000000000"
+    write_file("house", house.replace("daily", "1 2 3 4") + credits)
+    result = run_command("house ann ben")
+    expect result.exit_code == 0 and result.stderr == warning
+    expect result.stdout.count("  -    cat\n") == 4
+    expect result.stdout.ends_with("credit Ann 999999800\ncredit Ben -999999800\n")
+  })
+}
+
+test "there's no warning if the plain version was asked for, or isn't needed" with scenarios {
+  with_tool(() => {
+    (credit, option) = each((1_000_000_000, " --plain"), (1_000_000, ""), (0, " --plain"), (0, ""))
+    write_file("house", house + "credit Ann {credit}")
+    result = run_command("{quickly}{option}")
+    expect result.exit_code == 0 and result.stderr == ""
+  })
+}
+
 test "each way to fail has its exit code" with scenarios {
   with_tool(() => {
     expect run_command("house ann")

@@ -38,6 +38,9 @@ pub fn best_chart(home: Household, settings: Settings, version: Version = :lanes
   Chart.of(home, owners) else panic("a search only gives a job to one of its candidates")
 }
 
+// Returns whether `best_chart` has to use the plain version, even if it's asked for the lanes.
+pub fn is_too_large_for_lanes(home: Household) -> Bool { Board.of(Puzzle.of(home)) is none }
+
 // This doesn't mention the version, and allows only one chart.
 pub spec fn is_best_chart(puzzle: Puzzle, settings: Settings, chart: Chart) -> Bool {
   best = outcome(puzzle, settings, winner(puzzle, settings, 0, settings.searches))

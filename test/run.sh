@@ -29,6 +29,8 @@ for credit in 38500 500000; do
   diff owed owed--plain
 done
 
+warning="chores: this will be slow, because of a very large score or credit"
+
 # Ann's score for the drain makes one job's swings wide. The first has to be checked against 16 bits
 # every few hundred steps, the second starts in 32, and the third is too lopsided for the lanes.
 for household in "290 0" "100 35000" "1000000 0"; do
@@ -45,10 +47,19 @@ for household in "290 0" "100 35000" "1000000 0"; do
     printf 'score c%s 1\n' $(seq 18) >> $name
   done
   for flag in "" --plain; do
-    "$PROGRAM" house Ann Ben Cleo Dev --searches 70 --tries 2 $flag > "lopsided$flag"
+    "$PROGRAM" house Ann Ben Cleo Dev --searches 70 --tries 2 $flag > "lopsided$flag" 2> "said$flag"
   done
   diff lopsided lopsided--plain
+  diff /dev/null said--plain
+  if [ "$1" = 1000000 ]; then echo "$warning"; fi | diff - said
 done
+
+# The warning comes before the search, which here would take days.
+mkfifo errors
+timeout 20 "$PROGRAM" house Ann Ben Cleo Dev --tries 1000000000 > /dev/null 2> errors &
+first_line=$(head -n 1 errors)
+kill $!
+[ "$first_line" = "$warning" ]
 
 # Only Ann may clean the oven, and she's away.
 grep -qx 'Sat 13  oven  nobody at home is old enough' first
