@@ -67,6 +67,7 @@ fn choose_owner(terms: Terms, roll: u32) -> Owner? {
 
   var owner = try terms.candidates.first()
   for at in 1..terms.candidates.size {
+    // So far, it's the model's choice among the candidates before this one.
     invariant owner == keenest(terms, roll, at)
 
     rival = terms.candidates[at]
