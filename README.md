@@ -60,7 +60,7 @@ On four cores with AVX-512, the example's 142 jobs take about 0.05 seconds, or 9
 | 600 | 0.25 s | 3.6 s | 2.6 MB |
 | 6,000 | 2.3 s | | 6 MB |
 
-If a household's numbers might not fit in the lanes, the plain version runs instead. It gives the same chart, but takes about 200 times as long, so one line on standard error first says that it will be slow. No other successful run prints anything there. A credit of two million can cause that, and so can one lopsided score in a household with hundreds of jobs: one score of a million, among scores of 1 to 10, makes the 600 jobs take 40 seconds.
+If a household's numbers might not fit in the lanes, the plain version runs instead. It gives the same chart, but takes about 200 times as long. A credit of two million can cause that, and so can one lopsided score in a household with hundreds of jobs: one score of a million, among scores of 1 to 10, makes the 600 jobs take 40 seconds. Before such a search starts, one line on standard error says that it will be slow. No other successful run prints anything there.
 
 ## What's proved, checked and tested
 The proofs start from a household that has been read, and stop before anything is printed. They're about runs that finish, except where they say that something can't panic.
