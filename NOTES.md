@@ -1,7 +1,7 @@
 # Notes
 
 ## Open questions
-- **Should the warning of a slow run name a third cause?** It always blames a very large score or credit, as the owner asked. A household of about 30,000 ordinary jobs gets it too.
+- **Should a chore be allowed the name `-` or `(away)`?** Alone in a cell of the table, it looks like no job, so a saved chart may not say who has it. New charts still accept those names. Mending doesn't guess: such a job needs `did` or `missed` if its day is over, and is refused if it's to come.
 
 ## Rules that must always hold
 1. Every time that a chore comes up, exactly one person has it. It's flagged instead only if nobody can do it.
@@ -12,6 +12,9 @@
 6. The loads and the trades that are printed are true, by each person's own scores.
 7. Nobody owes for being too young: siblings who between them do every job that they can lose no credit, taken together.
 8. A family that hates a few chores gets a good chart without trying other seeds or options. It needn't be the best one.
+9. Mending never changes who did a job on a day that's over, except as `did` and `missed` say.
+10. "Changes" lists exactly the coming jobs that changed hands.
+11. Every rule that holds for a new chart holds for a mended one.
 
 ## Other rules
 The owner has settled these:
@@ -25,6 +28,8 @@ The owner has settled these:
 - One to four siblings are accepted, and a fifth is refused.
 - A credit that grows past a billion is printed as it is, and next month's file is refused until someone lowers it.
 - A lopsided score is accepted. The warning that the run will be slow names nobody and gives no score, and a run with `--plain` gets none.
+- The warning always blames a very large score or credit, even for a household of about 30,000 ordinary jobs.
+- With default options and an ordinary family, a mend moves no job if nothing has changed. Two more days away move on average at most two jobs beyond those that must move. Mending is about as fast as making a chart.
 
 The rest are the program's own:
 - Burdens are evened over the month and not over each day, so one person may have several jobs on a day when another has none.
@@ -40,3 +45,7 @@ The rest are the program's own:
 - A score is at most 4,294,967,295, and a credit at most a billion either way. Credits needn't add up to 0.
 - Names are case-sensitive, and a sibling's `credit` line comes after their `sibling` line.
 - A line, and so a comment, ends at any of Unicode's line breaks, such as a lone carriage return.
+- A job that's over is a mistake if its doer couldn't have done it, even if nobody else could either. It's flagged only if it has no doer.
+- `did` and `missed` take numbers, and not `daily` or weekdays. A day that's twice on one line names its job twice.
+- A saved chart knows a chore by its name, so one that's renamed is dropped and new.
+- A saved chart may have any text before its title and after its table, but not a second chart. Its columns needn't line up, as long as there are two spaces between them.
