@@ -1,8 +1,9 @@
 // The month as the searches see it, and the cost that they try to lower.
 part proofs/puzzle
 
+import ./earlier { Earlier }
 import ./fairness { BySibling, Terms, has_terms }
-import ./household { Household, Who, jobs_of, max_siblings }
+import ./household { Household, Job, Who, jobs_of, max_siblings }
 
 // The cost of each point of work. A balance costs its square, so a higher number here lets the
 // search give people more of the jobs that they mind least, and leave more to next month's credits.
@@ -11,7 +12,10 @@ pub const point_cost = 128
 // The cost of each turn at a chore past the second in a row: that of one and a half average jobs.
 pub const long_run_cost = 150 * point_cost
 
-// A job's place in the chart.
+// A job that leaves its owner in the earlier chart costs as much as a turn in a long run.
+const change_points = long_run_cost / point_cost
+
+// A job's place in the chart. In a mend, its terms allow for the earlier chart.
 pub data Slot { chore: Size, terms: Frozen<Terms> }
 
 pub type Puzzle {
@@ -45,25 +49,51 @@ pub spec fn as_who(owner: Owner?) -> Who? {
   if owner is some(who) { Who(who) } else { none }
 }
 
-pub fn Puzzle.of(home: Household) -> Puzzle {
-  claim result.is_of(home)
+pub fn Puzzle.of(home: Household, earlier: Earlier = Earlier {}) -> Puzzle {
+  claim result.is_of(home, earlier)
 
   jobs = home.jobs()
   terms = fairness.terms(home)
   Puzzle {
-    slots: List.filled_by(jobs.size, at => Slot { chore: jobs[at].chore, terms: terms[at] }),
+    slots: List.filled_by(jobs.size, at => Slot.of(home, earlier, jobs[at], terms[at])),
     opening_credits: fairness.opening_credits(home),
   }
 }
 
-pub spec fn Puzzle.is_of(self, home: Household) -> Bool {
+fn Slot.of(home: Household, earlier: Earlier, job: Job, terms: Frozen<Terms>) -> Slot {
+  holder = earlier.owner_of(home, job) else return Slot { chore: job.chore, terms }
+  is_over = earlier.is_over(job.date.day)
+  held = if is_over { terms.done_by(holder) } else { terms.held_by(holder, change_points) }
+  Slot { chore: job.chore, terms: Frozen.of(held) }
+}
+
+pub spec fn Puzzle.is_of(self, home: Household, earlier: Earlier) -> Bool {
   jobs = jobs_of(home.chores)
   @slots.size == jobs.size
-    and (every at, job in jobs {
-      @slots[at].chore == job.chore and has_terms(home, job, @slots[at].terms.value)
-    })
+    and (every at, job in jobs { @slots[at].is_of(home, earlier, job) })
     and every who in 0..max_siblings {
       @opening_credits[who] == if who < home.siblings.size { home.siblings[who].credit } else { 0 }
+    }
+}
+
+pub spec fn Slot.is_of(self, home: Household, earlier: Earlier, job: Job) -> Bool {
+  require job.chore < home.chores.size
+
+  @chore == job.chore and any stakes: Terms {
+    has_terms(home, job, stakes)
+      and is_held(stakes, earlier.owner_of(home, job), job.date.day <= earlier.after, @terms.value)
+  }
+}
+
+// A job that's over can only be its doer's. One to come costs more with anyone but its owner.
+pub spec fn is_held(stakes: Terms, owner: Who?, is_over: Bool, held: Terms) -> Bool {
+  held.transfers == stakes.transfers
+    and held.candidates
+      == (if is_over and owner is some(doer) { [doer] } else { stakes.candidates })
+    and every who in 0..max_siblings {
+      is_change = not is_over and owner is not none and owner != who
+      point_cost * held.points[who]
+        == point_cost * stakes.points[who] + long_run_cost * Int(is_change)
     }
 }
 

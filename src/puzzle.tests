@@ -20,3 +20,19 @@ test "a run ends at a flagged turn, and doesn't go on into the next chore" {
   expect not puzzle.is_in_long_run([0, 0, none, 0, 0, 0], each(0..8))
   expect puzzle.open_slots() == [0, 1, 3, 4, 5]
 }
+
+test "a job that changes hands costs as much as a turn in a long run" (seed: u64) {
+  home = samples.any_household(seed)
+  earlier = samples.any_earlier(home, seed)
+  (fresh, mended) = (Puzzle.of(home), Puzzle.of(home, earlier))
+  owners = mended.slots.map(slot => slot.terms.candidates.last().map(who => Owner(who)))
+  var changes = 0
+  for at, job in home.jobs() {
+    if (earlier.owner_of(home, job), owners[at]) is (some(from), some(to)) and from != to {
+      expect job.date.day > earlier.after
+      changes += 1
+    }
+  }
+
+  expect mended.cost(owners) == fresh.cost(owners) + changes * long_run_cost
+}

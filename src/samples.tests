@@ -1,7 +1,8 @@
 // Households for the other modules' tests.
 import random
 import time { Date, YearMonth }
-import ./household { Absence, Chore, Household, Score, Sibling }
+import ./earlier { After, Earlier, JobName, Table, name_of }
+import ./household { Absence, Chore, Household, Score, Sibling, Who }
 import ./input
 
 // Reads a household in February 2027, from text in which `;` stands for the end of a line.
@@ -44,6 +45,30 @@ pub fn any_household(seed: u64) -> Household {
   }
 
   Household { month: YearMonth { year: 2027, month: 2 }, siblings, chores }
+}
+
+// An earlier chart of the week that `any_household` uses. Its jobs to come may have any owner, or
+// none.
+pub fn any_earlier(home: Household, seed: u64) -> Earlier {
+  var rng = random.stream(seed, 1)
+  var earlier = Earlier { after: After(rng.below(8)) }
+  everyone = List.filled_by(home.siblings.size, who => Who(who))
+  for job in home.jobs() {
+    owner = if earlier.is_over(job.date.day) {
+      rng.choice(everyone.filter(who => home.siblings[who].can_do(job)))
+    } else {
+      everyone.get(rng.below(everyone.size + 1))
+    }
+
+    if owner is some(who) { earlier.owners[name_of(home, job)] = who }
+  }
+
+  earlier
+}
+
+// Takes a chore's owners from the 1st on.
+pub fn turns(chore: Str, owners: [Who]) -> Table {
+  Map.of_pairs(List.filled_by(owners.size, at => (JobName { day: at + 1, chore }, owners[at])))
 }
 
 // Ann scores the drain `score`, and all else 1. Hundreds of chores that only she can do make that

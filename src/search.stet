@@ -4,6 +4,7 @@ part proofs/search
 import parallel
 import ./annealing { Count, Settings }
 import ./chart { Chart, Entry, are_allowed, is_allowed }
+import ./earlier { Earlier }
 import ./fairness { Terms, has_terms, is_louder }
 import ./household { Household, Job, Who, is_candidate }
 import ./lanes
@@ -20,16 +21,28 @@ type Found { cost: Int, owners: Owners }
 // Both versions give the same chart.
 pub type Version = lanes | plain
 
-pub fn best_chart(home: Household, settings: Settings, version: Version = :lanes) -> Chart {
+pub fn best_chart(
+  home: Household,
+  settings: Settings,
+  version: Version = :lanes,
+  earlier: Earlier = Earlier {},
+) -> Chart {
+  proved require earlier.fits(home)
   claim Chart.of never returned none
   claim result.home == home
-  claim is_best_chart(Puzzle.of(home), settings, result)
+  claim is_best_chart(Puzzle.of(home, earlier), settings, result)
 
-  puzzle = Puzzle.of(home)
+  // The days that are over stay as they were.
+  claim every entry in result.entries {
+    if entry.job.date.day <= earlier.after { entry.owner == earlier.owner_of(home, entry.job) }
+  }
+
+  puzzle = Puzzle.of(home, earlier)
   board = if version is :lanes { Board.of(puzzle) } else { none }
   owners = widen(best_owners(puzzle, board, settings))
   proof outcome_is_allowed(
     home,
+    earlier,
     puzzle,
     settings,
     winner(puzzle, settings, 0, settings.searches),
@@ -39,7 +52,9 @@ pub fn best_chart(home: Household, settings: Settings, version: Version = :lanes
 }
 
 // Returns whether `best_chart` has to use the plain version, even if it's asked for the lanes.
-pub fn is_too_large_for_lanes(home: Household) -> Bool { Board.of(Puzzle.of(home)) is none }
+pub fn is_too_large_for_lanes(home: Household, earlier: Earlier = Earlier {}) -> Bool {
+  Board.of(Puzzle.of(home, earlier)) is none
+}
 
 // This doesn't mention the version, and allows only one chart.
 pub spec fn is_best_chart(puzzle: Puzzle, settings: Settings, chart: Chart) -> Bool {
@@ -74,9 +89,11 @@ pub spec fn final_cost(puzzle: Puzzle, settings: Settings, number: u32) -> Int {
   cost_of(puzzle, outcome(puzzle, settings, number))
 }
 
-pub proof fn versions_agree(home: Household, settings: Settings) {
-  require best_chart(home, settings, :lanes) returns _, best_chart(home, settings, :plain) returns _
-  claim best_chart(home, settings, :lanes) == best_chart(home, settings, :plain)
+pub proof fn versions_agree(home: Household, settings: Settings, earlier: Earlier) {
+  require earlier.fits(home)
+  require best_chart(home, settings, :lanes, earlier) returns _,
+    best_chart(home, settings, :plain, earlier) returns _
+  claim best_chart(home, settings, :lanes, earlier) == best_chart(home, settings, :plain, earlier)
 }
 
 // Nobody gets a lighter month by multiplying all of their scores.
@@ -86,18 +103,19 @@ pub proof fn loudness_gains_nothing(
   factors: [Int],
   settings: Settings,
   version: Version,
+  earlier: Earlier,
 ) {
   spec (first, second) =
-    (best_chart(modest, settings, version), best_chart(loud, settings, version))
+    (best_chart(modest, settings, version, earlier), best_chart(loud, settings, version, earlier))
 
-  require is_louder(modest, loud, factors)
-  require best_chart(modest, settings, version) returns _,
-    best_chart(loud, settings, version) returns _
-  require Puzzle.of(modest) returns _, Puzzle.of(loud) returns _
+  require is_louder(modest, loud, factors), earlier.fits(modest), earlier.fits(loud)
+  require best_chart(modest, settings, version, earlier) returns _,
+    best_chart(loud, settings, version, earlier) returns _
+  require Puzzle.of(modest, earlier) returns _, Puzzle.of(loud, earlier) returns _
 
   claim first.entries == second.entries
 
-  same_puzzle(modest, loud, factors, Puzzle.of(modest), Puzzle.of(loud))
+  same_puzzle(modest, loud, factors, earlier, Puzzle.of(modest, earlier), Puzzle.of(loud, earlier))
 }
 
 // Shares the searches out among the cores, in whole groups if there's a board.

@@ -83,3 +83,32 @@ test "so is a score that's too lopsided for them" {
   expect Board.of(Puzzle.of(home)) is none
   expect owners_of(best_chart(home, quick)) == owners_of(best_chart(home, quick, :plain))
 }
+
+test "a mend keeps the days that are over, and both versions agree on the rest" (seed: u64) {
+  home = samples.any_household(seed)
+  earlier = samples.any_earlier(home, seed)
+  settings = Settings { seed, searches: 5, tries: 1 }
+  chart = best_chart(home, settings, :lanes, earlier)
+  expect chart == best_chart(home, settings, :plain, earlier)
+  for entry in chart.entries {
+    expect entry.job.date.day > earlier.after or entry.owner == earlier.owner_of(home, entry.job)
+  }
+}
+
+test "the days to come make up for those that are over, and carry on their runs" {
+  home =
+    samples.parse("{twins};chore cat 1 2 3 4", ["sheet Ann;score cat 1", "sheet Ben;score cat 1"])
+  earlier = Earlier { owners: samples.turns("cat", [0, 0, 0, 1]), after: 2 }
+  expect owners_of(best_chart(home, quick, :lanes, earlier)) == [0, 0, 1, 1]
+}
+
+test "a job changes hands only if that saves more than it costs" {
+  // Moving a job saves 400 for each point of Ann's credit, less 20,000, and costs 19,200.
+  (credit, jobs) = each((97, 1), (99, 0))
+  home = samples.parse("{twins};chore cat 1 2;credit Ann {credit};credit Ben {-credit}", [
+    "sheet Ann;score cat 1",
+    "sheet Ben;score cat 1",
+  ])
+  earlier = Earlier { owners: samples.turns("cat", [0, 1]) }
+  expect jobs_of(best_chart(home, quick, :lanes, earlier), 0) == jobs
+}

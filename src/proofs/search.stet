@@ -26,6 +26,7 @@ proof fn candidate_is_allowed(home: Household, job: Job, terms: Terms, owner: Ow
 
 proof fn outcome_is_allowed(
   home: Household,
+  earlier: Earlier,
   puzzle: Puzzle,
   settings: Settings,
   number: u32,
@@ -33,7 +34,7 @@ proof fn outcome_is_allowed(
 ) {
   spec found = outcome(puzzle, settings, number)
 
-  require puzzle.is_of(home), owners.size == found.size
+  require earlier.fits(home), puzzle.is_of(home, earlier), owners.size == found.size
   require every at, owner in found { owners[at] == as_who(owner) }
 
   claim are_allowed(home, owners)
@@ -50,10 +51,13 @@ proof fn same_puzzle(
   modest: Household,
   loud: Household,
   factors: [Int],
+  earlier: Earlier,
   first: Puzzle,
   second: Puzzle,
 ) {
-  require is_louder(modest, loud, factors), first.is_of(modest), second.is_of(loud)
+  require is_louder(modest, loud, factors),
+    first.is_of(modest, earlier),
+    second.is_of(loud, earlier)
   claim first == second
 
   prove every at, job in household.jobs_of(modest.chores) {
