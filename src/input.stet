@@ -15,12 +15,16 @@ type Line { place: Text, words: List<Str> }
 
 fn Line.mistake(self, message: Str) -> Mistake { Mistake { message: "{@place}: {message}" } }
 
-fn File.mistake(self, message: Str) -> Mistake { Mistake { message: "{@name}: {message}" } }
+pub fn File.mistake(self, message: Str) -> Mistake { Mistake { message: "{@name}: {message}" } }
+
+// Returns the text of every line.
+pub fn File.texts(self) -> List<Str> {
+  @text.lines().flat_map(text => unicode.split_where(text, is_line_break))
+}
 
 fn File.lines(self) -> List<Line> {
   var lines = List<Line>()
-  texts = @text.lines().flat_map(text => unicode.split_where(text, is_line_break))
-  for index, text in texts {
+  for index, text in @texts() {
     words = text.cut('#').0.words().list()
     if not words.is_empty() { lines.push(Line { place: "{@name}:{index + 1}", words }) }
   }

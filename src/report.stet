@@ -1,12 +1,13 @@
 // Words a chart for the fridge door. It shows totals, and never lists anybody's scores.
-import time { Date }
+// saved.stet reads the title and the table of days back.
+import time { Date, YearMonth }
 import unicode
 import ./chart { Chart, Entry }
 import ./fairness
 import ./household { Who }
 import ./trades { Wish }
 
-const weekdays: [Str; 7] = ["Mon", "Tue", "Wed", "Thu", "Fri", "Sat", "Sun"]
+pub const weekdays: [Str; 7] = ["Mon", "Tue", "Wed", "Thu", "Fri", "Sat", "Sun"]
 
 pub fn text(chart: Chart) -> Text {
   sections = [
@@ -27,8 +28,13 @@ fn calendar(chart: Chart) -> Text {
     rows.push([day_label(date)] + List.filled_by(home.siblings.size, who => cell(chart, who, date)))
   }
 
-  month_name = time.month_names[home.month.month - 1]
-  "Chores for {month_name} {home.month.year}\n{unicode.format_table(rows, [])}"
+  "{title(home.month)}\n{unicode.format_table(rows, [])}"
+}
+
+pub const title_start = "Chores for "
+
+pub fn title(month: YearMonth) -> Text {
+  "{title_start}{time.month_names[month.month - 1]} {month.year}"
 }
 
 fn cell(chart: Chart, who: Who, date: Date) -> Text {
@@ -39,6 +45,8 @@ fn cell(chart: Chart, who: Who, date: Date) -> Text {
 
   if chart.home.siblings[who].is_away_on(date) { "(away)" } else { "-" }
 }
+
+pub fn is_empty_cell(words: Str) -> Bool { words is "(away)" | "-" }
 
 fn flagged(chart: Chart) -> Text {
   entries = chart.entries.filter(entry => entry.owner is none).sorted_by(entry => entry.job.date)

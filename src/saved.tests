@@ -1,0 +1,85 @@
+import ./annealing { Settings }
+import ./chart { Chart }
+import ./earlier { name_of }
+import ./samples
+import ./search
+
+fn small_chart() -> Chart {
+  home = samples.parse(
+    "sibling Ann born 2010-01-01;sibling Ben born 2010-01-01;chore cat 1 2;chore mow 1",
+    ["sheet Ann;score cat 1;score mow 1;away 2027-02-02", "sheet Ben;score cat 1;score mow 1"],
+  )
+  Chart.of(home, [0, 1, 0]) else panic("the chart follows the rules")
+}
+
+fn printed() -> Text { report.text(small_chart()) }
+
+fn parse_text(text: Str) -> Table { parse(File { name: "old", text }, small_chart().home) }
+
+fn message(text: Str) -> Text {
+  _ = parse_text(text) catch mistake { return mistake.message }
+  "accepted"
+}
+
+const odd_names: List<Text> = ["a,", ",", "--", "Mon", "1", "皿洗い", "\u{200b}", "a\u{a0}\u{a0}b"]
+
+test "a printed chart reads back as it was, whatever the names" (seed: u64, first: u8) {
+  sample = samples.any_household(seed)
+  var chores = sample.chores, siblings = sample.siblings
+  for at, edit chore in chores { chore.name = odd_names[(Int(first) + at) % odd_names.size] }
+  siblings[0].name = odd_names[first / 32]
+  home = Household { ..sample, chores, siblings }
+  chart = search.best_chart(home, Settings { seed, searches: 1, tries: 1 }, :plain)
+  owners = parse(File { name: "old", text: report.text(chart) }, home)
+  expect owners.size == chart.entries.count(entry => entry.owner is not none)
+  for entry in chart.entries { expect owners.get(name_of(home, entry.job)) == entry.owner }
+}
+
+test "only the title and the table count" {
+  table = printed().cut_text("\n\n").0
+  text = each(
+    "{table}",
+    "{table}\nOn the fridge",
+    "{table}\n\nMon  1  cat  -",
+    "chores: this will be slow\n{printed()}",
+    "\u{feff}{printed().replace("\n", " \r\n")}",
+    printed().replace("  ", "     "),
+  )
+  expect parse_text(text) == Map.of_pairs([
+    (JobName { day: 1, chore: "cat" }, 0),
+    (JobName { day: 1, chore: "mow" }, 0),
+    (JobName { day: 2, chore: "cat" }, 1),
+  ])
+}
+
+test "mistakes in a saved chart" {
+  last_row = "Sun 28  -         -\n"
+  for (right, wrong, expected) in [
+    ("Chores", "Jobs", "there's no chart in it"),
+    ("Loads", "Chores for February 2027", "there's more than one chart in it"),
+    ("February", "March", "its title isn't `Chores for February 2027`"),
+    ("2027", "2038", "its title isn't `Chores for February 2027`"),
+    ("Ann       Ben", "Ben       Ann", "its table's columns aren't `Day Ann Ben`"),
+    ("Ann       Ben", "Ann", "its table's columns aren't `Day Ann Ben`"),
+    ("Ann       Ben", "Ann  Ben  Cleo", "its table's columns aren't `Day Ann Ben`"),
+    (last_row, "", "its table stops before day 28"),
+    (last_row, "Sun 28  -\n", "its table has no whole row for day 28"),
+    (last_row, "Sun 28  -  -  -\n", "its table has no whole row for day 28"),
+    (last_row, "Sun 28  -  -\nMon 29  -  -\n", "its table goes on past the month's last day"),
+    ("Wed  3", "Wed 31", "its table has no whole row for day 3"),
+    ("Wed  3", "Thu  3", "its table has no whole row for day 3"),
+    ("cat, mow", "cat mow", "its table has no whole row for day 1"),
+    ("cat, mow", "cat, cat", "cat on day 1 is in its table twice"),
+    ("(away)", "cat", "cat on day 2 is in its table twice"),
+  ] {
+    expect message(printed().replace(right, wrong)) == "old: {expected}"
+  }
+
+  expect message("Chores for February 2027") == "old: its table is missing"
+}
+
+test "a damaged chart is read or refused, and never panics" (position: u16, damage: Text) {
+  text = printed()
+  at = Int(position) % text.size
+  _ = message("{text[..at]}{damage}{text[at + 1..]}")
+}
