@@ -13,6 +13,9 @@ pub fn name_of(home: Household, job: Job) -> JobName {
 // A job that nobody has isn't in it.
 pub type Table = Map<JobName, Who>
 
+// What `did` and `missed` say: who really did a job, or none if it was missed.
+pub type Corrections = Map<JobName, Who?>
+
 // The last day that's over, or 0 if none is.
 pub type After = Int where 0 <= it <= 31
 

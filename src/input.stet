@@ -1,7 +1,8 @@
 // Reads the household's file, and the sheet that each sibling fills in. README.md has their format.
 import time { Date, YearMonth }
 import unicode
-import ./household { Absence, Chore, Credit, Household, Score, Sibling, max_siblings }
+import ./earlier { After, Corrections, JobName }
+import ./household { Absence, Chore, Credit, Household, Score, Sibling, Who, max_siblings }
 
 const weekdays: List<Text> = ["mon", "tue", "wed", "thu", "fri", "sat", "sun"]
 
@@ -39,7 +40,16 @@ fn is_line_break(char: Char) -> Bool {
 }
 
 pub fn parse(file: File, sheets: [File]) -> Household {
-  var draft = parse_household(file), has_sheet = Set<Text>()
+  parse_with_corrections(file, sheets, none).0
+}
+
+// `after` is none unless a chart is being mended, and then there can't be any corrections.
+pub fn parse_with_corrections(
+  file: File,
+  sheets: [File],
+  after: After?,
+) -> (Household, Corrections) {
+  var draft = parse_household(file, after), has_sheet = Set<Text>()
   for sheet in sheets {
     lines = sheet.lines()
     title = lines.first() else fail sheet.mistake("the sheet is empty")
@@ -53,20 +63,29 @@ pub fn parse(file: File, sheets: [File]) -> Household {
     if not has_sheet.has(sibling.name) { fail file.mistake("{sibling.name} has no sheet") }
   }
 
-  Household { month: draft.month, siblings: draft.siblings, chores: draft.chores }
+  (
+    Household { month: draft.month, siblings: draft.siblings, chores: draft.chores },
+    draft.corrections,
+  )
 }
 
 // A household whose siblings may not have their scores yet.
-type Draft { month: YearMonth, siblings: List<Sibling> = [], chores: List<Chore> = [] }
+type Draft {
+  month: YearMonth,
+  after: After?,
+  siblings: List<Sibling> = [],
+  chores: List<Chore> = [],
+  corrections: Corrections = Map(),
+}
 
-fn parse_household(file: File) -> Draft {
+fn parse_household(file: File, after: After?) -> Draft {
   lines = file.lines()
   title = lines.first() else fail file.mistake("the household's file is empty")
   ["month", month_text] =
     title.words else fail title.mistake("the household's file begins with `month YYYY-MM`")
   month = YearMonth.parse(month_text) else fail title.mistake("{month_text} isn't a month")
 
-  var draft = Draft { month }, has_credit = Set<Text>()
+  var draft = Draft { month, after }, has_credit = Set<Text>()
   for line in lines[1..] {
     match line.words {
       ["sibling", name, "born", born] => draft.add_sibling(line, name, born)
@@ -76,6 +95,12 @@ fn parse_household(file: File) -> Draft {
         if not has_credit.add(name) { fail line.mistake("{name} has two credits") }
         draft.set_credit(line, name, points)
       }
+      ["did", name, chore, _, ..] => {
+        draft.correct(line, chore, line.words[3..], Who(draft.find_sibling(line, name)))
+      }
+      ["did", ..] => fail line.mistake("expected `did NAME CHORE DAYS`")
+      ["missed", chore, _, ..] => draft.correct(line, chore, line.words[2..], none)
+      ["missed", ..] => fail line.mistake("expected `missed CHORE DAYS`")
       else => fail line.mistake("expected `sibling …`, `chore NAME DAYS` or `credit NAME POINTS`")
     }
   }
@@ -116,6 +141,21 @@ fn Draft.add_chore(edit self, line: Line, name: Str, details: [Str]) {
   dates.sort()
   dates.dedup()
   @chores.push(Chore { name, dates, min_age })
+}
+
+fn Draft.correct(edit self, line: Line, name: Str, days: [Str], doer: Who?) {
+  for word in days {
+    job = "{name} on day {word}"
+    after = @after else fail line.mistake("{job} can only be settled with --mend")
+    chore = @chores.first_where(listed => listed.name == name)
+      else fail line.mistake("{job} isn't a job, since no such chore has been listed")
+    date = chore.dates.first_where(due => due.day == word.to_int())
+      else fail line.mistake("{job} doesn't come up")
+    if date.day > after { fail line.mistake("{job} is still to come") }
+    key = JobName { day: date.day, chore: name }
+    if @corrections.has(key) { fail line.mistake("{job} has already been settled") }
+    @corrections[key] = doer
+  }
 }
 
 fn parse_days(line: Line, month: YearMonth, word: Str) -> List<Date> {

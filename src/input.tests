@@ -122,3 +122,43 @@ test "it doesn't matter how each line ends, or whether it has a comment" (choice
   expect message(varied_house, ["{varied_sheet}score oven 2"]) == "ann:6: oven has two scores"
   expect parse_texts(varied_house, [varied_sheet]) == parse_texts(plain_house, [plain_sheet])
 }
+
+fn corrections_in(lines: Str, after: After?) -> Corrections {
+  file = File { name: "house", text: "{house}{lines}" }
+  parse_with_corrections(file, [File { name: "ann", text: sheet }], after).1
+}
+
+test "`did` and `missed` each settle one or more days, up to the last that's over" {
+  expect corrections_in("did Ann mow 20 6 # really\nmissed mow 13", 20) == Map.of_pairs([
+    (JobName { day: 6, chore: "mow" }, some(0)),
+    (JobName { day: 13, chore: "mow" }, none),
+    (JobName { day: 20, chore: "mow" }, some(0)),
+  ])
+}
+
+test "mistakes in `did` and `missed`" {
+  start = each("did Ann", "missed")
+  (lines, expected) = each(
+    ("{start} mow 6 20", "4: mow on day 20 is still to come"),
+    ("{start} mow 7", "4: mow on day 7 doesn't come up"),
+    ("{start} mow 0", "4: mow on day 0 doesn't come up"),
+    ("{start} mow 29", "4: mow on day 29 doesn't come up"),
+    ("{start} mow sat", "4: mow on day sat doesn't come up"),
+    ("{start} mow 6 06", "4: mow on day 06 has already been settled"),
+    ("missed mow 6\n{start} mow 6", "5: mow on day 6 has already been settled"),
+    ("did Ann mow 6\n{start} mow 6", "5: mow on day 6 has already been settled"),
+    (
+      "{start} cat 1\nchore cat 1",
+      "4: cat on day 1 isn't a job, since no such chore has been listed",
+    ),
+    ("did Ben mow 6\nsibling Ben born 2010-01-01", "4: no sibling named Ben has been listed"),
+    ("did Ann mow", "4: expected `did NAME CHORE DAYS`"),
+    ("missed mow", "4: expected `missed CHORE DAYS`"),
+  )
+  expect corrections_in(lines, 19) fails Mistake { message: "house:{expected}" }
+}
+
+test "`did` and `missed` are refused in a new chart" {
+  expect message("{house}{each("did Ann", "missed")} mow 6", [sheet])
+    == "house:4: mow on day 6 can only be settled with --mend"
+}
