@@ -42,7 +42,7 @@ pub fn Chart.of(home: Household, owners: [Who?]) -> Chart? {
   Chart { home, entries }
 }
 
-fn follows_rules(home: Household, entry: Entry) -> Bool {
+pub fn follows_rules(home: Household, entry: Entry) -> Bool {
   claim result == is_allowed(home, entry)
 
   who = entry.owner else return not home.siblings.any(sibling => sibling.can_do(entry.job))
