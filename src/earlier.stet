@@ -6,6 +6,9 @@ import ./household { Household, Job, Who, jobs_of }
 // A job as the files name it, which stays the same when the list of chores changes.
 pub data JobName { day: Day, chore: Text }
 
+// By day, and then by the code points of the chore's name.
+pub JobName is Ordered
+
 pub fn name_of(home: Household, job: Job) -> JobName {
   JobName { day: job.date.day, chore: home.chores[job.chore].name }
 }

@@ -2,17 +2,22 @@
 // saved.stet reads the title and the table of days back.
 import time { Date, YearMonth }
 import unicode
+import ./changes
 import ./chart { Chart, Entry }
+import ./earlier { JobName }
 import ./fairness
 import ./household { Who }
+import ./mending { Mend }
 import ./trades { Wish }
 
 pub const weekdays: [Str; 7] = ["Mon", "Tue", "Wed", "Thu", "Fri", "Sat", "Sun"]
 
-pub fn text(chart: Chart) -> Text {
+pub fn text(chart: Chart, mend: Mend? = none) -> Text {
   sections = [
     calendar(chart),
     flagged(chart),
+    mend.map(mended => missed(mended)) else "",
+    mend.map(mended => changed(chart, mended)) else "",
     loads(chart),
     views(chart),
     wishes(chart),
@@ -59,6 +64,32 @@ fn flagged(chart: Chart) -> Text {
   }
 
   "Flagged: nobody can do these\n{unicode.format_table(rows, [])}"
+}
+
+fn missed(mend: Mend) -> Text {
+  if mend.missed.is_empty() { return "" }
+  rows = mend.missed.sorted().map(job => job_cells(mend.home.month, job))
+  "Missed\n{unicode.format_table(rows, [])}"
+}
+
+fn changed(chart: Chart, mend: Mend) -> Text {
+  found = changes.since(mend.earlier, chart)
+  if found.is_empty() { return "No job changes hands.\n" }
+  var rows = List<List<Text>>()
+  for change in found.sorted_by(change => change.job) {
+    hands = "{owner_name(chart, change.from)} to {owner_name(chart, change.to)}"
+    rows.push(job_cells(chart.home.month, change.job) + [hands])
+  }
+
+  "Changes\n{unicode.format_table(rows, [])}"
+}
+
+fn job_cells(month: YearMonth, job: JobName) -> List<Text> {
+  [day_label(month.first_day().with_day(job.day)), job.chore]
+}
+
+fn owner_name(chart: Chart, owner: Who?) -> Text {
+  if owner is some(who) { chart.home.siblings[who].name } else { "nobody" }
 }
 
 fn loads(chart: Chart) -> Text {

@@ -1,3 +1,4 @@
+import ./earlier { Corrections }
 import ./samples
 
 // Only Ann may mow. She's away on the 2nd and the 3rd, and Ben is away on the 3rd.
@@ -71,4 +72,39 @@ test "a trade that both want, and then none once it's made" {
   ]
   expect wishes(Chart.of(home, [1, 0]) else panic("it follows the rules"))
     == "Nobody would want to trade lists.\n"
+}
+
+test "changes are the coming jobs that moved, or are flagged, new or dropped" {
+  chart = small_chart()
+  var saved = samples.turns("cat", [1, 0, 1])
+  saved[JobName { day: 12, chore: "bins" }] = 0
+  expect changed(chart, Mend.of(chart.home, saved, Map(), 0)).lines() == [
+    "Changes",
+    "Mon  1  cat   Ben to Ann",
+    "Mon  1  mow   nobody to Ann",
+    "Tue  2  cat   Ann to Ben",
+    "Wed  3  cat   Ben to nobody",
+    "Fri 12  bins  Ann to nobody",
+  ]
+}
+
+test "what `did` says is no change, and nor is a job that stays flagged" {
+  chart = small_chart()
+  did: Corrections =
+    Map.of_pairs(["cat", "mow"].map(chore => (JobName { day: 1, chore }, some(Who(0)))))
+  mend = Mend.of(chart.home, samples.turns("cat", [1, 1]), did, 1)
+  expect changed(chart, mend) == "No job changes hands.\n" and missed(mend) == ""
+}
+
+test "missed jobs are in order of their days, and then of their names' code points" {
+  var corrections: Corrections = Map()
+  for (day, chore) in [(10, "a"), (9, "😀"), (9, "ｚ"), (9, "é"), (9, "z"), (9, "ab"), (9, "Z")] {
+    corrections[JobName { day, chore }] = none
+  }
+
+  home = samples.parse("sibling Ann born 2010-01-01", ["sheet Ann"])
+  expect missed(Mend.of(home, Map(), corrections, 10)).lines() == [
+    "Missed", "Tue  9  Z", "Tue  9  ab", "Tue  9  z", "Tue  9  é", "Tue  9  ｚ", "Tue  9  😀",
+    "Wed 10  a",
+  ]
 }
