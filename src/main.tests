@@ -151,3 +151,45 @@ test "each way to fail has its exit code" with scenarios {
     expect run_command("house ann ben --searches 0").exit_code == 2
   })
 }
+
+test "a wrong option for a mend, or a chart that can't be read, exits with 2" with scenarios {
+  with_tool(() => {
+    write_file("old", run_command(quickly).stdout)
+    options = each(
+      "--mend old",
+      "--after 3",
+      "--mend old --after=-1",
+      "--mend old --after 29",
+      "--mend old --after 32",
+      "--mend old --after mon",
+      "--mend gone --after 3",
+    )
+    result = run_command("{quickly} {options}")
+    expect result.exit_code == 2 and result.stdout == ""
+  })
+}
+
+test "a mend can be mended, and then nothing more changes" with scenarios {
+  with_tool(() => {
+    command = "house ann ben --searches 64 --tries 8"
+    write_file("old", run_command(command).stdout)
+    write_file("house", "{house}missed cat 2\ndid Ben cat 3 4")
+    write_file("ann", "sheet Ann\nscore cat 1\naway 2027-02-20 to 2027-02-23")
+    first = run_command("{command} --mend old --after 14").stdout
+    (days, some(rest)) = first.cut_text("Changes\n") else panic("Ann's jobs have to move")
+    expect days.ends_with("\n\nMissed\nTue  2  cat\n\n")
+
+    write_file("old", first)
+    expect run_command("{command} --mend old --after {each(14, 21, 28)}").stdout
+      == "{days}No job changes hands.\n\n{rest.cut_text("\n\n").1 else ""}"
+  })
+}
+
+test "a mend with a huge credit is warned of too" with scenarios {
+  with_tool(() => {
+    write_file("old", run_command(quickly).stdout)
+    write_file("house", house + "credit Ann 1000000000")
+    result = run_command("{quickly} --mend old --after 14")
+    expect result.exit_code == 0 and result.stderr == warning
+  })
+}
