@@ -7,6 +7,7 @@ import math
 from operator import mul
 
 POINT_COST, LONG_RUN_COST = 128, 150 * 128
+CHANGE_POINTS = LONG_RUN_COST // POINT_COST
 
 
 def cheapest(chores, credits, rates):

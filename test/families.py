@@ -13,13 +13,14 @@ import costs
 NAMES = ["Ann", "Ben", "Cleo", "Dev"]
 
 
-def run(month, born, chores, scores, away, credits, options):
+def run(month, born, chores, scores, away, credits, options, more_lines=()):
     with open("house", "w") as house:
         print(f"month {month:%Y-%m}", file=house)
         for name in NAMES:
             print(f"sibling {name} born {born[name]}\ncredit {name} {credits[name]}", file=house)
         for chore, (days, age) in chores.items():
             print("chore", chore, *days, "age", age, file=house)
+        house.writelines(f"{line}\n" for line in more_lines)
     for name in NAMES:
         with open(name, "w") as sheet:
             print("sheet", name, file=sheet)
@@ -182,18 +183,24 @@ def check(output, month, born, chores, scores, away, credits):
     return carried, longest
 
 
-def waste(output, month, born, chores, scores, away, credits):
-    """Returns how far the chart's cost is above the floor, in percent."""
+def waste(output, month, born, chores, scores, away, credits, earlier=None, after=0):
+    """Returns how far the chart's cost is above the floor, in percent. For a mend, `earlier` has
+    each job's owner in the saved chart."""
     listed, can_do = read_chart(output, month, born, chores, away)
     listed.sort()
     every_option, as_printed = [], []
     for _, jobs in groupby(zip(listed, price(listed, can_do, scores)), lambda job: job[0][0]):
         every_option.append([])
         as_printed.append([])
-        for (_, _, owner), terms in jobs:
+        for (chore, day, owner), terms in jobs:
+            holder = (earlier or {}).get((chore, day))
             turn = {
-                doer: (points, [(name == doer) * sum(paid.values()) - paid[name] for name in NAMES])
+                doer: (
+                    points + costs.CHANGE_POINTS * (holder not in (None, doer)),
+                    [(name == doer) * sum(paid.values()) - paid[name] for name in NAMES],
+                )
                 for doer, (points, paid) in terms.items()
+                if day > after or doer == owner
             } or {None: (0, [0] * len(NAMES))}
             every_option[-1].append(turn)
             as_printed[-1].append({owner: turn[owner]})

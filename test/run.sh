@@ -19,6 +19,14 @@ for seed in 0 1 2 18446744073709551615; do
   diff lanes plain
 done
 
+# They agree on a mend too, here of a chart that's far from the best.
+chores --searches 1 --tries 1 > rough
+for after in 0 14 28; do
+  chores --mend rough --after $after --searches 150 --tries 16 > lanes
+  chores --mend rough --after $after --searches 150 --tries 16 --plain > plain
+  diff lanes plain
+done
+
 # These credits need 32-bit tilts only at first, and throughout.
 for credit in 38500 500000; do
   sed "s/^credit Ann .*/credit Ann $credit/" "$example/household.txt" > house
