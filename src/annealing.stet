@@ -80,6 +80,10 @@ pub fn handicap(roll: u32, who: Who) -> Int {
   Int(roll >> (8 * who)) % blur
 }
 
+// In a mend, about half of the searches start with every job that can stay just where it was. The
+// rest start as in a new chart, which finds the heavy jobs that ought to move, but may strand one.
+pub fn is_loyal(first: u32) -> Bool { first % 2 == 0 }
+
 // Chooses one of `count` things by a roll's low half.
 pub inline fn choose(roll: u32, count: u32) -> u32 {
   require 1 <= count <= 4

@@ -1,11 +1,12 @@
 // What one search has to do, for proofs alone. The plain version and each lane are proved to follow
 // it, which is why they agree. It judges each change by the cost of the whole chart.
 import ./annealing {
-  Settings, Temperature, Tour, allowance, chosen, first_roll, handicap, next_roll, temperatures,
+  Settings, Temperature, Tour, allowance, chosen, first_roll, handicap, is_loyal, next_roll,
+  temperatures,
 }
 import ./fairness { Terms }
 import ./household { Who }
-import ./puzzle { Owner, Puzzle, cost_of, is_open, is_valid, may_own, open_of, owner_at }
+import ./puzzle { Owner, Puzzle, Slot, cost_of, is_open, is_valid, may_own, open_of, owner_at }
 
 pub spec data State { owners: List<Owner?>, roll: u32, tour: Tour }
 
@@ -27,15 +28,17 @@ pub spec fn first_owners(puzzle: Puzzle, roll: u32, count: Int) -> [Owner?] {
   claim result.size == count
 
   if count == 0 { return [] }
-  terms = puzzle.slots[count - 1].terms.value
-  first_owners(puzzle, roll, count - 1) + [first_owner(terms, rolled(roll, count))]
+  owner = first_owner(puzzle.slots[count - 1], is_loyal(roll), rolled(roll, count))
+  first_owners(puzzle, roll, count - 1) + [owner]
 }
 
-pub spec fn first_owner(terms: Terms, roll: u32) -> Owner? {
+pub spec fn first_owner(slot: Slot, stays: Bool, roll: u32) -> Owner? {
   opaque
 
-  claim may_own(terms.candidates, result)
+  claim may_own(slot.terms.candidates, result)
 
+  terms = slot.terms.value
+  if stays and slot.holder is some(who) and terms.candidates.has(who) { return Owner(who) }
   if terms.candidates.is_empty() { return none }
   Owner(keenest(terms, roll, terms.candidates.size))
 }
@@ -122,7 +125,7 @@ pub proof fn start_is_valid(puzzle: Puzzle, roll: u32) {
   prove every count in 0..=puzzle.slots.size {
     every at in 0..count {
       first_owners(puzzle, roll, count)[at]
-        == first_owner(puzzle.slots[at].terms.value, rolled(roll, at + 1))
+        == first_owner(puzzle.slots[at], is_loyal(roll), rolled(roll, at + 1))
     }
   }
 }

@@ -1,15 +1,15 @@
 // One search, written plainly. It defines what each lane of the vector version has to do.
 import ./annealing {
-  Settings, Temperature, Tour, allowance, choose, chosen, first_roll, handicap, next_roll,
+  Settings, Temperature, Tour, allowance, choose, chosen, first_roll, handicap, is_loyal, next_roll,
   temperatures,
 }
-import ./fairness { BySibling, Terms }
+import ./fairness { BySibling }
 import ./household { Who, max_siblings }
 import ./model {
   State, cooled, first_owner, first_owners, keenest, outcome, rolled, steps, taker_of, tried,
 }
 import ./puzzle {
-  Owner, Owners, Puzzle, are_balances, cost_of, effect_of_move, is_open, long_run_cost,
+  Owner, Owners, Puzzle, Slot, are_balances, cost_of, effect_of_move, is_open, long_run_cost,
   long_runs_near, point_cost, unevenness,
 }
 
@@ -44,8 +44,9 @@ pub spec fn Search.is_sound(self, puzzle: Puzzle) -> Bool {
   @owners.size == puzzle.slots.size and are_balances(puzzle, @owners, @balances)
 }
 
-// Gives each job to one of those who mind it least. A heavy job has to start in the right hands,
-// since moving one upsets an even chart by more than any temperature allows.
+// Gives each job to one of those who mind it least, or leaves it with its holder. A heavy job has
+// to start in the right hands, since moving one upsets an even chart by more than any temperature
+// allows.
 pub fn Search.new(puzzle: Puzzle, first: u32) -> Search {
   claim result.owners == first_owners(puzzle, first, puzzle.slots.size)
   claim result.roll == rolled(first, puzzle.slots.size), result.is_sound(puzzle)
@@ -56,15 +57,17 @@ pub fn Search.new(puzzle: Puzzle, first: u32) -> Search {
     invariant owners[..at] == first_owners(puzzle, first, at)
 
     roll = next_roll(roll)
-    owners[at] = choose_owner(slot.terms, roll)
+    owners[at] = choose_owner(slot, is_loyal(first), roll)
   }
 
   Search { balances: puzzle.balances(owners), owners, roll }
 }
 
-fn choose_owner(terms: Terms, roll: u32) -> Owner? {
-  claim result == first_owner(terms, roll)
+fn choose_owner(slot: Slot, stays: Bool, roll: u32) -> Owner? {
+  claim result == first_owner(slot, stays, roll)
 
+  terms = slot.terms.value
+  if stays and slot.holder is some(who) and terms.candidates.has(who) { return Owner(who) }
   var owner = try terms.candidates.first()
   for at in 1..terms.candidates.size {
     // So far, it's the model's choice among the candidates before this one.

@@ -1,5 +1,6 @@
 import random
 import ./chart { Chart }
+import ./earlier { Earlier }
 import ./puzzle { widen }
 import ./samples
 
@@ -39,4 +40,14 @@ test "searches differ on who starts with a job, but none picks someone who hates
   puzzle = Puzzle.of(home)
   owners = List.filled_by(256, number => Search.new(puzzle, first_roll(1, number)).owners[0])
   expect not owners.has(0) and owners.has(1) and owners.has(2)
+}
+
+test "in a mend, some searches start with a hated job where it was, and some don't" {
+  home = samples.parse(
+    "sibling Ann born 2010-01-01;sibling Ben born 2010-01-01;chore drain 1;chore cat daily",
+    ["sheet Ann;score drain 100;score cat 1", "sheet Ben;score drain 1;score cat 2"],
+  )
+  puzzle = Puzzle.of(home, Earlier { owners: samples.turns("drain", [0]) })
+  owners = List.filled_by(256, number => Search.new(puzzle, first_roll(1, number)).owners[0])
+  expect 100 < owners.count(owner => owner == 0) < 156
 }

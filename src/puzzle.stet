@@ -15,8 +15,8 @@ pub const long_run_cost = 150 * point_cost
 // A job that leaves its owner in the earlier chart costs as much as a turn in a long run.
 const change_points = long_run_cost / point_cost
 
-// A job's place in the chart. In a mend, its terms allow for the earlier chart.
-pub data Slot { chore: Size, terms: Frozen<Terms> }
+// A job's place in the chart. `holder` had it in the earlier chart, and its terms allow for that.
+pub data Slot { chore: Size, terms: Frozen<Terms>, holder: Who? = none }
 
 pub type Puzzle {
   pub readonly slots: List<Slot>,  // These are in the order of `Household.jobs`.
@@ -64,7 +64,7 @@ fn Slot.of(home: Household, earlier: Earlier, job: Job, terms: Frozen<Terms>) ->
   holder = earlier.owner_of(home, job) else return Slot { chore: job.chore, terms }
   is_over = earlier.is_over(job.date.day)
   held = if is_over { terms.done_by(holder) } else { terms.held_by(holder, change_points) }
-  Slot { chore: job.chore, terms: Frozen.of(held) }
+  Slot { chore: job.chore, terms: Frozen.of(held), holder }
 }
 
 pub spec fn Puzzle.is_of(self, home: Household, earlier: Earlier) -> Bool {
@@ -79,9 +79,9 @@ pub spec fn Puzzle.is_of(self, home: Household, earlier: Earlier) -> Bool {
 pub spec fn Slot.is_of(self, home: Household, earlier: Earlier, job: Job) -> Bool {
   require job.chore < home.chores.size
 
-  @chore == job.chore and any stakes: Terms {
+  @chore == job.chore and @holder == earlier.owner_of(home, job) and any stakes: Terms {
     has_terms(home, job, stakes)
-      and is_held(stakes, earlier.owner_of(home, job), job.date.day <= earlier.after, @terms.value)
+      and is_held(stakes, @holder, job.date.day <= earlier.after, @terms.value)
   }
 }
 

@@ -6,7 +6,7 @@ Like households.py, it needs an optimized build.
 import random
 from pathlib import Path
 
-from families import MARCH, NAMES, any_family, check, read_chart, rows, run, waste
+from families import MARCH, NAMES, any_family, check, quadruplets, read_chart, rows, run, waste
 
 
 def read_owners(output, family):
@@ -91,6 +91,15 @@ for _ in range(40):
     moved = [job for job, was in before.items() if was and now[job] != was]
     extra_moves.append(sum(can_do(before[job], *job) for job in moved))
 assert sum(extra_moves) <= 2 * len(extra_moves), extra_moves
+
+# Nor do heavy jobs move here, though the best chart leaves some with those who mind them more.
+family = quadruplets([
+    [7, 10, 8, 10, 1, 30, 7, 50, 100],
+    [2, 8, 10, 6, 3, 50, 5, 50, 2],
+    [1, 7, 9, 9, 1, 100, 3, 30, 50],
+    [4, 3, 9, 8, 10, 50, 50, 10, 50],
+])
+assert rows(mend(run(*family, []), family, 0), "Changes") == []
 
 # Those who come to hate a chore still get a chart that's close to the best.
 wastes = []
