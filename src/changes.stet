@@ -9,21 +9,29 @@ pub data Change { job: JobName, from: Who?, to: Who? }
 // They're in no special order.
 pub fn since(earlier: Earlier, chart: Chart) -> List<Change> {
   claim every change: Change {
-    result.has(change)
-      == (change.job.day > earlier.after
-        and change.from == earlier.owners.get(change.job)
-        and change.to == table_of(chart).get(change.job)
-        and change.from != change.to)
+    result.has(change) == is_change(earlier, table_of(chart), change)
   }
 
   owners = table_of(chart)
+  jobs = earlier.owners.keys() + owners.keys().filter(job => not earlier.owners.has(job))
   var found = List<Change>()
-  for job in Set.of(earlier.owners.keys()).union(Set.of(owners.keys())) {
+  for at, job in jobs {
+    invariant every done: Change {
+      found.has(done) == (is_change(earlier, owners, done) and jobs[..at].has(done.job))
+    }
+
     change = Change { job, from: earlier.owners.get(job), to: owners.get(job) }
     if not earlier.is_over(job.day) and change.from != change.to { found.push(change) }
   }
 
   found
+}
+
+spec fn is_change(earlier: Earlier, owners: Table, change: Change) -> Bool {
+  change.job.day > earlier.after
+    and change.from == earlier.owners.get(change.job)
+    and change.to == owners.get(change.job)
+    and change.from != change.to
 }
 
 fn table_of(chart: Chart) -> Table {

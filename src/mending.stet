@@ -1,4 +1,5 @@
 // Settles who did each job on the days that are over, before the days to come are searched.
+import time { Date }
 import ./chart { Entry, follows_rules }
 import ./earlier { After, Corrections, Earlier, JobName, Table, name_of }
 import ./household { Chore, Household, Job, Who }
@@ -19,6 +20,13 @@ pub fn Mend.of(listed: Household, saved: Table, corrections: Corrections, after:
     result.earlier.after == after and every name: JobName {
       result.earlier.owners.get(name)
         == if corrections.get(name) is some(doer) { doer } else { saved.get(name) }
+    }
+  }
+
+  // The missed jobs are left out, and nothing else about the household changes.
+  claim if succeeds {
+    is_without(listed, result.missed, result.home) and every name: JobName {
+      result.missed.has(name) == (corrections.get(name) is some(none))
     }
   }
 
@@ -54,6 +62,19 @@ fn without(home: Household, missed: Set<JobName>) -> Household {
   })
 
   Household { ..home, chores }
+}
+
+spec fn is_without(listed: Household, missed: [JobName], home: Household) -> Bool {
+  (home.month, home.siblings, home.chores.size)
+      == (listed.month, listed.siblings, listed.chores.size)
+    and every at, chore in home.chores {
+      whole = listed.chores[at]
+      (chore.name, chore.min_age) == (whole.name, whole.min_age) and every date: Date {
+        chore.dates.has(date)
+          == (whole.dates.has(date)
+            and not missed.has(JobName { day: date.day, chore: chore.name }))
+      }
+    }
 }
 
 fn check(home: Household, earlier: Earlier, job: Job) {

@@ -63,13 +63,12 @@ proof fn same_puzzle(
   prove every at, job in household.jobs_of(modest.chores) {
     first.slots[at] == second.slots[at]
   } by {
-    fairness.terms_agree(
-      modest,
-      loud,
-      factors,
-      job,
-      first.slots[at].terms.value,
-      second.slots[at].terms.value,
-    )
+    prove every quiet: Terms {
+      every shouted: Terms {
+        if has_terms(modest, job, quiet) and has_terms(loud, job, shouted) { quiet == shouted }
+      }
+    } by {
+      fairness.terms_agree(modest, loud, factors, job, quiet, shouted)
+    }
   }
 }
