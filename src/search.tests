@@ -13,16 +13,18 @@ fn lowest_cost(puzzle: Puzzle, owners: Owners) -> Int {
   costs.min() else lowest_cost(puzzle, owners + [none])
 }
 
-test "it finds the very best chart of a few jobs" {
-  whole = samples.any_household(u64(each(0..25)))
+test "it finds the very best chart of a few jobs, new or mended" {
+  seed = u64(each(0..25))
+  whole = samples.any_household(seed)
   chores = whole.chores.map(chore => Chore {
     ..chore,
     dates: chore.dates.first_items(1 + 4 / whole.chores.size),
   })
 
   home = Household { ..whole, chores }
-  puzzle = Puzzle.of(home)
-  chart = best_chart(home, Settings { seed: 1, searches: 32, tries: 2 })
+  earlier = if each(false, true) { samples.any_earlier(home, seed) } else { Earlier {} }
+  puzzle = Puzzle.of(home, earlier)
+  chart = best_chart(home, Settings { seed: 1, searches: 32, tries: 2 }, :lanes, earlier)
   expect puzzle.cost(owners_of(chart)) == lowest_cost(puzzle, [])
 }
 
