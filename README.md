@@ -12,6 +12,7 @@ Makes a month's chore chart for up to four siblings, each of whom scores the cho
 | `--searches N` | How many independent searches to run. The default is 256. |
 | `--tries N` | How many changes each search tries for each job, at each temperature. The default is 256. |
 | `--plain` | Search without SIMD. The chart is the same. |
+| `--mend FILE --after DAY` | Mend the chart that's saved in FILE. DAY is the last day that's over, or 0. |
 
 It exits with 1 for a mistake in a file, with 2 for a wrong option or a file that can't be read, and with 101 if the chart can't be written.
 
@@ -42,8 +43,29 @@ By Ann's own scores, her jobs add up to 131, and everybody's to 681. All four pa
 
 Credits are in points, and an average job is 100. A sibling with a positive credit did more than their share, and gets less to do next month. Debt that a child couldn't have avoided, even by doing every job that they're old enough for, is refunded and doesn't carry over (src/refunds.stet).
 
+## Mending a chart
+Save the output, and when plans change, bring the files up to date and mend it. A mend can be mended in turn. Save it under a new name, since `>` would empty the old file before it's read.
+
+    ../tmp/chores household.txt ann.txt ben.txt cleo.txt dev.txt > chart.txt
+    ../tmp/chores household.txt ann.txt ben.txt cleo.txt dev.txt --mend chart.txt --after 14 > mended.txt
+
+Only the saved title and table of days count. A job on a day that's over stays with its owner there, unless the household's file says otherwise, below the lines for that sibling and chore:
+
+    did Ann dishes 3 4   # Ann really did these
+    missed trash 5       # no sibling did it
+
+A missed job counts as if it had never come up. Keep these lines for the month's later mends, and take them out for a new chart. The days to come are searched by today's files, and a job moves only if it has to or if that's worth it. The whole month is printed, with the jobs that were missed and the coming jobs that changed hands. `nobody` stands in where a job is flagged, new or dropped. Mending after the last day gives the true credits for next month.
+
+    Changes
+    Mon 15  cat     Ben to Ann
+    Tue 16  dishes  nobody to Cleo
+
+It's a mistake if a job that's over has a doer who was away or too young, or has none though someone could do it. `did` or `missed` settles that. It's also a mistake to name a job that's to come, that doesn't come up or that has been named already, to drop a job that's over, or to give a FILE that isn't a whole table for the same month and siblings, in the same order.
+
 ## How it searches
 A chart's cost is the sum of the squares of the credits that it leaves, plus the points of all the work, plus a penalty for each turn at a chore past the second in a row (src/puzzle.stet). Each search starts by giving every job to whoever minds it least, give or take about one average job at random, since heavy jobs seldom move later. It then tries random reassignments, accepting fewer bad ones as it cools through 48 temperatures. The cheapest of the final charts is printed. It isn't always the best that exists.
+
+In a mend, the jobs that are over can't move, and each other job that leaves its owner costs as much as a turn in a long run. About half of the searches start from the saved chart. A mend takes about as long as a new chart, or less if much of the month is over.
 
 src/plain.stet is one search in plain code. src/lanes.stet runs 64 at once, one in each SIMD lane, all trying the same slot in each step. Groups of 64 run on all cores, so the default number of searches uses up to four.
 
@@ -63,24 +85,29 @@ On four cores with AVX-512, the example's 142 jobs take about 0.05 seconds, or 9
 If a household's numbers might not fit in the lanes, the plain version runs instead. It gives the same chart, but takes about 200 times as long. A credit of two million can cause that, and so can one lopsided score in a household with hundreds of jobs: one score of a million, among scores of 1 to 10, makes the 600 jobs take 40 seconds. Before such a search starts, one line on standard error says that it will be slow. No other successful run prints anything there.
 
 ## What's proved, checked and tested
-The proofs start from a household that has been read, and stop before anything is printed. They're about runs that finish, except where they say that something can't panic.
+The proofs start from a household, and any saved table, that have been read, and stop before anything is printed. They cover new charts and mended ones alike. They're about runs that finish, except where they say that something can't panic.
 
 **Proved.**
 - Every job has exactly one owner who is home and old enough, or is flagged and nobody can do it. The chart that the searches find always passes that check, which is also made on every run (`best_chart`, `Chart.of`).
-- The chart is the cheapest of the searches' final charts, and the earliest if they tie. It depends only on the household, the seed and the numbers of searches and tries, and the SIMD version gives the plain version's (`best_chart`, `versions_agree`).
+- The chart is the cheapest of the searches' final charts, and the earliest if they tie. It depends only on the household, any earlier chart and its last day that's over, the seed and the numbers of searches and tries, and the SIMD version gives the plain version's (`best_chart`, `versions_agree`).
 - That includes that the lanes' wrapping arithmetic is exact, in 16 bits and in 32, and that stepping the lanes can't panic (`Group.advance`). One fact, that a float's bits give the logarithm of a roll, comes from the build trying all 65,536 cases.
 - A job's points are its score as a rounded percentage of that sibling's average, and the others pay for it in proportion to their shares of the day (`terms`).
 - A sibling's credit changes only by what they gained or paid on their days at home, and by refunds, so nobody owes for a day away. The new credits add up to the same total as the old ones (`credits`, `earnings`).
 - Siblings who between them do every job that they can lose no credit, taken together. A refund only gives back what someone paid for jobs that they were too young for (`credits`, `refunds.of`).
 - If any siblings multiply all of their scores, each by a positive whole number, the chart and the credits stay the same (`loudness_gains_nothing`, `loudness_changes_no_credits`).
 - A load is the sum of one person's scores for the jobs on a list, and a wish to trade is found exactly when the other list's load is lower (`Chart.load`, `wishes`).
+- On the days that are over, a mended chart has the saved owners, except as `did` and `missed` say. It leaves out just the jobs that were missed (`Mend.of`, `best_chart`).
+- A coming job costs one turn in a long run more with anyone but its saved owner (`Puzzle.of`).
+- A change is found for exactly those coming jobs whose owner differs from the saved one (`changes.since`). That takes it that no two chores have the same name, which is checked as the file is read.
 
 **Only tested.**
 - A day's jobs are split into shares as evenly as ages allow.
 - Refunds are no larger than they need to be, and working them out always finishes. Small children's debts don't grow from month to month.
 - The charts are even and avoid long runs, though a child who is old enough for just one chore may get it every day. For a few jobs, they're compared with every possible chart.
 - A chart is close to the best, even if some chores are hated. For 60 drawn families, its cost averages about 1% above a floor that no chart is below (test/costs.py), and is at most 10% above.
+- A mend of an ordinary family's chart moves no job if nothing has changed, and two more days away move on average at most two jobs beyond those that must move. It's still close to the best if someone has come to hate a chore (test/mends.py).
+- A mend is refused only for a mistake. Its jobs are matched with the saved ones by their day and name, and its missed jobs and changes are printed once each, in order.
 - Ordinary households fit in the lanes, and so are searched quickly. Those that don't are warned before the search starts.
 - Nothing else panics. Other arithmetic is checked as it runs, so an overflow would stop the program and not give a wrong chart.
 - The built program's vector instructions do what the source says. test/run.sh compares its two versions, with large credits and lopsided scores too.
-- Reading the files and the options, counting the jobs that tie down a trade, and printing the result. test/households.py checks a year of printed charts against the rules, and works out every load, wish and credit for itself.
+- Reading the files, the saved chart and the options, counting the jobs that tie down a trade, and printing the result. test/households.py checks a year of printed charts against the rules, and works out every load, wish and credit for itself. test/mends.py does the same for charts that are mended again and again.
