@@ -65,7 +65,7 @@ def change_everything(rng, saved, family, after, corrections):
     chores[chore] = [d for d in days if d <= after or rng.random() < 0.8], rng.choice([0, 12, 16])
 
     owners, can_do = read_owners(saved, family)
-    for job in [(chore, day) for chore, (days, _) in chores.items() for day in days if day <= after]:
+    for job in [(c, day) for c, (days, _) in chores.items() for day in days if day <= after]:
         able = [name for name in NAMES if can_do(name, *job)]
         if corrections.get(job, owners.get(job)) not in (able or [None]) or rng.random() < 0.1:
             corrections[job] = rng.choice([None, *able])
@@ -87,7 +87,8 @@ for _ in range(40):
     saved = run(*family, [])
     assert mend(saved, family, after).replace("No job changes hands.\n\n", "") == saved
     go_away(rng, family, after)
-    (before, can_do), (now, _) = (read_owners(c, family) for c in (saved, mend(saved, family, after)))
+    before, can_do = read_owners(saved, family)
+    now, _ = read_owners(mend(saved, family, after), family)
     moved = [job for job, was in before.items() if was and now[job] != was]
     extra_moves.append(sum(can_do(before[job], *job) for job in moved))
 assert sum(extra_moves) <= 2 * len(extra_moves), extra_moves
