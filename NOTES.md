@@ -1,7 +1,8 @@
 # Notes
 
 ## Open questions
-- **Should a chore be allowed the name `-` or `(away)`?** Alone in a cell of the table, it looks like no job, so a saved chart may not say who has it. New charts still accept those names. Mending doesn't guess: such a job needs `did` or `missed` if its day is over, and is refused if it's to come.
+- **What if the keeper is away, or too young?** The ticket gives a kept chore to its keeper "each time it comes up", which on those days clashes with rules 1 and 2. The rules win: the job is searched among those who can do it, and is flagged only if nobody can. A keeper who is too young all month is accepted.
+- **Should a child owe for work that a `keeps` line stops them from making up?** A kept job is paid for as if the search had chosen its keeper, so refunds still count it as one that the others could have taken. If an older sibling keeps a small child's only chore, the child's debt grows every month, and no chart can work it off.
 
 ## Rules that must always hold
 1. Every time that a chore comes up, exactly one person has it. It's flagged instead only if nobody can do it.
@@ -15,6 +16,8 @@
 9. Mending never changes who did a job on a day that's over, except as `did` and `missed` say.
 10. "Changes" lists exactly the coming jobs that changed hands.
 11. Every rule that holds for a new chart holds for a mended one.
+12. A kept chore's job goes to its keeper whenever they're home and old enough, unless its day is over. It's never handed to someone else just to even the loads or to break a run.
+13. Who keeps what changes no job's points or shares, and no load or wish to trade. A household with no `keeps` line gets the chart that it got before there were any, as quickly.
 
 ## Other rules
 The owner has settled these:
@@ -30,6 +33,7 @@ The owner has settled these:
 - A lopsided score is accepted. The warning that the run will be slow names nobody and gives no score, and a run with `--plain` gets none.
 - The warning always blames a very large score or credit, even for a household of about 30,000 ordinary jobs.
 - With default options and an ordinary family, a mend moves no job if nothing has changed. Two more days away move on average at most two jobs beyond those that must move. Mending is about as fast as making a chart.
+- A chore can't be named `-` or `(away)`, since that looks like an empty cell of the table.
 
 The rest are the program's own:
 - Burdens are evened over the month and not over each day, so one person may have several jobs on a day when another has none.
@@ -46,6 +50,7 @@ The rest are the program's own:
 - Names are case-sensitive, and a sibling's `credit` line comes after their `sibling` line.
 - A line, and so a comment, ends at any of Unicode's line breaks, such as a lone carriage return.
 - A job that's over is a mistake if its doer couldn't have done it, even if nobody else could either. It's flagged only if it has no doer.
+- A `keeps` line says nothing about the days that are over. Their jobs stay with whoever did them, and `did` may name someone other than the keeper.
 - `did` and `missed` take numbers, and not `daily` or weekdays. A day that's twice on one line names its job twice.
 - A saved chart knows a chore by its name, so one that's renamed is dropped and new.
 - A saved chart may have any text before its title and after its table, but not a second chart. Its columns needn't line up, as long as there are two spaces between them.
