@@ -3,6 +3,7 @@ import time { Date, YearMonth }
 import unicode
 import ./earlier { After, Corrections, JobName }
 import ./household { Absence, Chore, Credit, Household, Score, Sibling, Who, max_siblings }
+import ./report
 
 const weekdays: List<Text> = ["mon", "tue", "wed", "thu", "fri", "sat", "sun"]
 
@@ -128,6 +129,10 @@ fn Draft.set_credit(edit self, line: Line, name: Str, points: Str) {
 
 fn Draft.add_chore(edit self, line: Line, name: Str, details: [Str]) {
   check_name(line, name, @chores.any(chore => chore.name == name))
+  if report.is_empty_cell(name) {
+    fail line.mistake("a chore can't be named {name}, which looks like no job in the chart")
+  }
+
   days = details[..details.find("age") else details.size]
   if days.is_empty() { fail line.mistake("say which days {name} is done on") }
   min_age = match details[days.size..] {

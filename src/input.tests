@@ -65,6 +65,11 @@ test "mistakes in the household's file" {
   expect message("{house}{others}", []) == "house:7: a chart has at most four siblings"
 }
 
+test "a sibling may have a name that looks like an empty cell" {
+  name = each("-", "(away)")
+  expect message(house.replace("Ann", name), [sheet.replace("Ann", name)]) == "accepted"
+}
+
 test "mistakes in the sheets" {
   expect message(house, []) == "house: Ann has no sheet"
   expect message(house, [""]) == "ann: the sheet is empty"

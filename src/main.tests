@@ -539,3 +539,15 @@ test "a mistake in a mend exits with 1, and prints no chart" with scenarios {
       == refused("saved.txt: its title isn't `Chores for February 2027`")
   })
 }
+
+test "a chore whose name looks like an empty cell is refused in every run" with scenarios {
+  with_tool(() => {
+    name = each("-", "(away)")
+    write_file("old", run_command(quickly).stdout)
+    write_file("house", house.replace("cat daily", "{name} 1 2 age 0"))
+    write_file("ann", "sheet Ann\nscore {name} 1")
+    write_file("ben", "sheet Ben\nscore {name} 2")
+    expect run_command("{quickly}{each("", " --plain", " --mend old --after 0")}")
+      == refused("house:4: a chore can't be named {name}, which looks like no job in the chart")
+  })
+}

@@ -4,7 +4,6 @@ import ./chart { Entry, follows_rules }
 import ./earlier { After, Corrections, Earlier, JobName, Table, name_of }
 import ./household { Chore, Household, Job, Who }
 import ./input { Mistake }
-import ./report
 
 pub type Mend {
   pub readonly home: Household,  // The missed jobs don't come up in it.
@@ -79,13 +78,8 @@ spec fn is_without(listed: Household, missed: [JobName], home: Household) -> Boo
 
 fn check(home: Household, earlier: Earlier, job: Job) {
   (name, owner) = (name_of(home, job), earlier.owner_of(home, job))
-  if earlier.is_over(name.day) {
-    if follows_rules(home, Entry { job, owner }) { return }
+  if earlier.is_over(name.day) and not follows_rules(home, Entry { job, owner }) {
     fail mistake(name, "{fault(home, job, owner)}; `did` or `missed` settles it")
-  }
-
-  if owner is none and report.is_empty_cell(name.chore) {
-    fail mistake(name, "can't be told from an empty cell of the saved chart")
   }
 }
 

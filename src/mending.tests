@@ -1,12 +1,12 @@
 import ./samples
 
 // Only Ann may mow. She's away on the 2nd, and both are on the 3rd.
-fn family(cat: Str = "cat") -> Household {
+fn family() -> Household {
   samples.parse(
-    "sibling Ann born 2010-01-01;sibling Ben born 2020-01-01;chore {cat} 1 2 3;chore mow 1 2 age 14",
+    "sibling Ann born 2010-01-01;sibling Ben born 2020-01-01;chore cat 1 2 3;chore mow 1 2 age 14",
     [
-      "sheet Ann;score {cat} 1;score mow 1;away 2027-02-02 to 2027-02-03",
-      "sheet Ben;score {cat} 1;score mow 1;away 2027-02-03",
+      "sheet Ann;score cat 1;score mow 1;away 2027-02-02 to 2027-02-03",
+      "sheet Ben;score cat 1;score mow 1;away 2027-02-03",
     ],
   )
 }
@@ -63,11 +63,4 @@ test "a job can be dropped only while it's to come" {
   expect message(more, 4) == "accepted"
   expect message(more, 5)
     .ends_with(" on day 5 is in the saved chart and is over, but no longer comes up")
-}
-
-test "it doesn't guess who has a chore whose name looks like an empty cell" {
-  chore = each("-", "(away)")
-  expect Mend.of(family(chore), table_of([], [0]), Map(), 0) fails Mistake {
-    message: "{chore} on day 1 can't be told from an empty cell of the saved chart",
-  }
 }
