@@ -23,7 +23,7 @@ pub data Sibling {
   credit: Credit = 0,
 }
 
-pub data Chore { name: Text, dates: List<Date>, min_age: u8 = 0 }
+pub data Chore { name: Text, dates: List<Date>, min_age: u8 = 0, keeper: Who? = none }
 
 pub data Household { month: YearMonth, siblings: List<Sibling>, chores: List<Chore> }
   where siblings.size <= max_siblings, siblings.all(sibling => sibling.scores.size == chores.size)

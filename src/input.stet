@@ -96,13 +96,15 @@ fn parse_household(file: File, after: After?) -> Draft {
         if not has_credit.add(name) { fail line.mistake("{name} has two credits") }
         draft.set_credit(line, name, points)
       }
+      ["keeps", name, chore] => draft.set_keeper(line, name, chore)
+      ["keeps", ..] => fail line.mistake("expected `keeps NAME CHORE`")
       ["did", name, chore, _, ..] => {
         draft.correct(line, chore, line.words[3..], Who(draft.find_sibling(line, name)))
       }
       ["did", ..] => fail line.mistake("expected `did NAME CHORE DAYS`")
       ["missed", chore, _, ..] => draft.correct(line, chore, line.words[2..], none)
       ["missed", ..] => fail line.mistake("expected `missed CHORE DAYS`")
-      else => fail line.mistake("expected `sibling …`, `chore NAME DAYS` or `credit NAME POINTS`")
+      else => fail line.mistake("expected `sibling`, `chore`, `credit`, `keeps`, `did` or `missed`")
     }
   }
 
@@ -146,6 +148,14 @@ fn Draft.add_chore(edit self, line: Line, name: Str, details: [Str]) {
   dates.sort()
   dates.dedup()
   @chores.push(Chore { name, dates, min_age })
+}
+
+fn Draft.set_keeper(edit self, line: Line, name: Str, chore_name: Str) {
+  who = @find_sibling(line, name)
+  edit chore = @chores.first_where(listed => listed.name == chore_name)
+    else fail line.mistake("no chore named {chore_name} has been listed")
+  if chore.keeper is not none { fail line.mistake("{chore_name} already has a keeper") }
+  chore.keeper = Who(who)
 }
 
 fn Draft.correct(edit self, line: Line, name: Str, days: [Str], doer: Who?) {

@@ -43,7 +43,7 @@ test "mistakes in the household's file" {
   expect message("month 2027-13", []) == "house:1: 2027-13 isn't a month"
   expect message("month 2027-02", []) == "house: there are no siblings"
   for (line, expected) in [
-    ("month 2027-03", "expected `sibling …`, `chore NAME DAYS` or `credit NAME POINTS`"),
+    ("month 2027-03", "expected `sibling`, `chore`, `credit`, `keeps`, `did` or `missed`"),
     ("sibling Ben", "expected `sibling NAME born YYYY-MM-DD`"),
     ("sibling Ann born 2012-01-01", "Ann is listed twice"),
     ("sibling Ben born 2013-02-29", "2013-02-29 isn't a date of the form YYYY-MM-DD"),
@@ -90,7 +90,7 @@ test "mistakes in the sheets" {
 }
 
 test "damaged input is read or refused, and never panics" (position: u16, damage: Text) {
-  text = "{house}chore oven 15 age 14\ncredit Ann 5\n@{sheet}score oven 1\naway 2027-02-01"
+  text = "{house}chore oven 15 age 14\ncredit Ann 5\nkeeps Ann mow\n@{sheet}score oven 1\naway 2027-02-01"
   at = Int(position) % text.size
   (household_text, sheet_text) = "{text[..at]}{damage}{text[at + 1..]}".cut('@')
   _ = message(household_text, [sheet_text else ""])
@@ -126,6 +126,31 @@ test "it doesn't matter how each line ends, or whether it has a comment" (choice
     (text.split('@').list(), varied.split('@').list()) else panic("there are two files")
   expect message(varied_house, ["{varied_sheet}score oven 2"]) == "ann:6: oven has two scores"
   expect parse_texts(varied_house, [varied_sheet]) == parse_texts(plain_house, [plain_sheet])
+}
+
+const two_siblings = "{house}sibling Ben born 2012-01-01\n"
+
+test "a sibling may keep several chores" {
+  scores = "score mow 1\nscore cat 1\nscore dust 1\nscore fish 1"
+  home = parse_texts(
+    "{two_siblings}chore cat 1\nkeeps Ben cat\nchore dust 1\nchore fish 1\n"
+      + "keeps Ben fish # his own\nkeeps Ann mow",
+    ["sheet Ann\n{scores}", "sheet Ben\n{scores}"],
+  )
+  expect home.chores.map(chore => chore.keeper) == [0, 1, none, 1]
+}
+
+test "mistakes in `keeps`" {
+  (lines, expected) = each(
+    ("keeps Ann mow\nkeeps Ben mow", "6: mow already has a keeper"),
+    ("keeps Ann mow\nkeeps Ann mow", "6: mow already has a keeper"),
+    ("keeps Ann cat\nchore cat 1", "5: no chore named cat has been listed"),
+    ("keeps Zoe mow\nsibling Zoe born 2010-01-01", "5: no sibling named Zoe has been listed"),
+    ("keeps", "5: expected `keeps NAME CHORE`"),
+    ("keeps Ann", "5: expected `keeps NAME CHORE`"),
+    ("chore cat 1\nkeeps Ann mow cat", "6: expected `keeps NAME CHORE`"),
+  )
+  expect message("{two_siblings}{lines}", []) == "house:{expected}"
 }
 
 fn corrections_in(lines: Str, after: After?) -> Corrections {

@@ -68,7 +68,7 @@ spec fn is_without(listed: Household, missed: [JobName], home: Household) -> Boo
       == (listed.month, listed.siblings, listed.chores.size)
     and every at, chore in home.chores {
       whole = listed.chores[at]
-      (chore.name, chore.min_age) == (whole.name, whole.min_age) and every date: Date {
+      chore == Chore { ..whole, dates: chore.dates } and every date: Date {
         chore.dates.has(date)
           == (whole.dates.has(date)
             and not missed.has(JobName { day: date.day, chore: chore.name }))
