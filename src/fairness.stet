@@ -101,7 +101,7 @@ fn Terms.of(home: Household, job: Job, scales: [Scale], shares: BySibling) -> Te
   Terms { candidates, points, transfers }
 }
 
-// Returns the terms of a job that `doer` has done, so that a search can give it to nobody else.
+// Returns the terms of a job that `doer` has done or keeps, so a search can give it to nobody else.
 pub fn Terms.done_by(self, doer: Who) -> Terms { Terms { ..self, candidates: [doer] } }
 
 // Returns the terms of a job that a search counts as `extra` points heavier, for all but `holder`.

@@ -50,6 +50,12 @@ pub fn Sibling.can_do(self, job: Job) -> Bool {
   not @is_away_on(job.date) and @age_on(job.date) >= job.min_age
 }
 
+// Returns the chore's keeper, unless they're away or too young. The job is then like any other.
+pub fn Household.keeper_of(self, job: Job) -> Who? {
+  who = try @chores[job.chore].keeper
+  if @siblings[who].can_do(job) { who } else { none }
+}
+
 // Lists every job of the month, one chore after another, with each chore's jobs in date order.
 pub fn Household.jobs(self) -> List<Job> {
   claim every chore, details in @chores {

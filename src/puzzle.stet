@@ -60,7 +60,8 @@ pub fn Puzzle.of(home: Household, earlier: Earlier = Earlier {}) -> Puzzle {
   }
 }
 
-fn Slot.of(home: Household, earlier: Earlier, job: Job, terms: Frozen<Terms>) -> Slot {
+fn Slot.of(home: Household, earlier: Earlier, job: Job, stakes: Frozen<Terms>) -> Slot {
+  terms = home.keeper_of(job).map(keeper => Frozen.of(stakes.done_by(keeper))) else stakes
   holder = earlier.owner_of(home, job) else return Slot { chore: job.chore, terms }
   is_over = earlier.is_over(job.date.day)
   held = if is_over { terms.done_by(holder) } else { terms.held_by(holder, change_points) }

@@ -1,5 +1,7 @@
+import ./annealing { Settings }
 import ./earlier { Corrections }
 import ./samples
+import ./search
 
 // Only Ann may mow. She's away on the 2nd and the 3rd, and Ben is away on the 3rd.
 fn small_chart() -> Chart {
@@ -107,4 +109,12 @@ test "missed jobs are in order of their days, and then of their names' code poin
     "Missed", "Tue  9  Z", "Tue  9  ab", "Tue  9  z", "Tue  9  é", "Tue  9  ｚ", "Tue  9  😀",
     "Wed 10  a",
   ]
+}
+
+test "a chart and its credits read as if the search had chosen the keepers" (seed: u64) {
+  home = samples.any_household(seed)
+  settings = Settings { seed, searches: 1, tries: 1 }
+  kept = search.best_chart(samples.with_keepers(home, seed), settings, :plain)
+  chosen = Chart.of(home, kept.entries.map(entry => entry.owner)) else panic("it follows the rules")
+  expect text(kept) == text(chosen)
 }

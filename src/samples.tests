@@ -47,6 +47,16 @@ pub fn any_household(seed: u64) -> Household {
   Household { month: YearMonth { year: 2027, month: 2 }, siblings, chores }
 }
 
+// About half of the chores get a keeper, who may be away or too young.
+pub fn with_keepers(home: Household, seed: u64) -> Household {
+  var rng = random.stream(seed, 2), chores = home.chores
+  for edit chore in chores {
+    if rng.below(2) == 0 { chore.keeper = Who(rng.below(home.siblings.size)) }
+  }
+
+  Household { ..home, chores }
+}
+
 // An earlier chart of the week that `any_household` uses. Its jobs to come may have any owner, or
 // none.
 pub fn any_earlier(home: Household, seed: u64) -> Earlier {

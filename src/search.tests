@@ -15,7 +15,8 @@ fn lowest_cost(puzzle: Puzzle, owners: Owners) -> Int {
 
 test "it finds the very best chart of a few jobs, new or mended" {
   seed = u64(each(0..25))
-  whole = samples.any_household(seed)
+  drawn = samples.any_household(seed)
+  whole = each(drawn, samples.with_keepers(drawn, seed))
   chores = whole.chores.map(chore => Chore {
     ..chore,
     dates: chore.dates.first_items(1 + 4 / whole.chores.size),
@@ -113,4 +114,51 @@ test "a job changes hands only if that saves more than it costs" {
   ])
   earlier = Earlier { owners: samples.turns("cat", [0, 1]) }
   expect jobs_of(best_chart(home, quick, :lanes, earlier), 0) == jobs
+}
+
+const cat_sheets: [Str; 2] = ["sheet Ann;score cat 1", "sheet Ben;score cat 1"]
+
+test "a keeper gets every turn, whatever the credits and however long the run" {
+  credit = each(0, 900, 1_000_000_000)
+  home = samples.parse(
+    "{twins};chore cat daily;keeps Ann cat;credit Ann {credit};credit Ben {-credit}",
+    cat_sheets,
+  )
+  expect jobs_of(best_chart(home, quick, each(Version.all)), 0) == 28
+}
+
+test "a kept job is like any other while its keeper is too young or away" {
+  home = samples.parse(
+    "{twins};sibling Cleo born 2017-02-03;chore cat 1 2 3 4 5 6 7 age 10;keeps Cleo cat",
+    [
+      "sheet Ann;score cat 1;away 2027-02-01;away 2027-02-06",
+      "sheet Ben;score cat 1;away 2027-02-02;away 2027-02-06",
+      "sheet Cleo;score cat 1;away 2027-02-05 to 2027-02-06",
+    ],
+  )
+  expect Puzzle.of(home).slots.map(slot => slot.terms.candidates)
+    == [[1], [0], [2], [2], [0, 1], [], [2]]
+  owners = owners_of(best_chart(home, quick))
+  expect owners == [1, 0, 2, 2, 0, none, 2] or owners == [1, 0, 2, 2, 1, none, 2]
+}
+
+test "a mend gives a keeper just the turns that are to come" {
+  home = samples.parse("{twins};chore cat 1 2 3 4 5;keeps Ben cat", cat_sheets)
+  earlier = Earlier { owners: samples.turns("cat", [0, 1, 0, 0]), after: 3 }
+  expect owners_of(best_chart(home, quick, :lanes, earlier)) == [0, 1, 0, 1, 1]
+}
+
+test "both versions give a keeper each coming job that they can do" (seed: u64, is_mend: Bool) {
+  home = samples.with_keepers(samples.any_household(seed), seed)
+  earlier = if is_mend { samples.any_earlier(home, seed) } else { Earlier {} }
+  settings = Settings { seed, searches: 5, tries: 1 }
+  chart = best_chart(home, settings, :lanes, earlier)
+  expect chart == best_chart(home, settings, :plain, earlier)
+  for entry in chart.entries {
+    if entry.job.date.day <= earlier.after {
+      expect entry.owner == earlier.owner_of(home, entry.job)
+    } else if home.chores[entry.job.chore].keeper is some(keeper) {
+      expect (entry.owner == keeper) == home.siblings[keeper].can_do(entry.job)
+    }
+  }
 }
