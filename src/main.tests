@@ -203,7 +203,8 @@ fn with_idle_days(text: Str) -> Text {
     previous = char
   }
 
-  for day in 1..=28 {
+  // February and March 2027 both begin on a Monday.
+  for day in 1..=(if lines[0].contains("March") { 31 } else { 28 }) {
     label = "{report.weekdays[(day - 1) % 7]} {"{day}".pad_start(2)}"
     if not (lines.get(day + 1) is some(line) and line.starts_with(label)) {
       lines.insert(day + 1, "{label}  {idle_cells.trim_end()}")
@@ -214,16 +215,20 @@ fn with_idle_days(text: Str) -> Text {
 }
 
 // In the household's file and the sheets, `;` stands for the end of a line.
-fn run_mend(household_text: Str, sheets: [Str], table: Str, options: Str) -> CommandResult {
-  write_file("house", "month 2027-02;{household_text}".replace(";", "\n"))
-  write_file("saved.txt", with_idle_days(table))
+fn run_family(household_text: Str, sheets: [Str], options: Str = "") -> CommandResult {
+  write_file("house", household_text.replace(";", "\n"))
   var command = "house"
   for at, sheet in sheets {
     write_file("sheet{at}", sheet.replace(";", "\n"))
     command.add(" sheet{at}")
   }
 
-  run_command("{command} --mend saved.txt {options}")
+  run_command("{command} {options}")
+}
+
+fn run_mend(household_text: Str, sheets: [Str], table: Str, options: Str) -> CommandResult {
+  write_file("saved.txt", with_idle_days(table))
+  run_family("month 2027-02;{household_text}", sheets, "--mend saved.txt {options}")
 }
 
 fn printed(text: Str) -> CommandResult {
@@ -549,5 +554,221 @@ test "a chore whose name looks like an empty cell is refused in every run" with 
     write_file("ben", "sheet Ben\nscore {name} 2")
     expect run_command("{quickly}{each("", " --plain", " --mend old --after 0")}")
       == refused("house:4: a chore can't be named {name}, which looks like no job in the chart")
+  })
+}
+
+const ben_keeps_cat = "month 2027-03;sibling Ann born 2010-05-14;sibling Ben born 2012-05-14;"
+  + "chore cat 1 2 3 4 age 0;chore dishes 1 3 age 0;chore trash 2 age 0;credit Ann 0;"
+  + "credit Ben 0;keeps Ben cat"
+
+const keeper_sheets: [Str; 2] = [
+  "sheet Ann;score cat 1;score dishes 6;score trash 9",
+  "sheet Ben;score cat 5;score dishes 4;score trash 3",
+]
+
+test "a keeper gets a chore that another minds less" with scenarios {
+  with_tool(() => {
+    result = run_family(ben_keeps_cat, keeper_sheets)
+    expect result == printed("""
+      Chores for March 2027
+      Day     Ann     Ben
+      Mon  1  dishes  cat
+      Tue  2  -       cat, trash
+      Wed  3  dishes  cat
+      Thu  4  -       cat
+
+      Loads, each by that person's own scores
+      Name  Days home  Jobs  Load  Out of  Part
+      Ann          31     2    12      25   48%
+      Ben          31     5    23      31   74%
+
+      How heavy each list looks
+      To   Ann's  Ben's
+      Ann     12     13
+      Ben      8     23
+
+      Who would want to trade
+      Ben would rather have Ann's list, which looks 15 lighter.
+
+      Credits for next month (an average job is 100 points)
+      credit Ann -94
+      credit Ben 94
+
+      """)
+  })
+}
+
+test "several chores can be kept, and the rest are searched around them" with scenarios {
+  with_tool(() => {
+    family = "month 2027-03;sibling Ann born 2010-05-14;sibling Ben born 2012-05-14;"
+      + "sibling Cleo born 2014-05-14;sibling Dev born 2016-05-14;chore cat 5 6 age 0;"
+      + "chore plants 6 age 0;chore trash 5 age 10;chore dishes 5 6 7 age 0;"
+      + "chore cook 5 7 age 12;chore sweep 8 age 0;credit Ann 0;credit Ben 0;"
+      + "credit Cleo 0;credit Dev 0;keeps Cleo cat;keeps Cleo plants;keeps Dev trash"
+    sheets: List<Str> = [
+      "sheet Ann;score cat 2;score plants 1;score trash 5;score dishes 8;score cook 3;score sweep 4",
+      "sheet Ben;away 2027-03-06;score cat 30;score plants 20;score trash 60;score dishes 40;"
+        + "score cook 90;score sweep 50",
+      "sheet Cleo;score cat 3;score plants 2;score trash 2;score dishes 6;score cook 4;score sweep 3",
+      "sheet Dev;score cat 1;score plants 2;score trash 7;score dishes 6;score cook 8;score sweep 3",
+    ]
+    result = run_family(family, sheets, "--plain")
+    expect result == printed("""
+      Chores for March 2027
+      Day     Ann    Ben     Cleo         Dev
+      Fri  5  cook   dishes  cat          trash
+      Sat  6  -      (away)  cat, plants  dishes
+      Sun  7  cook   dishes  -            -
+      Mon  8  sweep  -       -            -
+
+      Loads, each by that person's own scores
+      Name  Days home  Jobs  Load  Out of  Part
+      Ann          31     3    10      44   23%
+      Ben          30     2    80     490   16%
+      Cleo         31     3     8      39   21%
+      Dev          31     2    13      48   27%
+
+      How heavy each list looks
+      To    Ann's  Ben's  Cleo's  Dev's
+      Ann      10     16       5     13
+      Ben     230     80      80    100
+      Cleo     11     12       8      8
+      Dev      19     12       4     13
+
+      Who would want to trade
+      Ann would rather have Cleo's list, which looks 5 lighter.
+      Dev would rather have Ben's list, which looks 1 lighter, but age or absence ties down 1 job.
+      Dev would rather have Cleo's list, which looks 9 lighter.
+
+      Credits for next month (an average job is 100 points)
+      credit Ann -21
+      credit Ben -12
+      credit Cleo -44
+      credit Dev 77
+
+      """)
+  })
+}
+
+test "a keeper who is owed credit still gets the chore, and is paid for it" with scenarios {
+  with_tool(() => {
+    family = "month 2027-03;sibling Ann born 2010-05-14;sibling Ben born 2012-05-14;"
+      + "chore cat 8 9 10 age 0;chore dishes 8 9 10 age 0;credit Ann 900;credit Ben -900;"
+      + "keeps Ann cat"
+    sheets: List<Str> = [
+      "sheet Ann;score cat 3;score dishes 5",
+      "sheet Ben;score cat 2;score dishes 6",
+    ]
+    result = run_family(family, sheets, "--seed 7")
+    expect result == printed("""
+      Chores for March 2027
+      Day     Ann  Ben
+      Mon  8  cat  dishes
+      Tue  9  cat  dishes
+      Wed 10  cat  dishes
+
+      Loads, each by that person's own scores
+      Name  Days home  Jobs  Load  Out of  Part
+      Ann          31     3     9      24   38%
+      Ben          31     3    18      24   75%
+
+      How heavy each list looks
+      To   Ann's  Ben's
+      Ann      9     15
+      Ben      6     18
+
+      Who would want to trade
+      Ben would rather have Ann's list, which looks 12 lighter.
+
+      Credits for next month (an average job is 100 points)
+      credit Ann 789
+      credit Ben -789
+
+      """)
+  })
+}
+
+test "a mend lists the jobs that move to a new keeper" with scenarios {
+  with_tool(() => {
+    family = "month 2027-03;sibling Ann born 2010-05-14;sibling Ben born 2012-05-14;"
+      + "chore cat 16 17 18 age 0;chore dishes 9 16 18 age 0;chore trash 10 age 0;"
+      + "credit Ann 0;credit Ben 0;keeps Ben cat"
+    sheets: List<Str> = [
+      "sheet Ann;score cat 2;score dishes 6;score trash 3",
+      "sheet Ben;score cat 5;score dishes 4;score trash 6",
+    ]
+    saved = """
+      Chores for March 2027
+      Day     Ann          Ben
+      Tue  9  -            dishes
+      Wed 10  trash        -
+      Tue 16  cat          dishes
+      Wed 17  -            cat
+      Thu 18  cat, dishes  -
+
+      Loads, each by that person's own scores
+      Name  Days home  Jobs  Load  Out of  Part
+      Ann          31     4    13      27   48%
+      Ben          31     3    13      33   39%
+
+      How heavy each list looks
+      To   Ann's  Ben's
+      Ann     13     14
+      Ben     20     13
+
+      Nobody would want to trade lists.
+
+      Credits for next month (an average job is 100 points)
+      credit Ann 30
+      credit Ben -30
+
+      """
+    write_file("old", with_idle_days(saved))
+    result = run_family(family, sheets, "--mend old --after 14")
+    expect result == printed("""
+      Chores for March 2027
+      Day     Ann     Ben
+      Tue  9  -       dishes
+      Wed 10  trash   -
+      Tue 16  dishes  cat
+      Wed 17  -       cat
+      Thu 18  dishes  cat
+
+      Changes
+      Tue 16  cat     Ann to Ben
+      Tue 16  dishes  Ben to Ann
+      Thu 18  cat     Ann to Ben
+
+      Loads, each by that person's own scores
+      Name  Days home  Jobs  Load  Out of  Part
+      Ann          31     3    15      27   56%
+      Ben          31     4    19      33   58%
+
+      How heavy each list looks
+      To   Ann's  Ben's
+      Ann     15     12
+      Ben     14     19
+
+      Who would want to trade
+      Ann would rather have Ben's list, which looks 3 lighter, and Ben wants to swap too.
+      Ben would rather have Ann's list, which looks 5 lighter, and Ann wants to swap too.
+
+      Credits for next month (an average job is 100 points)
+      credit Ann -7
+      credit Ben 7
+
+      """)
+  })
+}
+
+test "a mistake in a `keeps` line exits with 1, and prints no chart" with scenarios {
+  with_tool(() => {
+    (line, message) = each(
+      ("keeps Ann cat", "cat already has a keeper"),
+      ("keeps Ann hamster", "no chore named hamster has been listed"),
+      ("keeps Zoe trash", "no sibling named Zoe has been listed"),
+      ("keeps Ann", "expected `keeps NAME CHORE`"),
+    )
+    expect run_family("{ben_keeps_cat};{line}", keeper_sheets) == refused("house:10: {message}")
   })
 }
