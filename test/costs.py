@@ -40,11 +40,11 @@ def cost(chart, credits):
     return work + sum(balance**2 for balance in balances)
 
 
-def floor(chores, credits):
+def floor(chores, credits, guesses):
     """A balance b costs b², which is at least 2gb - g² for any guess g. With that in its place, each
     chore can be solved by itself. Every guess gives a floor, and those near the balances are best.
     """
-    guesses, highest = [0] * len(credits), 0
+    highest = 0
     for attempt in range(60):
         work, balances = cheapest(chores, credits, [2 * guess for guess in guesses])
         opening = sum(2 * guess * credit - guess**2 for guess, credit in zip(guesses, credits))

@@ -183,9 +183,22 @@ def check(output, month, born, chores, scores, away, credits):
     return carried, longest
 
 
-def waste(output, month, born, chores, scores, away, credits, earlier=None, after=0):
+def keeps_lines(keepers):
+    return [f"keeps {name} {chore}" for chore, name in keepers.items()]
+
+
+def check_keepers(output, family, keepers, after=0):
+    """A keeper has each of their chore's coming jobs that they can do."""
+    month, born, chores, _, away, _ = family
+    listed, can_do = read_chart(output, month, born, chores, away)
+    for chore, day, owner in listed:
+        if day > after and chore in keepers and can_do(keepers[chore], chore, day):
+            assert owner == keepers[chore], (chore, day, owner)
+
+
+def waste(output, month, born, chores, scores, away, credits, earlier=None, after=0, keepers={}):
     """Returns how far the chart's cost is above the floor, in percent. For a mend, `earlier` has
-    each job's owner in the saved chart."""
+    each job's owner in the saved chart. `keepers` has the keeper of each kept chore."""
     listed, can_do = read_chart(output, month, born, chores, away)
     listed.sort()
     every_option, as_printed = [], []
@@ -194,19 +207,23 @@ def waste(output, month, born, chores, scores, away, credits, earlier=None, afte
         as_printed.append([])
         for (chore, day, owner), terms in jobs:
             holder = (earlier or {}).get((chore, day))
+            is_open = day > after and keepers.get(chore) not in terms
             turn = {
                 doer: (
                     points + costs.CHANGE_POINTS * (holder not in (None, doer)),
                     [(name == doer) * sum(paid.values()) - paid[name] for name in NAMES],
                 )
                 for doer, (points, paid) in terms.items()
-                if day > after or doer == owner
+                if is_open or doer == owner
             } or {None: (0, [0] * len(NAMES))}
             every_option[-1].append(turn)
             as_printed[-1].append({owner: turn[owner]})
 
     opening = [credits[name] for name in NAMES]
-    cost, floor = costs.cost(as_printed, opening), costs.floor(every_option, opening)
+    guesses = [0] * len(NAMES)
+    if keepers:  # They can leave the balances farther from 0 than the guesses would get.
+        _, guesses = costs.cheapest(as_printed, opening, guesses)
+    cost, floor = costs.cost(as_printed, opening), costs.floor(every_option, opening, guesses)
     assert floor <= cost
     return 100 * (cost / floor - 1)
 
@@ -248,3 +265,8 @@ def any_family(rng, hated_scores):
             away[name] = [first + timedelta(n) for n in range(rng.randint(0, 7))]
         chores = {chore: (days, rng.choice([0, 0, 8, 10, 12])) for chore, days in DAYS.items()}
     return month, born, chores, scores, away, credits
+
+
+def any_keepers(rng):
+    """One to three chores are kept, each by anyone."""
+    return {chore: rng.choice(NAMES) for chore in rng.sample(list(DAYS), rng.randint(1, 3))}

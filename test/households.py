@@ -7,7 +7,10 @@ import calendar
 import random
 from datetime import date, timedelta
 
-from families import AGES_16_TO_8, NAMES, any_family, check, quadruplets, rows, run, waste
+from families import (
+    AGES_16_TO_8, NAMES, any_family, any_keepers, check, check_keepers, keeps_lines, quadruplets,
+    rows, run, waste,
+)
 
 
 def play(months, birth_years, min_ages, options, agreed_scores=()):
@@ -78,3 +81,14 @@ for hated_scores, count, most, most_on_average in [
         check(output, *family)
         wastes.append(round(waste(output, *family), 1))
     assert max(wastes) <= most and sum(wastes) / count <= most_on_average, (hated_scores, wastes)
+
+# So does one with kept chores. Its loads, wishes and credits pass checks that know of no keepers.
+for hated_scores, most, most_on_average in [([], 3, 1.5), ([20, 50, 100, 300], 10, 2)]:
+    wastes = []
+    for _ in range(15):
+        family, keepers = any_family(rng, hated_scores), any_keepers(rng)
+        output = run(*family, [], keeps_lines(keepers))
+        check(output, *family)
+        check_keepers(output, family, keepers)
+        wastes.append(round(waste(output, *family, keepers=keepers), 1))
+    assert max(wastes) <= most and sum(wastes) / 15 <= most_on_average, (hated_scores, wastes)

@@ -6,7 +6,10 @@ Like households.py, it needs an optimized build.
 import random
 from pathlib import Path
 
-from families import MARCH, NAMES, any_family, check, quadruplets, read_chart, rows, run, waste
+from families import (
+    MARCH, NAMES, any_family, any_keepers, check, check_keepers, keeps_lines, quadruplets,
+    read_chart, rows, run, waste,
+)
 
 
 def read_owners(output, family):
@@ -16,10 +19,10 @@ def read_owners(output, family):
     return {(chore, day): owner for chore, day, owner in listed}, can_do
 
 
-def mend(saved, family, after, corrections={}, options=()):
+def mend(saved, family, after, corrections={}, options=(), keepers={}):
     """Returns the checked output. `corrections` has who did a job, or None if it was missed."""
     Path("saved").write_text(saved)
-    lines = [
+    lines = keeps_lines(keepers) + [
         f"did {doer} {chore} {day}" if doer else f"missed {chore} {day}"
         for (chore, day), doer in corrections.items()
     ]
@@ -30,6 +33,7 @@ def mend(saved, family, after, corrections={}, options=()):
     missed = sorted((day, chore) for (chore, day), doer in corrections.items() if not doer)
     due = {c: ([d for d in days if (d, c) not in missed], age) for c, (days, age) in chores.items()}
     check(output, month, born, due, *rest)
+    check_keepers(output, family, keepers, after)
     assert rows(output, "Missed") == [[str(day), chore] for day, chore in missed]
 
     (before, _), (now, _) = read_owners(saved, family), read_owners(output, family)
@@ -121,3 +125,26 @@ family, corrections = (month, born, chores, scores, away, credits), {}
 saved = run(*family, ["--searches", "16"])
 change_everything(rng, saved, family, 14, corrections)
 mend(saved, family, 14, corrections, ["--searches", "16"])
+
+# A third of those chores come to be kept.
+keepers = {chore: rng.choice(NAMES) for chore in list(chores)[::3]}
+mend(saved, family, 14, corrections, ["--searches", "16"], keepers)
+
+# Keepers come and go as the month goes by, while everything else changes too.
+for _ in range(10):
+    family, corrections = any_family(rng, []), {}
+    saved = run(*family, ["--tries", "16"], keeps_lines(any_keepers(rng)))
+    for after in [0, *sorted(rng.sample(range(1, 31), 3)), 31]:
+        change_everything(rng, saved, family, after, corrections)
+        saved = mend(saved, family, after, corrections, ["--tries", "16"], any_keepers(rng))
+
+# Keepers who are added in mid-month get a chart that's close to the best, and then it stays put.
+wastes = []
+for _ in range(15):
+    family, keepers, after = any_family(rng, []), any_keepers(rng), rng.choice([0, 7, 14])
+    saved = run(*family, [])
+    earlier, _ = read_owners(saved, family)
+    output = mend(saved, family, after, keepers=keepers)
+    wastes.append(round(waste(output, *family, earlier, after, keepers), 1))
+    assert rows(mend(output, family, after, keepers=keepers), "Changes") == []
+assert max(wastes) <= 5 and sum(wastes) / len(wastes) <= 2, wastes

@@ -27,6 +27,16 @@ for after in 0 14 28; do
   diff lanes plain
 done
 
+# And with kept chores, whose keepers are sometimes away or too young.
+{ cat "$example/household.txt"; printf 'keeps Cleo %s\n' cat cook; } > house
+for options in "" "--mend rough --after 14"; do
+  for flag in "" --plain; do
+    "$PROGRAM" house "$example/ann.txt" "$example/ben.txt" "$example/cleo.txt" "$example/dev.txt" \
+      --searches 150 --tries 16 $options $flag > "kept$flag"
+  done
+  diff kept kept--plain
+done
+
 # These credits need 32-bit tilts only at first, and throughout.
 for credit in 38500 500000; do
   sed "s/^credit Ann .*/credit Ann $credit/" "$example/household.txt" > house
