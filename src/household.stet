@@ -52,6 +52,8 @@ pub fn Sibling.can_do(self, job: Job) -> Bool {
 
 // Returns the chore's keeper, unless they're away or too young. The job is then like any other.
 pub fn Household.keeper_of(self, job: Job) -> Who? {
+  claim result == able_keeper(self, job)
+
   who = try @chores[job.chore].keeper
   if @siblings[who].can_do(job) { who } else { none }
 }
@@ -117,4 +119,11 @@ pub spec fn is_able(sibling: Sibling, job: Job) -> Bool {
 
 pub spec fn is_candidate(home: Household, job: Job, who: Int) -> Bool {
   0 <= who < home.siblings.size and is_able(home.siblings[who], job)
+}
+
+pub spec fn able_keeper(home: Household, job: Job) -> Who? {
+  require job.chore < home.chores.size
+
+  who = try home.chores[job.chore].keeper
+  if is_candidate(home, job, who) { who } else { none }
 }

@@ -3,7 +3,7 @@ part proofs/puzzle
 
 import ./earlier { Earlier }
 import ./fairness { BySibling, Terms, has_terms }
-import ./household { Household, Job, Who, jobs_of, max_siblings }
+import ./household { Household, Job, Who, able_keeper, jobs_of, max_siblings }
 
 // The cost of each point of work. A balance costs its square, so a higher number here lets the
 // search give people more of the jobs that they mind least, and leave more to next month's credits.
@@ -82,15 +82,22 @@ pub spec fn Slot.is_of(self, home: Household, earlier: Earlier, job: Job) -> Boo
 
   @chore == job.chore and @holder == earlier.owner_of(home, job) and any stakes: Terms {
     has_terms(home, job, stakes)
-      and is_held(stakes, @holder, job.date.day <= earlier.after, @terms.value)
+      and is_held(
+        stakes,
+        able_keeper(home, job),
+        @holder,
+        job.date.day <= earlier.after,
+        @terms.value,
+      )
   }
 }
 
-// A job that's over can only be its doer's. One to come costs more with anyone but its owner.
-pub spec fn is_held(stakes: Terms, owner: Who?, is_over: Bool, held: Terms) -> Bool {
+// A job that's over can only be its doer's. One to come can only be its keeper's, if it has one,
+// and costs more with anyone but its owner.
+pub spec fn is_held(stakes: Terms, keeper: Who?, owner: Who?, is_over: Bool, held: Terms) -> Bool {
+  only = if is_over and owner is not none { owner } else { keeper }
   held.transfers == stakes.transfers
-    and held.candidates
-      == (if is_over and owner is some(doer) { [doer] } else { stakes.candidates })
+    and held.candidates == (if only is some(doer) { [doer] } else { stakes.candidates })
     and every who in 0..max_siblings {
       is_change = not is_over and owner is not none and owner != who
       point_cost * held.points[who]

@@ -37,6 +37,13 @@ pub fn best_chart(
     if entry.job.date.day <= earlier.after { entry.owner == earlier.owner_of(home, entry.job) }
   }
 
+  // A keeper has every coming job of their chore that they're home and old enough for.
+  claim every entry in result.entries {
+    if entry.job.date.day > earlier.after and home.chores[entry.job.chore].keeper is some(keeper) {
+      (entry.owner == keeper) == is_candidate(home, entry.job, keeper)
+    }
+  }
+
   puzzle = Puzzle.of(home, earlier)
   board = if version is :lanes { Board.of(puzzle) } else { none }
   owners = widen(best_owners(puzzle, board, settings))
