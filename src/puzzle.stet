@@ -80,15 +80,9 @@ pub spec fn Puzzle.is_of(self, home: Household, earlier: Earlier) -> Bool {
 pub spec fn Slot.is_of(self, home: Household, earlier: Earlier, job: Job) -> Bool {
   require job.chore < home.chores.size
 
+  (keeper, is_over) = (able_keeper(home, job), job.date.day <= earlier.after)
   @chore == job.chore and @holder == earlier.owner_of(home, job) and any stakes: Terms {
-    has_terms(home, job, stakes)
-      and is_held(
-        stakes,
-        able_keeper(home, job),
-        @holder,
-        job.date.day <= earlier.after,
-        @terms.value,
-      )
+    has_terms(home, job, stakes) and is_held(stakes, keeper, @holder, is_over, @terms.value)
   }
 }
 
