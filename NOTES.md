@@ -2,7 +2,7 @@
 
 ## Open questions
 - **What if the keeper is away, or too young?** The ticket gives a kept chore to its keeper "each time it comes up", which on those days clashes with rules 1 and 2. The rules win: the job is searched among those who can do it, and is flagged only if nobody can. A keeper who is too young all month is accepted.
-- **Should a child owe for work that a `keeps` line stops them from making up?** A kept job is paid for as if the search had chosen its keeper, so refunds still count it as one that the others could have taken. If an older sibling keeps a small child's only chore, the child's debt grows every month, and no chart can work it off.
+- **Should a child owe for work that a `keeps` line stops them from making up?** A kept job is paid for as if the search had chosen its keeper, so refunds still count it as one that the others could have taken. If an older sibling keeps a small child's only chore, the child's debt grows every month, and no chart can work it off. With a daily cat that's kept and daily cooking that they're too young for, scored 1 and 9, a child of four with one sibling owes 1,680 after February. Rule 7 still holds as it's worded, since the child is old enough for the cat.
 
 ## Rules that must always hold
 1. Every time that a chore comes up, exactly one person has it. It's flagged instead only if nobody can do it.

@@ -17,7 +17,7 @@ Makes a month's chore chart for up to four siblings, each of whom scores the cho
 It exits with 1 for a mistake in a file, with 2 for a wrong option or a file that can't be read, and with 101 if the chart can't be written.
 
 ## The files
-The household's file begins with the month. Names are single words, and `#` starts a comment.
+The household's file begins with the month. Names are single words, and `#` starts a comment. A chore can't be named `-` or `(away)`.
 
     month 2027-02
     sibling Ann born 2010-05-14
@@ -25,6 +25,7 @@ The household's file begins with the month. Names are single words, and `#` star
     chore cook mon wed fri age 12   # for those who are at least 12 on the day
     chore oven 13 27                # days of the month
     credit Ann 60                   # pasted from last month's chart
+    keeps Ann oven                  # below the lines for both
 
 Each sibling writes a sheet of their own, with a score for every chore. A higher score means a worse chore. Scores are whole numbers from 0 up, on any scale. The output has totals and doesn't list the scores, but with few chores they can be worked out from the totals.
 
@@ -34,6 +35,13 @@ Each sibling writes a sheet of their own, with a score for every chore. A higher
     score dishes 8
     score cook 3
     score oven 9
+
+## Keeping a chore
+`keeps Cleo cat` gives Cleo the cat each time it comes up, whatever the scores and credits are, and however long the run gets. On a day when she's away or too young, the job is searched like any other. A sibling may keep several chores, with a line for each, but a chore has only one keeper.
+
+Everyone still scores a kept chore, and its jobs are paid for as if the search had chosen the keeper, who so tends to get fewer other jobs. If too few are left to even things out, the credits grow from month to month. That can happen to a small child whose only chore is kept by someone else.
+
+The line may be added in mid-month. A mend then moves the coming jobs to the keeper, and leaves the days that are over as they were.
 
 ## Reading the result
     Name  Days home  Jobs  Load  Out of  Part
@@ -65,7 +73,7 @@ It's a mistake if a job that's over has a doer who was away or too young, or has
 ## How it searches
 A chart's cost is the sum of the squares of the credits that it leaves, plus the points of all the work, plus a penalty for each turn at a chore past the second in a row (src/puzzle.stet). Each search starts by giving every job to whoever minds it least, give or take about one average job at random, since heavy jobs seldom move later. It then tries random reassignments, accepting fewer bad ones as it cools through 48 temperatures. The cheapest of the final charts is printed. It isn't always the best that exists.
 
-In a mend, the jobs that are over can't move, and each other job that leaves its owner costs as much as a turn in a long run. About half of the searches start from the saved chart. A mend takes about as long as a new chart, or less if much of the month is over.
+A job that's with its keeper can't move, but counts in the cost. In a mend, the jobs that are over can't move, and each other job that leaves its owner costs as much as a turn in a long run. About half of the searches start from the saved chart. A mend takes about as long as a new chart, or less if much of the month is over.
 
 src/plain.stet is one search in plain code. src/lanes.stet runs 64 at once, one in each SIMD lane, all trying the same slot in each step. Groups of 64 run on all cores, so the default number of searches uses up to four.
 
@@ -89,11 +97,12 @@ The proofs start from a household, and any saved table, that have been read, and
 
 **Proved.**
 - Every job has exactly one owner who is home and old enough, or is flagged and nobody can do it. The chart that the searches find always passes that check, which is also made on every run (`best_chart`, `Chart.of`).
+- A kept chore's job goes to its keeper exactly when they're home and old enough, unless its day is over (`best_chart`, `Household.keeper_of`).
 - The chart is the cheapest of the searches' final charts, and the earliest if they tie. It depends only on the household, any earlier chart and its last day that's over, the seed and the numbers of searches and tries, and the SIMD version gives the plain version's (`best_chart`, `versions_agree`).
 - That includes that the lanes' wrapping arithmetic is exact, in 16 bits and in 32, and that stepping the lanes can't panic (`Group.advance`). One fact, that a float's bits give the logarithm of a roll, comes from the build trying all 65,536 cases.
-- A job's points are its score as a rounded percentage of that sibling's average, and the others pay for it in proportion to their shares of the day (`terms`).
+- A job's points are its score as a rounded percentage of that sibling's average, and the others pay for it in proportion to their shares of the day. Neither depends on who keeps what (`terms`).
 - A sibling's credit changes only by what they gained or paid on their days at home, and by refunds, so nobody owes for a day away. The new credits add up to the same total as the old ones (`credits`, `earnings`).
-- Siblings who between them do every job that they can lose no credit, taken together. A refund only gives back what someone paid for jobs that they were too young for (`credits`, `refunds.of`).
+- Siblings who between them do every job that they're home and old enough for, even those that others keep, lose no credit, taken together. A refund only gives back what someone paid for jobs that they were too young for (`credits`, `refunds.of`).
 - If any siblings multiply all of their scores, each by a positive whole number, the chart and the credits stay the same (`loudness_gains_nothing`, `loudness_changes_no_credits`).
 - A load is the sum of one person's scores for the jobs on a list, and a wish to trade is found exactly when the other list's load is lower (`Chart.load`, `wishes`).
 - On the days that are over, a mended chart has the saved owners, except as `did` and `missed` say. It leaves out just the jobs that were missed (`Mend.of`, `best_chart`).
@@ -102,10 +111,11 @@ The proofs start from a household, and any saved table, that have been read, and
 
 **Only tested.**
 - A day's jobs are split into shares as evenly as ages allow.
-- Refunds are no larger than they need to be, and working them out always finishes. Small children's debts don't grow from month to month.
-- The charts are even and avoid long runs, though a child who is old enough for just one chore may get it every day. For a few jobs, they're compared with every possible chart.
-- A chart is close to the best, even if some chores are hated. For 60 drawn families, its cost averages about 1% above a floor that no chart is below (test/costs.py), and is at most 10% above.
+- Refunds are no larger than they need to be, and working them out always finishes. Small children's debts don't grow from month to month, if no chore is kept.
+- The charts are even and avoid long runs, though a child who is old enough for just one chore may get it every day, and kept chores may rule out both. For a few jobs, they're compared with every possible chart.
+- A chart is close to the best, even if some chores are hated. For 60 drawn families, its cost averages about 1% above a floor that no chart is below (test/costs.py), and is at most 10% above. Another 30, with kept chores, are held to the same limit.
 - A mend of an ordinary family's chart moves no job if nothing has changed, and two more days away move on average at most two jobs beyond those that must move. It's still close to the best if someone has come to hate a chore (test/mends.py).
+- A chart is printed the same, with the same refunds and credits, whether its owners are keepers or were chosen by the search.
 - A mend is refused only for a mistake. Its jobs are matched with the saved ones by their day and name, and its missed jobs and changes are printed once each, in order.
 - Ordinary households fit in the lanes, and so are searched quickly. Those that don't are warned before the search starts.
 - Nothing else panics. Other arithmetic is checked as it runs, so an overflow would stop the program and not give a wrong chart.
