@@ -93,27 +93,29 @@ On four cores with AVX-512, the example's 142 jobs take about 0.05 seconds, or 9
 If a household's numbers might not fit in the lanes, the plain version runs instead. It gives the same chart, but takes about 200 times as long. A credit of two million can cause that, and so can one lopsided score in a household with hundreds of jobs: one score of a million, among scores of 1 to 10, makes the 600 jobs take 40 seconds. Before such a search starts, one line on standard error says that it will be slow. No other successful run prints anything there.
 
 ## What's proved, checked and tested
-The proofs start from a household, and any saved table, that have been read, and stop before anything is printed. They cover new charts and mended ones alike. They're about runs that finish, except where they say that something can't panic.
+The proofs cover new charts and mended ones alike. They start once the files and options have been read, and stop before anything is printed. They're about runs that finish with a chart, so they don't say that a run will.
 
 **Proved.**
-- Every job has exactly one owner who is home and old enough, or is flagged and nobody can do it. The chart that the searches find always passes that check, which is also made on every run (`best_chart`, `Chart.of`).
+- Every job has exactly one owner who is home and old enough, or is flagged and nobody can do it. That's also checked on every run (`best_chart`, `Chart.of`).
 - A kept chore's job goes to its keeper exactly when they're home and old enough, unless its day is over (`best_chart`, `Household.keeper_of`).
-- The chart is the cheapest of the searches' final charts, and the earliest if they tie. It depends only on the household, any earlier chart and its last day that's over, the seed and the numbers of searches and tries, and the SIMD version gives the plain version's (`best_chart`, `versions_agree`).
-- That includes that the lanes' wrapping arithmetic is exact, in 16 bits and in 32, and that stepping the lanes can't panic (`Group.advance`). One fact, that a float's bits give the logarithm of a roll, comes from the build trying all 65,536 cases.
-- A job's points are its score as a rounded percentage of that sibling's average, and the others pay for it in proportion to their shares of the day. Neither depends on who keeps what (`terms`).
+- The chart is the cheapest of the searches' final charts, and the earliest if they tie (`best_chart`). It needn't be the best that exists.
+- The same household, options and saved chart give the same chart, with or without `--plain` (`best_chart`, `versions_agree`).
+- The SIMD search's steps never lose a digit or panic (`Group.advance`). One fact that this needs, about its random numbers, comes from the build trying all 65,536 cases.
+- A job's points are its doer's score for it, as a rounded percentage of their average score for the jobs that they can do. The others pay for it in proportion to their shares of the day. Neither points nor shares depend on who keeps what (`terms`).
 - A sibling's credit changes only by what they gained or paid on their days at home, and by refunds, so nobody owes for a day away. The new credits add up to the same total as the old ones (`credits`, `earnings`).
-- Siblings who between them do every job that they're home and old enough for, even those that others keep, lose no credit, taken together. A refund only gives back what someone paid for jobs that they were too young for (`credits`, `refunds.of`).
-- If any siblings multiply all of their scores, each by a positive whole number, the chart and the credits stay the same (`loudness_gains_nothing`, `loudness_changes_no_credits`).
-- A load is the sum of one person's scores for the jobs on a list, and a wish to trade is found exactly when the other list's load is lower (`Chart.load`, `wishes`).
+- Siblings who between them do every job that they're home and old enough for lose no credit, taken together (`credits`). If someone else keeps one of those jobs, they can't do them all, and their debt may grow every month.
+- A refund only gives back what someone paid for jobs that they were too young for (`refunds.of`).
+- Multiplying all of a sheet's scores by a positive whole number changes neither the chart nor the credits, however many siblings do it (`loudness_gains_nothing`, `loudness_changes_no_credits`).
+- A load is the sum of one person's scores for the jobs on a list. Someone wants to trade exactly when another's list has a lower load than theirs, by their own scores (`Chart.load`, `wishes`).
 - On the days that are over, a mended chart has the saved owners, except as `did` and `missed` say. It leaves out just the jobs that were missed (`Mend.of`, `best_chart`).
-- A coming job costs one turn in a long run more with anyone but its saved owner (`Puzzle.of`).
-- A change is found for exactly those coming jobs whose owner differs from the saved one (`changes.since`). That takes it that no two chores have the same name, which is checked as the file is read.
+- In a mend, taking a coming job from its saved owner adds as much to the cost as one turn in a long run (`Puzzle.of`).
+- A mend's changes are exactly the coming jobs whose owner differs from the saved one (`changes.since`). That assumes that no two chores have the same name, which is checked as the file is read.
 
 **Only tested.**
 - A day's jobs are split into shares as evenly as ages allow.
 - Refunds are no larger than they need to be, and working them out always finishes. Small children's debts don't grow from month to month, if no chore is kept.
 - The charts are even and avoid long runs, though a child who is old enough for just one chore may get it every day, and kept chores may rule out both. For a few jobs, they're compared with every possible chart.
-- A chart is close to the best, even if some chores are hated. For 60 drawn families, its cost averages about 1% above a floor that no chart is below (test/costs.py), and is at most 10% above. Another 30, with kept chores, are held to the same limit.
+- A chart is close to the best, even if some chores are hated. For 60 drawn families of four, its cost averages about 1% above a floor that no chart is below (test/costs.py), and is at most 10% above. Another 30, with kept chores, are held to the same limit. Smaller families can do worse (REVIEWS.md).
 - A mend of an ordinary family's chart moves no job if nothing has changed, and two more days away move on average at most two jobs beyond those that must move. It's still close to the best if someone has come to hate a chore (test/mends.py).
 - A chart is printed the same, with the same refunds and credits, whether its owners are keepers or were chosen by the search.
 - A mend is refused only for a mistake. Its jobs are matched with the saved ones by their day and name, and its missed jobs and changes are printed once each, in order.
