@@ -47,3 +47,42 @@ Right: the same mend as without the line. NOTES.md allows "any text before its t
 - Names with commas, emoji, odd spaces or the files' own keywords, saved and read back. No chores, the years 0 and 9999, byte order marks, CR LF, Latin-1 and wrong `keeps` lines.
 - A saved chart that's piped in, linked, doubled, or cut at every byte of its table. Sheets that are repeated, joined or reordered, and a full disk.
 - 6,000 jobs take 1.1 s new, and 1.4 s mended.
+
+## 2027-01-08, at 1081888
+This one looked at small children and refunds, small households with ordinary scores, and the options. It found one new bug. The code hasn't changed since the review above, so its two are still open.
+
+### Bug
+**A small child can be given no job at all and a large debt, while a brother does her only chore, which he hates.** All scores are from 1 to 10, and nobody is away.
+
+    month 2027-03
+    sibling Ann born 2011-01-01
+    sibling Ben born 2018-01-01
+    sibling Cleo born 2023-01-01
+    chore toys sat
+    chore cook daily age 12
+    chore dishes daily age 8
+
+| Scores | toys | cook | dishes |
+|-|-|-|-|
+| Ann | 4 | 10 | 2 |
+| Ben | 10 | 1 | 2 |
+| Cleo | 2 | 3 | 9 |
+
+- Right: Cleo has the toys on most Saturdays, or all. Adding `keeps Cleo toys` shows such a chart, which differs only in those four jobs. Ben's load is 62, and the credits are 0, -90 and 90. SPEC.md says that the search favors even burdens, and README.md that a chart costs the squares of "the credits that it leaves", plus its work and its long runs. This chart is far more even, has less work, and has just as many turns in long runs.
+- Got, with no options: Ben has the toys on all four Saturdays, and a load of 102. Cleo has no job, and **the credits are 0, 658 and -658**. By README.md's cost, that's 45% more. Seeds 2 and 3, `--searches 4096`, `--tries 4096` and `--plain` give the same credits.
+- It doesn't right itself. With the credits carried forward, Cleo owes 938 after April, 1,136 after July and 1,010 after December. README.md says that small children's debts don't grow if no chore is kept.
+- A mend undoes the good chart. Save it, take out the `keeps` line, and mend it with `--after 0`. All four jobs move from Cleo to Ben, and she owes 658 again.
+- How often: I drew 1,000 families aged 16, 9 and 4, or 16, 13, 9 and 4, with three to six chores, of which the youngest can do one. For 7, the chart cost over 5% more than with her keeping it. This was the worst.
+
+### For the owner to decide
+- **A small child can also run up a lasting debt just so that their runs are broken.** Ann (born 2011-01-01) and Ben (2023-01-01) have `cat daily`, `toys mon tue wed thu fri` and `cook daily age 12`. She scores those 1, 7 and 10, and he 1, 8 and 1. From January 2027 he owes 220, 394, 501 and 637, and then about 660 for the rest of the year. He'd owe nothing if he had the cat and the toys every time. That may be a fair price for days off, but README.md's sentence on small children's debts is too strong here too. Of 2,000 drawn families with a child of four, 19 left that child owing 300 or more after a year.
+- **A sibling can raise their pay after the work is done.** A mend prices the days that are over by today's sheets. Save the example's chart, change Ann's score for cooking from 3 to 10, and mend it with `--after 28`. It says "No job changes hands", and her credit goes from -18 to 676, while the others owe 208 to 239 each. README.md calls these the true credits, and the sheets are private.
+- **A mend accepts an earlier `--after` than the last mend's.** Mend the example with `--after 14`, `did Dev cat 2 3 4 5` and `missed table 1 2 3`. Then take out those lines, and mend the result with `--after 0`. Two of Dev's days go to Ben, and the missed jobs get owners. "Changes" does list them.
+- **A wrong year of birth passes in silence.** In the example, Ann gets no job if she's born in 2110, and Dev gets 38 if he's two months old.
+
+### Tried, and found sound
+- 2,940 families of two to four teenagers, with two to nine chores and scores from 1 to 10. In 1,500 of them, all agree that a daily chore is the worst, and none of those had a run of more than three. Each kind averaged under 2% above the floor in test/costs.py. Only two charts were over 10% above it, at about 12%, and both had just eight jobs.
+- 1,000 families with small children, some of them away every weekend, on weekdays or for half of the month, each for 24 months with `--searches 64`. None panicked, and no credit ended over 1,200 either way.
+- 3,000 families with small children had just the credits that test/families.py works out. Listing the siblings in another order moved its answer for the same chart by at most 8 points.
+- The example's charts from five other seeds, mended with the default seed and nothing changed, moved no job.
+- About 45 wrong or odd options, orders of files, numbers and dates. Each was read sensibly or refused with the right exit code, apart from the years of birth above. A comma with no space after it, typed into a saved chart's cell, shows up under "Changes".
