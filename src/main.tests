@@ -772,3 +772,73 @@ test "a mistake in a `keeps` line exits with 1, and prints no chart" with scenar
     expect run_family("{ben_keeps_cat};{line}", keeper_sheets) == refused("house:10: {message}")
   })
 }
+
+test "a child whose only chore is kept by someone else owes nothing" with scenarios {
+  with_tool(() => {
+    family = "month 2027-02;sibling Ann born 2010-01-01;sibling Dev born 2023-01-01;"
+      + "chore cat daily;chore cook daily age 12;keeps Ann cat"
+    result = run_family(family, [
+      "sheet Ann;score cat 1;score cook 9",
+      "sheet Dev;score cat 1;score cook 9",
+    ])
+    expect result.stdout.count("  cat, cook  -\n") == 28
+    expect result.stdout.ends_with("credit Ann 0\ncredit Dev 0\n")
+  })
+}
+
+test "a teenager who does all that isn't kept owes no more, and old debts stand" with scenarios {
+  with_tool(() => {
+    family = "month 2027-02;sibling Ann born 2010-01-01;sibling Ben born 2012-01-01;"
+      + "chore cat 1 2;chore dishes 1 2;credit Ann 40;credit Ben -40;keeps Ann cat"
+    sheets: List<Str> = [
+      "sheet Ann;score cat 5;score dishes 5",
+      "sheet Ben;score cat 10;score dishes 2",
+    ]
+    expect run_family(family, sheets, "--plain") == printed("""
+      Chores for February 2027
+      Day     Ann  Ben
+      Mon  1  cat  dishes
+      Tue  2  cat  dishes
+
+      Loads, each by that person's own scores
+      Name  Days home  Jobs  Load  Out of  Part
+      Ann          28     2    10      20   50%
+      Ben          28     2     4      24   17%
+
+      How heavy each list looks
+      To   Ann's  Ben's
+      Ann     10     10
+      Ben     20      4
+
+      Nobody would want to trade lists.
+
+      Credits for next month (an average job is 100 points)
+      credit Ann 40
+      credit Ben -40
+
+      """)
+  })
+}
+
+test "a kept job that's over is refunded too, unless someone else did it" with scenarios {
+  with_tool(() => {
+    family = "month 2027-03;sibling Ann born 2010-01-01;sibling Ben born 2012-01-01;"
+      + "sibling Dev born 2023-01-01;chore cat 1 2 3 4;chore dishes 1 2 3 4 age 8;"
+      + "keeps Ann cat;did Ben cat 2"
+    sheets: List<Str> = [
+      "sheet Ann;score cat 3;score dishes 6",
+      "sheet Ben;score cat 4;score dishes 5",
+      "sheet Dev;score cat 2;score dishes 7",
+    ]
+    write_file("saved.txt", with_idle_days("""
+      Chores for March 2027
+      Day     Ann          Ben     Dev
+      Mon  1  cat          dishes  -
+      Tue  2  cat          dishes  -
+      Wed  3  cat, dishes  -       -
+      Thu  4  cat          dishes  -
+      """))
+    result = run_family(family, sheets, "--mend saved.txt --after 31")
+    expect result.stdout.ends_with("credit Ann 2\ncredit Ben 94\ncredit Dev -96\n")
+  })
+}
