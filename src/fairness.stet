@@ -149,7 +149,7 @@ pub fn credits(chart: Chart) -> BySibling {
     result[who] == sibling.credit + earnings(chart)[who] + refunded[who]
   }
 
-  // Nobody owes for being too young.
+  // Nobody owes for being too young, or for a job that its keeper has.
   claim every team: Team {
     if does_all_it_can(chart, team) {
       team_sum(team, result) >= team_sum(team, opening_credits(chart.home))
@@ -188,12 +188,13 @@ fn earnings(chart: Chart) -> BySibling {
   earned
 }
 
-// Every job that one of the team can do is done by one of the team.
+// Every job that one of the team can do is done by one of the team, or else by its keeper.
 spec fn does_all_it_can(chart: Chart, team: Team) -> Bool {
   every entry in chart.entries {
+    keeper = chart.home.chores.get(entry.job.chore)?.keeper
     every who in 0..max_siblings {
       if team[who] and is_candidate(chart.home, entry.job, who) {
-        entry.owner is some(doer) and team[doer]
+        entry.owner is some(doer) and (team[doer] or doer == keeper)
       }
     }
   }

@@ -73,9 +73,14 @@ test "multiplying one sibling's scores changes no job's terms" (seed: u64, facto
   expect terms(Household { ..home, siblings }) == terms(home)
 }
 
-test "siblings who between them do every job that they can lose no credit" (seed: u64, team: Team) {
-  home = samples.any_household(seed)
-  owners = terms(home).map(job => job.candidates.min_by(who => not team[who]))
+test "siblings who do every job that's open to them lose no credit" (seed: u64, team: Team) {
+  drawn = samples.any_household(seed)
+  home = each(drawn, samples.with_keepers(drawn, seed))
+  (jobs, stakes) = (home.jobs(), terms(home))
+  owners = List.filled_by(
+    jobs.size,
+    at => home.keeper_of(jobs[at]) else stakes[at].candidates.min_by(who => not team[who]),
+  )
   balances = credits_of(home, owners)
   var gained = 0
   for who, sibling in home.siblings {
