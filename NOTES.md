@@ -2,7 +2,6 @@
 
 ## Open questions
 - **What if the keeper is away, or too young?** The ticket gives a kept chore to its keeper "each time it comes up", which on those days clashes with rules 1 and 2. The rules win: the job is searched among those who can do it, and is flagged only if nobody can. A keeper who is too young all month is accepted.
-- **Should a child owe for work that a `keeps` line stops them from making up?** A kept job is paid for as if the search had chosen its keeper, so refunds still count it as one that the others could have taken. If an older sibling keeps a small child's only chore, the child's debt grows every month, and no chart can work it off. With a daily cat that's kept and daily cooking that they're too young for, scored 1 and 9, a child of four with one sibling owes 1,680 after February. Rule 7 still holds as it's worded, since the child is old enough for the cat.
 
 ## Rules that must always hold
 1. Every time that a chore comes up, exactly one person has it. It's flagged instead only if nobody can do it.
@@ -11,7 +10,7 @@
 4. Credit is never made or lost: what one sibling gains, the others owe. Nobody owes for a day when they were away.
 5. Nobody gets a lighter month by multiplying all of their scores.
 6. The loads and the trades that are printed are true, by each person's own scores.
-7. Nobody owes for being too young: siblings who between them do every job that they can lose no credit, taken together.
+7. Siblings who between them do every job that age, absence and other keepers leave open to them lose no credit, taken together.
 8. A family that hates a few chores gets a good chart without trying other seeds or options. It needn't be the best one.
 9. Mending never changes who did a job on a day that's over, except as `did` and `missed` say.
 10. "Changes" lists exactly the coming jobs that changed hands.
@@ -24,6 +23,7 @@ The owner has settled these:
 - Days away aren't made up. Each day's jobs are split among those who are home, so a week at camp leaves no debt.
 - A younger sibling has an equal share, unless there aren't enough jobs that they're old enough for.
 - The young don't owe for work that they couldn't have made up for, so their older siblings go unpaid for it.
+- For refunds, a job that's with its chore's keeper counts as one that nobody else can do, even on a day that's over. So a keeper may go partly unpaid. A kept chore's job that someone else has counts like any other.
 - A small child may get their one chore every day, when it takes that to do their share.
 - Each sheet is scaled so that its owner's average job is worth 100 points.
 - Scores are taken at their word. A huge score for a chore that only its owner can do may spare them every other job that month. One for a rare chore that anyone can do may hand them most of the rest.
@@ -39,7 +39,7 @@ The rest are the program's own:
 - Burdens are evened over the month and not over each day, so one person may have several jobs on a day when another has none.
 - A run counts turns at a chore, so three Saturdays in a row is as long as three days in a row. A flagged turn ends a run, and runs don't carry over between months.
 - Whoever does a job is paid its points, by their own scores, by the others who are home, in proportion to their shares of that day. So someone who is home alone earns no credit.
-- If some siblings would lose credit over the month even by taking every job that they can, they're refunded that much. It comes out of what they paid the others for jobs that they were too young for, the same fraction of each. Old debts stand.
+- If some siblings would lose credit over the month even by taking every job that they can, they're refunded that much. It comes out of what they paid the others for jobs that they couldn't do, the same fraction of each. Old debts stand.
 - A sheet that scores everything 0 counts as minding every job equally.
 - A wish to trade is shown even if age or absence rules the trade out, and then it says so. A tie is no wish.
 - If searches tie, the earliest one's chart is printed.
@@ -50,7 +50,7 @@ The rest are the program's own:
 - Names are case-sensitive, and a sibling's `credit` line comes after their `sibling` line.
 - A line, and so a comment, ends at any of Unicode's line breaks, such as a lone carriage return.
 - A job that's over is a mistake if its doer couldn't have done it, even if nobody else could either. It's flagged only if it has no doer.
-- A `keeps` line says nothing about the days that are over. Their jobs stay with whoever did them, and `did` may name someone other than the keeper.
+- A `keeps` line moves no job on the days that are over. Those stay with whoever did them, and `did` may name someone other than the keeper.
 - `did` and `missed` take numbers, and not `daily` or weekdays. A day that's twice on one line names its job twice.
 - A saved chart knows a chore by its name, so one that's renamed is dropped and new.
 - A saved chart may have any text before its title and after its table, but not a second chart. Its columns needn't line up, as long as there are two spaces between them.

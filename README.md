@@ -39,7 +39,7 @@ Each sibling writes a sheet of their own, with a score for every chore. A higher
 ## Keeping a chore
 `keeps Cleo cat` gives Cleo the cat each time it comes up, whatever the scores and credits are, and however long the run gets. On a day when she's away or too young, the job is searched like any other. A sibling may keep several chores, with a line for each, but a chore has only one keeper.
 
-Everyone still scores a kept chore, and its jobs are paid for as if the search had chosen the keeper, who so tends to get fewer other jobs. If too few are left to even things out, the credits grow from month to month. That can happen to a small child whose only chore is kept by someone else.
+Everyone still scores a kept chore, and its jobs are paid for as if the search had chosen the keeper, who so tends to get fewer other jobs. If too few are left for the others to earn that back, they're refunded the rest, so a keeper may go partly unpaid. For refunds, a job that's with its keeper counts as one that nobody else can do, even on a day that's over.
 
 The line may be added in mid-month. A mend then moves the coming jobs to the keeper, and leaves the days that are over as they were.
 
@@ -49,7 +49,7 @@ The line may be added in mid-month. A mend then moves the coming jobs to the kee
 
 By Ann's own scores, her jobs add up to 131, and everybody's to 681. All four parts can be under 25%, because people tend to get what they mind least. Someone "would want to trade" if another's whole list adds up to less than theirs, again by their own scores.
 
-Credits are in points, and an average job is 100. A sibling with a positive credit did more than their share, and gets less to do next month. Debt that a child couldn't have avoided, even by doing every job that they're old enough for, is refunded and doesn't carry over (src/refunds.stet).
+Credits are in points, and an average job is 100. A sibling with a positive credit did more than their share, and gets less to do next month. Debt that a sibling couldn't have avoided, even by doing every job that they're old enough for and that isn't with its keeper, is refunded and doesn't carry over (src/refunds.stet).
 
 ## Mending a chart
 Save the output, and when plans change, bring the files up to date and mend it. A mend can be mended in turn. Save it under a new name, since `>` would empty the old file before it's read.
@@ -103,8 +103,8 @@ The proofs cover new charts and mended ones alike. They start once the files and
 - The SIMD search's steps never lose a digit or panic (`Group.advance`). One fact that this needs, about its random numbers, comes from the build trying all 65,536 cases.
 - A job's points are its doer's score for it, as a rounded percentage of their average score for the jobs that they can do. The others pay for it in proportion to their shares of the day. Neither points nor shares depend on who keeps what (`terms`).
 - A sibling's credit changes only by what they gained or paid on their days at home, and by refunds, so nobody owes for a day away. The new credits add up to the same total as the old ones (`credits`, `earnings`).
-- Siblings who between them do every job that they're home and old enough for lose no credit, taken together (`credits`). If someone else keeps one of those jobs, they can't do them all, and their debt may grow every month.
-- A refund only gives back what someone paid for jobs that they were too young for (`refunds.of`).
+- Siblings who between them do every job that they're home and old enough for, apart from those that are with another keeper, lose no credit, taken together (`credits`).
+- A refund only gives back what someone paid for jobs that they were too young for, or that were with their keeper (`refunds.of`, `refund_terms`).
 - Multiplying all of a sheet's scores by a positive whole number changes neither the chart nor the credits, however many siblings do it (`loudness_gains_nothing`, `loudness_changes_no_credits`).
 - A load is the sum of one person's scores for the jobs on a list. Someone wants to trade exactly when another's list has a lower load than theirs, by their own scores (`Chart.load`, `wishes`).
 - On the days that are over, a mended chart has the saved owners, except as `did` and `missed` say. It leaves out just the jobs that were missed (`Mend.of`, `best_chart`).
@@ -117,7 +117,7 @@ The proofs cover new charts and mended ones alike. They start once the files and
 - The charts are even and avoid long runs, though a child who is old enough for just one chore may get it every day, and kept chores may rule out both. For a few jobs, they're compared with every possible chart.
 - A chart is close to the best, even if some chores are hated. For 60 drawn families of four, its cost averages about 1% above a floor that no chart is below (test/costs.py), and is at most 10% above. Another 30, with kept chores, are held to the same limit. Smaller families can do worse (REVIEWS.md).
 - A mend of an ordinary family's chart moves no job if nothing has changed, and two more days away move on average at most two jobs beyond those that must move. It's still close to the best if someone has come to hate a chore (test/mends.py).
-- A chart is printed the same, with the same refunds and credits, whether its owners are keepers or were chosen by the search.
+- Up to its credits, a chart is printed the same whether its owners are keepers or were chosen by the search.
 - A mend is refused only for a mistake. Its jobs are matched with the saved ones by their day and name, and its missed jobs and changes are printed once each, in order.
 - Ordinary households fit in the lanes, and so are searched quickly. Those that don't are warned before the search starts.
 - Nothing else panics. Other arithmetic is checked as it runs, so an overflow would stop the program and not give a wrong chart.

@@ -143,7 +143,7 @@ pub spec fn is_there(home: Household, job: Job, who: Int) -> Bool {
 
 // Returns the credit that each sibling carries into next month. A negative one is a debt.
 pub fn credits(chart: Chart) -> BySibling {
-  spec refunded = refunds.gains(refunds.of(chart.entries, terms(chart.home), earnings(chart)))
+  spec refunded = refunds.gains(refunds.of(chart.entries, refund_terms(chart), earnings(chart)))
   claim result.sum() == chart.home.siblings.sum(sibling => sibling.credit)
   claim every who, sibling in chart.home.siblings {
     result[who] == sibling.credit + earnings(chart)[who] + refunded[who]
@@ -155,12 +155,36 @@ pub fn credits(chart: Chart) -> BySibling {
       team_sum(team, result) >= team_sum(team, opening_credits(chart.home))
     }
   } by {
-    team_leaves_nothing(chart, terms(chart.home), team)
+    team_leaves_nothing(chart, terms(chart.home), refund_terms(chart), team)
   }
 
   earned = earnings(chart)
-  given_back = refunds.gains(refunds.of(chart.entries, terms(chart.home), earned))
+  given_back = refunds.gains(refunds.of(chart.entries, refund_terms(chart), earned))
   add(opening_credits(chart.home), add(earned, given_back))
+}
+
+// For refunds, a job that's with its chore's keeper is one that nobody else can do.
+fn refund_terms(chart: Chart) -> List<Frozen<Terms>> {
+  claim are_refund_terms(chart, terms(chart.home), result)
+
+  stakes = terms(chart.home)
+  List.filled_by(stakes.size, at => {
+    entry = chart.entries[at]
+    if entry.owner is some(doer) and chart.home.chores[entry.job.chore].keeper == doer {
+      Frozen.of(stakes[at].done_by(doer))
+    } else {
+      stakes[at]
+    }
+  })
+}
+
+spec fn are_refund_terms(chart: Chart, stakes: [Frozen<Terms>], found: [Frozen<Terms>]) -> Bool {
+  found.size == stakes.size == chart.entries.size and every at, entry in chart.entries {
+    keeper = chart.home.chores.get(entry.job.chore)?.keeper
+    found[at].transfers == stakes[at].transfers
+      and found[at].candidates
+        == if entry.owner is some(doer) and doer == keeper { [doer] } else { stakes[at].candidates }
+  }
 }
 
 fn add(first: BySibling, second: BySibling) -> BySibling {
@@ -318,6 +342,7 @@ pub proof fn loudness_changes_no_credits(modest: Chart, loud: Chart, factors: [I
   require credits(modest) returns _, credits(loud) returns _
   require terms(modest.home) returns _, terms(loud.home) returns _
   require earnings(modest) returns _, earnings(loud) returns _
+  require refund_terms(modest) returns _, refund_terms(loud) returns _
   claim every who in 0..factors.size { credits(loud)[who] == credits(modest)[who] }
 
   loudness_changes_no_terms(modest.home, loud.home, factors)

@@ -1,8 +1,8 @@
-// Refunds the debt that no chart could have spared the young.
+// Refunds the debt that no chart could have spared a sibling.
 //
-// Siblings help to pay for jobs that they're too young for, and earn that back with the jobs that
-// they can do. If those are too few or too light, the debt would grow until they were old enough to
-// work it off. So a team that would lose credit even by doing all that it can gets that much back.
+// Siblings help to pay for jobs that they're too young for, or that someone else keeps, and earn
+// that back with the jobs that they can do. If those are too few or too light, the debt would grow
+// every month. So a team that would lose credit even by doing all that it can gets that much back.
 import ./chart { Entry }
 import ./fairness { BySibling, Team, Terms, team_sum }
 import ./household { Who, max_siblings }
@@ -39,7 +39,7 @@ pub fn of(entries: [Entry], stakes: [Frozen<Terms>], earned: BySibling) -> Payme
     }
   }
 
-  charges = charges_to_the_young(entries, stakes)
+  charges = charges_to_the_unable(entries, stakes)
   best_cases = teams.map(team => total(team, earned) + missed(entries, stakes, team))
   var refunds = no_payments
   loop {
@@ -66,7 +66,7 @@ pub fn gains(refunds: Payments) -> BySibling {
 }
 
 // Adds up what each sibling paid for jobs that they couldn't have done.
-fn charges_to_the_young(entries: [Entry], stakes: [Frozen<Terms>]) -> Payments {
+fn charges_to_the_unable(entries: [Entry], stakes: [Frozen<Terms>]) -> Payments {
   proved require stakes.size == entries.size
   claim are_charges(entries, stakes, entries.size, result)
 

@@ -111,10 +111,10 @@ test "missed jobs are in order of their days, and then of their names' code poin
   ]
 }
 
-test "a chart and its credits read as if the search had chosen the keepers" (seed: u64) {
+test "up to its credits, a chart reads as if the search had chosen the keepers" (seed: u64) {
   home = samples.any_household(seed)
   settings = Settings { seed, searches: 1, tries: 1 }
   kept = search.best_chart(samples.with_keepers(home, seed), settings, :plain)
   chosen = Chart.of(home, kept.entries.map(entry => entry.owner)) else panic("it follows the rules")
-  expect text(kept) == text(chosen)
+  expect text(kept).cut_text("Credits for").0 == text(chosen).cut_text("Credits for").0
 }

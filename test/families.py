@@ -75,13 +75,13 @@ def price(listed, can_do, scores):
     return [{n: terms(*job[:2], n) for n in NAMES if can_do(n, *job[:2])} for job in listed]
 
 
-def new_credits(listed, can_do, scores, credits):
+def new_credits(listed, can_do, scores, credits, keepers):
     """Pays for each job as NOTES.md says."""
     balances, jobs = dict(credits), []
-    for (_, _, doer), terms in zip(listed, price(listed, can_do, scores)):
+    for (chore, _, doer), terms in zip(listed, price(listed, can_do, scores)):
         if doer:
             offers = {name: payments for name, (_, payments) in terms.items()}
-            jobs.append((doer, offers))
+            jobs.append((doer, {doer: offers[doer]} if keepers.get(chore) == doer else offers))
             for name, payment in offers[doer].items():
                 balances[name] -= payment
                 balances[doer] += payment
@@ -133,7 +133,7 @@ def read_chart(output, month, born, chores, away):
     return listed, can_do
 
 
-def check(output, month, born, chores, scores, away, credits):
+def check(output, month, born, chores, scores, away, credits, keepers={}):
     """Returns the new credits, and the longest run at one chore that someone could have broken."""
     listed, can_do = read_chart(output, month, born, chores, away)
     due = [(chore, day) for chore, (days, _) in chores.items() for day in days]
@@ -171,7 +171,7 @@ def check(output, month, born, chores, scores, away, credits):
     assert rows(output, "Who would want") == wishes
     assert ("Nobody would want to trade lists." in output) == (not wishes)
     carried = {name: int(points) for name, points in re.findall(r"credit (\w+) (\S+)", output)}
-    assert carried == new_credits(listed, can_do, scores, credits)
+    assert carried == new_credits(listed, can_do, scores, credits, keepers)
     assert sum(carried.values()) == sum(credits.values())
 
     longest, length, previous = 0, 0, None

@@ -8,8 +8,8 @@ import random
 from datetime import date, timedelta
 
 from families import (
-    AGES_16_TO_8, NAMES, any_family, any_keepers, check, check_keepers, keeps_lines, quadruplets,
-    rows, run, waste,
+    AGES_16_TO_8, DAYS, NAMES, any_family, any_keepers, check, check_keepers, keeps_lines,
+    quadruplets, rows, run, waste,
 )
 
 
@@ -82,13 +82,19 @@ for hated_scores, count, most, most_on_average in [
         wastes.append(round(waste(output, *family), 1))
     assert max(wastes) <= most and sum(wastes) / count <= most_on_average, (hated_scores, wastes)
 
-# So does one with kept chores. Its loads, wishes and credits pass checks that know of no keepers.
+# So does one with kept chores. Its loads and wishes pass checks that know of no keepers.
 for hated_scores, most, most_on_average in [([], 3, 1.5), ([20, 50, 100, 300], 10, 2)]:
     wastes = []
     for _ in range(15):
         family, keepers = any_family(rng, hated_scores), any_keepers(rng)
         output = run(*family, [], keeps_lines(keepers))
-        check(output, *family)
+        check(output, *family, keepers)
         check_keepers(output, family, keepers)
         wastes.append(round(waste(output, *family, keepers=keepers), 1))
     assert max(wastes) <= most and sum(wastes) / 15 <= most_on_average, (hated_scores, wastes)
+
+# With most chores kept, several siblings are refunded at once, and often by each other.
+for _ in range(60):
+    family = any_family(rng, [])
+    keepers = {chore: rng.choice(NAMES) for chore in rng.sample(list(DAYS), rng.randint(5, 9))}
+    check(run(*family, ["--tries", "16"], keeps_lines(keepers)), *family, keepers)

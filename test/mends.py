@@ -32,7 +32,7 @@ def mend(saved, family, after, corrections={}, options=(), keepers={}):
     month, born, chores, *rest = family
     missed = sorted((day, chore) for (chore, day), doer in corrections.items() if not doer)
     due = {c: ([d for d in days if (d, c) not in missed], age) for c, (days, age) in chores.items()}
-    check(output, month, born, due, *rest)
+    check(output, month, born, due, *rest, keepers)
     check_keepers(output, family, keepers, after)
     assert rows(output, "Missed") == [[str(day), chore] for day, chore in missed]
 

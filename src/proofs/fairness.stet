@@ -95,11 +95,16 @@ proof fn same_gains(
   if count > 0 { same_gains(modest, loud, factors, stakes, who, count - 1) }
 }
 
-proof fn team_leaves_nothing(chart: Chart, stakes: [Frozen<Terms>], team: Team) {
-  require stakes.size == chart.entries.size
+proof fn team_leaves_nothing(
+  chart: Chart,
+  stakes: [Frozen<Terms>],
+  narrowed: [Frozen<Terms>],
+  team: Team,
+) {
+  require are_refund_terms(chart, stakes, narrowed)
   require every at, job in jobs_of(chart.home.chores) {
     has_terms(chart.home, job, stakes[at].value)
   }
 
-  claim if does_all_it_can(chart, team) { refunds.leaves_nothing(chart.entries, stakes, team) }
+  claim if does_all_it_can(chart, team) { refunds.leaves_nothing(chart.entries, narrowed, team) }
 }
