@@ -842,3 +842,39 @@ test "a kept job that's over is refunded too, unless someone else did it" with s
     expect result.stdout.ends_with("credit Ann 2\ncredit Ben 94\ncredit Dev -96\n")
   })
 }
+
+test "a mend is the same with notes on the chart, but not with more of a chart" with scenarios {
+  with_tool(() => {
+    family = "month 2027-02;sibling Ann born 2010-01-01;sibling Ben born 2012-01-01;"
+      + "chore cat 3 17;chore dishes 4 28"
+    sheets: List<Str> = [
+      "sheet Ann;score cat 2;score dishes 7",
+      "sheet Ben;away 2027-02-28;score cat 8;score dishes 3",
+    ]
+    table = with_idle_days("""
+      Chores for February 2027
+      Day     Ann  Ben
+      Wed  3  cat  -
+      Thu  4  -    dishes
+      Wed 17  cat  -
+      Sun 28  -    dishes
+      """)
+    options = "--mend saved.txt --after 14"
+    write_file("saved.txt", table)
+    mended = run_family(family, sheets, options)
+    expect mended.stdout.contains("\n\nChanges\nSun 28  dishes  Ben to Ann\n\n")
+    expect mended.stdout.ends_with("credit Ann 20\ncredit Ben -20\n")
+
+    notes = "Sun cream is in the hall\n\nChores for Grandma are paid extra."
+    write_file("saved.txt", "Chores for the kids - keep on the fridge\n{table}\n{notes}")
+    expect run_family(family, sheets, options) == mended
+
+    write_file("saved.txt", "{table}\nMon 29  cat  -")
+    expect run_family(family, sheets, options)
+      == refused("saved.txt: its table goes on past the month's last day")
+
+    write_file("saved.txt", "{table}\n\n{table.replace("2027", "2021")}")
+    expect run_family(family, sheets, options)
+      == refused("saved.txt: there's more than one chart in it")
+  })
+}

@@ -83,3 +83,14 @@ test "a damaged chart is read or refused, and never panics" (position: u16, dama
   at = Int(position) % text.size
   _ = message("{text[..at]}{damage}{text[at + 1..]}")
 }
+
+test "a note may begin like a title or a row" {
+  (table, rest) = printed().cut_text("\n\n")
+  (above, below, last) = each(
+    ("Chores for the kids - keep on the fridge", "Sun cream is in the hall", ""),
+    ("", "", "Chores for Grandma are paid extra."),
+    ("Chores for May", "Mon 1 March is Grandma's visit", "Chores for March 2027 will follow."),
+  )
+  noted = "{above}\n{table}\n{below}\n\n{rest else ""}{last}\n"
+  expect parse_text(noted) == parse_text(printed())
+}
