@@ -1,3 +1,4 @@
+import random
 import ./annealing { Settings }
 import ./chart { Chart }
 import ./earlier { name_of }
@@ -93,4 +94,45 @@ test "a note may begin like a title or a row" {
   )
   noted = "{above}\n{table}\n{below}\n\n{rest else ""}{last}\n"
   expect parse_text(noted) == parse_text(printed())
+}
+
+// Returns a line that begins as a title or a row does, but strays into prose before it is one.
+fn any_note(edit rng: random.Rng) -> Text {
+  (month, weekday) = (time.month_names[rng.below(12)], report.weekdays[rng.below(7)])
+  (year, day) = (rng.below(10_000), rng.below(40))
+  starts: List<Text> = [
+    "Chores for",
+    "Chores for {month}",
+    "Chores for {year}",
+    "Chores for Grandma {year}",
+    "Chores for {month} {year}",
+    "{weekday}",
+    "{weekday} {day}",
+    "{weekday}  {day}",
+  ]
+  endings = [".", "th", ":  cat  -", " cream", " will follow", " and 2  of them", " -1"]
+  "{starts[rng.below(starts.size)]}{endings[rng.below(endings.size)]}"
+}
+
+test "no notes before the title or after the table change what's read" (seed: u64) {
+  var rng = random.new(seed), lines = printed().lines().map(line => "{line}")
+  table_size = 2 + 28
+  for _ in 0..3 {
+    lines.insert(rng.between(table_size, lines.size), any_note(edit rng))
+  }
+
+  lines.insert(table_size, any_note(edit rng))
+  lines.insert(0, any_note(edit rng))
+  expect parse_text(lines.join("\n")) == parse_text(printed())
+}
+
+test "any second title or extra row is refused" (year: u16, day: u8) {
+  table = printed().cut_text("\n\n").0
+  title = "Chores for {time.month_names[day % 12]} {year % 10_000}"
+  for text in ["{title}\n{table}", "{table}\n{title}", "{printed()}{title}"] {
+    expect message(text) == "old: there's more than one chart in it"
+  }
+
+  row = "{report.weekdays[year % 7]} {"{day}".pad_start(2)}  {each("cat  -", "-")}"
+  expect message("{table}\n{row}") == "old: its table goes on past the month's last day"
 }
