@@ -17,6 +17,7 @@
 11. Every rule that holds for a new chart holds for a mended one.
 12. A kept chore's job goes to its keeper whenever they're home and old enough, unless its day is over. It's never handed to someone else just to even the loads or to break a run.
 13. Who keeps what changes no job's points or shares, and no load or wish to trade. A household with no `keeps` line gets the chart that it got before there were any, as quickly.
+14. A note before a saved chart's title or after its table never changes a mend.
 
 ## Other rules
 The owner has settled these:
@@ -53,4 +54,5 @@ The rest are the program's own:
 - A `keeps` line moves no job on the days that are over. Those stay with whoever did them, and `did` may name someone other than the keeper.
 - `did` and `missed` take numbers, and not `daily` or weekdays. A day that's twice on one line names its job twice.
 - A saved chart knows a chore by its name, so one that's renamed is dropped and new.
-- A saved chart may have any text before its title and after its table, but not a second chart. Its columns needn't line up, as long as there are two spaces between them.
+- Only the line right below the month's last row can be an extra row, since the lists under the table have lines of the same shape.
+- A saved chart's columns needn't line up, as long as there are two spaces between them.

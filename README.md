@@ -57,7 +57,9 @@ Save the output, and when plans change, bring the files up to date and mend it. 
     ../tmp/chores household.txt ann.txt ben.txt cleo.txt dev.txt > chart.txt
     ../tmp/chores household.txt ann.txt ben.txt cleo.txt dev.txt --mend chart.txt --after 14 > mended.txt
 
-Only the saved title and table of days count. A job on a day that's over stays with its owner there, unless the household's file says otherwise, below the lines for that sibling and chore:
+Only the saved title and table of days count, so there may be notes before the title and after the table. A second title or an extra row is refused. A title is a whole line of `Chores for`, a month's name and a year, and a row begins with a weekday as the table writes it, a number and two spaces.
+
+A job on a day that's over stays with its owner there, unless the household's file says otherwise, below the lines for that sibling and chore:
 
     did Ann dishes 3 4   # Ann really did these
     missed trash 5       # no sibling did it
@@ -118,7 +120,7 @@ The proofs cover new charts and mended ones alike. They start once the files and
 - A chart is close to the best, even if some chores are hated. For 60 drawn families of four, its cost averages about 1% above a floor that no chart is below (test/costs.py), and is at most 10% above. Another 30, with kept chores, are held to the same limit. Smaller families can do worse (REVIEWS.md).
 - A mend of an ordinary family's chart moves no job if nothing has changed, and two more days away move on average at most two jobs beyond those that must move. It's still close to the best if someone has come to hate a chore (test/mends.py).
 - Up to its credits, a chart is printed the same whether its owners are keepers or were chosen by the search.
-- A mend is refused only for a mistake. Its jobs are matched with the saved ones by their day and name, and its missed jobs and changes are printed once each, in order.
+- A mend is refused only for a mistake, and notes on the saved chart don't change it. Its jobs are matched with the saved ones by their day and name, and its missed jobs and changes are printed once each, in order.
 - Ordinary households fit in the lanes, and so are searched quickly. Those that don't are warned before the search starts.
 - Nothing else panics. Other arithmetic is checked as it runs, so an overflow would stop the program and not give a wrong chart.
 - The built program's vector instructions do what the source says. test/run.sh compares its two versions, with large credits and lopsided scores too.

@@ -21,7 +21,7 @@ pub fn parse(file: File, home: Household) -> Table {
   }
 
   rest = lines[start + 2..]
-  rows = rest[..rest.find_where(line => not is_row(line)) else rest.size]
+  rows = rest[..rest.find_where(line => not begins_with_weekday(line)) else rest.size]
   var owners: Table = Map()
   dates = household.days_of(home.month)
   for at, date in dates {
@@ -37,16 +37,32 @@ pub fn parse(file: File, home: Household) -> Table {
     }
   }
 
-  if rows.size > dates.size {
+  if rows.get(dates.size) is some(line) and is_row(line) {
     fail file.mistake("its table goes on past the month's last day")
   }
 
   owners
 }
 
-fn is_title(line: Str) -> Bool { line.starts_with(report.title_start) }
+// A note may begin like a title, so the whole line has to be one.
+fn is_title(line: Str) -> Bool {
+  rest = line.strip_prefix(report.title_start) else return false
+  [month, year] = rest.words().list() else return false
+  time.month_names.has(month) and is_number(year)
+}
 
-fn is_row(line: Str) -> Bool { report.weekdays.has(line.cut(' ').0) }
+fn begins_with_weekday(line: Str) -> Bool { report.weekdays.has(line.cut(' ').0) }
+
+// Tells a row from a note, given that the line begins with a weekday.
+fn is_row(line: Str) -> Bool {
+  (_, some(after_weekday)) = line.cut(' ') else return false
+  (day, cells) = after_weekday.trim_start().cut_text("  ")
+  is_number(day) and cells is not none
+}
+
+fn is_number(word: Str) -> Bool {
+  not word.is_empty() and word.bytes.all(byte => byte.is_digit())
+}
 
 // Returns the chores in each sibling's cell. Names have no spaces, so two in a row end a cell, and
 // a name may end with a comma of its own.

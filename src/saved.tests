@@ -57,7 +57,7 @@ test "mistakes in a saved chart" {
   last_row = "Sun 28  -         -\n"
   for (right, wrong, expected) in [
     ("Chores", "Jobs", "there's no chart in it"),
-    ("Loads", "Chores for February 2027", "there's more than one chart in it"),
+    ("Loads", "Chores for February 2027\nLoads", "there's more than one chart in it"),
     ("February", "March", "its title isn't `Chores for February 2027`"),
     ("2027", "2038", "its title isn't `Chores for February 2027`"),
     ("Ann       Ben", "Ben       Ann", "its table's columns aren't `Day Ann Ben`"),
