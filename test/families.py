@@ -16,17 +16,17 @@ NAMES = ["Ann", "Ben", "Cleo", "Dev"]
 def run(month, born, chores, scores, away, credits, options, more_lines=()):
     with open("house", "w") as house:
         print(f"month {month:%Y-%m}", file=house)
-        for name in NAMES:
+        for name in born:
             print(f"sibling {name} born {born[name]}\ncredit {name} {credits[name]}", file=house)
         for chore, (days, age) in chores.items():
             print("chore", chore, *days, "age", age, file=house)
         house.writelines(f"{line}\n" for line in more_lines)
-    for name in NAMES:
+    for name in born:
         with open(name, "w") as sheet:
             print("sheet", name, file=sheet)
             sheet.writelines(f"away {day}\n" for day in away[name])
             sheet.writelines(f"score {chore} {score}\n" for chore, score in scores[name].items())
-    return subprocess.check_output([os.environ["PROGRAM"], "house", *NAMES, *options], text=True)
+    return subprocess.check_output([os.environ["PROGRAM"], "house", *born, *options], text=True)
 
 
 def rows(output, title):
@@ -45,8 +45,8 @@ def nearest(number):
 def even_shares(doable):
     """Takes the jobs that each can do, and settles first the group that has the least to share."""
     shares = {}
-    while len(shares) < len(NAMES):
-        rest = [name for name in NAMES if name not in shares]
+    while len(shares) < len(doable):
+        rest = [name for name in doable if name not in shares]
         groups = [group for size in range(len(rest)) for group in combinations(rest, size + 1)]
 
         def each_gets(group):
@@ -60,10 +60,11 @@ def even_shares(doable):
 
 def price(listed, can_do, scores):
     """Returns, for each job, each candidate's points and what everyone would pay them for it."""
-    doable = {name: [job[:2] for job in listed if can_do(name, *job[:2])] for name in NAMES}
-    totals = {name: sum(scores[name][chore] for chore, _ in doable[name]) for name in NAMES}
+    names = list(scores)
+    doable = {name: [job[:2] for job in listed if can_do(name, *job[:2])] for name in names}
+    totals = {name: sum(scores[name][chore] for chore, _ in doable[name]) for name in names}
     shares = {
-        today: even_shares({n: {chore for chore, day in doable[n] if day == today} for n in NAMES})
+        today: even_shares({n: {chore for chore, day in doable[n] if day == today} for n in names})
         for today in {day for _, day, _ in listed}
     }
 
@@ -72,7 +73,7 @@ def price(listed, can_do, scores):
         whole = sum(shares[day].values())
         return points, {n: nearest(points * share / whole) for n, share in shares[day].items()}
 
-    return [{n: terms(*job[:2], n) for n in NAMES if can_do(n, *job[:2])} for job in listed]
+    return [{n: terms(*job[:2], n) for n in names if can_do(n, *job[:2])} for job in listed]
 
 
 def new_credits(listed, can_do, scores, credits, keepers):
@@ -85,13 +86,13 @@ def new_credits(listed, can_do, scores, credits, keepers):
             for name, payment in offers[doer].items():
                 balances[name] -= payment
                 balances[doer] += payment
-    for (doer, payer), amount in refunds(jobs).items():
+    for (doer, payer), amount in refunds(jobs, list(scores)).items():
         balances[doer] -= amount
         balances[payer] += amount
     return balances
 
 
-def refunds(jobs):
+def refunds(jobs, names):
     """Takes each job's doer, and what everyone would pay each sibling who could do it."""
     charged, given = Counter(), Counter()
     for doer, offers in jobs:
@@ -102,14 +103,14 @@ def refunds(jobs):
         for doer, offers in jobs:
             takers = [doer] if doer in team else [name for name in team if name in offers]
             if takers:
-                lost -= max(sum(offers[t][n] for n in NAMES if n not in team) for t in takers)
+                lost -= max(sum(offers[t][n] for n in names if n not in team) for t in takers)
             else:
                 lost += sum(offers[doer][name] for name in team)
         return lost
 
-    teams = [[name for at, name in enumerate(NAMES) if bits >> at & 1] for bits in range(16)]
+    teams = [[n for at, n in enumerate(names) if bits >> at & 1] for bits in range(1 << len(names))]
     while team := next((team for team in teams if shortfall(team) > 0), None):
-        pairs = [(doer, payer) for doer in NAMES for payer in team if doer not in team]
+        pairs = [(doer, payer) for doer in names for payer in team if doer not in team]
         unpaid, left = {pair: (charged - given)[pair] for pair in pairs}, shortfall(team)
         for pair in filter(unpaid.get, pairs):
             part = left * unpaid[pair] // sum(unpaid.values())
@@ -127,7 +128,7 @@ def read_chart(output, month, born, chores, away):
 
     listed = [(chore, int(day), None) for day, chore, _ in rows(output, "Flagged")]
     for day, *cells in rows(output, "Chores")[1:]:
-        for name, cell in zip(NAMES, cells, strict=True):
+        for name, cell in zip(born, cells, strict=True):
             if cell not in ("-", "(away)"):
                 listed += [(chore, int(day), name) for chore in cell.split(", ")]
     return listed, can_do
@@ -135,11 +136,12 @@ def read_chart(output, month, born, chores, away):
 
 def check(output, month, born, chores, scores, away, credits, keepers={}):
     """Returns the new credits, and the longest run at one chore that someone could have broken."""
+    names = list(born)
     listed, can_do = read_chart(output, month, born, chores, away)
     due = [(chore, day) for chore, (days, _) in chores.items() for day in days]
     assert sorted((chore, day) for chore, day, _ in listed) == sorted(due)
     for chore, day, owner in listed:
-        able = [name for name in NAMES if can_do(name, chore, day)]
+        able = [name for name in names if can_do(name, chore, day)]
         assert owner in able if able else owner is None, (chore, day, owner)
 
     def load(owner, judge):
@@ -149,7 +151,7 @@ def check(output, month, born, chores, scores, away, credits, keepers={}):
         days = range(1, calendar.monthrange(month.year, month.month)[1] + 1)
         days_home = sum(month.replace(day=day) not in away[name] for day in days)
         job_count = sum(owner == name for _, _, owner in listed)
-        own, whole = load(name, name), sum(load(owner, name) for owner in NAMES)
+        own, whole = load(name, name), sum(load(owner, name) for owner in names)
         part = nearest(Fraction(100 * own, whole))
         return f"{name} {days_home} {job_count} {own} {whole} {part}%"
 
@@ -164,10 +166,10 @@ def check(output, month, born, chores, scores, away, credits, keepers={}):
             line += f", but age or absence ties down {tied:,} job{'s' * (tied > 1)}"
         return [line + "."]
 
-    assert [" ".join(row) for row in rows(output, "Loads")[1:]] == list(map(load_row, NAMES))
-    views = [[judge] + [str(load(owner, judge)) for owner in NAMES] for judge in NAMES]
+    assert [" ".join(row) for row in rows(output, "Loads")[1:]] == list(map(load_row, names))
+    views = [[judge] + [str(load(owner, judge)) for owner in names] for judge in names]
     assert rows(output, "How heavy")[1:] == views
-    wishes = [wish(a, b) for a in NAMES for b in NAMES if load(b, a) < load(a, a)]
+    wishes = [wish(a, b) for a in names for b in names if load(b, a) < load(a, a)]
     assert rows(output, "Who would want") == wishes
     assert ("Nobody would want to trade lists." in output) == (not wishes)
     carried = {name: int(points) for name, points in re.findall(r"credit (\w+) (\S+)", output)}
@@ -176,7 +178,7 @@ def check(output, month, born, chores, scores, away, credits, keepers={}):
 
     longest, length, previous = 0, 0, None
     for chore, day, owner in sorted(listed):
-        if sum(can_do(name, chore, day) for name in NAMES) < 2:
+        if sum(can_do(name, chore, day) for name in names) < 2:
             owner = None
         length = length + 1 if owner and previous == (chore, owner) else 1
         longest, previous = max(longest, length), (chore, owner)
@@ -211,16 +213,16 @@ def waste(output, month, born, chores, scores, away, credits, earlier=None, afte
             turn = {
                 doer: (
                     points + costs.CHANGE_POINTS * (holder not in (None, doer)),
-                    [(name == doer) * sum(paid.values()) - paid[name] for name in NAMES],
+                    [(name == doer) * sum(paid.values()) - paid[name] for name in born],
                 )
                 for doer, (points, paid) in terms.items()
                 if is_open or doer == owner
-            } or {None: (0, [0] * len(NAMES))}
+            } or {None: (0, [0] * len(born))}
             every_option[-1].append(turn)
             as_printed[-1].append({owner: turn[owner]})
 
-    opening = [credits[name] for name in NAMES]
-    guesses = [0] * len(NAMES)
+    opening = [credits[name] for name in born]
+    guesses = [0] * len(born)
     if keepers:  # They can leave the balances farther from 0 than the guesses would get.
         _, guesses = costs.cheapest(as_printed, opening, guesses)
     cost, floor = costs.cost(as_printed, opening), costs.floor(every_option, opening, guesses)
