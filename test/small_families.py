@@ -1,0 +1,50 @@
+#!/usr/bin/env python3
+"""Runs the built program on small families, where one job in the wrong hands matters the most.
+
+Like households.py, it needs an optimized build.
+"""
+from datetime import date
+from itertools import groupby
+
+import costs
+from families import DAYS, MARCH, NAMES, new_credits, price, read_chart, run
+
+
+def household(ages, chores, sheets):
+    """Takes each chore's days in March and its age limit. Nobody is away or has any credit."""
+    born = {name: date(2027 - age, 1, 1) for name, age in zip(NAMES, ages)}
+    scores = {name: dict(zip(chores, sheet, strict=True)) for name, sheet in zip(born, sheets)}
+    return MARCH, born, chores, scores, dict.fromkeys(born, []), dict.fromkeys(born, 0)
+
+
+def read(output, family):
+    month, born, chores, _, away, _ = family
+    listed, can_do = read_chart(output, month, born, chores, away)
+    return sorted(listed), can_do
+
+
+def judge(listed, can_do, family):
+    """Returns the sum of the squares of a chart's printed credits, and its whole cost by those."""
+    _, _, _, scores, _, credits = family
+    squares = sum(points**2 for points in new_credits(listed, can_do, scores, credits, {}).values())
+    work = sum(terms[doer][0] for (_, _, doer), terms in zip(listed, price(listed, can_do, scores)))
+    runs = [len(list(turns)) for _, turns in groupby(listed, lambda job: (job[0], job[2]))]
+    long_turns = sum(max(length - 2, 0) for length in runs)
+    return squares, squares + costs.POINT_COST * work + costs.LONG_RUN_COST * long_turns
+
+
+def cost_with_seed(family, seed):
+    return judge(*read(run(*family, ["--seed", str(seed)]), family), family)[1]
+
+
+ELEVEN_CHORES = {
+    chore: (days, 0) for chore, days in (DAYS | {"oven": [13], "windows": [6, 20]}).items()
+}
+
+# Ben hates the oven, and Ann doesn't. With her doing it, loads of 388 and 655 cost 1,816,818.
+family = household([17, 17], ELEVEN_CHORES, [
+    [2, 1, 5, 5, 7, 3, 6, 50, 2, 6, 50],
+    [5, 9, 3, 1, 7, 3, 6, 100, 2, 100, 100],
+])
+found = [cost_with_seed(family, seed) for seed in range(1, 11)]
+assert max(found) <= 1.05 * 1_816_818, found
