@@ -3,6 +3,7 @@
 
 Like households.py, it needs an optimized build.
 """
+import random
 from datetime import date
 from itertools import groupby
 
@@ -48,3 +49,22 @@ family = household([17, 17], ELEVEN_CHORES, [
 ])
 found = [cost_with_seed(family, seed) for seed in range(1, 11)]
 assert max(found) <= 1.05 * 1_816_818, found
+
+
+def hating_sheet(rng):
+    """Scores one to three of the last four chores 50 or 100, and the rest from 1 to 10."""
+    sheet = [rng.randint(1, 10) for _ in ELEVEN_CHORES]
+    for at in rng.sample(range(7, 11), rng.randint(1, 3)):
+        sheet[at] = rng.choice([50, 100])
+    return sheet
+
+
+# No seed is much worse than others. At most 1 chart in 300 costs 5% more than three other seeds'.
+rng = random.Random(1)
+for size, count in [(2, 150), (3, 30)]:
+    unlucky = []
+    for _ in range(count):
+        family = household([17] * size, ELEVEN_CHORES, [hating_sheet(rng) for _ in range(size)])
+        found = [cost_with_seed(family, seed) for seed in range(1, 5)]
+        unlucky += [round(cost / min(found), 2) for cost in found if cost > 1.05 * min(found)]
+    assert len(unlucky) <= 4 * count // 300, (size, unlucky)
