@@ -16,7 +16,7 @@
 10. "Changes" lists exactly the coming jobs that changed hands.
 11. Every rule that holds for a new chart holds for a mended one.
 12. A kept chore's job goes to its keeper whenever they're home and old enough, unless its day is over. It's never handed to someone else just to even the loads or to break a run.
-13. Who keeps what changes no job's points or shares, and no load or wish to trade. A household with no `keeps` line gets the chart that it got before there were any, as quickly.
+13. Who keeps what changes no job's points or shares, and no load or wish to trade.
 14. A note before a saved chart's title or after its table never changes a mend.
 
 ## Other rules

@@ -28,8 +28,8 @@ fn cooling() -> List<Temperature> {
   steps + [0]
 }
 
-// Chooses the slot to try next. Every search visits the same slots in the same order, so that a
-// group of them can load one row of the chart with one instruction.
+// Chooses the slot to try next. As they cool, all searches visit the same slots in the same order,
+// so that a group of them can load one row of the chart with one instruction.
 pub type Tour { rng: random.Rng }
 
 pub fn Tour.new(seed: u64) -> Tour { Tour { rng: random.stream(seed, 0) } }
@@ -58,9 +58,10 @@ pub spec fn Tour.moved_on(self) -> Tour {
 }
 
 // Each search has its own dice, a xorshift generator, which would be stuck if it started at 0.
+// The last three bits come from the search's number, and say how it starts.
 pub fn first_roll(seed: u64, search: Size) -> u32 {
   var rng = random.stream(seed, search + 1)
-  u32(rng.between(1, u32.max_value()))
+  u32(8 * rng.between(1, u32.max_value() / 8) + search % 8)
 }
 
 pub inline fn next_roll(roll: u32) -> u32 {
@@ -73,16 +74,23 @@ pub inline fn next_roll(roll: u32) -> u32 {
 // random for each candidate. So light jobs start with anyone, and searches differ on near ties.
 const blur = 128
 
-// Each sibling's comes from their own byte of the roll.
+// Each sibling's comes from their own byte of the roll, and is in eighths of a point.
 pub fn handicap(roll: u32, who: Who) -> Int {
-  claim 0 <= result < blur
+  claim 0 <= result < 8 * blur
 
-  Int(roll >> (8 * who)) % blur
+  8 * (Int(roll >> (8 * who)) % blur)
 }
 
-// In a mend, about half of the searches start with every job that can stay just where it was. The
-// rest start as in a new chart, which finds the heavy jobs that ought to move, but may strand one.
+// In a mend, half of the searches start with every job that can stay just where it was. The rest
+// start as in a new chart, which finds the heavy jobs that ought to move, but may strand one.
 pub fn is_loyal(first: u32) -> Bool { first % 2 == 0 }
+
+// What a job's points count for as its first owner is chosen, in eighths. The heavy jobs aren't
+// always best with whoever minds them least. So one search in eight takes little notice, and may
+// share them out, and one gives them to whoever minds them most, who may need them to catch up.
+const leanings: [Int; 8] = [8, 8, 8, 1, 8, 8, 8, -8]
+
+pub fn leaning(first: u32) -> Int { leanings[first % 8] }
 
 // Chooses one of `count` things by a roll's low half.
 pub inline fn choose(roll: u32, count: u32) -> u32 {

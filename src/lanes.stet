@@ -109,7 +109,13 @@ pub fn Group.chart(self, puzzle: Puzzle, lane: Lane) -> Owners {
 // Each lane starts just where the plain search with its number does.
 fn Group.new(puzzle: Puzzle, board: Board, seed: u64, first: u32) -> Group {
   proved require board.is_of(puzzle)
-  claim never panics except [Puzzle.balances]
+  claim never panics except [
+    Puzzle.balances,
+    plain.Search.try_change,
+    plain.Search.reassign,
+    plain.Search.cost_near,
+    prelude.Slice.sum,
+  ]
   claim identical(result.puzzle, puzzle)
   claim every lane in 0..lane_count {
     identical(
@@ -134,7 +140,7 @@ fn Group.new(puzzle: Puzzle, board: Board, seed: u64, first: u32) -> Group {
     }
 
     roll = first_roll(seed, Int(first) + lane)
-    start = plain.Search.new(puzzle, roll)
+    start = plain.Search.start(puzzle, roll)
     spec states += [model.start(puzzle, roll, tour)]
     rolls[lane] = next_roll(start.roll)
     proof moves.balances_fit(puzzle, start.owners, start.balances)

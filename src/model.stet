@@ -1,8 +1,8 @@
 // What one search has to do, for proofs alone. The plain version and each lane are proved to follow
 // it, which is why they agree. It judges each change by the cost of the whole chart.
 import ./annealing {
-  Settings, Temperature, Tour, allowance, chosen, first_roll, handicap, is_loyal, next_roll,
-  temperatures,
+  Settings, Temperature, Tour, allowance, chosen, first_roll, handicap, is_loyal, leaning,
+  next_roll, temperatures,
 }
 import ./fairness { Terms }
 import ./household { Who }
@@ -17,10 +17,20 @@ pub spec fn outcome(puzzle: Puzzle, settings: Settings, number: Size) -> [Owner?
   cooled(puzzle, first, settings.tries * open_of(puzzle).size, temperatures.size).owners
 }
 
-// Each slot takes one roll, whether or not it has a candidate.
 pub spec fn start(puzzle: Puzzle, roll: u32, tour: Tour) -> State {
+  State { ..evened(puzzle, roll), tour }
+}
+
+// Before it joins the shared tour, a search takes a cold step for each open slot, on one of its
+// own.
+pub spec fn evened(puzzle: Puzzle, roll: u32) -> State {
+  steps(puzzle, dealt(puzzle, roll), 0, open_of(puzzle).size)
+}
+
+// Each slot takes one roll, whether or not it has a candidate.
+spec fn dealt(puzzle: Puzzle, roll: u32) -> State {
   count = puzzle.slots.size
-  State { owners: first_owners(puzzle, roll, count), roll: rolled(roll, count), tour }
+  State { owners: first_owners(puzzle, roll, count), roll: rolled(roll, count), tour: Tour(roll) }
 }
 
 pub spec fn first_owners(puzzle: Puzzle, roll: u32, count: Int) -> [Owner?] {
@@ -28,34 +38,38 @@ pub spec fn first_owners(puzzle: Puzzle, roll: u32, count: Int) -> [Owner?] {
   claim result.size == count
 
   if count == 0 { return [] }
-  owner = first_owner(puzzle.slots[count - 1], is_loyal(roll), rolled(roll, count))
+  owner = first_owner(puzzle.slots[count - 1], roll, rolled(roll, count))
   first_owners(puzzle, roll, count - 1) + [owner]
 }
 
-pub spec fn first_owner(slot: Slot, stays: Bool, roll: u32) -> Owner? {
+pub spec fn first_owner(slot: Slot, first: u32, roll: u32) -> Owner? {
   opaque
 
   claim may_own(slot.terms.candidates, result)
 
   terms = slot.terms.value
-  if stays and slot.holder is some(who) and terms.candidates.has(who) { return Owner(who) }
+  if is_loyal(first) and slot.holder is some(who) and terms.candidates.has(who) {
+    return Owner(who)
+  }
+
   if terms.candidates.is_empty() { return none }
-  Owner(keenest(terms, roll, terms.candidates.size))
+  Owner(keenest(terms, first, roll, terms.candidates.size))
 }
 
-// Of the first `count` candidates, it's the first whose points and handicap add up to the least.
-pub spec fn keenest(terms: Terms, roll: u32, count: Int) -> Who {
+// Of the first `count` candidates, it's the first whose reluctance is the least.
+pub spec fn keenest(terms: Terms, first: u32, roll: u32, count: Int) -> Who {
   require 1 <= count <= terms.candidates.size
   claim terms.candidates.has(result)
 
   last = terms.candidates[count - 1]
   if count == 1 { return last }
-  earlier = keenest(terms, roll, count - 1)
-  if terms.points[last] + handicap(roll, last) < terms.points[earlier] + handicap(roll, earlier) {
-    last
-  } else {
-    earlier
-  }
+  earlier = keenest(terms, first, roll, count - 1)
+  is_keener = reluctance(terms, first, roll, last) < reluctance(terms, first, roll, earlier)
+  if is_keener { last } else { earlier }
+}
+
+spec fn reluctance(terms: Terms, first: u32, roll: u32, who: Who) -> Int {
+  leaning(first) * terms.points[who] + handicap(roll, who)
 }
 
 pub spec fn rolled(roll: u32, count: Int) -> u32 {
@@ -120,14 +134,16 @@ pub proof fn outcome_is_valid(puzzle: Puzzle, settings: Settings, number: Size) 
 }
 
 pub proof fn start_is_valid(puzzle: Puzzle, roll: u32) {
-  claim is_valid(puzzle, first_owners(puzzle, roll, puzzle.slots.size))
+  claim is_valid(puzzle, evened(puzzle, roll).owners)
 
   prove every count in 0..=puzzle.slots.size {
     every at in 0..count {
       first_owners(puzzle, roll, count)[at]
-        == first_owner(puzzle.slots[at], is_loyal(roll), rolled(roll, at + 1))
+        == first_owner(puzzle.slots[at], roll, rolled(roll, at + 1))
     }
   }
+
+  steps_are_valid(puzzle, dealt(puzzle, roll), 0, open_of(puzzle).size)
 }
 
 proof fn cooling_is_valid(puzzle: Puzzle, state: State, step_count: Int, stage_count: Int) {

@@ -1,36 +1,31 @@
 // One search, written plainly. It defines what each lane of the vector version has to do.
 import ./annealing {
-  Settings, Temperature, Tour, allowance, choose, chosen, first_roll, handicap, is_loyal, next_roll,
-  temperatures,
+  Settings, Temperature, Tour, allowance, choose, chosen, first_roll, handicap, is_loyal, leaning,
+  next_roll, temperatures,
 }
 import ./fairness { BySibling }
 import ./household { Who, max_siblings }
 import ./model {
-  State, cooled, first_owner, first_owners, keenest, outcome, rolled, steps, taker_of, tried,
+  State, cooled, evened, first_owner, first_owners, keenest, outcome, rolled, steps, taker_of,
+  tried,
 }
 import ./puzzle {
   Owner, Owners, Puzzle, Slot, are_balances, cost_of, effect_of_move, is_open, long_run_cost,
-  long_runs_near, point_cost, unevenness,
+  long_runs_near, open_of, point_cost, unevenness,
 }
 
 // Returns the chart that the search with this number ends with.
 pub fn anneal(puzzle: Puzzle, settings: Settings, number: Size) -> Owners {
   claim result == outcome(puzzle, settings, number)
 
-  var search = Search.new(puzzle, first_roll(settings.seed, number)), tour = Tour(settings.seed)
+  var search = Search.start(puzzle, first_roll(settings.seed, number)), tour = Tour(settings.seed)
   open_slots = puzzle.open_slots()
   step_count = settings.tries * open_slots.size
   spec first = search.state(tour)
   for stage, temperature in temperatures {
     invariant identical(search.state(tour), cooled(puzzle, first, step_count, stage))
 
-    spec warmer = search.state(tour)
-    for done in 0..step_count {
-      invariant identical(search.state(tour), steps(puzzle, warmer, temperature, done))
-
-      proof unfold model.step(puzzle, search.state(tour), temperature)
-      search.try_change(puzzle, open_slots[tour.next(open_slots.size)], temperature)
-    }
+    search.walk(puzzle, open_slots, edit tour, temperature, step_count)
   }
 
   search.owners
@@ -44,9 +39,22 @@ pub spec fn Search.is_sound(self, puzzle: Puzzle) -> Bool {
   @owners.size == puzzle.slots.size and are_balances(puzzle, @owners, @balances)
 }
 
-// Gives each job to one of those who mind it least, or leaves it with its holder. A heavy job has
-// to start in the right hands, since moving one upsets an even chart by more than any temperature
-// allows.
+// The first owners are seldom even, and until they are, almost any job that's offered to someone
+// who is behind will move, even one that they hate. On the shared tour, every search would make
+// that same mistake, so each first evens its chart on a short tour of its own.
+pub fn Search.start(puzzle: Puzzle, first: u32) -> Search {
+  claim result.is_sound(puzzle)
+  claim result.owners == evened(puzzle, first).owners, result.roll == evened(puzzle, first).roll
+
+  var search = Search.new(puzzle, first), tour = Tour(first)
+  open_slots = puzzle.open_slots()
+  search.walk(puzzle, open_slots, edit tour, 0, open_slots.size)
+  search
+}
+
+// Gives each job to one of those whom the search leans to, or leaves it with its holder. A heavy
+// job has to start in the right hands, since moving one upsets an even chart by more than any
+// temperature allows.
 pub fn Search.new(puzzle: Puzzle, first: u32) -> Search {
   claim result.owners == first_owners(puzzle, first, puzzle.slots.size)
   claim result.roll == rolled(first, puzzle.slots.size), result.is_sound(puzzle)
@@ -57,28 +65,53 @@ pub fn Search.new(puzzle: Puzzle, first: u32) -> Search {
     invariant owners[..at] == first_owners(puzzle, first, at)
 
     roll = next_roll(roll)
-    owners[at] = choose_owner(slot, is_loyal(first), roll)
+    owners[at] = choose_owner(slot, first, roll)
   }
 
   Search { balances: puzzle.balances(owners), owners, roll }
 }
 
-fn choose_owner(slot: Slot, stays: Bool, roll: u32) -> Owner? {
-  claim result == first_owner(slot, stays, roll)
+fn choose_owner(slot: Slot, first: u32, roll: u32) -> Owner? {
+  claim result == first_owner(slot, first, roll)
 
   terms = slot.terms.value
-  if stays and slot.holder is some(who) and terms.candidates.has(who) { return Owner(who) }
+  if is_loyal(first) and slot.holder is some(who) and terms.candidates.has(who) {
+    return Owner(who)
+  }
+
   var owner = try terms.candidates.first()
   for at in 1..terms.candidates.size {
     // So far, it's the model's choice among the candidates before this one.
-    invariant owner == keenest(terms, roll, at)
+    invariant owner == keenest(terms, first, roll, at)
 
     rival = terms.candidates[at]
-    saving = terms.points[owner] - terms.points[rival]
+    saving = i128(leaning(first)) * (terms.points[owner] - terms.points[rival])
     if saving > handicap(roll, rival) - handicap(roll, owner) { owner = rival }
   }
 
   Owner(owner)
+}
+
+// Tries a change at each of the tour's next `step_count` slots.
+fn Search.walk(
+  edit self,
+  puzzle: Puzzle,
+  open_slots: [Size],
+  edit tour: Tour,
+  temperature: Temperature,
+  step_count: Int,
+) {
+  spec first = (old self).state(old tour)
+  proved require @is_sound(puzzle), open_slots == open_of(puzzle)
+  proved require step_count == 0 or (step_count > 0 and open_slots.size > 0)
+  claim @is_sound(puzzle), identical(@state(tour), steps(puzzle, first, temperature, step_count))
+
+  for done in 0..step_count {
+    invariant identical(@state(tour), steps(puzzle, first, temperature, done))
+
+    proof unfold model.step(puzzle, @state(tour), temperature)
+    @try_change(puzzle, open_slots[tour.next(open_slots.size)], temperature)
+  }
 }
 
 inline fn Search.try_change(edit self, puzzle: Puzzle, at: Size, temperature: Temperature) {

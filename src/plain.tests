@@ -27,7 +27,13 @@ test "a search ends with a chart that follows the rules" (seed: u64) {
   expect Chart.of(home, widen(owners)) is not none
 }
 
-test "searches differ on who starts with a job, but none picks someone who hates it" {
+// Looks at those of the first 256 searches that lean this way.
+fn owners_of_first_job(puzzle: Puzzle, way: Int) -> Owners {
+  rolls = List.filled_by(256, number => first_roll(1, number))
+  rolls.filter(roll => leaning(roll) == way).map(roll => Search.new(puzzle, roll).owners[0])
+}
+
+test "searches differ on who starts with a job, and seldom pick someone who hates it" {
   home = samples.parse(
     ["Ann", "Ben", "Cleo"].map(name => "sibling {name} born 2010-01-01;").join("")
       + "chore drain 1;chore cat daily",
@@ -38,8 +44,9 @@ test "searches differ on who starts with a job, but none picks someone who hates
     ],
   )
   puzzle = Puzzle.of(home)
-  owners = List.filled_by(256, number => Search.new(puzzle, first_roll(1, number)).owners[0])
-  expect not owners.has(0) and owners.has(1) and owners.has(2)
+  (usual, contrary) = (owners_of_first_job(puzzle, 8), owners_of_first_job(puzzle, -8))
+  expect not usual.has(0) and usual.has(1) and usual.has(2)
+  expect contrary.size == 32 and contrary.all(owner => owner == 0)
 }
 
 test "in a mend, some searches start with a hated job where it was, and some don't" {
@@ -48,6 +55,6 @@ test "in a mend, some searches start with a hated job where it was, and some don
     ["sheet Ann;score drain 100;score cat 1", "sheet Ben;score drain 1;score cat 2"],
   )
   puzzle = Puzzle.of(home, Earlier { owners: samples.turns("drain", [0]) })
-  owners = List.filled_by(256, number => Search.new(puzzle, first_roll(1, number)).owners[0])
+  owners = owners_of_first_job(puzzle, 8)
   expect 100 < owners.count(owner => owner == 0) < 156
 }

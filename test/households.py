@@ -93,6 +93,17 @@ for hated_scores, most, most_on_average in [([], 3, 1.5), ([20, 50, 100, 300], 1
         wastes.append(round(waste(output, *family, keepers=keepers), 1))
     assert max(wastes) <= most and sum(wastes) / 15 <= most_on_average, (hated_scores, wastes)
 
+# Ann keeps what she hates. That puts the others so far behind that they need their heaviest jobs.
+family, keepers = quadruplets([
+    [3, 8, 7, 10, 6, 300, 8, 9, 50],
+    [9, 3, 1, 2, 4, 10, 20, 300, 8],
+    [9, 3, 3, 3, 7, 1, 50, 6, 300],
+    [5, 6, 6, 5, 7, 7, 300, 50, 6],
+]), {"trash": "Ann"}
+for seed in range(1, 11):
+    output = run(*family, ["--seed", str(seed)], keeps_lines(keepers))
+    assert waste(output, *family, keepers=keepers) <= 5, seed
+
 # With most chores kept, several siblings are refunded at once, and often by each other.
 for _ in range(60):
     family = any_family(rng, [])

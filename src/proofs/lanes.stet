@@ -165,8 +165,7 @@ proof fn runs_are_counted(
 proof fn start_is_sound(puzzle: Puzzle, roll: u32, start: plain.Search, tilts: Trio) {
   spec balances = start.balances
 
-  require start.is_sound(puzzle),
-    start.owners == model.first_owners(puzzle, roll, puzzle.slots.size)
+  require start.is_sound(puzzle), start.owners == model.evened(puzzle, roll).owners
   require every pair in 0..tilt_count {
     tilts[pair] == balances[0] + balances[pair + 1] - balances.sum().floor_div(2)
   }
