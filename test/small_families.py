@@ -4,34 +4,8 @@
 Like households.py, it needs an optimized build.
 """
 import random
-from datetime import date
-from itertools import groupby
 
-import costs
-from families import DAYS, MARCH, NAMES, new_credits, price, read_chart, run
-
-
-def household(ages, chores, sheets):
-    """Takes each chore's days in March and its age limit. Nobody is away or has any credit."""
-    born = {name: date(2027 - age, 1, 1) for name, age in zip(NAMES, ages)}
-    scores = {name: dict(zip(chores, sheet, strict=True)) for name, sheet in zip(born, sheets)}
-    return MARCH, born, chores, scores, dict.fromkeys(born, []), dict.fromkeys(born, 0)
-
-
-def read(output, family):
-    month, born, chores, _, away, _ = family
-    listed, can_do = read_chart(output, month, born, chores, away)
-    return sorted(listed), can_do
-
-
-def judge(listed, can_do, family):
-    """Returns the sum of the squares of a chart's printed credits, and its whole cost by those."""
-    _, _, _, scores, _, credits = family
-    squares = sum(points**2 for points in new_credits(listed, can_do, scores, credits, {}).values())
-    work = sum(terms[doer][0] for (_, _, doer), terms in zip(listed, price(listed, can_do, scores)))
-    runs = [len(list(turns)) for _, turns in groupby(listed, lambda job: (job[0], job[2]))]
-    long_turns = sum(max(length - 2, 0) for length in runs)
-    return squares, squares + costs.POINT_COST * work + costs.LONG_RUN_COST * long_turns
+from families import DAYS, household, judge, read, run
 
 
 def cost_with_seed(family, seed):
