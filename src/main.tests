@@ -878,3 +878,19 @@ test "a mend is the same with notes on the chart, but not with more of a chart" 
       == refused("saved.txt: there's more than one chart in it")
   })
 }
+
+test "a small child gets her one chore if that leaves the credits more even" with scenarios {
+  with_tool(() => {
+    family = "month 2027-03;sibling Ann born 2011-01-01;sibling Ben born 2018-01-01;"
+      + "sibling Cleo born 2023-01-01;chore toys 6 20;chore cook 6 20 age 12;"
+      + "chore oven 6 20 age 12;chore mow 6 20 age 12;chore dishes 6 20 age 8;"
+      + "chore sweep 6 20 age 8"
+    result = run_family(family, [
+      "sheet Ann;score toys 5;score cook 5;score oven 10;score mow 3;score dishes 5;score sweep 4",
+      "sheet Ben;score toys 8;score cook 8;score oven 6;score mow 1;score dishes 2;score sweep 3",
+      "sheet Cleo;score toys 3;score cook 7;score oven 1;score mow 4;score dishes 1;score sweep 7",
+    ])
+    expect result.stdout.count("  cook, oven, mow  dishes, sweep  toys\n") == 2
+    expect result.stdout.ends_with("credit Ann 0\ncredit Ben -55\ncredit Cleo 55\n")
+  })
+}
