@@ -47,6 +47,24 @@ pub fn any_household(seed: u64) -> Household {
   Household { month: YearMonth { year: 2027, month: 2 }, siblings, chores }
 }
 
+// The youngest can only do the first chore, which is too little, so refunds are common.
+pub fn with_small_child(seed: u64) -> Household {
+  var rng = random.stream(seed, 3)
+  var house = "chore chore0 1 2 3", sheets = List<Text>()
+  for index in 1..6 {
+    house.add(";chore chore{index} 1 2 3 age {8 + 4 * rng.below(2)}")
+  }
+
+  for (name, year) in [("Ann", 2011), ("Ben", 2018), ("Cleo", 2023)] {
+    house.add(";sibling {name} born {year}-01-01")
+    var sheet = "sheet {name}"
+    for index in 0..6 { sheet.add(";score chore{index} {1 + rng.below(10)}") }
+    sheets.push(sheet)
+  }
+
+  parse(house, sheets.map(sheet => sheet[..]))
+}
+
 // About half of the chores get a keeper, who may be away or too young.
 pub fn with_keepers(home: Household, seed: u64) -> Household {
   var rng = random.stream(seed, 2), chores = home.chores

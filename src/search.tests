@@ -162,3 +162,41 @@ test "both versions give a keeper each coming job that they can do" (seed: u64, 
     }
   }
 }
+
+// Returns the sum of the squares of the credits that a chart prints, and its whole cost by those.
+fn as_printed(home: Household, puzzle: Puzzle, owners: Owners) -> (Int, Int) {
+  chart = Chart.of(home, widen(owners)) else panic("the owners are candidates")
+  squares = fairness.credits(chart).sum(credit => credit * credit)
+  work = puzzle.cost(owners) - puzzle.balances(owners).sum(balance => balance * balance)
+  (squares, squares + work)
+}
+
+// Gives `taker` each of the jobs that they may have, among those that are picked.
+fn given(puzzle: Puzzle, owners: Owners, taker: Who, is_picked: fn(Int) -> Bool) -> Owners {
+  List.filled_by(owners.size, at => {
+    is_given = is_picked(at) and puzzle.slots[at].terms.candidates.has(taker)
+    if is_given { Owner(taker) } else { owners[at] }
+  })
+}
+
+test "by the printed credits, no job or chore is better off with someone else" {
+  seed = u64(each(0..300))
+  drawn = each(samples.any_household(seed), samples.with_small_child(seed))
+  home = if seed % 3 == 1 { samples.with_keepers(drawn, seed) } else { drawn }
+  earlier = if seed % 4 == 3 { samples.any_earlier(home, seed) } else { Earlier {} }
+  puzzle = Puzzle.of(home, earlier)
+  owners = owners_of(best_chart(home, quick, :lanes, earlier))
+  var rivals = List<Owners>()
+  for taker in 0..home.siblings.size {
+    for job in puzzle.open_slots() { rivals.push(given(puzzle, owners, taker, at => at == job)) }
+    for chore in 0..home.chores.size {
+      rivals.push(given(puzzle, owners, taker, at => puzzle.slots[at].chore == chore))
+    }
+  }
+
+  (squares, cost) = as_printed(home, puzzle, owners)
+  for rival in rivals {
+    (rival_squares, rival_cost) = as_printed(home, puzzle, rival)
+    expect rival_squares > squares or rival_cost >= cost
+  }
+}

@@ -4,10 +4,11 @@
 Like households.py, it needs an optimized build.
 """
 import calendar
+import random
 from datetime import date
 from pathlib import Path
 
-from families import check, household, keeps_lines, read, run
+from families import DAYS, check, household, judge, keeps_lines, read, run
 
 
 def toys_family(month, credits=None):
@@ -34,3 +35,30 @@ for month in range(3, 13):
     family = toys_family(month, credits)
     credits, _ = check(run(*family, []), *family)
     assert credits["Cleo"] >= -700, (month, credits)
+
+
+def with_small_child(rng):
+    """There are three to six chores, and the youngest can only do the first."""
+    ages = rng.choice([[16, 9, 4], [16, 13, 9, 4]])
+    chores = {
+        f"c{at}": (rng.choice(list(DAYS.values())), rng.choice([8, 12]) if at else 0)
+        for at in range(rng.randint(3, 6))
+    }
+    return household(ages, chores, [[rng.randint(1, 10) for _ in chores] for _ in ages])
+
+
+# Giving the youngest all of her chore is never both more even and over 5% cheaper, whether the
+# other jobs stay where they are or are searched again.
+rng, unfair = random.Random(1), []
+for _ in range(250):
+    family = with_small_child(rng)
+    *_, youngest = family[1]
+    listed, can_do = read(run(*family, []), family)
+    squares, cost = judge(listed, can_do, family)
+    given = [(chore, day, youngest if chore == "c0" else owner) for chore, day, owner in listed]
+    kept, _ = read(run(*family, [], keeps_lines({"c0": youngest})), family)
+    for rival in given, kept:
+        rival_squares, rival_cost = judge(rival, can_do, family)
+        if rival_squares < squares and cost > 1.05 * rival_cost:
+            unfair.append(round(cost / rival_cost, 2))
+assert not unfair, unfair
