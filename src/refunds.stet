@@ -7,8 +7,10 @@ import ./chart { Entry }
 import ./fairness { BySibling, Team, Terms, team_sum }
 import ./household { Who, max_siblings }
 
+const team_count = 1 << max_siblings
+
 // A team comes after every team that's a part of it.
-const teams: List<Team> = List.filled_by(1 << max_siblings, bits => [
+const teams: List<Team> = List.filled_by(team_count, bits => [
   (bits & 1) != 0,
   (bits & 2) != 0,
   (bits & 4) != 0,
@@ -39,14 +41,74 @@ pub fn of(entries: [Entry], stakes: [Frozen<Terms>], earned: BySibling) -> Payme
     }
   }
 
-  charges = charges_to_the_unable(entries, stakes)
-  best_cases = teams.map(team => total(team, earned) + missed(entries, stakes, team))
+  Ledger.of(entries, stakes).refunds(earned)
+}
+
+// All that refunds go by, besides what each sibling earned. It's a sum over the jobs.
+pub type Ledger {
+  charges: Payments,          // These are for jobs that the payer couldn't have done.
+  missed: [Int; team_count],  // Each team would earn this much more by taking all that it can.
+}
+
+pub fn Ledger.of(entries: [Entry], stakes: [Frozen<Terms>]) -> Ledger {
+  proved require stakes.size == entries.size
+  claim are_charges(entries, stakes, entries.size, result.charges)
+  claim every index, team in teams {
+    if leaves_nothing(entries, stakes, team) { result.missed[index] == 0 }
+  }
+
+  var ledger = Ledger { charges: no_payments, missed: [0; team_count] }
+  for at, terms in stakes {
+    invariant are_charges(entries, stakes, at, ledger.charges)
+    invariant every index, team in teams {
+      if leaves_nothing(entries, stakes, team) { ledger.missed[index] == 0 }
+    }
+
+    if entries[at].owner is some(doer) { ledger.enter(terms, doer, 1) }
+  }
+
+  ledger
+}
+
+// Puts a job in if `sign` is 1, and takes it out if it's -1.
+pub fn Ledger.enter(edit self, terms: Terms, doer: Who, sign: Int) {
+  claim every other in 0..max_siblings {
+    every payer in 0..max_siblings {
+      is_charge = other == doer and not terms.candidates.has(payer)
+      @charges[other][payer]
+        == (old @charges)[other][payer]
+          - if is_charge { sign * terms.transfers[doer][payer] } else { 0 }
+    }
+  }
+
+  claim every index, team in teams {
+    if leaves_job(terms, doer, team) { @missed[index] == (old @missed)[index] }
+  }
+
+  for payer in 0..max_siblings {
+    if not terms.candidates.has(payer) {
+      @charges[doer][payer] -= sign * terms.transfers[doer][payer]
+    }
+  }
+
+  for index, team in teams { @missed[index] += sign * missed(terms, doer, team) }
+}
+
+pub fn Ledger.refunds(self, earned: BySibling) -> Payments {
+  claim are_within(result, @charges)
+  claim every index, team in teams {
+    team_sum(team, earned) + @missed[index] + team_sum(team, gains(result)) >= 0
+  }
+
   var refunds = no_payments
   loop {
     refunded = gains(refunds)
-    shortfalls = List.filled_by(teams.size, at => -best_cases[at] - total(teams[at], refunded))
+    shortfalls = List.filled_by(
+      team_count,
+      at => -total(teams[at], earned) - @missed[at] - total(teams[at], refunded),
+    )
     at = shortfalls.find_where(shortfall => shortfall > 0) else return refunds
-    refund(edit refunds, charges, teams[at], shortfalls[at])
+    refund(edit refunds, @charges, teams[at], shortfalls[at])
   }
 }
 
@@ -65,39 +127,17 @@ pub fn gains(refunds: Payments) -> BySibling {
   net
 }
 
-// Adds up what each sibling paid for jobs that they couldn't have done.
-fn charges_to_the_unable(entries: [Entry], stakes: [Frozen<Terms>]) -> Payments {
-  proved require stakes.size == entries.size
-  claim are_charges(entries, stakes, entries.size, result)
+// Returns how much more the team would earn if it took a job from its doer, and 0 if it can't.
+fn missed(terms: Terms, doer: Who, team: Team) -> Int {
+  claim if leaves_job(terms, doer, team) { result == 0 }
 
-  var charges = no_payments
-  for at, terms in stakes {
-    invariant are_charges(entries, stakes, at, charges)
-
-    doer = entries[at].owner else continue
-    for payer in 0..max_siblings {
-      if not terms.candidates.has(payer) { charges[doer][payer] -= terms.transfers[doer][payer] }
-    }
+  if team[doer] { return 0 }
+  var best = total(team, terms.transfers[doer])
+  for taker in terms.candidates {
+    if team[taker] { best = max(best, total(team, terms.transfers[taker])) }
   }
 
-  charges
-}
-
-// Returns how much more the team would earn if it took every job that it could from the others.
-fn missed(entries: [Entry], stakes: [Frozen<Terms>], team: Team) -> Int {
-  proved require stakes.size == entries.size
-  claim if leaves_nothing(entries, stakes, team) { result == 0 }
-
-  var more = 0
-  for at, terms in stakes {
-    doer = entries[at].owner else continue
-    if team[doer] { continue }
-    takers = terms.candidates.filter(who => team[who])
-    best = takers.map(taker => total(team, terms.transfers[taker])).max() else continue
-    more += best - total(team, terms.transfers[doer])
-  }
-
-  more
+  best - total(team, terms.transfers[doer])
 }
 
 fn total(team: Team, amounts: BySibling) -> Int {
@@ -149,10 +189,12 @@ pub spec fn leaves_nothing(entries: [Entry], stakes: [Frozen<Terms>], team: Team
   require stakes.size == entries.size
 
   every at, entry in entries {
-    if entry.owner is some(doer) and not team[doer] {
-      every who in stakes[at].candidates { not team[who] }
-    }
+    if entry.owner is some(doer) { leaves_job(stakes[at].value, doer, team) }
   }
+}
+
+pub spec fn leaves_job(terms: Terms, doer: Who, team: Team) -> Bool {
+  team[doer] or every who in terms.candidates { not team[who] }
 }
 
 // What `payer` paid for those of the first `count` jobs that `doer` did and that they couldn't.
