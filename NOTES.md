@@ -18,6 +18,7 @@
 12. A kept chore's job goes to its keeper whenever they're home and old enough, unless its day is over. It's never handed to someone else just to even the loads or to break a run.
 13. Who keeps what changes no job's points or shares, and no load or wish to trade.
 14. A note before a saved chart's title or after its table never changes a mend.
+15. Handing jobs over after the search never leaves the printed credits less even than the search's chart would have.
 
 ## Other rules
 The owner has settled these:
@@ -26,6 +27,7 @@ The owner has settled these:
 - The young don't owe for work that they couldn't have made up for, so their older siblings go unpaid for it.
 - For refunds, a job that's with its chore's keeper counts as one that nobody else can do, even on a day that's over. So a keeper may go partly unpaid. A kept chore's job that someone else has counts like any other.
 - A small child may get their one chore every day, when it takes that to do their share.
+- Giving the youngest all of their one chore is never both more even and over 5% cheaper, by the printed credits.
 - Each sheet is scaled so that its owner's average job is worth 100 points.
 - Scores are taken at their word. A huge score for a chore that only its owner can do may spare them every other job that month. One for a rare chore that anyone can do may hand them most of the rest.
 - "How heavy each list looks" is printed, even though a list of one job shows everyone's score for it.
@@ -43,7 +45,7 @@ The rest are the program's own:
 - If some siblings would lose credit over the month even by taking every job that they can, they're refunded that much. It comes out of what they paid the others for jobs that they couldn't do, the same fraction of each. Old debts stand.
 - A sheet that scores everything 0 counts as minding every job equally.
 - A wish to trade is shown even if age or absence rules the trade out, and then it says so. A tie is no wish.
-- If searches tie, the earliest one's chart is printed.
+- If searches tie, the earliest one's chart is kept.
 - A February 29 birthday falls on March 1 in other years.
 - A chore on a day that the month doesn't have is refused. Days away outside the month are ignored, so a sheet can be used again.
 - A chore comes up at most once a day. One that's done twice needs two names.

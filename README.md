@@ -73,7 +73,9 @@ A missed job counts as if it had never come up. Keep these lines for the month's
 It's a mistake if a job that's over has a doer who was away or too young, or has none though someone could do it. `did` or `missed` settles that. It's also a mistake to name a job that's to come, that doesn't come up or that has been named already, to drop a job that's over, or to give a FILE that isn't a whole table for the same month and siblings, in the same order.
 
 ## How it searches
-A chart's cost is the sum of the squares of the credits that it leaves, plus the points of all the work, plus a penalty for each turn at a chore past the second in a row (src/puzzle.stet). Most searches start by giving every job to whoever minds it least, give or take about one average job at random, since heavy jobs seldom move later. One in eight takes less notice of the scores, and one in eight starts with whoever minds it most. Each evens that chart in a random order of its own, so that the searches don't all give away the same heavy job. It then tries random reassignments, accepting fewer bad ones as it cools through 48 temperatures. The cheapest of the final charts is printed. It isn't always the best that exists.
+A chart's cost is the sum of the squares of the credits that it leaves before refunds, plus the points of all the work, plus a penalty for each turn at a chore past the second in a row (src/puzzle.stet). Most searches start by giving every job to whoever minds it least, give or take about one average job at random, since heavy jobs seldom move later. One in eight takes less notice of the scores, and one in eight starts with whoever minds it most. Each evens that chart in a random order of its own, so that the searches don't all give away the same heavy job. It then tries random reassignments, accepting fewer bad ones as it cools through 48 temperatures. The cheapest of the final charts is kept.
+
+Refunds can leave the printed credits far from those that the searches saw. So single jobs and whole chores are then handed from one sibling to another, for as long as that's cheaper by the printed credits and leaves those no less even (src/handovers.stet). Small gains are left alone, since a mend might undo them. The result isn't always the best chart that exists.
 
 A job that's with its keeper can't move, but counts in the cost. In a mend, the jobs that are over can't move, and each other job that leaves its owner costs as much as a turn in a long run. Half of the searches start from the saved chart. A mend takes about as long as a new chart, or less if much of the month is over.
 
@@ -100,7 +102,8 @@ The proofs cover new charts and mended ones alike. They start once the files and
 **Proved.**
 - Every job has exactly one owner who is home and old enough, or is flagged and nobody can do it. That's also checked on every run (`best_chart`, `Chart.of`).
 - A kept chore's job goes to its keeper exactly when they're home and old enough, unless its day is over (`best_chart`, `Household.keeper_of`).
-- The chart is the cheapest of the searches' final charts, and the earliest if they tie (`best_chart`). It needn't be the best that exists.
+- The handovers start from the cheapest of the searches' final charts, and the earliest if they tie (`cheapest_owners`). It needn't be the best that exists.
+- They never leave the printed credits less even than that chart's, by the sum of their squares. That's checked on every run, and if it fails the handovers are dropped (`hand_over`).
 - The same household, options and saved chart give the same chart, with or without `--plain` (`best_chart`, `versions_agree`).
 - The SIMD search's steps never lose a digit or panic (`Group.advance`). One fact that this needs, about its random numbers, comes from the build trying all 65,536 cases.
 - A job's points are its doer's score for it, as a rounded percentage of their average score for the jobs that they can do. The others pay for it in proportion to their shares of the day. Neither points nor shares depend on who keeps what (`terms`).
@@ -115,9 +118,10 @@ The proofs cover new charts and mended ones alike. They start once the files and
 
 **Only tested.**
 - A day's jobs are split into shares as evenly as ages allow.
-- Refunds are no larger than they need to be, and working them out always finishes. Small children's debts don't grow from month to month, if no chore is kept.
-- The charts are even and avoid long runs, though a child who is old enough for just one chore may get it every day, and kept chores may rule out both. For a few jobs, they're compared with every possible chart.
-- A chart is close to the best, even if some chores are hated. For 60 drawn families of four, its cost averages about 1% above a floor that no chart is below (test/costs.py), and is at most 10% above. Another 30, with kept chores, are held to the same limit. Smaller families are only compared across seeds: at most 1 chart in 300 costs over 5% more than the best of three other seeds' (test/small_families.py).
+- Refunds are no larger than they need to be, and working them out always finishes. In a few families that are followed to December, small children's debts stay small.
+- By the printed credits, giving one job or all of one chore to another sibling is never both no less even and over 5% cheaper. Where keepers owe each other, the handovers go by an estimate of the refunds. In 250 drawn families with a small child, no chart in which the child keeps their chore is more even and 5% cheaper (test/children.py).
+- The charts are even and avoid long runs, though a child who is old enough for just one chore may get it every day, and kept chores may rule out both. For a few jobs, the searches' charts are compared with every possible chart.
+- A chart is close to the best, even if some chores are hated. For 60 drawn families of four, its cost before refunds averages about 1% above a floor that no chart is below (test/costs.py), and is at most 10% above. Another 30, with kept chores, are held to the same limit, less what their refunds save. Smaller families are only compared across seeds: at most 1 chart in 300 costs over 5% more than the best of three other seeds' (test/small_families.py).
 - A mend of an ordinary family's chart moves no job if nothing has changed, and two more days away move on average at most two jobs beyond those that must move. It's still close to the best if someone has come to hate a chore (test/mends.py).
 - Up to its credits, a chart is printed the same whether its owners are keepers or were chosen by the search.
 - A mend is refused only for a mistake, and notes on the saved chart don't change it. Its jobs are matched with the saved ones by their day and name, and its missed jobs and changes are printed once each, in order.

@@ -164,7 +164,7 @@ pub fn credits(chart: Chart) -> BySibling {
 }
 
 // For refunds, a job that's with its chore's keeper is one that nobody else can do.
-fn refund_terms(chart: Chart) -> List<Frozen<Terms>> {
+pub fn refund_terms(chart: Chart) -> List<Frozen<Terms>> {
   claim are_refund_terms(chart, terms(chart.home), result)
 
   stakes = terms(chart.home)
@@ -187,7 +187,7 @@ spec fn are_refund_terms(chart: Chart, stakes: [Frozen<Terms>], found: [Frozen<T
   }
 }
 
-fn add(first: BySibling, second: BySibling) -> BySibling {
+pub fn add(first: BySibling, second: BySibling) -> BySibling {
   [first[0] + second[0], first[1] + second[1], first[2] + second[2], first[3] + second[3]]
 }
 
@@ -337,13 +337,18 @@ pub proof fn loudness_changes_no_terms(modest: Household, loud: Household, facto
   }
 }
 
+pub proof fn loudness_changes_no_refund_terms(modest: Chart, loud: Chart, factors: [Int]) {
+  require is_louder(modest.home, loud.home, factors), modest.entries == loud.entries
+  require refund_terms(modest) returns _, refund_terms(loud) returns _
+  claim refund_terms(loud) == refund_terms(modest)
+
+  loudness_changes_no_terms(modest.home, loud.home, factors)
+}
+
 pub proof fn loudness_changes_no_credits(modest: Chart, loud: Chart, factors: [Int]) {
   require is_louder(modest.home, loud.home, factors), modest.entries == loud.entries
   require credits(modest) returns _, credits(loud) returns _
-  require terms(modest.home) returns _, terms(loud.home) returns _
-  require earnings(modest) returns _, earnings(loud) returns _
-  require refund_terms(modest) returns _, refund_terms(loud) returns _
-  claim every who in 0..factors.size { credits(loud)[who] == credits(modest)[who] }
+  claim credits(loud) == credits(modest)
 
   loudness_changes_no_terms(modest.home, loud.home, factors)
   prove every who in 0..max_siblings { earnings(loud)[who] == earnings(modest)[who] } by {

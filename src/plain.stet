@@ -145,7 +145,7 @@ pub fn taker_at(candidates: [Who], owner: Who, choice: Int) -> Who {
 }
 
 // Gives a slot to `taker`, and returns how much that added to the cost.
-fn Search.reassign(edit self, puzzle: Puzzle, at: Size, taker: Who) -> Int {
+pub fn Search.reassign(edit self, puzzle: Puzzle, at: Size, taker: Who) -> Int {
   proved require @is_sound(puzzle), at < puzzle.slots.size
   claim @is_sound(puzzle), @roll == old @roll
   claim @owners == (old @owners).with_item_at(at, Owner(taker))

@@ -95,20 +95,44 @@ pub fn Ledger.enter(edit self, terms: Terms, doer: Who, sign: Int) {
 }
 
 pub fn Ledger.refunds(self, earned: BySibling) -> Payments {
-  claim are_within(result, @charges)
-  claim every index, team in teams {
-    team_sum(team, earned) + @missed[index] + team_sum(team, gains(result)) >= 0
-  }
+  claim are_within(result, @charges), @is_settled(earned, gains(result))
 
   var refunds = no_payments
   loop {
-    refunded = gains(refunds)
-    shortfalls = List.filled_by(
-      team_count,
-      at => -total(teams[at], earned) - @missed[at] - total(teams[at], refunded),
-    )
-    at = shortfalls.find_where(shortfall => shortfall > 0) else return refunds
-    refund(edit refunds, @charges, teams[at], shortfalls[at])
+    if not @refund_a_team(earned, 0, edit refunds) { return refunds }
+  }
+}
+
+const exact_rounds = 32
+
+// Keepers who owe each other may pass the last few points back and forth thousands of times. This
+// returns the refunds too, but if they take many rounds, it lets more and more of a shortfall go.
+pub fn Ledger.estimate(self, earned: BySibling) -> Payments {
+  var refunds = no_payments, round = 0
+  while @refund_a_team(earned, max(round - exact_rounds, 0), edit refunds) { round += 1 }
+  refunds
+}
+
+// Refunds the first team that falls short by more than `slack`, or returns false if none does.
+fn Ledger.refund_a_team(self, earned: BySibling, slack: Size, edit refunds: Payments) -> Bool {
+  claim if are_within(old refunds, @charges) { are_within(refunds, @charges) }
+  claim result or slack > 0 or @is_settled(earned, gains(refunds))
+
+  refunded = gains(refunds)
+  for index, team in teams {
+    shortfall = -total(team, earned) - @missed[index] - total(team, refunded)
+    if shortfall > slack {
+      refund(edit refunds, @charges, team, shortfall)
+      return true
+    }
+  }
+
+  false
+}
+
+spec fn Ledger.is_settled(self, earned: BySibling, refunded: BySibling) -> Bool {
+  every index, team in teams {
+    team_sum(team, earned) + @missed[index] + team_sum(team, refunded) >= 0
   }
 }
 

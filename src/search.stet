@@ -6,12 +6,14 @@ import ./annealing { Count, Settings }
 import ./chart { Chart, Entry, are_allowed, is_allowed }
 import ./earlier { Earlier }
 import ./fairness { Terms, has_terms, is_louder }
+import ./handovers { Standing, sum_of_squares }
 import ./household { Household, Job, Who, is_candidate }
 import ./lanes
 import ./model { outcome }
 import ./moves { Board }
 import ./plain
-import ./puzzle { Owner, Owners, Puzzle, as_who, cost_of, may_own, widen }
+import ./puzzle { Owner, Owners, Puzzle, as_who, cost_of, is_valid, may_own, widen }
+import ./refunds { Ledger }
 import ./vectors { lane_count }
 
 const parallel_parts = 64
@@ -29,45 +31,74 @@ pub fn best_chart(
 ) -> Chart {
   proved require earlier.fits(home)
   claim Chart.of never returned none
-  claim result.home == home
-  claim is_best_chart(Puzzle.of(home, earlier), settings, result)
-
-  // The days that are over stay as they were.
-  claim every entry in result.entries {
-    if entry.job.date.day <= earlier.after { entry.owner == earlier.owner_of(home, entry.job) }
-  }
-
-  // A keeper has every coming job of their chore that they're home and old enough for.
-  claim every entry in result.entries {
-    if entry.job.date.day > earlier.after and home.chores[entry.job.chore].keeper is some(keeper) {
-      (entry.owner == keeper) == is_candidate(home, entry.job, keeper)
-    }
-  }
+  claim result.home == home, keeps_the_past(earlier, result), honors_keepers(earlier, result)
 
   puzzle = Puzzle.of(home, earlier)
-  board = if version is :lanes { Board.of(puzzle) } else { none }
-  owners = widen(best_owners(puzzle, board, settings))
-  proof outcome_is_allowed(
-    home,
-    earlier,
-    puzzle,
-    settings,
-    winner(puzzle, settings, 0, settings.searches),
-    owners,
-  )
+  hand_over(home, earlier, puzzle, cheapest_owners(puzzle, settings, version))
+}
+
+// The days that are over stay as they were.
+pub spec fn keeps_the_past(earlier: Earlier, chart: Chart) -> Bool {
+  every entry in chart.entries {
+    if entry.job.date.day <= earlier.after {
+      entry.owner == earlier.owner_of(chart.home, entry.job)
+    }
+  }
+}
+
+// A keeper has every coming job of their chore that they're home and old enough for.
+pub spec fn honors_keepers(earlier: Earlier, chart: Chart) -> Bool {
+  every entry in chart.entries {
+    keeper = chart.home.chores.get(entry.job.chore)?.keeper
+    if entry.job.date.day > earlier.after and keeper is some(who) {
+      (entry.owner == who) == is_candidate(chart.home, entry.job, who)
+    }
+  }
+}
+
+// Returns the first of the cheapest of the searches' charts, which doesn't depend on the version.
+fn cheapest_owners(puzzle: Puzzle, settings: Settings, version: Version) -> Owners {
+  spec number = winner(puzzle, settings, 0, settings.searches)
+  claim result == outcome(puzzle, settings, number), is_valid(puzzle, result)
+
+  proof model.outcome_is_valid(puzzle, settings, number)
+  best_owners(puzzle, if version is :lanes { Board.of(puzzle) } else { none }, settings)
+}
+
+// Returns the chart that the searches found, or one that handovers have made better.
+fn hand_over(home: Household, earlier: Earlier, puzzle: Puzzle, found: Owners) -> Chart {
+  spec first = chart_of(home, earlier, puzzle, found)
+  proved require earlier.fits(home), puzzle.is_of(home, earlier), is_valid(puzzle, found)
+  claim result.home == home, keeps_the_past(earlier, result), honors_keepers(earlier, result)
+
+  // The printed credits are never less even for it.
+  claim sum_of_squares(fairness.credits(result)) <= sum_of_squares(fairness.credits(first))
+
+  searched = chart_of(home, earlier, puzzle, found)
+  ledger = Ledger.of(searched.entries, fairness.refund_terms(searched))
+  owners = handovers.propose(puzzle, found, ledger)
+  if owners == found { return searched }
+  proposed = chart_of(home, earlier, puzzle, owners)
+  before = Standing.of(puzzle, found, fairness.credits(searched))
+  after = Standing.of(puzzle, owners, fairness.credits(proposed))
+  if after.beats(before) { proposed } else { searched }
+}
+
+fn chart_of(home: Household, earlier: Earlier, puzzle: Puzzle, found: Owners) -> Chart {
+  proved require earlier.fits(home), puzzle.is_of(home, earlier), is_valid(puzzle, found)
+  claim Chart.of never returned none
+  claim result.home == home, keeps_the_past(earlier, result), honors_keepers(earlier, result)
+  claim result.entries.size == found.size
+  claim every at, entry in result.entries { entry.owner == as_who(found[at]) }
+
+  owners = widen(found)
+  proof valid_is_allowed(home, earlier, puzzle, found, owners)
   Chart.of(home, owners) else panic("a search only gives a job to one of its candidates")
 }
 
 // Returns whether `best_chart` has to use the plain version, even if it's asked for the lanes.
 pub fn is_too_large_for_lanes(home: Household, earlier: Earlier = Earlier {}) -> Bool {
   Board.of(Puzzle.of(home, earlier)) is none
-}
-
-// This doesn't mention the version, and allows only one chart.
-pub spec fn is_best_chart(puzzle: Puzzle, settings: Settings, chart: Chart) -> Bool {
-  best = outcome(puzzle, settings, winner(puzzle, settings, 0, settings.searches))
-  chart.entries.size == best.size
-    and every at, entry in chart.entries { entry.owner == as_who(best[at]) }
 }
 
 // The number of the search, from `first` up to `end`, whose chart is the first of the cheapest.
@@ -122,7 +153,9 @@ pub proof fn loudness_gains_nothing(
 
   claim first.entries == second.entries
 
-  same_puzzle(modest, loud, factors, earlier, Puzzle.of(modest, earlier), Puzzle.of(loud, earlier))
+  puzzle = Puzzle.of(modest, earlier)
+  same_puzzle(modest, loud, factors, earlier, puzzle, Puzzle.of(loud, earlier))
+  same_handovers(modest, loud, factors, earlier, puzzle, cheapest_owners(puzzle, settings, version))
 }
 
 // Shares the searches out among the cores, in whole groups if there's a board.

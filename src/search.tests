@@ -25,8 +25,8 @@ test "it finds the very best chart of a few jobs, new or mended" {
   home = Household { ..whole, chores }
   earlier = if each(false, true) { samples.any_earlier(home, seed) } else { Earlier {} }
   puzzle = Puzzle.of(home, earlier)
-  chart = best_chart(home, Settings { seed: 1, searches: 32, tries: 2 }, :lanes, earlier)
-  expect puzzle.cost(owners_of(chart)) == lowest_cost(puzzle, [])
+  owners = cheapest_owners(puzzle, Settings { seed: 1, searches: 32, tries: 2 }, :lanes)
+  expect puzzle.cost(owners) == lowest_cost(puzzle, [])
 }
 
 test "it keeps the first of the searches with the lowest cost" (seed: u64, extra: u8) {
@@ -35,9 +35,7 @@ test "it keeps the first of the searches with the lowest cost" (seed: u64, extra
   settings = Settings { seed, searches: 1 + u32(extra % 140), tries: 1 }
   charts = List.filled_by(settings.searches, number => plain.anneal(puzzle, settings, number))
   best = charts.min_by(owners => puzzle.cost(owners))
-  for version in Version.all {
-    expect owners_of(best_chart(home, settings, version)) == best
-  }
+  for version in Version.all { expect cheapest_owners(puzzle, settings, version) == best }
 }
 
 const twins = "sibling Ann born 2010-01-01;sibling Ben born 2010-01-01"
@@ -179,7 +177,7 @@ fn given(puzzle: Puzzle, owners: Owners, taker: Who, is_picked: fn(Int) -> Bool)
   })
 }
 
-test "by the printed credits, no job or chore is better off with someone else" {
+test "by the printed credits, no job or chore is much better off with someone else" {
   seed = u64(each(0..300))
   drawn = each(samples.any_household(seed), samples.with_small_child(seed))
   home = if seed % 3 == 1 { samples.with_keepers(drawn, seed) } else { drawn }
@@ -197,6 +195,18 @@ test "by the printed credits, no job or chore is better off with someone else" {
   (squares, cost) = as_printed(home, puzzle, owners)
   for rival in rivals {
     (rival_squares, rival_cost) = as_printed(home, puzzle, rival)
-    expect rival_squares > squares or rival_cost >= cost
+    if rival_squares <= squares and rival_cost < cost {
+      expect 100 * cost <= 105 * rival_cost and squares - rival_squares < 200 * 200
+    }
   }
+}
+
+test "handovers never leave a chart less even or dearer than the searches did" (seed: u64) {
+  drawn = each(samples.any_household(seed), samples.with_small_child(seed))
+  home = each(drawn, samples.with_keepers(drawn, seed))
+  earlier = if seed % 2 == 1 { samples.any_earlier(home, seed) } else { Earlier {} }
+  puzzle = Puzzle.of(home, earlier)
+  before = as_printed(home, puzzle, cheapest_owners(puzzle, quick, :lanes))
+  after = as_printed(home, puzzle, owners_of(best_chart(home, quick, :lanes, earlier)))
+  expect after.0 <= before.0 and after.1 <= before.1
 }

@@ -53,7 +53,8 @@ rng, unfair = random.Random(1), []
 for _ in range(250):
     family = with_small_child(rng)
     *_, youngest = family[1]
-    listed, can_do = read(run(*family, []), family)
+    output = run(*family, [])
+    listed, can_do = read(output, family)
     squares, cost = judge(listed, can_do, family)
     given = [(chore, day, youngest if chore == "c0" else owner) for chore, day, owner in listed]
     kept, _ = read(run(*family, [], keeps_lines({"c0": youngest})), family)
@@ -61,4 +62,8 @@ for _ in range(250):
         rival_squares, rival_cost = judge(rival, can_do, family)
         if rival_squares < squares and cost > 1.05 * rival_cost:
             unfair.append(round(cost / rival_cost, 2))
+
+    # With nothing changed, a mend leaves every job where it is.
+    Path("saved").write_text(output)
+    assert read(run(*family, ["--mend", "saved", "--after", "0"]), family)[0] == listed, output
 assert not unfair, unfair

@@ -198,9 +198,13 @@ def check_keepers(output, family, keepers, after=0):
             assert owner == keepers[chore], (chore, day, owner)
 
 
-def waste(output, month, born, chores, scores, away, credits, earlier=None, after=0, keepers={}):
+def waste(
+    output, month, born, chores, scores, away, credits, earlier=None, after=0, keepers={},
+    by_credits=False,
+):
     """Returns how far the chart's cost is above the floor, in percent. For a mend, `earlier` has
-    each job's owner in the saved chart. `keepers` has the keeper of each kept chore."""
+    each job's owner in the saved chart. `keepers` has the keeper of each kept chore. The floor
+    leaves out refunds. With `by_credits`, the chart is let off what those save."""
     listed, can_do = read_chart(output, month, born, chores, away)
     listed.sort()
     every_option, as_printed = [], []
@@ -227,6 +231,10 @@ def waste(output, month, born, chores, scores, away, credits, earlier=None, afte
         _, guesses = costs.cheapest(as_printed, opening, guesses)
     cost, floor = costs.cost(as_printed, opening), costs.floor(every_option, opening, guesses)
     assert floor <= cost
+    if by_credits:
+        _, balances = costs.cheapest(as_printed, opening, [0] * len(born))
+        printed = new_credits(listed, can_do, scores, credits, keepers).values()
+        cost += min(0, sum(credit**2 for credit in printed) - sum(each**2 for each in balances))
     return 100 * (cost / floor - 1)
 
 

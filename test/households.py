@@ -90,7 +90,7 @@ for hated_scores, most, most_on_average in [([], 3, 1.5), ([20, 50, 100, 300], 1
         output = run(*family, [], keeps_lines(keepers))
         check(output, *family, keepers)
         check_keepers(output, family, keepers)
-        wastes.append(round(waste(output, *family, keepers=keepers), 1))
+        wastes.append(round(waste(output, *family, keepers=keepers, by_credits=True), 1))
     assert max(wastes) <= most and sum(wastes) / 15 <= most_on_average, (hated_scores, wastes)
 
 # Ann keeps what she hates. That puts the others so far behind that they need their heaviest jobs.

@@ -145,6 +145,6 @@ for _ in range(15):
     saved = run(*family, [])
     earlier, _ = read_owners(saved, family)
     output = mend(saved, family, after, keepers=keepers)
-    wastes.append(round(waste(output, *family, earlier, after, keepers), 1))
+    wastes.append(round(waste(output, *family, earlier, after, keepers, by_credits=True), 1))
     assert rows(mend(output, family, after, keepers=keepers), "Changes") == []
 assert max(wastes) <= 5 and sum(wastes) / len(wastes) <= 2, wastes

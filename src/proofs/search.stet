@@ -24,26 +24,30 @@ proof fn candidate_is_allowed(home: Household, job: Job, terms: Terms, owner: Ow
   }
 }
 
-proof fn outcome_is_allowed(
+proof fn valid_is_allowed(
   home: Household,
   earlier: Earlier,
   puzzle: Puzzle,
-  settings: Settings,
-  number: u32,
+  found: [Owner?],
   owners: [Who?],
 ) {
-  spec found = outcome(puzzle, settings, number)
-
-  require earlier.fits(home), puzzle.is_of(home, earlier), owners.size == found.size
+  require earlier.fits(home), puzzle.is_of(home, earlier), is_valid(puzzle, found)
+  require owners.size == found.size
   require every at, owner in found { owners[at] == as_who(owner) }
 
   claim are_allowed(home, owners)
 
-  model.outcome_is_valid(puzzle, settings, number)
   prove every at, job in household.jobs_of(home.chores) {
     is_allowed(home, Entry { job, owner: owners[at] })
   } by {
-    candidate_is_allowed(home, job, puzzle.slots[at].terms.value, found[at])
+    prove puzzle.slots[at].is_of(home, earlier, job)
+    prove every stakes: Terms {
+      if has_terms(home, job, stakes) and may_own(stakes.candidates, found[at]) {
+        is_allowed(home, Entry { job, owner: as_who(found[at]) })
+      }
+    } by {
+      candidate_is_allowed(home, job, stakes, found[at])
+    }
   }
 }
 
@@ -70,5 +74,35 @@ proof fn same_puzzle(
     } by {
       fairness.terms_agree(modest, loud, factors, job, quiet, shouted)
     }
+  }
+}
+
+proof fn same_handovers(
+  modest: Household,
+  loud: Household,
+  factors: [Int],
+  earlier: Earlier,
+  puzzle: Puzzle,
+  found: Owners,
+) {
+  require is_louder(modest, loud, factors), earlier.fits(modest), earlier.fits(loud)
+  require puzzle.is_of(modest, earlier), puzzle.is_of(loud, earlier), is_valid(puzzle, found)
+  require hand_over(modest, earlier, puzzle, found) returns _,
+    hand_over(loud, earlier, puzzle, found) returns _
+
+  claim hand_over(modest, earlier, puzzle, found).entries
+    == hand_over(loud, earlier, puzzle, found).entries
+
+  (first, second) =
+    (chart_of(modest, earlier, puzzle, found), chart_of(loud, earlier, puzzle, found))
+  prove first.entries == second.entries
+  fairness.loudness_changes_no_refund_terms(first, second, factors)
+  owners = handovers.propose(puzzle, found, Ledger.of(first.entries, fairness.refund_terms(first)))
+  if owners != found {
+    fairness.loudness_changes_no_credits(first, second, factors)
+    (quiet, shouted) =
+      (chart_of(modest, earlier, puzzle, owners), chart_of(loud, earlier, puzzle, owners))
+    prove quiet.entries == shouted.entries
+    fairness.loudness_changes_no_credits(quiet, shouted, factors)
   }
 }
