@@ -1,7 +1,8 @@
 # Notes
 
 ## Open questions
-- **What if the keeper is away, or too young?** The ticket gives a kept chore to its keeper "each time it comes up", which on those days clashes with rules 1 and 2. The rules win: the job is searched among those who can do it, and is flagged only if nobody can. A keeper who is too young all month is accepted.
+- **Should work be spared when a debt would be refunded anyway?** If a keeper scores their chore far above the rest, the searches give the others the jobs that they hate most, to earn back what they pay. Refunds would cover that debt, so a much lighter chart may be about as even. Handovers seldom reach it, since none may make the credits less even, however slightly.
+- **Is a family with keepers and refunds an ordinary one, for mending?** In about 1 in 2,000 drawn families with keepers, a mend moves a job though nothing has changed. Always moving it back would sometimes make the credits less even, against rule 15, so it stays moved.
 
 ## Rules that must always hold
 1. Every time that a chore comes up, exactly one person has it. It's flagged instead only if nobody can do it.
@@ -36,6 +37,7 @@ The owner has settled these:
 - A lopsided score is accepted. The warning that the run will be slow names nobody and gives no score, and a run with `--plain` gets none.
 - The warning always blames a very large score or credit, even for a household of about 30,000 ordinary jobs.
 - With default options and an ordinary family, a mend moves no job if nothing has changed. Two more days away move on average at most two jobs beyond those that must move. Mending is about as fast as making a chart.
+- A job whose keeper is away or too young is searched like any other, and is flagged only if nobody can do it. A keeper who is too young all month is accepted.
 - A chore can't be named `-` or `(away)`, since that looks like an empty cell of the table.
 
 The rest are the program's own:

@@ -17,7 +17,7 @@ Makes a month's chore chart for up to four siblings, each of whom scores the cho
 It exits with 1 for a mistake in a file, with 2 for a wrong option or a file that can't be read, and with 101 if the chart can't be written.
 
 ## The files
-The household's file begins with the month. Names are single words, and `#` starts a comment. A chore can't be named `-` or `(away)`.
+The household's file begins with the month. Names are single words, and `#` starts a comment. A chore can't be named `-` or `(away)`. A mistyped year, of a birth or a day away, isn't noticed.
 
     month 2027-02
     sibling Ann born 2010-05-14
@@ -49,7 +49,7 @@ The line may be added in mid-month. A mend then moves the coming jobs to the kee
 
 By Ann's own scores, her jobs add up to 131, and everybody's to 681. All four parts can be under 25%, because people tend to get what they mind least. Someone "would want to trade" if another's whole list adds up to less than theirs, again by their own scores.
 
-Credits are in points, and an average job is 100. A sibling with a positive credit did more than their share, and gets less to do next month. Debt that a sibling couldn't have avoided, even by doing every job that they're old enough for and that isn't with its keeper, is refunded and doesn't carry over (src/refunds.stet).
+Credits are in points, and an average job is 100. A sibling with a positive credit did more than their share, and gets less to do next month. Debt that a sibling couldn't have avoided, even by doing every job that they're old enough for and that isn't with its keeper, is refunded and doesn't carry over (src/refunds.stet). A small child may still carry a lasting debt, as the price of breaks in their runs.
 
 ## Mending a chart
 Save the output, and when plans change, bring the files up to date and mend it. A mend can be mended in turn. Save it under a new name, since `>` would empty the old file before it's read.
@@ -69,6 +69,8 @@ A missed job counts as if it had never come up. Keep these lines for the month's
     Changes
     Mon 15  cat     Ben to Ann
     Tue 16  dishes  nobody to Cleo
+
+A mend prices the whole month by today's sheets, so changing a score changes what the days that are over earn. It takes `--after` at its word, even if an earlier mend had a later one. It does the same with the table's last cell, if that has been cut short.
 
 It's a mistake if a job that's over has a doer who was away or too young, or has none though someone could do it. `did` or `missed` settles that. It's also a mistake to name a job that's to come, that doesn't come up or that has been named already, to drop a job that's over, or to give a FILE that isn't a whole table for the same month and siblings, in the same order.
 
@@ -122,7 +124,7 @@ The proofs cover new charts and mended ones alike. They start once the files and
 - By the printed credits, giving one job or all of one chore to another sibling is never both no less even and over 5% cheaper. Where keepers owe each other, the handovers go by an estimate of the refunds. In 250 drawn families with a small child, no chart in which the child keeps their chore is more even and 5% cheaper (test/children.py).
 - The charts are even and avoid long runs, though a child who is old enough for just one chore may get it every day, and kept chores may rule out both. For a few jobs, the searches' charts are compared with every possible chart.
 - A chart is close to the best, even if some chores are hated. For 60 drawn families of four, its cost before refunds averages about 1% above a floor that no chart is below (test/costs.py), and is at most 10% above. Another 30, with kept chores, are held to the same limit, less what their refunds save. Smaller families are only compared across seeds: at most 1 chart in 300 costs over 5% more than the best of three other seeds' (test/small_families.py).
-- A mend of an ordinary family's chart moves no job if nothing has changed, and two more days away move on average at most two jobs beyond those that must move. It's still close to the best if someone has come to hate a chore (test/mends.py).
+- A mend of an ordinary family's chart moves no job if nothing has changed, and two more days away move on average at most two jobs beyond those that must move. With keepers and refunds, it very rarely moves one needlessly. It's still close to the best if someone has come to hate a chore (test/mends.py).
 - Up to its credits, a chart is printed the same whether its owners are keepers or were chosen by the search.
 - A mend is refused only for a mistake, and notes on the saved chart don't change it. Its jobs are matched with the saved ones by their day and name, and its missed jobs and changes are printed once each, in order.
 - Ordinary households fit in the lanes, and so are searched quickly. Those that don't are warned before the search starts.
