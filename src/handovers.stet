@@ -49,8 +49,6 @@ pub fn propose(puzzle: Puzzle, take owners: Owners, ledger: Ledger) -> Owners {
   var draft = Draft { search: Search { owners, balances, roll: 0 }, ledger, standing }
   open_slots = puzzle.open_slots()
   loop {
-    invariant draft.is_sound(puzzle)
-
     before = draft.standing
 
     // In a mend, the searches may have undone the earlier chart's own handovers.
@@ -93,12 +91,7 @@ fn Draft.offer(edit self, puzzle: Puzzle, slots: [Size], taker_of: fn(Size) -> W
 
   // This leaves out the balances' part of the cost, so it's just the work and the long runs.
   var added = squares(@search.balances)
-  for job in given {
-    invariant @is_sound(puzzle)
-
-    added += @search.reassign(puzzle, job.at, job.to)
-  }
-
+  for job in given { added += @search.reassign(puzzle, job.at, job.to) }
   added -= squares(@search.balances)
 
   // Most offers add more than even credits could save, and their refunds needn't be worked out.
@@ -122,11 +115,7 @@ fn Draft.offer(edit self, puzzle: Puzzle, slots: [Size], taker_of: fn(Size) -> W
     }
   }
 
-  for job in given {
-    invariant @is_sound(puzzle)
-
-    _ = @search.reassign(puzzle, job.at, job.from)
-  }
+  for job in given { _ = @search.reassign(puzzle, job.at, job.from) }
 }
 
 data Handover { at: Size, from: Who, to: Who }

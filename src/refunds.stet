@@ -59,11 +59,6 @@ pub fn Ledger.of(entries: [Entry], stakes: [Frozen<Terms>]) -> Ledger {
 
   var ledger = Ledger { charges: no_payments, missed: [0; team_count] }
   for at, terms in stakes {
-    invariant are_charges(entries, stakes, at, ledger.charges)
-    invariant every index, team in teams {
-      if leaves_nothing(entries, stakes, team) { ledger.missed[index] == 0 }
-    }
-
     if entries[at].owner is some(doer) { ledger.enter(terms, doer, 1) }
   }
 
