@@ -104,8 +104,8 @@ The proofs cover new charts and mended ones alike. They start once the files and
 **Proved.**
 - Every job has exactly one owner who is home and old enough, or is flagged and nobody can do it. That's also checked on every run (`best_chart`, `Chart.of`).
 - A kept chore's job goes to its keeper exactly when they're home and old enough, unless its day is over (`best_chart`, `Household.keeper_of`).
-- The handovers start from the cheapest of the searches' final charts, and the earliest if they tie (`cheapest_owners`). It needn't be the best that exists.
-- They never leave the printed credits less even than that chart's, by the sum of their squares. That's checked on every run, and if it fails the handovers are dropped (`hand_over`).
+- The searches keep the cheapest of their final charts, and the earliest if they tie (`cheapest_owners`). It needn't be the best that exists.
+- The printed credits are never less even than that chart's, by the sum of their squares (`best_chart`). That's checked on every run, and if it fails the handovers are dropped.
 - The same household, options and saved chart give the same chart, with or without `--plain` (`best_chart`, `versions_agree`).
 - The SIMD search's steps never lose a digit or panic (`Group.advance`). One fact that this needs, about its random numbers, comes from the build trying all 65,536 cases.
 - A job's points are its doer's score for it, as a rounded percentage of their average score for the jobs that they can do. The others pay for it in proportion to their shares of the day. Neither points nor shares depend on who keeps what (`terms`).
@@ -121,7 +121,7 @@ The proofs cover new charts and mended ones alike. They start once the files and
 **Only tested.**
 - A day's jobs are split into shares as evenly as ages allow.
 - Refunds are no larger than they need to be, and working them out always finishes. In a few families that are followed to December, small children's debts stay small.
-- By the printed credits, giving one job or all of one chore to another sibling is never both no less even and over 5% cheaper. Where keepers owe each other, the handovers go by an estimate of the refunds. In 250 drawn families with a small child, no chart in which the child keeps their chore is more even and 5% cheaper (test/children.py).
+- Handovers never make a chart dearer by the printed credits, which is checked on every run too. By those, giving one job or all of one chore to another sibling is never both no less even and over 5% cheaper. Where keepers owe each other, the handovers go by an estimate of the refunds. In 250 drawn families with a small child, no chart in which the child keeps their chore is more even and 5% cheaper (test/children.py).
 - The charts are even and avoid long runs, though a child who is old enough for just one chore may get it every day, and kept chores may rule out both. For a few jobs, the searches' charts are compared with every possible chart.
 - A chart is close to the best, even if some chores are hated. For 60 drawn families of four, its cost before refunds averages about 1% above a floor that no chart is below (test/costs.py), and is at most 10% above. Another 30, with kept chores, are held to the same limit, less what their refunds save. Smaller families are only compared across seeds: at most 1 chart in 300 costs over 5% more than the best of three other seeds' (test/small_families.py).
 - A mend of an ordinary family's chart moves no job if nothing has changed, and two more days away move on average at most two jobs beyond those that must move. With keepers and refunds, it very rarely moves one needlessly. It's still close to the best if someone has come to hate a chore (test/mends.py).

@@ -29,9 +29,14 @@ pub fn best_chart(
   version: Version = :lanes,
   earlier: Earlier = Earlier {},
 ) -> Chart {
+  spec whole = Puzzle.of(home, earlier)
+  spec searched = chart_of(home, earlier, whole, cheapest_owners(whole, settings, version))
   proved require earlier.fits(home)
   claim Chart.of never returned none
   claim result.home == home, keeps_the_past(earlier, result), honors_keepers(earlier, result)
+
+  // Its printed credits are no less even than those of the searches' cheapest chart.
+  claim sum_of_squares(fairness.credits(result)) <= sum_of_squares(fairness.credits(searched))
 
   puzzle = Puzzle.of(home, earlier)
   hand_over(home, earlier, puzzle, cheapest_owners(puzzle, settings, version))
