@@ -74,6 +74,10 @@ A mend prices the whole month by today's sheets, so changing a score changes wha
 
 It's a mistake if a job that's over has a doer who was away or too young, or has none though someone could do it. `did` or `missed` settles that. It's also a mistake to name a job that's to come, that doesn't come up or that has been named already, to drop a job that's over, or to give a FILE that isn't a whole table for the same month and siblings, in the same order.
 
+## Limits
+- If a keeper scores their chore far above the rest, the others may get heavier jobs than they need.
+- The promise that a mend moves nothing when nothing has changed doesn't cover families with keepers and refunds. One or two jobs moved in 6 of 3,900 families with keepers.
+
 ## How it searches
 A chart's cost is the sum of the squares of the credits that it leaves before refunds, plus the points of all the work, plus a penalty for each turn at a chore past the second in a row (src/puzzle.stet). Most searches start by giving every job to whoever minds it least, give or take about one average job at random, since heavy jobs seldom move later. One in eight takes less notice of the scores, and one in eight starts with whoever minds it most. Each evens that chart in a random order of its own, so that the searches don't all give away the same heavy job. It then tries random reassignments, accepting fewer bad ones as it cools through 48 temperatures. The cheapest of the final charts is kept.
 
