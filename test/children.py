@@ -8,7 +8,9 @@ import random
 from datetime import date
 from pathlib import Path
 
-from families import DAYS, check, household, judge, keeps_lines, read, run
+from checks import check, judge
+from program import keeps_lines, read, run
+from samples import DAYS, household
 
 
 def toys_family(month, credits=None):

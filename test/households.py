@@ -7,10 +7,9 @@ import calendar
 import random
 from datetime import date, timedelta
 
-from families import (
-    AGES_16_TO_8, DAYS, NAMES, any_family, any_keepers, check, check_keepers, keeps_lines,
-    quadruplets, rows, run, waste,
-)
+from checks import check, check_keepers, waste
+from program import keeps_lines, rows, run
+from samples import AGES_16_TO_8, DAYS, NAMES, any_family, any_keepers, quadruplets
 
 
 def play(months, birth_years, min_ages, options, agreed_scores=()):

@@ -6,10 +6,9 @@ Like households.py, it needs an optimized build.
 import random
 from pathlib import Path
 
-from families import (
-    MARCH, NAMES, any_family, any_keepers, check, check_keepers, keeps_lines, quadruplets,
-    read_chart, rows, run, waste,
-)
+from checks import check, check_keepers, waste
+from program import keeps_lines, read_chart, rows, run
+from samples import MARCH, NAMES, any_family, any_keepers, quadruplets
 
 
 def read_owners(output, family):

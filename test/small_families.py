@@ -5,7 +5,9 @@ Like households.py, it needs an optimized build.
 """
 import random
 
-from families import DAYS, household, judge, read, run
+from checks import judge
+from program import read, run
+from samples import DAYS, household
 
 
 def cost_with_seed(family, seed):
