@@ -2,6 +2,7 @@
 from collections import Counter
 from fractions import Fraction
 from itertools import combinations
+from typing import NamedTuple
 
 
 def nearest(number):
@@ -24,38 +25,55 @@ def even_shares(doable):
     return shares
 
 
-def price(listed, can_do, scores):
-    """Returns, for each job, each candidate's points and what everyone would pay them for it."""
-    names = list(scores)
-    doable = {name: [job[:2] for job in listed if can_do(name, *job[:2])] for name in names}
-    totals = {name: sum(scores[name][chore] for chore, _ in doable[name]) for name in names}
+class Terms(NamedTuple):
+    """What a job is worth to one doer, and what each sibling pays them for it."""
+    points: int
+    payments: dict[str, int]
+
+
+def price(family):
+    """Returns, for each job, the Terms of each sibling who can do it."""
+    jobs = family.jobs()
+    doable = {name: [job for job in jobs if family.can_do(name, job)] for name in family.siblings}
+    scores = {name: sibling.scores for name, sibling in family.siblings.items()}
+    totals = {name: sum(scores[name][job.chore] for job in doable[name]) for name in doable}
     shares = {
-        today: even_shares({n: {chore for chore, day in doable[n] if day == today} for n in names})
-        for today in {day for _, day, _ in listed}
+        day: even_shares({name: {job for job in doable[name] if job.day == day} for name in doable})
+        for day in {job.day for job in jobs}
     }
 
-    def terms(chore, day, doer):
-        points = nearest(Fraction(100 * len(doable[doer]) * scores[doer][chore], totals[doer]))
-        whole = sum(shares[day].values())
-        return points, {n: nearest(points * share / whole) for n, share in shares[day].items()}
+    def terms(job, doer):
+        points = nearest(Fraction(100 * len(doable[doer]) * scores[doer][job.chore], totals[doer]))
+        today = shares[job.day]
+        whole = sum(today.values())
+        return Terms(points, {name: nearest(points * today[name] / whole) for name in today})
 
-    return [{n: terms(*job[:2], n) for n in names if can_do(n, *job[:2])} for job in listed]
+    return {job: {doer: terms(job, doer) for doer in family.candidates(job)} for job in jobs}
 
 
-def new_credits(listed, can_do, scores, credits, keepers):
-    """Pays for each job as NOTES.md says."""
-    balances, jobs = dict(credits), []
-    for (chore, _, doer), terms in zip(listed, price(listed, can_do, scores)):
+def balances(family, prices, chart):
+    """Returns the credits that a chart leaves before refunds."""
+    credits = family.credits()
+    for job, doer in chart.items():
         if doer:
-            offers = {name: payments for name, (_, payments) in terms.items()}
-            jobs.append((doer, {doer: offers[doer]} if keepers.get(chore) == doer else offers))
-            for name, payment in offers[doer].items():
-                balances[name] -= payment
-                balances[doer] += payment
-    for (doer, payer), amount in refunds(jobs, list(scores)).items():
-        balances[doer] -= amount
-        balances[payer] += amount
-    return balances
+            for name, payment in prices[job][doer].payments.items():
+                credits[name] -= payment
+                credits[doer] += payment
+    return credits
+
+
+def new_credits(family, prices, chart):
+    """Returns the credits that a chart should print."""
+    jobs = []
+    for job, doer in chart.items():
+        if doer:
+            takers = [doer] if family.keepers.get(job.chore) == doer else prices[job]
+            jobs.append((doer, {name: prices[job][name].payments for name in takers}))
+    credits = balances(family, prices, chart)
+    for (doer, payer), amount in refunds(jobs, list(family.siblings)).items():
+        credits[doer] -= amount
+        credits[payer] += amount
+    return credits
 
 
 def refunds(jobs, names):

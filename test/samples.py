@@ -1,6 +1,8 @@
 """Families for the scripts, written out or drawn at random."""
 from datetime import date, timedelta
 
+from family import Chore, Family, Sibling, days_of
+
 NAMES = ["Ann", "Ben", "Cleo", "Dev"]
 AGES_16_TO_8 = [2010, 2012, 2015, 2018]
 
@@ -16,38 +18,42 @@ DAYS = {
 }
 
 
-def quadruplets(sheets):
-    """Returns a household with no days away, credits or age limits."""
-    born = dict.fromkeys(NAMES, date(2010, 1, 1))
-    chores = {chore: (days, 0) for chore, days in DAYS.items()}
-    scores = {name: dict(zip(DAYS, sheet, strict=True)) for name, sheet in zip(NAMES, sheets)}
-    return MARCH, born, chores, scores, dict.fromkeys(NAMES, []), dict.fromkeys(NAMES, 0)
+def household(ages, chores, sheets, month=MARCH):
+    """A sheet has a score for each chore in turn. Nobody is away or has any credit."""
+    siblings = {
+        name: Sibling(date(2027 - age, 1, 1), dict(zip(chores, sheet, strict=True)))
+        for name, age, sheet in zip(NAMES, ages, sheets)
+    }
+    return Family(month, siblings, chores)
 
 
-def any_family(rng, hated_scores):
+def teenagers(sheets, days=DAYS):
+    """There's a sibling for each sheet, and no chore has an age limit."""
+    return household([17] * len(sheets), {chore: Chore(days[chore]) for chore in days}, sheets)
+
+
+def any_trip(rng, month, longest):
+    first = month.replace(day=rng.choice(days_of(month)))
+    return [first + timedelta(n) for n in range(rng.randint(0, longest))]
+
+
+def any_family(rng, hated_scores=()):
     """Each scores from 1 to 10, but for one or two of the less frequent chores. Half of the
     families have younger children, age limits, days away and credits."""
     sheets = [[rng.randint(1, 10) for _ in DAYS] for _ in NAMES]
     for sheet in sheets if hated_scores else []:
         for at in rng.sample(range(5, 9), rng.randint(1, 2)):
             sheet[at] = rng.choice(hated_scores)
-    month, born, chores, scores, away, credits = quadruplets(sheets)
+    family = teenagers(sheets)
     if rng.random() < 0.5:
-        for name, year in zip(NAMES, AGES_16_TO_8):
-            born[name], credits[name] = date(year, 5, 15), rng.randint(-200, 200)
-            first = month.replace(day=rng.randint(1, 31))
-            away[name] = [first + timedelta(n) for n in range(rng.randint(0, 7))]
-        chores = {chore: (days, rng.choice([0, 0, 8, 10, 12])) for chore, days in DAYS.items()}
-    return month, born, chores, scores, away, credits
+        for sibling, year in zip(family.siblings.values(), AGES_16_TO_8):
+            sibling.born, sibling.credit = date(year, 5, 15), rng.randint(-200, 200)
+            sibling.away = any_trip(rng, MARCH, 7)
+        for chore in family.chores.values():
+            chore.min_age = rng.choice([0, 0, 8, 10, 12])
+    return family
 
 
-def any_keepers(rng):
-    """One to three chores are kept, each by anyone."""
-    return {chore: rng.choice(NAMES) for chore in rng.sample(list(DAYS), rng.randint(1, 3))}
-
-
-def household(ages, chores, sheets):
-    """Takes each chore's days in March and its age limit. Nobody is away or has any credit."""
-    born = {name: date(2027 - age, 1, 1) for name, age in zip(NAMES, ages)}
-    scores = {name: dict(zip(chores, sheet, strict=True)) for name, sheet in zip(born, sheets)}
-    return MARCH, born, chores, scores, dict.fromkeys(born, []), dict.fromkeys(born, 0)
+def any_keepers(rng, fewest=1, most=3):
+    """Some of `any_family`'s chores are kept, each by anyone."""
+    return {chore: rng.choice(NAMES) for chore in rng.sample(list(DAYS), rng.randint(fewest, most))}

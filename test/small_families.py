@@ -6,23 +6,21 @@ Like households.py, it needs an optimized build.
 import random
 
 from checks import judge
-from program import read, run
-from samples import DAYS, household
+from program import run
+from samples import DAYS, teenagers
 
 
 def cost_with_seed(family, seed):
-    return judge(*read(run(*family, ["--seed", str(seed)]), family), family)[1]
+    return judge(family, run(family, "--seed", seed).chart)[1]
 
 
-ELEVEN_CHORES = {
-    chore: (days, 0) for chore, days in (DAYS | {"oven": [13], "windows": [6, 20]}).items()
-}
+ELEVEN_CHORES = DAYS | {"oven": [13], "windows": [6, 20]}
 
 # Ben hates the oven, and Ann doesn't. With her doing it, loads of 388 and 655 cost 1,816,818.
-family = household([17, 17], ELEVEN_CHORES, [
+family = teenagers([
     [2, 1, 5, 5, 7, 3, 6, 50, 2, 6, 50],
     [5, 9, 3, 1, 7, 3, 6, 100, 2, 100, 100],
-])
+], ELEVEN_CHORES)
 found = [cost_with_seed(family, seed) for seed in range(1, 11)]
 assert max(found) <= 1.05 * 1_816_818, found
 
@@ -40,7 +38,7 @@ rng = random.Random(1)
 for size, count in [(2, 150), (3, 30)]:
     unlucky = []
     for _ in range(count):
-        family = household([17] * size, ELEVEN_CHORES, [hating_sheet(rng) for _ in range(size)])
+        family = teenagers([hating_sheet(rng) for _ in range(size)], ELEVEN_CHORES)
         found = [cost_with_seed(family, seed) for seed in range(1, 5)]
         unlucky += [round(cost / min(found), 2) for cost in found if cost > 1.05 * min(found)]
     assert len(unlucky) <= 4 * count // 300, (size, unlucky)
