@@ -1,8 +1,6 @@
 """Holds what the program prints against the rules."""
 from fractions import Fraction
-from itertools import groupby
 
-import costs
 from family import days_of
 from model import nearest, new_credits, price
 
@@ -82,48 +80,3 @@ def check_mend(output, family, saved, after, corrections):
 
 def by_day(jobs):
     return sorted(jobs, key=lambda job: (job.day, job.chore))
-
-
-def waste(family, chart, earlier={}, after=0, by_credits=False):
-    """Returns how far the chart's cost is above the floor, in percent. For a mend, `earlier` is the
-    saved chart. The floor leaves out refunds. With `by_credits`, the chart is let off what those
-    save."""
-    prices, names = price(family), list(family.siblings)
-    every_option, as_printed = [], []
-    for _, jobs in groupby(chart, lambda job: job.chore):
-        every_option.append([])
-        as_printed.append([])
-        for job in jobs:
-            is_open = job.day > after and not family.able_keeper(job)
-            turn = {
-                doer: (
-                    points + costs.CHANGE_POINTS * (earlier.get(job) not in (None, doer)),
-                    [(name == doer) * sum(paid.values()) - paid[name] for name in names],
-                )
-                for doer, (points, paid) in prices[job].items()
-                if is_open or doer == chart[job]
-            } or {None: (0, [0] * len(names))}
-            every_option[-1].append(turn)
-            as_printed[-1].append({chart[job]: turn[chart[job]]})
-
-    opening = list(family.credits().values())
-    guesses = [0] * len(names)
-    if family.keepers:  # They can leave the balances farther from 0 than the guesses would get.
-        _, guesses = costs.cheapest(as_printed, opening, guesses)
-    cost, floor = costs.cost(as_printed, opening), costs.floor(every_option, opening, guesses)
-    assert floor <= cost
-    if by_credits:
-        _, balances = costs.cheapest(as_printed, opening, [0] * len(names))
-        printed = new_credits(family, prices, chart).values()
-        cost += min(0, sum(credit**2 for credit in printed) - sum(each**2 for each in balances))
-    return round(100 * (cost / floor - 1), 1)
-
-
-def judge(family, chart):
-    """Returns the sum of the squares of a chart's printed credits, and its whole cost by those."""
-    prices = price(family)
-    squares = sum(points**2 for points in new_credits(family, prices, chart).values())
-    work = sum(prices[job][doer].points for job, doer in chart.items())
-    runs = [len(list(turns)) for _, turns in groupby(chart, lambda job: (job.chore, chart[job]))]
-    long_turns = sum(max(length - 2, 0) for length in runs)
-    return squares, squares + costs.POINT_COST * work + costs.LONG_RUN_COST * long_turns

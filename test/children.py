@@ -6,7 +6,8 @@ Like households.py, it needs an optimized build.
 import random
 from datetime import date
 
-from checks import check, judge
+from checks import check
+from costs import cost_of
 from family import Chore, days_of
 from program import run, run_mend
 from samples import DAYS, MARCH, household
@@ -55,12 +56,12 @@ for _ in range(250):
     family = with_small_child(rng)
     *_, youngest = family.siblings
     output = run(family)
-    squares, cost = judge(family, output.chart)
+    cost = cost_of(family, output.chart)
     given = output.chart | {job: youngest for job in output.chart if job.chore == "c0"}
     for rival in given, run(family.with_keepers({"c0": youngest})).chart:
-        rival_squares, rival_cost = judge(family, rival)
-        if rival_squares < squares and cost > 1.05 * rival_cost:
-            unfair.append(round(cost / rival_cost, 2))
+        other = cost_of(family, rival)
+        if other.unevenness < cost.unevenness and cost.as_printed > 1.05 * other.as_printed:
+            unfair.append(round(cost.as_printed / other.as_printed, 2))
 
     # With nothing changed, a mend leaves every job where it is.
     assert run_mend(family, output, 0).chart == output.chart, output.text

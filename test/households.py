@@ -7,7 +7,8 @@ import random
 from datetime import date
 from itertools import groupby
 
-from checks import check, waste
+from checks import check
+from costs import waste
 from family import Chore, Family, Sibling, days_of
 from program import run
 from samples import AGES_16_TO_8, NAMES, any_family, any_keepers, any_trip, teenagers

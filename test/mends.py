@@ -6,7 +6,8 @@ Like households.py, it needs an optimized build.
 import random
 from copy import copy
 
-from checks import check_mend, waste
+from checks import check_mend
+from costs import waste
 from program import run, run_mend
 from samples import MARCH, NAMES, any_family, any_keepers, teenagers
 

@@ -5,13 +5,13 @@ Like households.py, it needs an optimized build.
 """
 import random
 
-from checks import judge
+from costs import cost_of
 from program import run
 from samples import DAYS, teenagers
 
 
 def cost_with_seed(family, seed):
-    return judge(family, run(family, "--seed", seed).chart)[1]
+    return cost_of(family, run(family, "--seed", seed).chart).as_printed
 
 
 ELEVEN_CHORES = DAYS | {"oven": [13], "windows": [6, 20]}
