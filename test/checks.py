@@ -34,7 +34,8 @@ def check_loads(output, family):
         days_home = sum(family.is_home(name, day) for day in days_of(family.month))
         job_count = list(chart.values()).count(name)
         own, whole = views[name][name], sum(views[name].values())
-        return f"{name} {days_home} {job_count} {own} {whole} {nearest(Fraction(100 * own, whole))}%"
+        part = nearest(Fraction(100 * own, whole))
+        return f"{name} {days_home} {job_count} {own} {whole} {part}%"
 
     assert [" ".join(row) for row in output.rows("Loads")[1:]] == list(map(load_row, names))
     assert output.rows("How heavy")[1:] == [[n, *map(str, views[n].values())] for n in names]
@@ -80,3 +81,8 @@ def check_mend(output, family, saved, after, corrections):
 
 def by_day(jobs):
     return sorted(jobs, key=lambda job: (job.day, job.chore))
+
+
+def check_wastes(wastes, most, most_on_average):
+    """Takes the `costs.waste` of several charts."""
+    assert max(wastes) <= most and sum(wastes) / len(wastes) <= most_on_average, wastes

@@ -31,38 +31,46 @@ def with_small_child(rng):
     return household(ages, chores, [[rng.randint(1, 10) for _ in chores] for _ in ages])
 
 
-# She gets them, and a mend doesn't take them away again.
-family = toys_family(MARCH)
-saved = run(family.with_keepers({"toys": "Cleo"}))
-for output in run(family), run_mend(family, saved, 0):
-    check(output, family)
-    job_count = list(output.chart.values()).count("Cleo")
-    assert job_count >= 2 and output.credits["Cleo"] >= -300, output.text
+def cleo_gets_the_toys_and_a_mend_leaves_them_with_her():
+    family = toys_family(MARCH)
+    saved = run(family.with_keepers({"toys": "Cleo"}))
+    for output in run(family), run_mend(family, saved, 0):
+        check(output, family)
+        job_count = list(output.chart.values()).count("Cleo")
+        assert job_count >= 2 and output.credits["Cleo"] >= -300, output.text
 
-# Nor does her debt pile up.
-credits = {}
-for month in range(3, 13):
-    family = toys_family(date(2027, month, 1))
-    family.carry_over(credits)
-    output = run(family)
-    check(output, family)
-    credits = output.credits
-    assert credits["Cleo"] >= -700, (month, credits)
 
-# Giving the youngest all of her chore is never both more even and over 5% cheaper, whether the
-# other jobs stay where they are or are searched again.
-rng, unfair = random.Random(1), []
-for _ in range(250):
-    family = with_small_child(rng)
-    *_, youngest = family.siblings
-    output = run(family)
-    cost = cost_of(family, output.chart)
-    given = output.chart | {job: youngest for job in output.chart if job.chore == "c0"}
-    for rival in given, run(family.with_keepers({"c0": youngest})).chart:
-        other = cost_of(family, rival)
-        if other.unevenness < cost.unevenness and cost.as_printed > 1.05 * other.as_printed:
-            unfair.append(round(cost.as_printed / other.as_printed, 2))
+def cleos_debt_does_not_pile_up():
+    credits = {}
+    for month in range(3, 13):
+        family = toys_family(date(2027, month, 1))
+        family.carry_over(credits)
+        output = run(family)
+        check(output, family)
+        credits = output.credits
+        assert credits["Cleo"] >= -700, (month, credits)
 
-    # With nothing changed, a mend leaves every job where it is.
-    assert run_mend(family, output, 0).chart == output.chart, output.text
-assert not unfair, unfair
+
+def the_youngest_is_not_shut_out_of_her_chore():
+    """Giving the youngest all of her chore is never both more even and over 5% cheaper, whether the
+    other jobs stay where they are or are searched again."""
+    rng, unfair = random.Random(1), []
+    for _ in range(250):
+        family = with_small_child(rng)
+        *_, youngest = family.siblings
+        output = run(family)
+        cost = cost_of(family, output.chart)
+        given = output.chart | {job: youngest for job in output.chart if job.chore == "c0"}
+        for rival in given, run(family.with_keepers({"c0": youngest})).chart:
+            other = cost_of(family, rival)
+            if other.unevenness < cost.unevenness and cost.as_printed > 1.05 * other.as_printed:
+                unfair.append(round(cost.as_printed / other.as_printed, 2))
+
+        # With nothing changed, a mend leaves every job where it is.
+        assert run_mend(family, output, 0).chart == output.chart, output.text
+    assert not unfair, unfair
+
+
+cleo_gets_the_toys_and_a_mend_leaves_them_with_her()
+cleos_debt_does_not_pile_up()
+the_youngest_is_not_shut_out_of_her_chore()

@@ -38,8 +38,8 @@ def squares(credits):
 
 
 def waste(family, chart, earlier={}, after=0, by_credits=False):
-    """Returns how far the chart's cost is above the floor, in percent. The floor leaves out refunds.
-    With `by_credits`, the chart is let off what those save."""
+    """Returns how far the chart's cost is above the floor, in percent. The floor leaves out
+    refunds. With `by_credits`, the chart is let off what those save."""
     prices, cost = price(family), cost_of(family, chart, earlier)
     guesses = [0] * len(family.siblings)
     if family.keepers:  # They can leave the balances farther from 0 than the guesses would get.
@@ -52,8 +52,8 @@ def waste(family, chart, earlier={}, after=0, by_credits=False):
 
 
 def choices(family, prices, chart, earlier, after):
-    """Returns a list of turns for each chore. A turn maps each sibling who may own it to their weight
-    and to what every sibling then gains. A flagged turn has None as its one owner."""
+    """Returns a list of turns for each chore. A turn maps each sibling who may own it to their
+    weight and to what every sibling then gains. A flagged turn has None as its one owner."""
 
     def turn(job):
         if not chart[job]:
@@ -71,9 +71,9 @@ def choices(family, prices, chart, earlier, after):
 
 
 def floor(chores, credits, guesses):
-    """A balance b costs b², which is at least 2gb - g² for any guess g. With that in its place, each
-    chore can be solved by itself. Every guess gives a floor, and those near the balances are best.
-    """
+    """A balance b costs b², which is at least 2gb - g² for any guess g. With that in its place,
+    each chore can be solved by itself. Every guess gives a floor, and those near the balances are
+    best."""
     highest = 0
     for attempt in range(60):
         work, reached = cheapest(chores, credits, [2 * guess for guess in guesses])
@@ -86,8 +86,8 @@ def floor(chores, credits, guesses):
 
 
 def cheapest(chores, credits, rates):
-    """Returns the least that the work and the long runs can cost, if each point that a sibling gains
-    costs their rate too, and the balances that this leaves."""
+    """Returns the least that the work and the long runs can cost, if each point that a sibling
+    gains costs their rate too, and the balances that this leaves."""
     total, all_gains = 0, [credits]
     for turns in chores:
         # For the last owner, and whether they had the turn before too: a cost and a chain of gains.

@@ -6,7 +6,7 @@ Like households.py, it needs an optimized build.
 import random
 from copy import copy
 
-from checks import check_mend
+from checks import check_mend, check_wastes
 from costs import waste
 from program import run, run_mend
 from samples import MARCH, NAMES, any_family, any_keepers, teenagers
@@ -49,76 +49,97 @@ def any_mending_days(rng):
     return [0, *sorted(rng.sample(range(1, 31), 3)), 31]
 
 
-rng = random.Random(1)
+def a_chart_is_mended_again_and_again(rng):
+    for _ in range(15):
+        family, corrections = any_family(rng), {}
+        saved = run(family, "--tries", 16)
+        for after in any_mending_days(rng):
+            change_everything(rng, family, saved, after, corrections)
+            saved = mend(family, saved, after, "--tries", 16, corrections=corrections)
 
-# A chart is mended again and again as the month goes by.
-for _ in range(15):
+
+def few_jobs_move_that_need_not(rng):
+    """If nothing has changed, no job moves. Two more days away move few beyond those that have
+    to."""
+    extra_moves = []
+    for _ in range(40):
+        family, after = any_family(rng), rng.choice([0, 7, 14, 21])
+        saved = run(family)
+        unchanged = mend(family, saved, after)
+        assert unchanged.text.replace("No job changes hands.\n\n", "") == saved.text
+        go_away(rng, family, after)
+        now = mend(family, saved, after).chart
+        moved = [(was, job) for job, was in saved.chart.items() if was and now[job] != was]
+        extra_moves.append(sum(family.can_do(was, job) for was, job in moved))
+    assert sum(extra_moves) <= 2 * len(extra_moves), extra_moves
+
+
+def heavy_jobs_stay_put_if_nothing_has_changed():
+    """The best chart leaves some of them with those who mind them more."""
+    family = teenagers([
+        [7, 10, 8, 10, 1, 30, 7, 50, 100],
+        [2, 8, 10, 6, 3, 50, 5, 50, 2],
+        [1, 7, 9, 9, 1, 100, 3, 30, 50],
+        [4, 3, 9, 8, 10, 50, 50, 10, 50],
+    ])
+    assert mend(family, run(family), 0).rows("Changes") == []
+
+
+def a_mend_is_close_to_the_best_if_some_come_to_hate_a_chore(rng):
+    wastes = []
+    for _ in range(15):
+        family, after = any_family(rng), rng.choice([0, 7, 14])
+        saved = run(family)
+        for sibling in rng.sample(list(family.siblings.values()), 2):
+            sibling.scores[rng.choice(["trash", "laundry", "vacuum", "bathroom"])] = 100
+        wastes.append(waste(family, mend(family, saved, after).chart, saved.chart, after))
+    check_wastes(wastes, most=5, most_on_average=2)
+
+
+def a_huge_chart_is_mended(rng):
+    """Forty times the chores make about 6,000 jobs. Then a third of them come to be kept."""
     family, corrections = any_family(rng), {}
-    saved = run(family, "--tries", 16)
-    for after in any_mending_days(rng):
-        change_everything(rng, family, saved, after, corrections)
-        saved = mend(family, saved, after, "--tries", 16, corrections=corrections)
+    family.chores = {
+        f"{name}{n}": copy(chore) for name, chore in family.chores.items() for n in range(40)
+    }
+    for sibling in family.siblings.values():
+        sibling.scores = {chore: rng.randint(1, 10) for chore in family.chores}
+    saved = run(family, "--searches", 16)
+    change_everything(rng, family, saved, 14, corrections)
+    mend(family, saved, 14, "--searches", 16, corrections=corrections)
+    family.keepers = {chore: rng.choice(NAMES) for chore in list(family.chores)[::3]}
+    mend(family, saved, 14, "--searches", 16, corrections=corrections)
 
-# If nothing has changed, no job moves. Two more days away move few beyond those that have to.
-extra_moves = []
-for _ in range(40):
-    family, after = any_family(rng), rng.choice([0, 7, 14, 21])
-    saved = run(family)
-    assert mend(family, saved, after).text.replace("No job changes hands.\n\n", "") == saved.text
-    go_away(rng, family, after)
-    now = mend(family, saved, after).chart
-    moved = [(was, job) for job, was in saved.chart.items() if was and now[job] != was]
-    extra_moves.append(sum(family.can_do(was, job) for was, job in moved))
-assert sum(extra_moves) <= 2 * len(extra_moves), extra_moves
 
-# The best chart leaves some of them with those who mind them more.
-family = teenagers([
-    [7, 10, 8, 10, 1, 30, 7, 50, 100],
-    [2, 8, 10, 6, 3, 50, 5, 50, 2],
-    [1, 7, 9, 9, 1, 100, 3, 30, 50],
-    [4, 3, 9, 8, 10, 50, 50, 10, 50],
-])
-assert mend(family, run(family), 0).rows("Changes") == []
+def keepers_come_and_go_while_everything_else_changes(rng):
+    for _ in range(10):
+        family, corrections = any_family(rng).with_keepers(any_keepers(rng)), {}
+        saved = run(family, "--tries", 16)
+        for after in any_mending_days(rng):
+            change_everything(rng, family, saved, after, corrections)
+            family.keepers = any_keepers(rng)
+            saved = mend(family, saved, after, "--tries", 16, corrections=corrections)
 
-# Those who come to hate a chore still get a chart that's close to the best.
-wastes = []
-for _ in range(15):
-    family, after = any_family(rng), rng.choice([0, 7, 14])
-    saved = run(family)
-    for sibling in rng.sample(list(family.siblings.values()), 2):
-        sibling.scores[rng.choice(["trash", "laundry", "vacuum", "bathroom"])] = 100
-    wastes.append(waste(family, mend(family, saved, after).chart, saved.chart, after))
-assert max(wastes) <= 5 and sum(wastes) / len(wastes) <= 2, wastes
 
-# Forty times the chores make about 6,000 jobs. Then a third of them come to be kept.
-family, corrections = any_family(rng), {}
-family.chores = {
-    f"{name}{number}": copy(chore) for name, chore in family.chores.items() for number in range(40)
-}
-for sibling in family.siblings.values():
-    sibling.scores = {chore: rng.randint(1, 10) for chore in family.chores}
-saved = run(family, "--searches", 16)
-change_everything(rng, family, saved, 14, corrections)
-mend(family, saved, 14, "--searches", 16, corrections=corrections)
-family.keepers = {chore: rng.choice(NAMES) for chore in list(family.chores)[::3]}
-mend(family, saved, 14, "--searches", 16, corrections=corrections)
+def a_mend_for_new_keepers_is_close_to_the_best_and_then_stays_put(rng):
+    wastes = []
+    for _ in range(15):
+        family, keepers, after = any_family(rng), any_keepers(rng), rng.choice([0, 7, 14])
+        saved = run(family)
+        family.keepers = keepers
+        output = mend(family, saved, after)
+        wastes.append(waste(family, output.chart, saved.chart, after, by_credits=True))
+        assert mend(family, output, after).rows("Changes") == []
+    check_wastes(wastes, most=5, most_on_average=2)
 
-# Keepers come and go as the month goes by, while everything else changes too.
-for _ in range(10):
-    family, corrections = any_family(rng).with_keepers(any_keepers(rng)), {}
-    saved = run(family, "--tries", 16)
-    for after in any_mending_days(rng):
-        change_everything(rng, family, saved, after, corrections)
-        family.keepers = any_keepers(rng)
-        saved = mend(family, saved, after, "--tries", 16, corrections=corrections)
 
-# Keepers who are added in mid-month get a chart that's close to the best, and then it stays put.
-wastes = []
-for _ in range(15):
-    family, keepers, after = any_family(rng), any_keepers(rng), rng.choice([0, 7, 14])
-    saved = run(family)
-    family.keepers = keepers
-    output = mend(family, saved, after)
-    wastes.append(waste(family, output.chart, saved.chart, after, by_credits=True))
-    assert mend(family, output, after).rows("Changes") == []
-assert max(wastes) <= 5 and sum(wastes) / len(wastes) <= 2, wastes
+heavy_jobs_stay_put_if_nothing_has_changed()
+
+# These share their dice, so add a new one at the end, or the others will get new families.
+rng = random.Random(1)
+a_chart_is_mended_again_and_again(rng)
+few_jobs_move_that_need_not(rng)
+a_mend_is_close_to_the_best_if_some_come_to_hate_a_chore(rng)
+a_huge_chart_is_mended(rng)
+keepers_come_and_go_while_everything_else_changes(rng)
+a_mend_for_new_keepers_is_close_to_the_best_and_then_stays_put(rng)

@@ -34,8 +34,8 @@ def check_whole_output(output, family, keenest, load_row, own_load, others_load)
     names = list(family.siblings)
 
     def cell(name, day):
-        chores = [job.chore for job in family.jobs() if (keenest[job.chore], job.day) == (name, day)]
-        return ", ".join(chores) or "-"
+        due = [job.chore for job in family.jobs() if job.day == day]
+        return ", ".join(chore for chore in due if keenest[chore] == name) or "-"
 
     days = [[str(day)] + [cell(name, day) for name in names] for day in days_of(family.month)]
     assert output.rows("Chores")[1:] == days, output.text
@@ -55,7 +55,8 @@ def two_get_what_they_mind_least():
 
 def four_get_what_they_mind_least():
     family, keenest = rivals(4, [EARLY] * 4 + [LATE] * 4, least=45, small_count=32)
-    check_whole_output(run(family, "--seed", 3), family, keenest, "28 20 196 1636 12%", "196", "480")
+    output = run(family, "--seed", 3)
+    check_whole_output(output, family, keenest, "28 20 196 1636 12%", "196", "480")
 
 
 two_get_what_they_mind_least()

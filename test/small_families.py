@@ -16,13 +16,16 @@ def cost_with_seed(family, seed):
 
 ELEVEN_CHORES = DAYS | {"oven": [13], "windows": [6, 20]}
 
-# Ben hates the oven, and Ann doesn't. With her doing it, loads of 388 and 655 cost 1,816,818.
-family = teenagers([
-    [2, 1, 5, 5, 7, 3, 6, 50, 2, 6, 50],
-    [5, 9, 3, 1, 7, 3, 6, 100, 2, 100, 100],
-], ELEVEN_CHORES)
-found = [cost_with_seed(family, seed) for seed in range(1, 11)]
-assert max(found) <= 1.05 * 1_816_818, found
+
+def no_seed_gives_ben_the_oven():
+    """Ben hates the oven, and Ann doesn't. With her doing it, loads of 388 and 655 cost
+    1,816,818."""
+    family = teenagers([
+        [2, 1, 5, 5, 7, 3, 6, 50, 2, 6, 50],
+        [5, 9, 3, 1, 7, 3, 6, 100, 2, 100, 100],
+    ], ELEVEN_CHORES)
+    found = [cost_with_seed(family, seed) for seed in range(1, 11)]
+    assert max(found) <= 1.05 * 1_816_818, found
 
 
 def hating_sheet(rng):
@@ -33,12 +36,17 @@ def hating_sheet(rng):
     return sheet
 
 
-# No seed is much worse than others. At most 1 chart in 300 costs 5% more than three other seeds'.
-rng = random.Random(1)
-for size, count in [(2, 150), (3, 30)]:
-    unlucky = []
-    for _ in range(count):
-        family = teenagers([hating_sheet(rng) for _ in range(size)], ELEVEN_CHORES)
-        found = [cost_with_seed(family, seed) for seed in range(1, 5)]
-        unlucky += [round(cost / min(found), 2) for cost in found if cost > 1.05 * min(found)]
-    assert len(unlucky) <= 4 * count // 300, (size, unlucky)
+def no_seed_is_much_worse_than_others():
+    """At most 1 chart in 300 costs 5% more than three other seeds'."""
+    rng = random.Random(1)
+    for size, count in [(2, 150), (3, 30)]:
+        unlucky = []
+        for _ in range(count):
+            family = teenagers([hating_sheet(rng) for _ in range(size)], ELEVEN_CHORES)
+            found = [cost_with_seed(family, seed) for seed in range(1, 5)]
+            unlucky += [round(cost / min(found), 2) for cost in found if cost > 1.05 * min(found)]
+        assert len(unlucky) <= 4 * count // 300, (size, unlucky)
+
+
+no_seed_gives_ben_the_oven()
+no_seed_is_much_worse_than_others()
