@@ -1,23 +1,15 @@
-import ./samples
-
-// Only Ann is old enough to mow, and she's away on the 2nd.
-fn home() -> Household {
-  samples.parse(
-    "sibling Ann born 2010-01-01;sibling Ben born 2020-01-01;chore cat 1 2;chore mow 1 2 age 14",
-    ["sheet Ann;score cat 1;score mow 1;away 2027-02-02", "sheet Ben;score cat 1;score mow 1"],
-  )
-}
+import ./samples { only_ann_mows }
 
 test "of every way to fill in a chart, just those that follow the rules are accepted" {
   choices: List<Who?> = [none, 0, 1, 2]
-  owners: List<Who?> = [each(choices), each(choices), each(choices), each(choices)]
-  expect (Chart.of(home(), owners) is not none)
-    == (owners == [0, 1, 0, none] or owners == [1, 1, 0, none])
+  owners: List<Who?> = [each(choices), each(choices), each(choices), each(choices), each(choices)]
+  expect (Chart.of(only_ann_mows(), owners) is not none)
+    == (owners == [0, 1, none, 0, none] or owners == [1, 1, none, 0, none])
 }
 
 test "a chart with a job too few or too many is refused" {
-  expect Chart.of(home(), [0, 1, 0]) is none
-  expect Chart.of(home(), [0, 1, 0, none, none]) is none
+  expect Chart.of(only_ann_mows(), [0, 1, none, 0]) is none
+  expect Chart.of(only_ann_mows(), [0, 1, none, 0, none, none]) is none
 }
 
 test "a chart that gives each job to the first who can do it is accepted" (seed: u64) {

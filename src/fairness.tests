@@ -1,25 +1,23 @@
 import ./samples
 
-const twins = "sibling Ann born 2010-01-01;sibling Ben born 2010-01-01"
-
-fn credits_of(home: Household, owners: [Who?]) -> BySibling {
-  credits(Chart.of(home, owners) else panic("the test's chart follows the rules"))
-}
+fn credits_of(home: Household, owners: [Who?]) -> BySibling { credits(samples.chart(home, owners)) }
 
 test "each sibling's average job is worth 100 points" {
-  home = samples.parse("{twins};chore cat 1 2 3;chore mow 1", [
-    "sheet Ann;score cat 1;score mow 5",
-    "sheet Ben;score cat 0;score mow 0",
-  ])
+  home = samples.twins(
+    "chore cat 1 2 3;chore mow 1",
+    "score cat 1;score mow 5",
+    "score cat 0;score mow 0",
+  )
   expect terms(home).map(job => job.points[0]) == [50, 50, 50, 250]
   expect terms(home).map(job => job.points[1]) == [100, 100, 100, 100]
 }
 
 test "the doer is paid by whoever is home, on top of last month's credit" {
-  home = samples.parse("{twins};chore cat 1 2 3;credit Ann -20;credit Ben 20", [
-    "sheet Ann;score cat 1",
-    "sheet Ben;score cat 7;away 2027-02-03",
-  ])
+  home = samples.twins(
+    "chore cat 1 2 3;credit Ann -20;credit Ben 20",
+    "score cat 1",
+    "score cat 7;away 2027-02-03",
+  )
   expect credits_of(home, [0, 1, 0]) == [-20, 20, 0, 0]
   expect credits_of(home, [0, 0, 0]) == [80, -80, 0, 0]
 }

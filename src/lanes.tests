@@ -1,27 +1,24 @@
 import ./household { Household }
 import ./samples
 
-fn anneal_in_lanes(puzzle: Puzzle, settings: Settings, first: u32) -> List<Owners> {
+// Runs a group from search number `first` on, and then each of its searches plainly.
+fn expect_same_charts(puzzle: Puzzle, seed: u64 = 1, first: u16 = 0) {
+  settings = Settings { seed, searches: 1, tries: 1 }
   group = anneal(puzzle, Board.of(puzzle) else panic("the puzzle fits"), settings, first)
-  List.filled_by(lane_count, lane => group.chart(puzzle, lane))
-}
-
-fn anneal_plainly(puzzle: Puzzle, settings: Settings, first: Size) -> List<Owners> {
-  List.filled_by(lane_count, lane => plain.anneal(puzzle, settings, first + lane))
+  expect List.filled_by(lane_count, lane => group.chart(puzzle, lane))
+    == List.filled_by(lane_count, lane => plain.anneal(puzzle, settings, Int(first) + lane))
 }
 
 test "each lane ends with the plain search's chart" (home_seed: u64, seed: u64, first: u16) {
-  puzzle = Puzzle.of(samples.any_household(home_seed))
-  settings = Settings { seed, searches: 1, tries: 1 }
-  expect anneal_in_lanes(puzzle, settings, first) == anneal_plainly(puzzle, settings, first)
+  expect_same_charts(Puzzle.of(samples.any_household(home_seed)), seed, first)
 }
 
 fn puzzle_with_credit(credit: Int) -> Puzzle {
   Puzzle.of(
-    samples.parse(
-      "sibling Ann born 2010-01-01;sibling Ben born 2010-01-01;chore cat 1 2 3 4;chore mow 1;"
-        + "credit Ann {credit};credit Ben {-credit}",
-      ["sheet Ann;score cat 1;score mow 9", "sheet Ben;score cat 2;score mow 7"],
+    samples.twins(
+      "chore cat 1 2 3 4;chore mow 1;" + "credit Ann {credit};credit Ben {-credit}",
+      "score cat 1;score mow 9",
+      "score cat 2;score mow 7",
     )
   )
 }
@@ -30,14 +27,7 @@ test "the charts agree at the largest credit that fits in a lane" {
   sign = each(1, -1)  // The twins' scores differ, so each direction has its own limit.
   largest = samples.largest(29, credit => Board.of(puzzle_with_credit(sign * credit)) is not none)
   expect 1_000_000 < largest < 2_000_000
-  puzzle = puzzle_with_credit(sign * largest)
-  settings = Settings { seed: 1, searches: 1, tries: 1 }
-  expect anneal_in_lanes(puzzle, settings, 0) == anneal_plainly(puzzle, settings, 0)
-}
-
-fn expect_same_charts(puzzle: Puzzle) {
-  settings = Settings { seed: 1, searches: 1, tries: 1 }
-  expect anneal_in_lanes(puzzle, settings, 0) == anneal_plainly(puzzle, settings, 0)
+  expect_same_charts(puzzle_with_credit(sign * largest))
 }
 
 fn fits(home: Household) -> Bool { Board.of(Puzzle.of(home)) is not none }
@@ -101,10 +91,10 @@ test "the charts agree when the tilts are wide, narrow, or one and then the othe
   (credit, is_narrow_at_first, is_narrow_at_last) =
     each((18_000, true, true), (23_400, false, true), (40_000, false, false))
   puzzle = Puzzle.of(
-    samples.parse(
-      "sibling Ann born 2010-01-01;sibling Ben born 2010-01-01;chore cat daily;"
-        + "credit Ann {credit};credit Ben {-credit}",
-      ["sheet Ann;score cat 1", "sheet Ben;score cat 2"],
+    samples.twins(
+      "chore cat daily;" + "credit Ann {credit};credit Ben {-credit}",
+      "score cat 1",
+      "score cat 2",
     )
   )
   board = Board.of(puzzle) else panic("the puzzle fits")
@@ -112,6 +102,5 @@ test "the charts agree when the tilts are wide, narrow, or one and then the othe
   (start, end) = (Group.new(puzzle, board, 1, 0), anneal(puzzle, board, settings, 0))
   expect (start.tilts.narrow_steps(board) >= shortest_stretch) == is_narrow_at_first
   expect (end.tilts.narrow_steps(board) >= shortest_stretch) == is_narrow_at_last
-  expect List.filled_by(lane_count, lane => end.chart(puzzle, lane))
-    == anneal_plainly(puzzle, settings, 0)
+  expect_same_charts(puzzle)
 }

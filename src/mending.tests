@@ -1,15 +1,4 @@
-import ./samples
-
-// Only Ann may mow. She's away on the 2nd, and both are on the 3rd.
-fn family() -> Household {
-  samples.parse(
-    "sibling Ann born 2010-01-01;sibling Ben born 2020-01-01;chore cat 1 2 3;chore mow 1 2 age 14",
-    [
-      "sheet Ann;score cat 1;score mow 1;away 2027-02-02 to 2027-02-03",
-      "sheet Ben;score cat 1;score mow 1;away 2027-02-03",
-    ],
-  )
-}
+import ./samples { only_ann_mows }
 
 fn table_of(cat: [Who], mow: [Who]) -> Table {
   var owners = samples.turns("cat", cat)
@@ -22,20 +11,21 @@ fn correction(chore: Str, day: Int, doer: Who?) -> Corrections {
 }
 
 fn message(saved: Table, after: After, corrections: Corrections = Map()) -> Text {
-  _ = Mend.of(family(), saved, corrections, after) catch found { return found.message }
+  _ = Mend.of(only_ann_mows(), saved, corrections, after) catch found { return found.message }
   "accepted"
 }
 
 test "`did` replaces a job's owner, or gives it one" {
   saved = table_of([0, 1], [0])
-  expect Mend.of(family(), saved, correction("cat", 1, 1), 3).earlier.owners
+  expect Mend.of(only_ann_mows(), saved, correction("cat", 1, 1), 3).earlier.owners
     == table_of([1, 1], [0])
-  expect Mend.of(family(), table_of([0], [0]), correction("cat", 2, 1), 3).earlier.owners == saved
+  expect Mend.of(only_ann_mows(), table_of([0], [0]), correction("cat", 2, 1), 3).earlier.owners
+    == saved
 }
 
 test "a missed job never came up, whoever had it" {
   saved = table_of(each<List<Who>>([0], [0, 0], [0, 1]), [0])
-  mend = Mend.of(family(), saved, correction("cat", 2, none), 3)
+  mend = Mend.of(only_ann_mows(), saved, correction("cat", 2, none), 3)
   expect mend.home.chores.map(chore => chore.dates.map(date => Int(date.day))) == [[1, 3], [1, 2]]
   expect mend.earlier.owners == table_of([0], [0])
   expect mend.missed == [JobName { day: 2, chore: "cat" }]

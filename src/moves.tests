@@ -39,9 +39,10 @@ test "the tables say just what each move does to the tilts and the cost" (seed: 
 }
 
 test "jobs that have the same terms share their moves" {
-  home = samples.parse(
-    "sibling Ann born 2010-01-01;sibling Ben born 2010-01-01;chore cat daily;chore mow sat",
-    ["sheet Ann;score cat 1;score mow 9", "sheet Ben;score cat 2;score mow 7"],
+  home = samples.twins(
+    "chore cat daily;chore mow sat",
+    "score cat 1;score mow 9",
+    "score cat 2;score mow 7",
   )
   board = Board.of(Puzzle.of(home)) else panic("a sample fits")
   expect board.open_slots.size == 32 and board.moves.size == 2

@@ -50,9 +50,10 @@ test "searches differ on who starts with a job, and seldom pick someone who hate
 }
 
 test "in a mend, some searches start with a hated job where it was, and some don't" {
-  home = samples.parse(
-    "sibling Ann born 2010-01-01;sibling Ben born 2010-01-01;chore drain 1;chore cat daily",
-    ["sheet Ann;score drain 100;score cat 1", "sheet Ben;score drain 1;score cat 2"],
+  home = samples.twins(
+    "chore drain 1;chore cat daily",
+    "score drain 100;score cat 1",
+    "score drain 1;score cat 2",
   )
   puzzle = Puzzle.of(home, Earlier { owners: samples.turns("drain", [0]) })
   owners = owners_of_first_job(puzzle, 8)

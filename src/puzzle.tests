@@ -2,9 +2,8 @@ import ./samples
 
 // Every job is worth 100 points to both twins. Both are away on the 7th.
 fn twins_with(chores: Str, scores: Str) -> Puzzle {
-  sheets = ["Ann", "Ben"].map(name => "sheet {name};away 2027-02-07;{scores}")
-  twins = "sibling Ann born 2010-01-01;sibling Ben born 2010-01-01"
-  Puzzle.of(samples.parse("{twins};{chores}", sheets.map(sheet => sheet[..])))
+  sheet = "away 2027-02-07;{scores}"
+  Puzzle.of(samples.twins(chores, sheet, sheet))
 }
 
 test "an uneven chart and a long run each cost more" {

@@ -1,4 +1,3 @@
-import ./chart { Chart }
 import ./samples
 
 // Everybody agrees that cooking is worth 180 points, and the cat 20. Only those born in 2010 cook.
@@ -10,7 +9,7 @@ fn credits_of(birth_years: [Int], days: Str, away: Str, owners: [Who?]) -> BySib
   }
 
   home = samples.parse(house, sheets.map(sheet => sheet[..]))
-  fairness.credits(Chart.of(home, owners) else panic("the test's chart follows the rules"))
+  fairness.credits(samples.chart(home, owners))
 }
 
 test "a child still owes for the turns that they could have taken" {

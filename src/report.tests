@@ -3,16 +3,8 @@ import ./earlier { Corrections }
 import ./samples
 import ./search
 
-// Only Ann may mow. She's away on the 2nd and the 3rd, and Ben is away on the 3rd.
 fn small_chart() -> Chart {
-  home = samples.parse(
-    "sibling Ann born 2010-01-01;sibling Ben born 2020-01-01;chore cat 1 2 3;chore mow 1 2 age 14",
-    [
-      "sheet Ann;score cat 2;score mow 6;away 2027-02-02 to 2027-02-03",
-      "sheet Ben;score cat 10;score mow 15;away 2027-02-03",
-    ],
-  )
-  Chart.of(home, [0, 1, none, 0, none]) else panic("the chart follows the rules")
+  samples.chart(samples.only_ann_mows(), [0, 1, none, 0, none])
 }
 
 test "the calendar has a row for each day" {
@@ -64,16 +56,13 @@ test "a wish to trade says what stands in its way" {
 }
 
 test "a trade that both want, and then none once it's made" {
-  home = samples.parse(
-    "sibling Ann born 2010-01-01;sibling Ben born 2010-01-01;chore cat 1;chore mow 1",
-    ["sheet Ann;score cat 3;score mow 1", "sheet Ben;score cat 10;score mow 50"],
-  )
-  expect wishes(Chart.of(home, [0, 1]) else panic("it follows the rules")).lines()[1..] == [
+  home =
+    samples.twins("chore cat 1;chore mow 1", "score cat 3;score mow 1", "score cat 10;score mow 50")
+  expect wishes(samples.chart(home, [0, 1])).lines()[1..] == [
     "Ann would rather have Ben's list, which looks 2 lighter, and Ben wants to swap too.",
     "Ben would rather have Ann's list, which looks 40 lighter, and Ann wants to swap too.",
   ]
-  expect wishes(Chart.of(home, [1, 0]) else panic("it follows the rules"))
-    == "Nobody would want to trade lists.\n"
+  expect wishes(samples.chart(home, [1, 0])) == "Nobody would want to trade lists.\n"
 }
 
 test "changes are the coming jobs that moved, or are flagged, new or dropped" {
@@ -115,6 +104,6 @@ test "up to its credits, a chart reads as if the search had chosen the keepers" 
   home = samples.any_household(seed)
   settings = Settings { seed, searches: 1, tries: 1 }
   kept = search.best_chart(samples.with_keepers(home, seed), settings, :plain)
-  chosen = Chart.of(home, kept.entries.map(entry => entry.owner)) else panic("it follows the rules")
+  chosen = samples.chart(home, kept.entries.map(entry => entry.owner))
   expect text(kept).cut_text("Credits for").0 == text(chosen).cut_text("Credits for").0
 }

@@ -1,6 +1,7 @@
 // Households for the other modules' tests.
 import random
 import time { Date, YearMonth }
+import ./chart { Chart }
 import ./earlier { After, Earlier, JobName, Table, name_of }
 import ./household { Absence, Chore, Household, Score, Sibling, Who }
 import ./input
@@ -16,6 +17,30 @@ pub fn parse(household_text: Str, sheets: [Str]) -> Household {
 }
 
 fn file(text: Str) -> input.File { input.File { name: "sample", text: text.replace(";", "\n") } }
+
+// Ann and Ben are both old enough for anything. Their sheets are given without the first line.
+pub fn twins(household_text: Str, ann: Str, ben: Str) -> Household {
+  parse("{twin_lines};{household_text}", ["sheet Ann;{ann}", "sheet Ben;{ben}"])
+}
+
+pub const twin_lines = "sibling Ann born 2010-01-01;sibling Ben born 2010-01-01"
+
+// The cat comes up on the 1st to the 3rd, and mowing, which Ben is too young for, on the 1st and
+// the 2nd. Ann is away on the 2nd, and both are on the 3rd.
+pub fn only_ann_mows() -> Household {
+  parse(
+    "sibling Ann born 2010-01-01;sibling Ben born 2020-01-01;chore cat 1 2 3;chore mow 1 2 age 14",
+    [
+      "sheet Ann;score cat 2;score mow 6;away 2027-02-02 to 2027-02-03",
+      "sheet Ben;score cat 10;score mow 15;away 2027-02-03",
+    ],
+  )
+}
+
+// Takes owners that are known to follow the rules.
+pub fn chart(home: Household, owners: [Who?]) -> Chart {
+  Chart.of(home, owners) else panic("a sample chart follows the rules")
+}
 
 fn date(year: Int, day: Int) -> Date { Date.of(year, 2, day) else panic("a day in February") }
 

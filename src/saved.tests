@@ -6,11 +6,12 @@ import ./samples
 import ./search
 
 fn small_chart() -> Chart {
-  home = samples.parse(
-    "sibling Ann born 2010-01-01;sibling Ben born 2010-01-01;chore cat 1 2;chore mow 1",
-    ["sheet Ann;score cat 1;score mow 1;away 2027-02-02", "sheet Ben;score cat 1;score mow 1"],
+  home = samples.twins(
+    "chore cat 1 2;chore mow 1",
+    "score cat 1;score mow 1;away 2027-02-02",
+    "score cat 1;score mow 1",
   )
-  Chart.of(home, [0, 1, 0]) else panic("the chart follows the rules")
+  samples.chart(home, [0, 1, 0])
 }
 
 fn printed() -> Text { report.text(small_chart()) }

@@ -38,43 +38,40 @@ test "it keeps the first of the searches with the lowest cost" (seed: u64, extra
   for version in Version.all { expect cheapest_owners(puzzle, settings, version) == best }
 }
 
-const twins = "sibling Ann born 2010-01-01;sibling Ben born 2010-01-01"
 const quick = Settings { seed: 1, searches: 16, tries: 2 }
+
+fn twins_with_cat(lines: Str) -> Household { samples.twins(lines, "score cat 1", "score cat 1") }
 
 fn jobs_of(chart: Chart, who: Who) -> Int { chart.entries.count(entry => entry.owner == who) }
 
 test "each twin gets the chore that they mind less" {
-  home = samples.parse("{twins};chore cat 1 2;chore mow 1 2", [
-    "sheet Ann;score cat 1;score mow 9",
-    "sheet Ben;score cat 900;score mow 100",
-  ])
+  home = samples.twins(
+    "chore cat 1 2;chore mow 1 2",
+    "score cat 1;score mow 9",
+    "score cat 900;score mow 100",
+  )
   expect owners_of(best_chart(home, quick)) == [0, 0, 1, 1]
 }
 
 test "but not for a long run" {
-  home = samples.parse("{twins};chore cat mon tue;chore mow mon tue", [
-    "sheet Ann;score cat 4;score mow 6",
-    "sheet Ben;score cat 6;score mow 4",
-  ])
+  home = samples.twins(
+    "chore cat mon tue;chore mow mon tue",
+    "score cat 4;score mow 6",
+    "score cat 6;score mow 4",
+  )
   chart = best_chart(home, quick)
   expect not Puzzle.of(home).is_in_long_run(owners_of(chart), each(0..16))
   expect jobs_of(chart, 0) == 8
 }
 
 test "last month's credit is paid back" {
-  home = samples.parse("{twins};chore cat 1 2 3 4 5 6 7 8 9 10;credit Ann 100;credit Ben -100", [
-    "sheet Ann;score cat 1",
-    "sheet Ben;score cat 1",
-  ])
+  home = twins_with_cat("chore cat 1 2 3 4 5 6 7 8 9 10;credit Ann 100;credit Ben -100")
   expect jobs_of(best_chart(home, quick), 0) == 4
 }
 
 test "a credit that's too large for the lanes is left to the plain version" {
   credit = each(6_000_000, 20_000_000, 1_000_000_000)
-  home = samples.parse("{twins};chore cat 1 2 3 4;credit Ann {credit};credit Ben {-credit}", [
-    "sheet Ann;score cat 1",
-    "sheet Ben;score cat 1",
-  ])
+  home = twins_with_cat("chore cat 1 2 3 4;credit Ann {credit};credit Ben {-credit}")
   expect Board.of(Puzzle.of(home)) is none
   expect owners_of(best_chart(home, quick)) == [1, 1, 1, 1]
 }
@@ -97,8 +94,7 @@ test "a mend keeps the days that are over, and both versions agree on the rest" 
 }
 
 test "the days to come make up for those that are over, and carry on their runs" {
-  home =
-    samples.parse("{twins};chore cat 1 2 3 4", ["sheet Ann;score cat 1", "sheet Ben;score cat 1"])
+  home = twins_with_cat("chore cat 1 2 3 4")
   earlier = Earlier { owners: samples.turns("cat", [0, 0, 0, 1]), after: 2 }
   expect owners_of(best_chart(home, quick, :lanes, earlier)) == [0, 0, 1, 1]
 }
@@ -106,28 +102,20 @@ test "the days to come make up for those that are over, and carry on their runs"
 test "a job changes hands only if that saves more than it costs" {
   // Moving a job saves 400 for each point of Ann's credit, less 20,000, and costs 19,200.
   (credit, jobs) = each((97, 1), (99, 0))
-  home = samples.parse("{twins};chore cat 1 2;credit Ann {credit};credit Ben {-credit}", [
-    "sheet Ann;score cat 1",
-    "sheet Ben;score cat 1",
-  ])
+  home = twins_with_cat("chore cat 1 2;credit Ann {credit};credit Ben {-credit}")
   earlier = Earlier { owners: samples.turns("cat", [0, 1]) }
   expect jobs_of(best_chart(home, quick, :lanes, earlier), 0) == jobs
 }
 
-const cat_sheets: [Str; 2] = ["sheet Ann;score cat 1", "sheet Ben;score cat 1"]
-
 test "a keeper gets every turn, whatever the credits and however long the run" {
   credit = each(0, 900, 1_000_000_000)
-  home = samples.parse(
-    "{twins};chore cat daily;keeps Ann cat;credit Ann {credit};credit Ben {-credit}",
-    cat_sheets,
-  )
+  home = twins_with_cat("chore cat daily;keeps Ann cat;credit Ann {credit};credit Ben {-credit}")
   expect jobs_of(best_chart(home, quick, each(Version.all)), 0) == 28
 }
 
 test "a kept job is like any other while its keeper is too young or away" {
   home = samples.parse(
-    "{twins};sibling Cleo born 2017-02-03;chore cat 1 2 3 4 5 6 7 age 10;keeps Cleo cat",
+    "{samples.twin_lines};sibling Cleo born 2017-02-03;chore cat 1 2 3 4 5 6 7 age 10;keeps Cleo cat",
     [
       "sheet Ann;score cat 1;away 2027-02-01;away 2027-02-06",
       "sheet Ben;score cat 1;away 2027-02-02;away 2027-02-06",
@@ -141,7 +129,7 @@ test "a kept job is like any other while its keeper is too young or away" {
 }
 
 test "a mend gives a keeper just the turns that are to come" {
-  home = samples.parse("{twins};chore cat 1 2 3 4 5;keeps Ben cat", cat_sheets)
+  home = twins_with_cat("chore cat 1 2 3 4 5;keeps Ben cat")
   earlier = Earlier { owners: samples.turns("cat", [0, 1, 0, 0]), after: 3 }
   expect owners_of(best_chart(home, quick, :lanes, earlier)) == [0, 1, 0, 1, 1]
 }
@@ -163,7 +151,7 @@ test "both versions give a keeper each coming job that they can do" (seed: u64, 
 
 // Returns the sum of the squares of the credits that a chart prints, and its whole cost by those.
 fn as_printed(home: Household, puzzle: Puzzle, owners: Owners) -> (Int, Int) {
-  chart = Chart.of(home, widen(owners)) else panic("the owners are candidates")
+  chart = samples.chart(home, widen(owners))
   squares = fairness.credits(chart).sum(credit => credit * credit)
   work = puzzle.cost(owners) - puzzle.balances(owners).sum(balance => balance * balance)
   (squares, squares + work)

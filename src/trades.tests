@@ -2,11 +2,8 @@ import ./samples
 
 // Ann has the cat and Ben has the mowing.
 fn chart_with(ann: Str, ben: Str) -> Chart {
-  home = samples.parse(
-    "sibling Ann born 2010-01-01;sibling Ben born 2010-01-01;chore cat 1;chore mow 2",
-    ["sheet Ann;{ann}", "sheet Ben;{ben}"],
-  )
-  Chart.of(home, [0, 1]) else panic("the chart follows the rules")
+  home = samples.twins("chore cat 1;chore mow 2", ann, ben)
+  samples.chart(home, [0, 1])
 }
 
 const hates_cat = "score cat 9;score mow 1"
