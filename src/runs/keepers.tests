@@ -1,5 +1,5 @@
 // Kept chores, in new charts and in mends.
-import server/scenarios
+import server/scenarios { CommandResult }
 import ../main { run }
 import ./helpers { printed, refused, with_idle_days }
 
@@ -128,6 +128,49 @@ test "a keeper who is owed credit still gets the chore, and is paid for it" with
     """)
 }
 
+test "a keeper gets the chore from their birthday on, on their days at home" with scenarios {
+  family = "month 2027-03;sibling Ann born 2010-05-14;sibling Ben born 2012-09-02;"
+    + "sibling Cleo born 2017-03-03;chore cat 2 3 4 5 6 age 10;chore dishes 2 5 age 0;"
+    + "credit Ann 0;credit Ben 0;credit Cleo 0;keeps Cleo cat"
+  result = run(family, [
+    "sheet Ann;away 2027-03-06;score cat 2;score dishes 7",
+    "sheet Ben;away 2027-03-06;score cat 6;score dishes 3",
+    "sheet Cleo;away 2027-03-05;away 2027-03-06;score cat 4;score dishes 5",
+  ])
+  expect result == printed("""
+    Chores for March 2027
+    Day     Ann     Ben     Cleo
+    Tue  2  cat     dishes  -
+    Wed  3  -       -       cat
+    Thu  4  -       -       cat
+    Fri  5  cat     dishes  (away)
+    Sat  6  (away)  (away)  (away)
+
+    Flagged: nobody can do these
+    Sat  6  cat  everyone is away
+
+    Loads, each by that person's own scores
+    Name  Days home  Jobs  Load  Out of  Part
+    Ann          30     2     4      22   18%
+    Ben          30     2     6      30   20%
+    Cleo         29     2     8      26   31%
+
+    How heavy each list looks
+    To    Ann's  Ben's  Cleo's
+    Ann       4     14       4
+    Ben      12      6      12
+    Cleo      8     10       8
+
+    Nobody would want to trade lists.
+
+    Credits for next month (an average job is 100 points)
+    credit Ann -5
+    credit Ben 5
+    credit Cleo 0
+
+    """)
+}
+
 test "a child whose only chore is kept by someone else owes nothing" with scenarios {
   family = "month 2027-02;sibling Ann born 2010-01-01;sibling Dev born 2023-01-01;"
     + "chore cat daily;chore cook daily age 12;keeps Ann cat"
@@ -236,6 +279,62 @@ test "a mend lists the jobs that move to a new keeper" with scenarios {
     credit Ben 7
 
     """)
+}
+
+// Ben has come to keep the cat, and is away on the 17th.
+fn mend_with_dishes_on(days: Str) -> CommandResult {
+  family = "month 2027-03;sibling Ann born 2010-05-14;sibling Ben born 2012-09-02;"
+    + "chore cat 8 9 16 17 age 0;chore dishes {days} age 0;credit Ann 0;credit Ben 0;keeps Ben cat"
+  sheets: List<Str> = [
+    "sheet Ann;score cat 2;score dishes 6",
+    "sheet Ben;away 2027-03-17;score cat 5;score dishes 4",
+  ]
+  saved = """
+    Chores for March 2027
+    Day     Ann  Ben
+    Mon  8  cat  dishes
+    Tue  9  cat  -
+    Tue 16  cat  dishes
+    Wed 17  -    cat
+    """
+  run(family, sheets, "--mend saved.txt --after 14", with_idle_days(saved))
+}
+
+test "a mend moves a job to its new keeper, and away from them while they're away" with scenarios {
+  expect mend_with_dishes_on("8 16") == printed("""
+    Chores for March 2027
+    Day     Ann  Ben
+    Mon  8  cat  dishes
+    Tue  9  cat  -
+    Tue 16  -    cat, dishes
+    Wed 17  cat  (away)
+
+    Changes
+    Tue 16  cat  Ann to Ben
+    Wed 17  cat  Ben to Ann
+
+    Loads, each by that person's own scores
+    Name  Days home  Jobs  Load  Out of  Part
+    Ann          31     3     6      20   30%
+    Ben          30     3    13      28   46%
+
+    How heavy each list looks
+    To   Ann's  Ben's
+    Ann      6     14
+    Ben     15     13
+
+    Nobody would want to trade lists.
+
+    Credits for next month (an average job is 100 points)
+    credit Ann -83
+    credit Ben 83
+
+    """)
+}
+
+test "a job that's over can't be dropped as a keeper is added" with scenarios {
+  expect mend_with_dishes_on("16")
+    == refused("dishes on day 8 is in the saved chart and is over, but no longer comes up")
 }
 
 test "a kept job that's over is refunded too, unless someone else did it" with scenarios {

@@ -10,6 +10,24 @@ test "each way to fail has its exit code" with scenarios {
   expect run(twins, twin_sheets, "--searches 0").exit_code == 2
 }
 
+const ann_alone = "month 2027-02;sibling Ann born 2010-05-14;chore cat 1 age 0;credit Ann 0"
+
+test "a score has to be a whole number" with scenarios {
+  expect run(ann_alone, ["sheet Ann;score cat 2.5"])
+    == refused("sheet0:2: a score is a whole number from 0 to 4294967295")
+}
+
+test "a fifth sibling is refused" with scenarios {
+  var family = "month 2027-02", sheets = List<Text>()
+  for who, name in ["Ann", "Ben", "Cleo", "Dev", "Eve"] {
+    family.add(";sibling {name} born {2010 + who}-01-01")
+    sheets.push("sheet {name};score cat 2")
+  }
+
+  expect run("{family};chore cat 1 age 0", sheets.map(sheet => sheet[..]))
+    == refused("house:6: a chart has at most four siblings")
+}
+
 test "a chore whose name looks like an empty cell is refused in every run" with scenarios {
   name = each("-", "(away)")
   family = twins.replace("cat daily", "{name} 1 2 age 0")
@@ -31,6 +49,13 @@ test "a wrong option for a mend, or a chart that can't be read, exits with 2" wi
   )
   result = run(twins, twin_sheets, "{quickly} {options}", twins_chart())
   expect result.exit_code == 2 and result.stdout == ""
+}
+
+test "`--after` can't be past the month's last day" with scenarios {
+  sheets: List<Str> = ["sheet Ann;score cat 2"]
+  result = run(ann_alone, sheets, "--mend saved.txt --after 29", run(ann_alone, sheets).stdout)
+  message = "chores: --after is past the month's last day (see --help)\n"
+  expect result == CommandResult { exit_code: 2, stderr: message }
 }
 
 const warning = "chores: this will be slow, because of a very large score or credit\n"

@@ -1,7 +1,7 @@
 // Who gets what in a new chart, and the credits that it leaves.
 import server/scenarios
 import ../main { run }
-import ./helpers { quickly, twin_sheets, twins }
+import ./helpers { printed, quickly, twin_sheets, twins }
 
 test "the seed chooses the chart, and the order of the sheets doesn't" with scenarios {
   first = run(twins, twin_sheets, "{quickly} --seed 7")
@@ -18,6 +18,77 @@ test "the credits that are printed can be pasted into the next month's file" wit
 
   march = "{february.replace("2027-02", "2027-03")};{credits}"
   expect run(march, twin_sheets, quickly).stdout.ends_with("credit Ann 0\ncredit Ben 0\n")
+}
+
+test "a leap day birthday waits for March, and other months' days away don't count" with scenarios {
+  family = "month 2027-02;sibling Ann born 2010-05-14;"
+    + "sibling Ben born 2016-02-29  # 11 on March 1;;chore cook sun age 11;chore plants 15 1"
+  result = run(family, [
+    "sheet Ben;score plants 2;score cook 5",
+    "sheet Ann;away 2027-01-29 to 2027-02-02;away 2027-02-28;away 2027-03-07;score cook 3;"
+      + "score plants 8",
+  ])
+  expect result == printed("""
+    Chores for February 2027
+    Day     Ann     Ben
+    Mon  1  (away)  plants
+    Tue  2  (away)  -
+    Sun  7  cook    -
+    Sun 14  cook    -
+    Mon 15  -       plants
+    Sun 21  cook    -
+    Sun 28  (away)  -
+
+    Flagged: nobody can do these
+    Sun 28  cook  nobody at home is old enough
+
+    Loads, each by that person's own scores
+    Name  Days home  Jobs  Load  Out of  Part
+    Ann          25     3     9      25   36%
+    Ben          28     2     4      19   21%
+
+    How heavy each list looks
+    To   Ann's  Ben's
+    Ann      9     16
+    Ben     15      4
+
+    Nobody would want to trade lists.
+
+    Credits for next month (an average job is 100 points)
+    credit Ann -50
+    credit Ben 50
+
+    """)
+}
+
+test "a sheet may score everything 0, and credits needn't add up to 0" with scenarios {
+  family = "month 2028-02;sibling Ann born 2010-05-14;sibling Ben born 2012-09-02;"
+    + "chore trash 1 29 age 0;chore oven 29 age 0;credit Ann 30;credit Ben 45"
+  result =
+    run(family, ["sheet Ann;score trash 0;score oven 0", "sheet Ben;score trash 1;score oven 9"])
+  expect result == printed("""
+    Chores for February 2028
+    Day     Ann   Ben
+    Tue  1  -     trash
+    Tue 29  oven  trash
+
+    Loads, each by that person's own scores
+    Name  Days home  Jobs  Load  Out of  Part
+    Ann          29     1     0       0     -
+    Ben          29     2     2      11   18%
+
+    How heavy each list looks
+    To   Ann's  Ben's
+    Ann      0      0
+    Ben      9      2
+
+    Nobody would want to trade lists.
+
+    Credits for next month (an average job is 100 points)
+    credit Ann 52
+    credit Ben 23
+
+    """)
 }
 
 test "a month with no chores still has a chart" with scenarios {
