@@ -37,7 +37,7 @@ pub type Terms {
 
 // Returns the terms of each of `home.jobs()`. Many of a chore's turns have the same, and share
 // them.
-pub fn terms(home: Household) -> List<Frozen<Terms>> {
+pub fn terms_of(home: Household) -> List<Frozen<Terms>> {
   spec all_jobs = jobs_of(home.chores)
   claim result.size == all_jobs.size
   claim every at, job in all_jobs { has_terms(home, job, result[at].value) }
@@ -116,24 +116,24 @@ pub fn Terms.held_by(self, holder: Who, extra: u8) -> Terms {
 }
 
 // This allows only one set of terms for each job.
-pub spec fn has_terms(home: Household, job: Job, stakes: Terms) -> Bool {
+pub spec fn has_terms(home: Household, job: Job, terms: Terms) -> Bool {
   opaque
   jobs = jobs_of(home.chores)
-  stakes.candidates == range_list(0, home.siblings.size).filter(who => is_candidate(home, job, who))
+  terms.candidates == range_list(0, home.siblings.size).filter(who => is_candidate(home, job, who))
     and every doer in 0..max_siblings {
       if is_candidate(home, job, doer) {
-        stakes.points[doer] == worth(home.siblings[doer], jobs, job)
-          and is_pay(doer, stakes.points[doer], day_shares(home, job.date), stakes.transfers[doer])
+        terms.points[doer] == worth(home.siblings[doer], jobs, job)
+          and is_pay(doer, terms.points[doer], day_shares(home, job.date), terms.transfers[doer])
       } else {
-        stakes.points[doer] == 0 and stakes.transfers[doer] == [0; max_siblings]
+        terms.points[doer] == 0 and terms.transfers[doer] == [0; max_siblings]
       }
     }
 }
 
 // Whoever does the job, it leaves alone the credit of those who are away that day.
-pub spec fn spares_the_absent(home: Household, job: Job, stakes: Terms) -> Bool {
+pub spec fn spares_the_absent(home: Household, job: Job, terms: Terms) -> Bool {
   every who in 0..max_siblings {
-    is_there(home, job, who) or every doer in 0..max_siblings { stakes.transfers[doer][who] == 0 }
+    is_there(home, job, who) or every doer in 0..max_siblings { terms.transfers[doer][who] == 0 }
   }
 }
 
@@ -155,7 +155,7 @@ pub fn credits(chart: Chart) -> BySibling {
       team_sum(team, result) >= team_sum(team, opening_credits(chart.home))
     }
   } by {
-    team_leaves_nothing(chart, terms(chart.home), refund_terms(chart), team)
+    team_leaves_nothing(chart, terms_of(chart.home), refund_terms(chart), team)
   }
 
   earned = earnings(chart)
@@ -165,25 +165,29 @@ pub fn credits(chart: Chart) -> BySibling {
 
 // For refunds, a job that's with its chore's keeper is one that nobody else can do.
 pub fn refund_terms(chart: Chart) -> List<Frozen<Terms>> {
-  claim are_refund_terms(chart, terms(chart.home), result)
+  claim are_refund_terms(chart, terms_of(chart.home), result)
 
-  stakes = terms(chart.home)
-  List.filled_by(stakes.size, at => {
+  all_terms = terms_of(chart.home)
+  List.filled_by(all_terms.size, at => {
     entry = chart.entries[at]
     if entry.owner is some(doer) and chart.home.chores[entry.job.chore].keeper == doer {
-      Frozen.of(stakes[at].done_by(doer))
+      Frozen.of(all_terms[at].done_by(doer))
     } else {
-      stakes[at]
+      all_terms[at]
     }
   })
 }
 
-spec fn are_refund_terms(chart: Chart, stakes: [Frozen<Terms>], found: [Frozen<Terms>]) -> Bool {
-  found.size == stakes.size == chart.entries.size and every at, entry in chart.entries {
+spec fn are_refund_terms(chart: Chart, all_terms: [Frozen<Terms>], found: [Frozen<Terms>]) -> Bool {
+  found.size == all_terms.size == chart.entries.size and every at, entry in chart.entries {
     keeper = chart.home.chores.get(entry.job.chore)?.keeper
-    found[at].transfers == stakes[at].transfers
+    found[at].transfers == all_terms[at].transfers
       and found[at].candidates
-        == if entry.owner is some(doer) and doer == keeper { [doer] } else { stakes[at].candidates }
+        == if entry.owner is some(doer) and doer == keeper {
+          [doer]
+        } else {
+          all_terms[at].candidates
+        }
   }
 }
 
@@ -192,21 +196,23 @@ pub fn add(first: BySibling, second: BySibling) -> BySibling {
 }
 
 fn earnings(chart: Chart) -> BySibling {
-  spec stakes = terms(chart.home)
+  spec all_terms = terms_of(chart.home)
   claim result.sum() == 0
 
   // A sibling earns and pays by the terms of the jobs on their days at home, and by nothing else.
   claim every who in 0..max_siblings {
-    result[who] == gains_at_home(chart, stakes, who, chart.entries.size)
+    result[who] == gains_at_home(chart, all_terms, who, chart.entries.size)
   }
 
   var earned = [0; max_siblings]
-  for at, job_terms in terms(chart.home) {
+  for at, terms in terms_of(chart.home) {
     invariant earned.sum() == 0
-    invariant every who in 0..max_siblings { earned[who] == gains_at_home(chart, stakes, who, at) }
+    invariant every who in 0..max_siblings {
+      earned[who] == gains_at_home(chart, all_terms, who, at)
+    }
 
     doer = chart.entries[at].owner else continue
-    for who in 0..max_siblings { earned[who] += job_terms.transfers[doer][who] }
+    for who in 0..max_siblings { earned[who] += terms.transfers[doer][who] }
   }
 
   earned
@@ -232,18 +238,18 @@ pub spec fn team_sum(team: Team, amounts: BySibling) -> Int {
 }
 
 // Adds up what `who` gains from the chart's first `count` jobs, leaving out their days away.
-pub spec fn gains_at_home(chart: Chart, stakes: [Frozen<Terms>], who: Who, count: Int) -> Int {
-  require count <= chart.entries.size, count <= stakes.size
+pub spec fn gains_at_home(chart: Chart, all_terms: [Frozen<Terms>], who: Who, count: Int) -> Int {
+  require count <= chart.entries.size, count <= all_terms.size
 
   if count <= 0 { return 0 }
   entry = chart.entries[count - 1]
   gain = if entry.owner is some(doer) and is_there(chart.home, entry.job, who) {
-    stakes[count - 1].transfers[doer][who]
+    all_terms[count - 1].transfers[doer][who]
   } else {
     0
   }
 
-  gains_at_home(chart, stakes, who, count - 1) + gain
+  gains_at_home(chart, all_terms, who, count - 1) + gain
 }
 
 pub fn opening_credits(home: Household) -> BySibling {
@@ -300,15 +306,6 @@ fn Scale.points(self, score: Score) -> Int {
   divide_rounding(average_job * @job_count * score, @total_score)
 }
 
-// Multiplying all of one's scores changes nothing.
-pub proof fn scale_is_ignored(modest: Scale, loud: Scale, score: Score, shout: Score, factor: Int) {
-  require factor > 0, shout == score * factor
-  require loud.job_count == modest.job_count, loud.total_score == modest.total_score * factor
-  claim loud.points(shout) == modest.points(score)
-
-  same_percentage(score, modest.job_count, modest.total_score, factor)
-}
-
 // The two households are the same, except that each sibling's scores have been multiplied by a
 // factor of their own.
 pub spec fn is_louder(modest: Household, loud: Household, factors: [Int]) -> Bool {
@@ -328,10 +325,10 @@ spec fn is_multiplied(modest: Sibling, loud: Sibling, factor: Int) -> Bool {
 
 // The searches and the credits see the scores only through the terms.
 pub proof fn loudness_changes_no_terms(modest: Household, loud: Household, factors: [Int]) {
-  require is_louder(modest, loud, factors), terms(modest) returns _, terms(loud) returns _
-  claim terms(loud) == terms(modest)
+  require is_louder(modest, loud, factors), terms_of(modest) returns _, terms_of(loud) returns _
+  claim terms_of(loud) == terms_of(modest)
 
-  (first, second) = (terms(modest), terms(loud))
+  (first, second) = (terms_of(modest), terms_of(loud))
   prove every at, job in jobs_of(modest.chores) { first[at].value == second[at].value } by {
     terms_agree(modest, loud, factors, job, first[at].value, second[at].value)
   }
@@ -352,7 +349,7 @@ pub proof fn loudness_changes_no_credits(modest: Chart, loud: Chart, factors: [I
 
   loudness_changes_no_terms(modest.home, loud.home, factors)
   prove every who in 0..max_siblings { earnings(loud)[who] == earnings(modest)[who] } by {
-    same_gains(modest, loud, factors, terms(modest.home), who, modest.entries.size)
+    same_gains(modest, loud, factors, terms_of(modest.home), who, modest.entries.size)
   }
 }
 

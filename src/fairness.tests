@@ -8,8 +8,8 @@ test "each sibling's average job is worth 100 points" {
     "score cat 1;score mow 5",
     "score cat 0;score mow 0",
   )
-  expect terms(home).map(job => job.points[0]) == [50, 50, 50, 250]
-  expect terms(home).map(job => job.points[1]) == [100, 100, 100, 100]
+  expect terms_of(home).map(job => job.points[0]) == [50, 50, 50, 250]
+  expect terms_of(home).map(job => job.points[1]) == [100, 100, 100, 100]
 }
 
 test "the doer is paid by whoever is home, on top of last month's credit" {
@@ -52,7 +52,7 @@ test "credit is conserved, and nobody pays for a day away" (seed: u64) {
   home = samples.any_household(seed)
   jobs = home.jobs()
   var owners = List<Who?>()
-  for at, job in terms(home) {
+  for at, job in terms_of(home) {
     owners.push(job.candidates.get(at % max(job.candidates.size, 1)))
     for who, sibling in home.siblings {
       if sibling.away.any(absence => absence.first <= jobs[at].date <= absence.last) {
@@ -68,16 +68,16 @@ test "multiplying one sibling's scores changes no job's terms" (seed: u64, facto
   home = samples.any_household(seed)
   var siblings = home.siblings
   siblings[0].scores = siblings[0].scores.map(score => score * (u32(factor) + 1))
-  expect terms(Household { ..home, siblings }) == terms(home)
+  expect terms_of(Household { ..home, siblings }) == terms_of(home)
 }
 
 test "siblings who do every job that's open to them lose no credit" (seed: u64, team: Team) {
   drawn = samples.any_household(seed)
   home = each(drawn, samples.with_keepers(drawn, seed))
-  (jobs, stakes) = (home.jobs(), terms(home))
+  (jobs, all_terms) = (home.jobs(), terms_of(home))
   owners = List.filled_by(
     jobs.size,
-    at => home.keeper_of(jobs[at]) else stakes[at].candidates.min_by(who => not team[who]),
+    at => home.keeper_of(jobs[at]) else all_terms[at].candidates.min_by(who => not team[who]),
   )
   balances = credits_of(home, owners)
   var gained = 0

@@ -53,18 +53,18 @@ pub fn Puzzle.of(home: Household, earlier: Earlier = Earlier {}) -> Puzzle {
   claim result.is_of(home, earlier)
 
   jobs = home.jobs()
-  terms = fairness.terms(home)
+  all_terms = fairness.terms_of(home)
   Puzzle {
-    slots: List.filled_by(jobs.size, at => Slot.of(home, earlier, jobs[at], terms[at])),
+    slots: List.filled_by(jobs.size, at => Slot.of(home, earlier, jobs[at], all_terms[at])),
     opening_credits: fairness.opening_credits(home),
   }
 }
 
-fn Slot.of(home: Household, earlier: Earlier, job: Job, stakes: Frozen<Terms>) -> Slot {
-  terms = home.keeper_of(job).map(keeper => Frozen.of(stakes.done_by(keeper))) else stakes
-  holder = earlier.owner_of(home, job) else return Slot { chore: job.chore, terms }
+fn Slot.of(home: Household, earlier: Earlier, job: Job, terms: Frozen<Terms>) -> Slot {
+  kept = home.keeper_of(job).map(keeper => Frozen.of(terms.done_by(keeper))) else terms
+  holder = earlier.owner_of(home, job) else return Slot { chore: job.chore, terms: kept }
   is_over = earlier.is_over(job.date.day)
-  held = if is_over { terms.done_by(holder) } else { terms.held_by(holder, change_points) }
+  held = if is_over { kept.done_by(holder) } else { kept.held_by(holder, change_points) }
   Slot { chore: job.chore, terms: Frozen.of(held), holder }
 }
 
@@ -81,21 +81,21 @@ pub spec fn Slot.is_of(self, home: Household, earlier: Earlier, job: Job) -> Boo
   require job.chore < home.chores.size
 
   (keeper, is_over) = (able_keeper(home, job), job.date.day <= earlier.after)
-  @chore == job.chore and @holder == earlier.owner_of(home, job) and any stakes: Terms {
-    has_terms(home, job, stakes) and is_held(stakes, keeper, @holder, is_over, @terms.value)
+  @chore == job.chore and @holder == earlier.owner_of(home, job) and any terms: Terms {
+    has_terms(home, job, terms) and is_held(terms, keeper, @holder, is_over, @terms.value)
   }
 }
 
 // A job that's over can only be its doer's. One to come can only be its keeper's, if it has one,
 // and costs more with anyone but its owner.
-pub spec fn is_held(stakes: Terms, keeper: Who?, owner: Who?, is_over: Bool, held: Terms) -> Bool {
+pub spec fn is_held(terms: Terms, keeper: Who?, owner: Who?, is_over: Bool, held: Terms) -> Bool {
   only = if is_over and owner is not none { owner } else { keeper }
-  held.transfers == stakes.transfers
-    and held.candidates == (if only is some(doer) { [doer] } else { stakes.candidates })
+  held.transfers == terms.transfers
+    and held.candidates == (if only is some(doer) { [doer] } else { terms.candidates })
     and every who in 0..max_siblings {
       is_change = not is_over and owner is not none and owner != who
       point_cost * held.points[who]
-        == point_cost * stakes.points[who] + long_run_cost * Int(is_change)
+        == point_cost * terms.points[who] + long_run_cost * Int(is_change)
     }
 }
 

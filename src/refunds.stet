@@ -22,13 +22,13 @@ pub type Payments = [BySibling; max_siblings]
 
 const no_payments: Payments = [[0; max_siblings]; max_siblings]
 
-// Returns what each doer gives back to each payer. `stakes` has the terms of each entry, and
+// Returns what each doer gives back to each payer. `all_terms` has the terms of each entry, and
 // `earned` what they add up to for each sibling.
-pub fn of(entries: [Entry], stakes: [Frozen<Terms>], earned: BySibling) -> Payments {
-  proved require stakes.size == entries.size
+pub fn of(entries: [Entry], all_terms: [Frozen<Terms>], earned: BySibling) -> Payments {
+  proved require all_terms.size == entries.size
 
   claim every team: Team {
-    if leaves_nothing(entries, stakes, team) {
+    if leaves_nothing(entries, all_terms, team) {
       team_sum(team, earned) + team_sum(team, gains(result)) >= 0
     }
   }
@@ -37,28 +37,28 @@ pub fn of(entries: [Entry], stakes: [Frozen<Terms>], earned: BySibling) -> Payme
   claim every doer in 0..max_siblings {
     every payer in 0..max_siblings {
       result[doer][payer] == 0
-        or 0 < result[doer][payer] <= charged(entries, stakes, doer, payer, entries.size)
+        or 0 < result[doer][payer] <= charged(entries, all_terms, doer, payer, entries.size)
     }
   }
 
-  Ledger.of(entries, stakes).refunds(earned)
+  Ledger.of(entries, all_terms).refunds(earned)
 }
 
 // All that refunds go by, besides what each sibling earned. It's a sum over the jobs.
 pub type Ledger {
-  charges: Payments,          // These are for jobs that the payer couldn't have done.
-  missed: [Int; team_count],  // Each team would earn this much more by taking all that it can.
+  charges: Payments,           // These are for jobs that the payer couldn't have done.
+  forgone: [Int; team_count],  // Each team would earn this much more by taking all that it can.
 }
 
-pub fn Ledger.of(entries: [Entry], stakes: [Frozen<Terms>]) -> Ledger {
-  proved require stakes.size == entries.size
-  claim are_charges(entries, stakes, entries.size, result.charges)
+pub fn Ledger.of(entries: [Entry], all_terms: [Frozen<Terms>]) -> Ledger {
+  proved require all_terms.size == entries.size
+  claim are_charges(entries, all_terms, entries.size, result.charges)
   claim every index, team in teams {
-    if leaves_nothing(entries, stakes, team) { result.missed[index] == 0 }
+    if leaves_nothing(entries, all_terms, team) { result.forgone[index] == 0 }
   }
 
-  var ledger = Ledger { charges: no_payments, missed: [0; team_count] }
-  for at, terms in stakes {
+  var ledger = Ledger { charges: no_payments, forgone: [0; team_count] }
+  for at, terms in all_terms {
     if entries[at].owner is some(doer) { ledger.enter(terms, doer, 1) }
   }
 
@@ -77,7 +77,7 @@ pub fn Ledger.enter(edit self, terms: Terms, doer: Who, sign: Int) {
   }
 
   claim every index, team in teams {
-    if leaves_job(terms, doer, team) { @missed[index] == (old @missed)[index] }
+    if leaves_job(terms, doer, team) { @forgone[index] == (old @forgone)[index] }
   }
 
   for payer in 0..max_siblings {
@@ -86,7 +86,7 @@ pub fn Ledger.enter(edit self, terms: Terms, doer: Who, sign: Int) {
     }
   }
 
-  for index, team in teams { @missed[index] += sign * missed(terms, doer, team) }
+  for index, team in teams { @forgone[index] += sign * forgone(terms, doer, team) }
 }
 
 pub fn Ledger.refunds(self, earned: BySibling) -> Payments {
@@ -115,7 +115,7 @@ fn Ledger.refund_a_team(self, earned: BySibling, slack: Size, edit refunds: Paym
 
   refunded = gains(refunds)
   for index, team in teams {
-    shortfall = -total(team, earned) - @missed[index] - total(team, refunded)
+    shortfall = -total(team, earned) - @forgone[index] - total(team, refunded)
     if shortfall > slack {
       refund(edit refunds, @charges, team, shortfall)
       return true
@@ -127,7 +127,7 @@ fn Ledger.refund_a_team(self, earned: BySibling, slack: Size, edit refunds: Paym
 
 spec fn Ledger.is_settled(self, earned: BySibling, refunded: BySibling) -> Bool {
   every index, team in teams {
-    team_sum(team, earned) + @missed[index] + team_sum(team, refunded) >= 0
+    team_sum(team, earned) + @forgone[index] + team_sum(team, refunded) >= 0
   }
 }
 
@@ -147,7 +147,7 @@ pub fn gains(refunds: Payments) -> BySibling {
 }
 
 // Returns how much more the team would earn if it took a job from its doer, and 0 if it can't.
-fn missed(terms: Terms, doer: Who, team: Team) -> Int {
+fn forgone(terms: Terms, doer: Who, team: Team) -> Int {
   claim if leaves_job(terms, doer, team) { result == 0 }
 
   if team[doer] { return 0 }
@@ -204,11 +204,11 @@ fn part_of(charge: Int, left: Int, pool: Int) -> Int {
 }
 
 // Nobody outside the team has a job that one of the team can do.
-pub spec fn leaves_nothing(entries: [Entry], stakes: [Frozen<Terms>], team: Team) -> Bool {
-  require stakes.size == entries.size
+pub spec fn leaves_nothing(entries: [Entry], all_terms: [Frozen<Terms>], team: Team) -> Bool {
+  require all_terms.size == entries.size
 
   every at, entry in entries {
-    if entry.owner is some(doer) { leaves_job(stakes[at].value, doer, team) }
+    if entry.owner is some(doer) { leaves_job(all_terms[at].value, doer, team) }
   }
 }
 
@@ -219,31 +219,31 @@ pub spec fn leaves_job(terms: Terms, doer: Who, team: Team) -> Bool {
 // What `payer` paid for those of the first `count` jobs that `doer` did and that they couldn't.
 pub spec fn charged(
   entries: [Entry],
-  stakes: [Frozen<Terms>],
+  all_terms: [Frozen<Terms>],
   doer: Who,
   payer: Who,
   count: Int,
 ) -> Int {
-  require count <= entries.size, count <= stakes.size
+  require count <= entries.size, count <= all_terms.size
 
   if count <= 0 { return 0 }
-  terms = stakes[count - 1]
+  terms = all_terms[count - 1]
   is_charge = entries[count - 1].owner == doer and not terms.candidates.has(payer)
-  earlier = charged(entries, stakes, doer, payer, count - 1)
+  earlier = charged(entries, all_terms, doer, payer, count - 1)
   if is_charge { earlier - terms.transfers[doer][payer] } else { earlier }
 }
 
 spec fn are_charges(
   entries: [Entry],
-  stakes: [Frozen<Terms>],
+  all_terms: [Frozen<Terms>],
   count: Int,
   charges: Payments,
 ) -> Bool {
-  require count <= entries.size, count <= stakes.size
+  require count <= entries.size, count <= all_terms.size
 
   every doer in 0..max_siblings {
     every payer in 0..max_siblings {
-      charges[doer][payer] == charged(entries, stakes, doer, payer, count)
+      charges[doer][payer] == charged(entries, all_terms, doer, payer, count)
     }
   }
 }

@@ -38,7 +38,7 @@ test "a refund is exact, and is the same fraction of each charge" {
 test "refunds that keepers pass back and forth are estimated to within half a job" {
   // Ben and Cleo each pay for the other's jobs and for Ann's, and between them are 301 short.
   charges: Payments = [[0, 400, 400, 0], [0, 0, 9000, 0], [0, 9000, 0, 0], [0, 0, 0, 0]]
-  ledger = Ledger { charges, missed: [0; team_count] }
+  ledger = Ledger { charges, forgone: [0; team_count] }
   earned: BySibling = [301, -200, -101, 0]
   expect gains(ledger.refunds(earned)) == [-301, 200, 101, 0]
   estimated = gains(ledger.estimate(earned))

@@ -84,26 +84,26 @@ proof fn same_gains(
   modest: Chart,
   loud: Chart,
   factors: [Int],
-  stakes: [Frozen<Terms>],
+  all_terms: [Frozen<Terms>],
   who: Who,
   count: Int,
 ) {
   require is_louder(modest.home, loud.home, factors), modest.entries == loud.entries
-  require count <= modest.entries.size, count <= stakes.size
-  claim gains_at_home(loud, stakes, who, count) == gains_at_home(modest, stakes, who, count)
+  require count <= modest.entries.size, count <= all_terms.size
+  claim gains_at_home(loud, all_terms, who, count) == gains_at_home(modest, all_terms, who, count)
 
-  if count > 0 { same_gains(modest, loud, factors, stakes, who, count - 1) }
+  if count > 0 { same_gains(modest, loud, factors, all_terms, who, count - 1) }
 }
 
 proof fn team_leaves_nothing(
   chart: Chart,
-  stakes: [Frozen<Terms>],
+  all_terms: [Frozen<Terms>],
   narrowed: [Frozen<Terms>],
   team: Team,
 ) {
-  require are_refund_terms(chart, stakes, narrowed)
+  require are_refund_terms(chart, all_terms, narrowed)
   require every at, job in jobs_of(chart.home.chores) {
-    has_terms(chart.home, job, stakes[at].value)
+    has_terms(chart.home, job, all_terms[at].value)
   }
 
   claim if does_all_it_can(chart, team) { refunds.leaves_nothing(chart.entries, narrowed, team) }

@@ -41,12 +41,12 @@ proof fn valid_is_allowed(
     is_allowed(home, Entry { job, owner: owners[at] })
   } by {
     prove puzzle.slots[at].is_of(home, earlier, job)
-    prove every stakes: Terms {
-      if has_terms(home, job, stakes) and may_own(stakes.candidates, found[at]) {
+    prove every terms: Terms {
+      if has_terms(home, job, terms) and may_own(terms.candidates, found[at]) {
         is_allowed(home, Entry { job, owner: as_who(found[at]) })
       }
     } by {
-      candidate_is_allowed(home, job, stakes, found[at])
+      candidate_is_allowed(home, job, terms, found[at])
     }
   }
 }
