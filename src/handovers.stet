@@ -4,9 +4,10 @@
 // refunds, a sibling who seemed to be behind may be ahead, with a job that a small child needs. So
 // jobs are then handed over for as long as that's clearly better by the printed credits. No
 // handover may make those less even, or it would buy breaks in a child's runs with a debt.
-import ./fairness { BySibling, average_job }
+import ./amounts { BySibling, add }
 import ./household { Who, max_siblings }
 import ./plain { Search }
+import ./prices { average_job }
 import ./puzzle { Owner, Owners, Puzzle, is_valid, square }
 import ./refunds { Ledger }
 
@@ -129,7 +130,7 @@ spec fn Handover.is_allowed(self, puzzle: Puzzle) -> Bool {
 fn estimate_credits(puzzle: Puzzle, balances: BySibling, ledger: Ledger) -> BySibling {
   var earned = balances
   for who in 0..max_siblings { earned[who] -= puzzle.opening_credits[who] }
-  fairness.add(balances, refunds.gains(ledger.estimate(earned)))
+  add(balances, refunds.gains(ledger.estimate(earned)))
 }
 
 fn squares(amounts: BySibling) -> Int { amounts.sum(amount => amount * amount) }

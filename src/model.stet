@@ -4,8 +4,8 @@ import ./annealing {
   Settings, Temperature, Tour, allowance, chosen, first_roll, handicap, is_loyal, leaning,
   next_roll, temperatures,
 }
-import ./fairness { Terms }
 import ./household { Who }
+import ./prices { Terms }
 import ./puzzle { Owner, Puzzle, Slot, cost_of, is_open, is_valid, may_own, open_of, owner_at }
 
 pub spec data State { owners: List<Owner?>, roll: u32, tour: Tour }

@@ -8,12 +8,13 @@
 // Every change in cost is even, so the tables hold half of it.
 part proofs/moves
 
+import ./amounts { BySibling }
 import ./annealing { largest_allowance }
 import ./dice { Chooser, most_choices }
-import ./fairness { BySibling, Terms }
 import ./household { Who, max_siblings }
 import ./model { taker_of }
 import ./plain
+import ./prices { Terms }
 import ./puzzle {
   Owner, Puzzle, are_balances, balance_before, balance_of, effect_of_move, long_run_cost, open_of,
   point_cost, square, unevenness,

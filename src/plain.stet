@@ -1,9 +1,9 @@
 // One search, written plainly. It defines what each lane of the vector version has to do.
+import ./amounts { BySibling }
 import ./annealing {
   Settings, Temperature, Tour, allowance, choose, chosen, first_roll, handicap, is_loyal, leaning,
   next_roll, temperatures,
 }
-import ./fairness { BySibling }
 import ./household { Who, max_siblings }
 import ./model {
   State, cooled, evened, first_owner, first_owners, keenest, outcome, rolled, steps, taker_of,

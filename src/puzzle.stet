@@ -1,9 +1,11 @@
 // The month as the searches see it, and the cost that they try to lower.
 part proofs/puzzle
 
+import ./amounts { BySibling }
+import ./credits
 import ./earlier { Earlier }
-import ./fairness { BySibling, Terms, has_terms }
 import ./household { Household, Job, Who, able_keeper, jobs_of, max_siblings }
+import ./prices { Terms, has_terms }
 
 // The cost of each point of work. A balance costs its square, so a higher number here lets the
 // search give people more of the jobs that they mind least, and leave more to next month's credits.
@@ -53,10 +55,10 @@ pub fn Puzzle.of(home: Household, earlier: Earlier = Earlier {}) -> Puzzle {
   claim result.is_of(home, earlier)
 
   jobs = home.jobs()
-  all_terms = fairness.terms_of(home)
+  all_terms = prices.terms_of(home)
   Puzzle {
     slots: List.filled_by(jobs.size, at => Slot.of(home, earlier, jobs[at], all_terms[at])),
-    opening_credits: fairness.opening_credits(home),
+    opening_credits: credits.opening_credits(home),
   }
 }
 

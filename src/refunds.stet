@@ -3,9 +3,10 @@
 // Siblings help to pay for jobs that they're too young for, or that someone else keeps, and earn
 // that back with the jobs that they can do. If those are too few or too light, the debt would grow
 // every month. So a team that would lose credit even by doing all that it can gets that much back.
+import ./amounts { BySibling, Team, team_sum }
 import ./chart { Entry }
-import ./fairness { BySibling, Team, Terms, team_sum }
 import ./household { Who, max_siblings }
+import ./prices { Terms }
 
 const team_count = 1 << max_siblings
 

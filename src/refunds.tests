@@ -1,3 +1,4 @@
+import ./credits
 import ./samples
 
 // Everybody agrees that cooking is worth 180 points, and the cat 20. Only those born in 2010 cook.
@@ -9,7 +10,7 @@ fn credits_of(birth_years: [Int], days: Str, away: Str, owners: [Who?]) -> BySib
   }
 
   home = samples.parse(house, sheets.map(sheet => sheet[..]))
-  fairness.credits(samples.chart(home, owners))
+  credits.of(samples.chart(home, owners))
 }
 
 test "a child still owes for the turns that they could have taken" {

@@ -4,10 +4,11 @@ import time { Date, YearMonth }
 import unicode
 import ./changes
 import ./chart { Chart, Entry }
+import ./credits
 import ./earlier { JobName }
-import ./fairness
 import ./household { Who }
 import ./mending { Mend }
+import ./prices
 import ./trades { Wish }
 
 pub const weekdays: [Str; 7] = ["Mon", "Tue", "Wed", "Thu", "Fri", "Sat", "Sun"]
@@ -21,7 +22,7 @@ pub fn text(chart: Chart, mend: Mend? = none) -> Text {
     loads(chart),
     views(chart),
     wishes(chart),
-    credits(chart),
+    credit_lines(chart),
   ]
   sections.filter(section => not section.is_empty()).join("\n")
 }
@@ -147,9 +148,9 @@ fn wishes(chart: Chart) -> Text {
 }
 
 // These lines are in the format of the household's file, so they can be pasted into next month's.
-fn credits(chart: Chart) -> Text {
-  balances = fairness.credits(chart)
-  var section = "Credits for next month (an average job is {fairness.average_job} points)\n"
+fn credit_lines(chart: Chart) -> Text {
+  balances = credits.of(chart)
+  var section = "Credits for next month (an average job is {prices.average_job} points)\n"
   for who, sibling in chart.home.siblings { section.add("credit {sibling.name} {balances[who]}\n") }
   section
 }

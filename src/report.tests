@@ -38,7 +38,7 @@ test "loads are in each person's own scores" {
 
 test "Ben owes Ann for half of the one day that they were both home, less a refund" {
   // Half is 100 points. He'd have lost 25 even by taking the cat, which is all that he may do.
-  expect credits(small_chart()).lines()[1..] == ["credit Ann 75", "credit Ben -75"]
+  expect credit_lines(small_chart()).lines()[1..] == ["credit Ann 75", "credit Ben -75"]
 }
 
 test "each row of the comparison is by one person's scores" {

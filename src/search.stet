@@ -4,14 +4,16 @@ part proofs/search
 import parallel
 import ./annealing { Count, Settings }
 import ./chart { Chart, Entry, are_allowed, is_allowed }
+import ./credits
 import ./earlier { Earlier }
-import ./fairness { Terms, has_terms, is_louder }
 import ./handovers { Standing, sum_of_squares }
 import ./household { Household, Job, Who, is_candidate }
 import ./lanes
+import ./loudness { is_louder }
 import ./model { outcome }
 import ./moves { Board }
 import ./plain
+import ./prices { Terms, has_terms }
 import ./puzzle { Owner, Owners, Puzzle, as_who, cost_of, is_valid, may_own, widen }
 import ./refunds { Ledger }
 import ./vectors { lane_count }
@@ -36,7 +38,7 @@ pub fn best_chart(
   claim result.home == home, keeps_the_past(earlier, result), honors_keepers(earlier, result)
 
   // Its printed credits are no less even than those of the searches' cheapest chart.
-  claim sum_of_squares(fairness.credits(result)) <= sum_of_squares(fairness.credits(searched))
+  claim sum_of_squares(credits.of(result)) <= sum_of_squares(credits.of(searched))
 
   puzzle = Puzzle.of(home, earlier)
   hand_over(home, earlier, puzzle, cheapest_owners(puzzle, settings, version))
@@ -77,15 +79,15 @@ fn hand_over(home: Household, earlier: Earlier, puzzle: Puzzle, found: Owners) -
   claim result.home == home, keeps_the_past(earlier, result), honors_keepers(earlier, result)
 
   // The printed credits are never less even for it.
-  claim sum_of_squares(fairness.credits(result)) <= sum_of_squares(fairness.credits(first))
+  claim sum_of_squares(credits.of(result)) <= sum_of_squares(credits.of(first))
 
   searched = chart_of(home, earlier, puzzle, found)
-  ledger = Ledger.of(searched.entries, fairness.refund_terms(searched))
+  ledger = Ledger.of(searched.entries, credits.refund_terms(searched))
   owners = handovers.propose(puzzle, found, ledger)
   if owners == found { return searched }
   proposed = chart_of(home, earlier, puzzle, owners)
-  before = Standing.of(puzzle, found, fairness.credits(searched))
-  after = Standing.of(puzzle, owners, fairness.credits(proposed))
+  before = Standing.of(puzzle, found, credits.of(searched))
+  after = Standing.of(puzzle, owners, credits.of(proposed))
   if after.beats(before) { proposed } else { searched }
 }
 

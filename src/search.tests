@@ -152,7 +152,7 @@ test "both versions give a keeper each coming job that they can do" (seed: u64, 
 // Returns the sum of the squares of the credits that a chart prints, and its whole cost by those.
 fn as_printed(home: Household, puzzle: Puzzle, owners: Owners) -> (Int, Int) {
   chart = samples.chart(home, widen(owners))
-  squares = fairness.credits(chart).sum(credit => credit * credit)
+  squares = credits.of(chart).sum(credit => credit * credit)
   work = puzzle.cost(owners) - puzzle.balances(owners).sum(balance => balance * balance)
   (squares, squares + work)
 }

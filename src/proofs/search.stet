@@ -72,7 +72,7 @@ proof fn same_puzzle(
         if has_terms(modest, job, quiet) and has_terms(loud, job, shouted) { quiet == shouted }
       }
     } by {
-      fairness.terms_agree(modest, loud, factors, job, quiet, shouted)
+      loudness.terms_agree(modest, loud, factors, job, quiet, shouted)
     }
   }
 }
@@ -96,13 +96,13 @@ proof fn same_handovers(
   (first, second) =
     (chart_of(modest, earlier, puzzle, found), chart_of(loud, earlier, puzzle, found))
   prove first.entries == second.entries
-  fairness.loudness_changes_no_refund_terms(first, second, factors)
-  owners = handovers.propose(puzzle, found, Ledger.of(first.entries, fairness.refund_terms(first)))
+  loudness.loudness_changes_no_refund_terms(first, second, factors)
+  owners = handovers.propose(puzzle, found, Ledger.of(first.entries, credits.refund_terms(first)))
   if owners != found {
-    fairness.loudness_changes_no_credits(first, second, factors)
+    loudness.loudness_changes_no_credits(first, second, factors)
     (quiet, shouted) =
       (chart_of(modest, earlier, puzzle, owners), chart_of(loud, earlier, puzzle, owners))
     prove quiet.entries == shouted.entries
-    fairness.loudness_changes_no_credits(quiet, shouted, factors)
+    loudness.loudness_changes_no_credits(quiet, shouted, factors)
   }
 }

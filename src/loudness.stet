@@ -1,6 +1,60 @@
-// Why multiplying a sibling's scores changes none of the terms, and why a team that does all that
-// it can is refunded.
-part of fairness
+// Proves that multiplying a sibling's scores changes none of the terms, and so none of the credits.
+import time { Date }
+import ./amounts { BySibling }
+import ./chart { Chart }
+import ./credits { earnings, gains_at_home, refund_terms }
+import ./household { Household, Job, Sibling, Who, is_able, is_candidate, jobs_of, max_siblings }
+import ./prices {
+  Terms, has_terms, is_pay, job_count, percentage, score_for, terms_of, total_score, worth,
+}
+import ./shares { day_shares, doable_count }
+
+// The two households are the same, except that each sibling's scores have been multiplied by a
+// factor of their own.
+pub spec fn is_louder(modest: Household, loud: Household, factors: [Int]) -> Bool {
+  loud.chores == modest.chores
+    and loud.siblings.size == modest.siblings.size == factors.size
+    and every who, factor in factors {
+      is_multiplied(modest.siblings[who], loud.siblings[who], factor)
+    }
+}
+
+spec fn is_multiplied(modest: Sibling, loud: Sibling, factor: Int) -> Bool {
+  factor > 0
+    and (loud.born, loud.away, loud.credit) == (modest.born, modest.away, modest.credit)
+    and loud.scores.size == modest.scores.size
+    and every chore, score in modest.scores { loud.scores[chore] == factor * score }
+}
+
+// The searches and the credits see the scores only through the terms.
+pub proof fn loudness_changes_no_terms(modest: Household, loud: Household, factors: [Int]) {
+  require is_louder(modest, loud, factors), terms_of(modest) returns _, terms_of(loud) returns _
+  claim terms_of(loud) == terms_of(modest)
+
+  (first, second) = (terms_of(modest), terms_of(loud))
+  prove every at, job in jobs_of(modest.chores) { first[at].value == second[at].value } by {
+    terms_agree(modest, loud, factors, job, first[at].value, second[at].value)
+  }
+}
+
+pub proof fn loudness_changes_no_refund_terms(modest: Chart, loud: Chart, factors: [Int]) {
+  require is_louder(modest.home, loud.home, factors), modest.entries == loud.entries
+  require refund_terms(modest) returns _, refund_terms(loud) returns _
+  claim refund_terms(loud) == refund_terms(modest)
+
+  loudness_changes_no_terms(modest.home, loud.home, factors)
+}
+
+pub proof fn loudness_changes_no_credits(modest: Chart, loud: Chart, factors: [Int]) {
+  require is_louder(modest.home, loud.home, factors), modest.entries == loud.entries
+  require credits.of(modest) returns _, credits.of(loud) returns _
+  claim credits.of(loud) == credits.of(modest)
+
+  loudness_changes_no_terms(modest.home, loud.home, factors)
+  prove every who in 0..max_siblings { earnings(loud)[who] == earnings(modest)[who] } by {
+    same_gains(modest, loud, factors, terms_of(modest.home), who, modest.entries.size)
+  }
+}
 
 proof fn same_percentage(score: Int, count: Int, total: Int, factor: Int) {
   require score >= 0, count >= 0, total >= 0, factor > 0
@@ -93,18 +147,4 @@ proof fn same_gains(
   claim gains_at_home(loud, all_terms, who, count) == gains_at_home(modest, all_terms, who, count)
 
   if count > 0 { same_gains(modest, loud, factors, all_terms, who, count - 1) }
-}
-
-proof fn team_leaves_nothing(
-  chart: Chart,
-  all_terms: [Frozen<Terms>],
-  narrowed: [Frozen<Terms>],
-  team: Team,
-) {
-  require are_refund_terms(chart, all_terms, narrowed)
-  require every at, job in jobs_of(chart.home.chores) {
-    has_terms(chart.home, job, all_terms[at].value)
-  }
-
-  claim if does_all_it_can(chart, team) { refunds.leaves_nothing(chart.entries, narrowed, team) }
 }
