@@ -5,7 +5,6 @@ import ./annealing {
   next_roll, temperatures,
 }
 import ./household { Who }
-import ./prices { Terms }
 import ./puzzle { Owner, Puzzle, Slot, cost_of, is_open, is_valid, may_own, open_of, owner_at }
 
 pub spec data State { owners: List<Owner?>, roll: u32, tour: Tour }
@@ -53,23 +52,23 @@ pub spec fn first_owner(slot: Slot, first: u32, roll: u32) -> Owner? {
   }
 
   if terms.candidates.is_empty() { return none }
-  Owner(keenest(terms, first, roll, terms.candidates.size))
+  Owner(keenest(slot, first, roll, terms.candidates.size))
 }
 
 // Of the first `count` candidates, it's the first whose reluctance is the least.
-pub spec fn keenest(terms: Terms, first: u32, roll: u32, count: Int) -> Who {
-  require 1 <= count <= terms.candidates.size
-  claim terms.candidates.has(result)
+pub spec fn keenest(slot: Slot, first: u32, roll: u32, count: Int) -> Who {
+  require 1 <= count <= slot.terms.candidates.size
+  claim slot.terms.candidates.has(result)
 
-  last = terms.candidates[count - 1]
+  last = slot.terms.candidates[count - 1]
   if count == 1 { return last }
-  earlier = keenest(terms, first, roll, count - 1)
-  is_keener = reluctance(terms, first, roll, last) < reluctance(terms, first, roll, earlier)
+  earlier = keenest(slot, first, roll, count - 1)
+  is_keener = reluctance(slot, first, roll, last) < reluctance(slot, first, roll, earlier)
   if is_keener { last } else { earlier }
 }
 
-spec fn reluctance(terms: Terms, first: u32, roll: u32, who: Who) -> Int {
-  leaning(first) * terms.points[who] + handicap(roll, who)
+spec fn reluctance(slot: Slot, first: u32, roll: u32, who: Who) -> Int {
+  leaning(first) * slot.weights[who] + handicap(roll, who)
 }
 
 pub spec fn rolled(roll: u32, count: Int) -> u32 {

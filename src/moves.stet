@@ -16,8 +16,8 @@ import ./model { taker_of }
 import ./plain
 import ./prices { Terms }
 import ./puzzle {
-  Owner, Puzzle, are_balances, balance_before, balance_of, effect_of_move, long_run_cost, open_of,
-  point_cost, square, unevenness,
+  Owner, Puzzle, Slot, Weights, are_balances, balance_before, balance_of, effect_of_move,
+  long_run_cost, open_of, point_cost, square, unevenness,
 }
 import ./vectors { high_half, low_half, pack }
 
@@ -34,6 +34,11 @@ type ByKey = [u8; 64]
 
 // A position among a job's candidates, as the dice choose it.
 pub type Choice = Int where 0 <= it < most_choices
+
+// All that a job's moves depend on.
+pub data Kind { terms: Frozen<Terms>, weights: Weights }
+
+pub fn kind_of(slot: Slot) -> Kind { Kind { terms: slot.terms, weights: slot.weights } }
 
 // The moves of a job that more than one sibling can take.
 pub type Moves {
@@ -55,7 +60,7 @@ pub data OpenSlot { row: u32, moves: u32 }
 // without asking whether they belong to the same chore.
 pub const padding = 2
 
-// A puzzle, laid out for the lanes. Jobs that have the same terms share their moves.
+// A puzzle, laid out for the lanes. Jobs of one kind share their moves.
 pub data Board {
   open_slots: List<OpenSlot>,
   moves: List<Moves>,
@@ -71,19 +76,17 @@ pub fn Board.of(puzzle: Puzzle) -> Board? {
 
   if not fits_in_lanes(puzzle) { return none }
 
-  var moves = List<Moves>(), positions = Map<Frozen<Terms>, u32>(), open_slots = List<OpenSlot>()
+  var moves = List<Moves>(), positions = Map<Kind, u32>(), open_slots = List<OpenSlot>()
   for done, at in puzzle.open_slots() {
     invariant every known, index in positions {
-      index < moves.size and moves[index].is_of(known.value, rounding_of(puzzle))
+      index < moves.size and moves[index].is_of(known, rounding_of(puzzle))
     }
 
     invariant open_slots.size == done
 
-    terms = puzzle.slots[at].terms
-    position = positions.get_or_insert(terms, u32(moves.size))
-    if position == moves.size {
-      moves.push(try Moves.of(terms, puzzle.opening_credits.sum()))
-    }
+    kind = kind_of(puzzle.slots[at])
+    position = positions.get_or_insert(kind, u32(moves.size))
+    if position == moves.size { moves.push(try Moves.of(kind, puzzle.opening_credits.sum())) }
 
     open_slots.push(OpenSlot { row: u32(row_of(puzzle, at)), moves: position })
   }
@@ -118,7 +121,7 @@ pub spec fn OpenSlot.is_of(self, puzzle: Puzzle, at: Int, moves: [Moves]) -> Boo
   0 <= at < puzzle.slots.size
     and @row == exact_row(puzzle, at)
     and @moves < moves.size
-    and moves[@moves].is_of(puzzle.slots[at].terms.value, rounding_of(puzzle))
+    and moves[@moves].is_of(kind_of(puzzle.slots[at]), rounding_of(puzzle))
 }
 
 pub spec fn rounding_of(puzzle: Puzzle) -> Int { puzzle.opening_credits.sum().floor_mod(2) }
@@ -164,12 +167,12 @@ pub fn tilts_of(balances: BySibling) -> [Int; tilt_count] {
 }
 
 // Returns none if a swing is too wide for 16 bits.
-fn Moves.of(terms: Terms, total_credit: Int) -> Moves? {
-  proved require 2 <= terms.candidates.size <= most_choices + 1
-  claim if result is some(moves) { moves.is_of(terms, total_credit.floor_mod(2)) }
+fn Moves.of(kind: Kind, total_credit: Int) -> Moves? {
+  proved require 2 <= kind.terms.candidates.size <= most_choices + 1
+  claim if result is some(moves) { moves.is_of(kind, total_credit.floor_mod(2)) }
 
   var moves = Moves {
-    chooser: Chooser.of(i16(terms.candidates.size - 1)),
+    chooser: Chooser.of(i16(kind.terms.candidates.size - 1)),
     takers_by_key: [0; 64],
     first_two_swings: [0; table_size],
     third_swings: [0; table_size],
@@ -178,16 +181,16 @@ fn Moves.of(terms: Terms, total_credit: Int) -> Moves? {
 
   // If the total is odd, each tilt has been rounded up by a half.
   rounding = total_credit.floor_mod(2)
-  choice_count = terms.candidates.size - 1
-  for position, owner in terms.candidates {
+  choice_count = kind.terms.candidates.size - 1
+  for position, owner in kind.terms.candidates {
     for choice in 0..choice_count {
-      invariant every done in terms.candidates[..position] {
-        every other in 0..choice_count { moves.has_move(terms, rounding, done, other) }
+      invariant every done in kind.terms.candidates[..position] {
+        every other in 0..choice_count { moves.has_move(kind, rounding, done, other) }
       }
 
-      invariant every done in 0..choice { moves.has_move(terms, rounding, owner, done) }
+      invariant every done in 0..choice { moves.has_move(kind, rounding, owner, done) }
 
-      if not moves.add(terms, rounding, owner, choice) { return none }
+      if not moves.add(kind, rounding, owner, choice) { return none }
     }
   }
 
@@ -195,34 +198,34 @@ fn Moves.of(terms: Terms, total_credit: Int) -> Moves? {
 }
 
 // Fills in one move, or returns false if its swings don't fit.
-fn Moves.add(edit self, terms: Terms, rounding: Int, owner: Who, choice: Choice) -> Bool {
+fn Moves.add(edit self, kind: Kind, rounding: Int, owner: Who, choice: Choice) -> Bool {
   proved require 0 <= rounding <= 1
   claim @chooser == old @chooser
-  claim if result { @has_move(terms, rounding, owner, choice) }
+  claim if result { @has_move(kind, rounding, owner, choice) }
   claim every other in 0..max_siblings {
     every other_choice in 0..most_choices {
-      if result and (old self).has_move(terms, rounding, other, other_choice) {
-        @has_move(terms, rounding, other, other_choice)
+      if result and (old self).has_move(kind, rounding, other, other_choice) {
+        @has_move(kind, rounding, other, other_choice)
       }
     }
   }
 
   move = move_number(owner, choice)
-  taker = plain.taker_at(terms.candidates, owner, choice)
-  (before, after) = (tilts_of(terms.transfers[owner]), tilts_of(terms.transfers[taker]))
+  taker = plain.taker_at(kind.terms.candidates, owner, choice)
+  (before, after) = (tilts_of(kind.terms.transfers[owner]), tilts_of(kind.terms.transfers[taker]))
 
   // A tilt that moves from t to t + s adds 2st + s² to the sum of squares.
   var swings = [i16(0); tilt_count]
-  var fixed_cost = point_cost * (terms.points[taker] - terms.points[owner])
+  var fixed_cost = point_cost * (kind.weights[taker] - kind.weights[owner])
   for pair in 0..tilt_count {
     swing = after[pair] - before[pair]
     swings[pair] = i16.of(swing) else return false
     fixed_cost += swing * (swing - rounding)
   }
 
-  prove every pair in 0..tilt_count { swings[pair] == swing_of(terms, owner, taker, pair) }
-  prove fixed_cost == fixed_cost_of(terms, rounding, owner, taker)
-  proof fixed_cost_is_even(terms, rounding, owner, taker)
+  prove every pair in 0..tilt_count { swings[pair] == swing_of(kind, owner, taker, pair) }
+  prove fixed_cost == fixed_cost_of(kind, rounding, owner, taker)
+  proof fixed_cost_is_even(kind, rounding, owner, taker)
   @takers_by_key[key_of(owner, choice)] = mark_of(taker)
   @first_two_swings[move] = pack(swings[0], swings[1])
   @third_swings[move] = pack(0, swings[2])
@@ -230,34 +233,34 @@ fn Moves.add(edit self, terms: Terms, rounding: Int, owner: Who, choice: Choice)
   true
 }
 
-pub spec fn Moves.is_of(self, terms: Terms, rounding: Int) -> Bool {
+pub spec fn Moves.is_of(self, kind: Kind, rounding: Int) -> Bool {
   opaque
-  @chooser.count() == terms.candidates.size - 1 and every owner in terms.candidates {
-    every choice in 0..@chooser.count() { @has_move(terms, rounding, owner, choice) }
+  @chooser.count() == kind.terms.candidates.size - 1 and every owner in kind.terms.candidates {
+    every choice in 0..@chooser.count() { @has_move(kind, rounding, owner, choice) }
   }
 }
 
-pub spec fn Moves.has_move(self, terms: Terms, rounding: Int, owner: Who, choice: Choice) -> Bool {
-  if choice >= terms.candidates.size { return false }
-  (move, taker) = (move_number(owner, choice), taker_of(terms.candidates, owner, choice))
+pub spec fn Moves.has_move(self, kind: Kind, rounding: Int, owner: Who, choice: Choice) -> Bool {
+  if choice >= kind.terms.candidates.size { return false }
+  (move, taker) = (move_number(owner, choice), taker_of(kind.terms.candidates, owner, choice))
   @takers_by_key[key_of(owner, choice)] == mark_of(taker)
-    and low_half(@first_two_swings[move]) == swing_of(terms, owner, taker, 0)
-    and high_half(@first_two_swings[move]) == swing_of(terms, owner, taker, 1)
-    and high_half(@third_swings[move]) == swing_of(terms, owner, taker, 2)
-    and 2 * @fixed_costs[move] == fixed_cost_of(terms, rounding, owner, taker)
+    and low_half(@first_two_swings[move]) == swing_of(kind, owner, taker, 0)
+    and high_half(@first_two_swings[move]) == swing_of(kind, owner, taker, 1)
+    and high_half(@third_swings[move]) == swing_of(kind, owner, taker, 2)
+    and 2 * @fixed_costs[move] == fixed_cost_of(kind, rounding, owner, taker)
 }
 
-pub spec fn swing_of(terms: Terms, owner: Who, taker: Who, pair: Pair) -> Int {
-  (before, after) = (terms.transfers[owner], terms.transfers[taker])
+pub spec fn swing_of(kind: Kind, owner: Who, taker: Who, pair: Pair) -> Int {
+  (before, after) = (kind.terms.transfers[owner], kind.terms.transfers[taker])
   after[0] + after[pair + 1] - before[0] - before[pair + 1]
 }
 
-pub spec fn fixed_cost_of(terms: Terms, rounding: Int, owner: Who, taker: Who) -> Int {
+pub spec fn fixed_cost_of(kind: Kind, rounding: Int, owner: Who, taker: Who) -> Int {
   opaque
-  point_cost * (terms.points[taker] - terms.points[owner])
-    + rounded_square(swing_of(terms, owner, taker, 0), rounding)
-    + rounded_square(swing_of(terms, owner, taker, 1), rounding)
-    + rounded_square(swing_of(terms, owner, taker, 2), rounding)
+  point_cost * (kind.weights[taker] - kind.weights[owner])
+    + rounded_square(swing_of(kind, owner, taker, 0), rounding)
+    + rounded_square(swing_of(kind, owner, taker, 1), rounding)
+    + rounded_square(swing_of(kind, owner, taker, 2), rounding)
 }
 
 pub spec fn rounded_square(number: Int, rounding: Int) -> Int { number * (number - rounding) }
@@ -266,12 +269,10 @@ pub spec fn rounded_square(number: Int, rounding: Int) -> Int { number * (number
 fn largest_saving(puzzle: Puzzle) -> Int {
   claim result == saving_of(puzzle)
 
-  var most_points = 0
-  for slot in puzzle.slots {
-    most_points = max(most_points, slot.terms.points.max() else 0)
-  }
+  var heaviest = 0
+  for slot in puzzle.slots { heaviest = max(heaviest, slot.weights.max() else 0) }
 
-  point_cost * most_points + 3 * long_run_cost
+  point_cost * heaviest + 3 * long_run_cost
 }
 
 // Returns whether every balance, and every change in cost, fits in an i32 whatever the chart is.
@@ -326,22 +327,22 @@ pub proof fn effect_on_tilts(
   taker: Owner,
 ) {
   spec moved = owners.with_item_at(at, taker)
-  spec terms = puzzle.slots[at].terms.value
+  spec kind = kind_of(puzzle.slots[at])
   spec rise = unevenness(puzzle, moved) - unevenness(puzzle, owners)
 
   require 0 <= at < owners.size == puzzle.slots.size, owners[at] == owner
 
   claim every pair in 0..tilt_count {
     tilt_of(puzzle, moved, pair)
-      == tilt_of(puzzle, owners, pair) + swing_of(terms, owner, taker, pair)
+      == tilt_of(puzzle, owners, pair) + swing_of(kind, owner, taker, pair)
   }
 
   claim rise == spread_of(puzzle, moved) - spread_of(puzzle, owners)
-  claim rise + point_cost * (terms.points[taker] - terms.points[owner])
-    == fixed_cost_of(terms, rounding_of(puzzle), owner, taker)
-      + 2 * swing_of(terms, owner, taker, 0) * tilt_of(puzzle, owners, 0)
-      + 2 * swing_of(terms, owner, taker, 1) * tilt_of(puzzle, owners, 1)
-      + 2 * swing_of(terms, owner, taker, 2) * tilt_of(puzzle, owners, 2)
+  claim rise + point_cost * (kind.weights[taker] - kind.weights[owner])
+    == fixed_cost_of(kind, rounding_of(puzzle), owner, taker)
+      + 2 * swing_of(kind, owner, taker, 0) * tilt_of(puzzle, owners, 0)
+      + 2 * swing_of(kind, owner, taker, 1) * tilt_of(puzzle, owners, 1)
+      + 2 * swing_of(kind, owner, taker, 2) * tilt_of(puzzle, owners, 2)
 
   tilts_swing(puzzle, owners, at, owner, taker)
   spread_follows_unevenness(puzzle, owners)
@@ -367,12 +368,12 @@ pub proof fn tilts_fit(puzzle: Puzzle, owners: [Owner?], pair: Pair) {
 
 // So does the cost of every move, apart from long runs.
 pub proof fn costs_fit(puzzle: Puzzle, owners: [Owner?], at: Int, owner: Owner, taker: Owner) {
-  spec points = puzzle.slots[at].terms.points
+  spec weights = puzzle.slots[at].weights
   spec rise = unevenness(puzzle, owners.with_item_at(at, taker)) - unevenness(puzzle, owners)
 
   require is_small(puzzle), 0 <= at < owners.size == puzzle.slots.size, owners[at] == owner
 
-  claim i32.min_value() <= rise + point_cost * (points[taker] - points[owner]) <= i32.max_value()
+  claim i32.min_value() <= rise + point_cost * (weights[taker] - weights[owner]) <= i32.max_value()
 
   saving_is_enough(puzzle, at, owner)
   saving_is_enough(puzzle, at, taker)

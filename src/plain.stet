@@ -82,10 +82,10 @@ fn choose_owner(slot: Slot, first: u32, roll: u32) -> Owner? {
   var owner = try terms.candidates.first()
   for at in 1..terms.candidates.size {
     // So far, it's the model's choice among the candidates before this one.
-    invariant owner == keenest(terms, first, roll, at)
+    invariant owner == keenest(slot, first, roll, at)
 
     rival = terms.candidates[at]
-    saving = i128(leaning(first)) * (terms.points[owner] - terms.points[rival])
+    saving = i128(leaning(first)) * (slot.weights[owner] - slot.weights[rival])
     if saving > handicap(roll, rival) - handicap(roll, owner) { owner = rival }
   }
 
@@ -154,13 +154,13 @@ pub fn Search.reassign(edit self, puzzle: Puzzle, at: Size, taker: Who) -> Int {
   owner = @owners[at] else panic("an open slot always has an owner")
   proof effect_of_move(puzzle, @owners, at, owner, Owner(taker))
   before = @cost_near(puzzle, at)
-  terms = puzzle.slots[at].terms
+  (terms, weights) = (puzzle.slots[at].terms, puzzle.slots[at].weights)
   @owners[at] = Owner(taker)
   for who in 0..max_siblings {
     @balances[who] += terms.transfers[taker][who] - terms.transfers[owner][who]
   }
 
-  @cost_near(puzzle, at) - before + point_cost * (terms.points[taker] - terms.points[owner])
+  @cost_near(puzzle, at) - before + point_cost * (weights[taker] - weights[owner])
 }
 
 // Returns the cost of the balances, and of the runs that a slot can be part of.

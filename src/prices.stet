@@ -93,17 +93,6 @@ fn Terms.of(home: Household, job: Job, scales: [Scale], shares: BySibling) -> Te
 // Returns the terms of a job that `doer` has done or keeps, so a search can give it to nobody else.
 pub fn Terms.done_by(self, doer: Who) -> Terms { Terms { ..self, candidates: [doer] } }
 
-// Returns the terms of a job that a search counts as `extra` points heavier, for all but `holder`.
-// Nobody is paid for those.
-pub fn Terms.held_by(self, holder: Who, extra: u8) -> Terms {
-  var points = @points
-  for who in 0..max_siblings {
-    if who != holder { points[who] += extra }
-  }
-
-  Terms { ..self, points }
-}
-
 // This allows only one set of terms for each job.
 pub spec fn has_terms(home: Household, job: Job, terms: Terms) -> Bool {
   opaque

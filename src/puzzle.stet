@@ -17,8 +17,12 @@ pub const long_run_cost = 150 * point_cost
 // A job that leaves its owner in the earlier chart costs as much as a turn in a long run.
 const change_points = long_run_cost / point_cost
 
-// A job's place in the chart. `holder` had it in the earlier chart, and its terms allow for that.
-pub data Slot { chore: Size, terms: Frozen<Terms>, holder: Who? = none }
+// What a job adds to the work with each sibling, in points. That's its own points, and in a mend
+// `change_points` more with anyone but its holder. Nobody is paid for those.
+pub type Weights = BySibling where it.all(weight => weight >= 0)
+
+// A job's place in the chart. `holder` had it in the earlier chart.
+pub data Slot { chore: Size, terms: Frozen<Terms>, weights: Weights, holder: Who? }
 
 pub type Puzzle {
   pub readonly slots: List<Slot>,  // These are in the order of `Household.jobs`.
@@ -63,11 +67,23 @@ pub fn Puzzle.of(home: Household, earlier: Earlier = Earlier {}) -> Puzzle {
 }
 
 fn Slot.of(home: Household, earlier: Earlier, job: Job, terms: Frozen<Terms>) -> Slot {
-  kept = home.keeper_of(job).map(keeper => Frozen.of(terms.done_by(keeper))) else terms
-  holder = earlier.owner_of(home, job) else return Slot { chore: job.chore, terms: kept }
-  is_over = earlier.is_over(job.date.day)
-  held = if is_over { kept.done_by(holder) } else { kept.held_by(holder, change_points) }
-  Slot { chore: job.chore, terms: Frozen.of(held), holder }
+  (holder, is_over) = (earlier.owner_of(home, job), earlier.is_over(job.date.day))
+  only = if is_over and holder is not none { holder } else { home.keeper_of(job) }
+  Slot {
+    chore: job.chore,
+    terms: only.map(doer => Frozen.of(terms.done_by(doer))) else terms,
+    weights: weights_of(terms.points, if is_over { none } else { holder }),
+    holder,
+  }
+}
+
+fn weights_of(points: BySibling, holder: Who?) -> Weights {
+  var weights = points
+  for who in 0..max_siblings {
+    if holder is not none and holder != who { weights[who] += change_points }
+  }
+
+  weights
 }
 
 pub spec fn Puzzle.is_of(self, home: Household, earlier: Earlier) -> Bool {
@@ -84,20 +100,20 @@ pub spec fn Slot.is_of(self, home: Household, earlier: Earlier, job: Job) -> Boo
 
   (keeper, is_over) = (able_keeper(home, job), job.date.day <= earlier.after)
   @chore == job.chore and @holder == earlier.owner_of(home, job) and any terms: Terms {
-    has_terms(home, job, terms) and is_held(terms, keeper, @holder, is_over, @terms.value)
+    has_terms(home, job, terms) and @follows(terms, keeper, is_over)
   }
 }
 
 // A job that's over can only be its doer's. One to come can only be its keeper's, if it has one,
-// and costs more with anyone but its owner.
-pub spec fn is_held(terms: Terms, keeper: Who?, owner: Who?, is_over: Bool, held: Terms) -> Bool {
-  only = if is_over and owner is not none { owner } else { keeper }
-  held.transfers == terms.transfers
-    and held.candidates == (if only is some(doer) { [doer] } else { terms.candidates })
+// and costs more with anyone but its holder.
+pub spec fn Slot.follows(self, terms: Terms, keeper: Who?, is_over: Bool) -> Bool {
+  only = if is_over and @holder is not none { @holder } else { keeper }
+  @terms.points == terms.points
+    and @terms.transfers == terms.transfers
+    and @terms.candidates == (if only is some(doer) { [doer] } else { terms.candidates })
     and every who in 0..max_siblings {
-      is_change = not is_over and owner is not none and owner != who
-      point_cost * held.points[who]
-        == point_cost * terms.points[who] + long_run_cost * Int(is_change)
+      is_change = not is_over and @holder is not none and @holder != who
+      point_cost * @weights[who] == point_cost * terms.points[who] + long_run_cost * Int(is_change)
     }
 }
 
@@ -143,7 +159,7 @@ pub fn Puzzle.cost(self, owners: [Owner?]) -> Int {
   for at, slot in @slots {
     invariant cost == unevenness(self, owners) + work_before(self, owners, at)
 
-    if owners[at] is some(owner) { cost += point_cost * slot.terms.points[owner] }
+    if owners[at] is some(owner) { cost += point_cost * slot.weights[owner] }
     if @is_in_long_run(owners, at) { cost += long_run_cost }
   }
 
@@ -233,7 +249,7 @@ spec fn work_before(puzzle: Puzzle, owners: [Owner?], end: Int) -> Int {
   earlier = work_before(puzzle, owners, end - 1)
   owner = owner_at(owners, end - 1) else return earlier
   earlier
-    + point_cost * puzzle.slots[end - 1].terms.points[owner]
+    + point_cost * puzzle.slots[end - 1].weights[owner]
     + long_run_cost * long_runs_at(puzzle, owners, end - 1)
 }
 
@@ -246,6 +262,7 @@ pub spec fn cost_of(puzzle: Puzzle, owners: [Owner?]) -> Int {
 pub proof fn effect_of_move(puzzle: Puzzle, owners: [Owner?], at: Int, owner: Owner, taker: Owner) {
   spec moved = owners.with_item_at(at, taker)
   spec terms = puzzle.slots[at].terms
+  spec weights = puzzle.slots[at].weights
 
   require 0 <= at < owners.size == puzzle.slots.size, owners[at] == owner
 
@@ -259,7 +276,7 @@ pub proof fn effect_of_move(puzzle: Puzzle, owners: [Owner?], at: Int, owner: Ow
   claim cost_of(puzzle, moved) - cost_of(puzzle, owners)
     == unevenness(puzzle, moved)
       - unevenness(puzzle, owners)
-      + point_cost * (terms.points[taker] - terms.points[owner])
+      + point_cost * (weights[taker] - weights[owner])
       + long_run_cost * (long_runs_near(puzzle, moved, at) - long_runs_near(puzzle, owners, at))
 
   work_moves(puzzle, owners, at, owner, taker, owners.size)

@@ -231,15 +231,15 @@ spec fn is_trial_of(
 ) -> Bool {
   require 0 <= at < puzzle.slots.size == owners.size
 
-  terms = puzzle.slots[at].terms.value
+  kind = moves.kind_of(puzzle.slots[at])
   more_runs =
     long_runs_near(puzzle, owners.with_item_at(at, taker), at) - long_runs_near(puzzle, owners, at)
   owners[at] == owner
     and has_tilts(puzzle, owners, trial.tilts)
     and (every pair in 0..tilt_count {
-      trial.effect.swing(pair) == moves.swing_of(terms, owner, taker, pair)
+      trial.effect.swing(pair) == moves.swing_of(kind, owner, taker, pair)
     })
-    and 2 * trial.effect.fixed_cost == moves.fixed_cost_of(terms, rounding_of(puzzle), owner, taker)
+    and 2 * trial.effect.fixed_cost == moves.fixed_cost_of(kind, rounding_of(puzzle), owner, taker)
     and allowed >= 0
     and trial.allowance == allowed / 2 - long_run_cost / 2 * more_runs
 }
@@ -304,10 +304,10 @@ proof fn proposal_is_trial(
   )
 
   unfold is_valid_chart(puzzle, owners)
-  (options, terms) = (board.moves[slot.moves], puzzle.slots[at].terms.value)
+  (options, kind) = (board.moves[slot.moves], moves.kind_of(puzzle.slots[at]))
   prove slot.is_of(puzzle, at, board.moves), candidates.has(Who(owner))
   choice = chosen(roll, candidates.size - 1)
-  prove options.has_move(terms, rounding_of(puzzle), owner, choice)
+  prove options.has_move(kind, rounding_of(puzzle), owner, choice)
   row_near(puzzle, owners, rows, lane, at, 0)
   key_finds_move(owner, choice)
   runs_are_counted(puzzle, owners, rows, lane, at, owner, taker, proposal.run_counts[lane])

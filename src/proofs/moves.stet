@@ -2,11 +2,22 @@
 part of moves
 
 // The three swings add up to twice what the first sibling gains.
-proof fn fixed_cost_is_even(terms: Terms, rounding: Int, owner: Who, taker: Who) {
+proof fn fixed_cost_is_even(kind: Kind, rounding: Int, owner: Who, taker: Who) {
   require 0 <= rounding <= 1
-  claim fixed_cost_of(terms, rounding, owner, taker) % 2 == 0
+  claim fixed_cost_of(kind, rounding, owner, taker) % 2 == 0
 
-  unfold fixed_cost_of(terms, rounding, owner, taker)
+  unfold fixed_cost_of(kind, rounding, owner, taker)
+  parity_of_square(swing_of(kind, owner, taker, 0), rounding)
+  parity_of_square(swing_of(kind, owner, taker, 1), rounding)
+  parity_of_square(swing_of(kind, owner, taker, 2), rounding)
+}
+
+proof fn parity_of_square(number: Int, rounding: Int) {
+  require 0 <= rounding <= 1
+  claim (rounded_square(number, rounding) - if rounding == 0 { number } else { 0 }) % 2 == 0
+
+  half = number.floor_div(2)
+  prove number * (number - 1) == 2 * half * (if number == 2 * half { number - 1 } else { number })
 }
 
 pub proof fn total_is_kept(puzzle: Puzzle, owners: [Owner?], end: Int) {
@@ -24,7 +35,7 @@ proof fn tilts_swing(puzzle: Puzzle, owners: [Owner?], at: Int, owner: Owner, ta
   require 0 <= at < owners.size == puzzle.slots.size, owners[at] == owner
   claim every pair in 0..tilt_count {
     tilt_of(puzzle, owners.with_item_at(at, taker), pair)
-      == tilt_of(puzzle, owners, pair) + swing_of(puzzle.slots[at].terms.value, owner, taker, pair)
+      == tilt_of(puzzle, owners, pair) + swing_of(kind_of(puzzle.slots[at]), owner, taker, pair)
   }
 
   effect_of_move(puzzle, owners, at, owner, taker)
@@ -68,29 +79,27 @@ pub spec fn is_small(puzzle: Puzzle) -> Bool {
 pub spec fn saving_of(puzzle: Puzzle) -> Int {
   claim result > 0
 
-  point_cost * most_points_before(puzzle, puzzle.slots.size) + 3 * long_run_cost
+  point_cost * heaviest_before(puzzle, puzzle.slots.size) + 3 * long_run_cost
 }
 
-spec fn most_points_before(puzzle: Puzzle, end: Int) -> Int {
+spec fn heaviest_before(puzzle: Puzzle, end: Int) -> Int {
   require end <= puzzle.slots.size
   claim result >= 0
 
   if end <= 0 { return 0 }
-  points = puzzle.slots[end - 1].terms.points
+  weights = puzzle.slots[end - 1].weights
   max(
-    most_points_before(puzzle, end - 1),
-    max(max(points[0], points[1]), max(points[2], points[3])),
+    heaviest_before(puzzle, end - 1),
+    max(max(weights[0], weights[1]), max(weights[2], weights[3])),
   )
 }
 
 pub proof fn saving_is_enough(puzzle: Puzzle, at: Int, who: Who) {
   require 0 <= at < puzzle.slots.size
-  claim 0
-    <= point_cost * puzzle.slots[at].terms.points[who]
-    <= saving_of(puzzle) - 3 * long_run_cost
+  claim 0 <= point_cost * puzzle.slots[at].weights[who] <= saving_of(puzzle) - 3 * long_run_cost
 
   prove every end in at + 1..=puzzle.slots.size {
-    puzzle.slots[at].terms.points[who] <= most_points_before(puzzle, end)
+    puzzle.slots[at].weights[who] <= heaviest_before(puzzle, end)
   }
 }
 

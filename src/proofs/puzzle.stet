@@ -40,13 +40,13 @@ proof fn work_moves(
   end: Int,
 ) {
   spec moved = owners.with_item_at(at, taker)
-  spec points = puzzle.slots[at].terms.points
+  spec weights = puzzle.slots[at].weights
 
   require 0 <= at < owners.size == puzzle.slots.size, owners[at] == owner, 0 <= end <= owners.size
 
   claim work_before(puzzle, moved, end)
     == work_before(puzzle, owners, end)
-      + (if at < end { point_cost * (points[taker] - points[owner]) } else { 0 })
+      + (if at < end { point_cost * (weights[taker] - weights[owner]) } else { 0 })
       + long_run_cost * runs_added(puzzle, owners, moved, at, end)
       + long_run_cost * runs_added(puzzle, owners, moved, at + 1, end)
       + long_run_cost * runs_added(puzzle, owners, moved, at + 2, end)
