@@ -1,7 +1,6 @@
 // The cooling schedule and the random numbers that both versions of the search share. They use
 // only whole numbers, so a seed gives the same chart on every machine.
 import random
-import ./household { Who }
 import ./puzzle { point_cost }
 
 pub type Count = u32 where it >= 1
@@ -58,39 +57,11 @@ pub spec fn Tour.moved_on(self) -> Tour {
 }
 
 // Each search has its own dice, a xorshift generator, which would be stuck if it started at 0.
-// The last three bits come from the search's number, and say how it starts.
-pub fn first_roll(seed: u64, search: Size) -> u32 {
-  var rng = random.stream(seed, search + 1)
-  u32(8 * rng.between(1, u32.max_value() / 8) + search % 8)
-}
-
 pub inline fn next_roll(roll: u32) -> u32 {
   first = roll ^ (roll <<% 13)
   second = first ^ (first >> 17)
   second ^ (second <<% 5)
 }
-
-// A job starts with whoever minds it least, once fewer than this many points have been added at
-// random for each candidate. So light jobs start with anyone, and searches differ on near ties.
-const blur = 128
-
-// Each sibling's comes from their own byte of the roll, and is in eighths of a point.
-pub fn handicap(roll: u32, who: Who) -> Int {
-  claim 0 <= result < 8 * blur
-
-  8 * (Int(roll >> (8 * who)) % blur)
-}
-
-// In a mend, half of the searches start with every job that can stay just where it was. The rest
-// start as in a new chart, which finds the heavy jobs that ought to move, but may strand one.
-pub fn is_loyal(first: u32) -> Bool { first % 2 == 0 }
-
-// What a job's points count for as its first owner is chosen, in eighths. The heavy jobs aren't
-// always best with whoever minds them least. So one search in eight takes little notice, and may
-// share them out, and one gives them to whoever minds them most, who may need them to catch up.
-const leanings: [Int; 8] = [8, 8, 8, 1, 8, 8, 8, -8]
-
-pub fn leaning(first: u32) -> Int { leanings[first % 8] }
 
 // Chooses one of `count` things by a roll's low half.
 pub inline fn choose(roll: u32, count: u32) -> u32 {

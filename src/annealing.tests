@@ -13,8 +13,3 @@ test "each further temperature's worth of cost is accepted half as often" {
 }
 
 test "at 0, nothing worse is accepted" (roll: u32) { expect allowance(roll, 0) == 0 }
-
-test "no two searches start with the same dice" {
-  rolls = List.filled_by(1000, search => first_roll(1, search))
-  expect Set.of(rolls).size == 1000 and not rolls.has(0)
-}

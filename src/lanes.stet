@@ -6,8 +6,7 @@
 part proofs/lane_terms, proofs/lanes
 
 import ./annealing {
-  Settings, Temperature, Tour, allowance, chosen, first_roll, largest_allowance, next_roll,
-  temperatures,
+  Settings, Temperature, Tour, allowance, chosen, largest_allowance, next_roll, temperatures,
 }
 import ./dice { Dice, Heat }
 import ./household { Who }
@@ -16,6 +15,7 @@ import ./moves {
   Board, Moves, OpenSlot, exact_row, mark_of, padding, rounded_square, rounding_of, row_count_of,
   row_of, spread_of, tilt_count, tilt_of, tilts_of,
 }
+import ./opening { Opening }
 import ./plain
 import ./puzzle {
   Owner, Owners, Puzzle, cost_of, is_by_chore, is_open, is_valid, long_run_cost, long_runs_at,
@@ -120,7 +120,7 @@ fn Group.new(puzzle: Puzzle, board: Board, seed: u64, first: u32) -> Group {
   claim every lane in 0..lane_count {
     identical(
       result.states[lane],
-      model.start(puzzle, first_roll(seed, Int(first) + lane), Tour(seed)),
+      model.start(puzzle, Opening.of(seed, Int(first) + lane), Tour(seed)),
     )
   }
 
@@ -130,7 +130,7 @@ fn Group.new(puzzle: Puzzle, board: Board, seed: u64, first: u32) -> Group {
   for lane in 0..lane_count {
     invariant states.size == lane, rows.size == board.row_count
     invariant every done in 0..lane {
-      identical(states[done], model.start(puzzle, first_roll(seed, Int(first) + done), tour))
+      identical(states[done], model.start(puzzle, Opening.of(seed, Int(first) + done), tour))
         and rolls[done] == next_roll(states[done].roll)
         and is_chart_of(puzzle, states[done].owners, rows, done, tilts.trio(done % 4, done / 4))
     }
@@ -139,15 +139,15 @@ fn Group.new(puzzle: Puzzle, board: Board, seed: u64, first: u32) -> Group {
       every later in lane..lane_count { rows[row][later] == 0 }
     }
 
-    roll = first_roll(seed, Int(first) + lane)
-    start = plain.Search.start(puzzle, roll)
-    spec states += [model.start(puzzle, roll, tour)]
+    opening = Opening.of(seed, Int(first) + lane)
+    start = plain.Search.evened(puzzle, opening)
+    spec states += [model.start(puzzle, opening, tour)]
     rolls[lane] = next_roll(start.roll)
     proof moves.balances_fit(puzzle, start.owners, start.balances)
     tilts.put(lane, tilts_of(start.balances))
     spec earlier_rows = rows
     write_marks(edit rows, puzzle, start.owners, lane)
-    proof start_is_sound(puzzle, roll, start, tilts.trio(lane % 4, lane / 4))
+    proof start_is_sound(puzzle, opening, start, tilts.trio(lane % 4, lane / 4))
     prove every done in 0..lane { has_marks(puzzle, states[done].owners, rows, done) } by {
       unfold has_marks(puzzle, states[done].owners, earlier_rows, done)
       unfold has_marks(puzzle, states[done].owners, rows, done)

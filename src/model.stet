@@ -1,10 +1,8 @@
 // What one search has to do, for proofs alone. The plain version and each lane are proved to follow
 // it, which is why they agree. It judges each change by the cost of the whole chart.
-import ./annealing {
-  Settings, Temperature, Tour, allowance, chosen, first_roll, handicap, is_loyal, leaning,
-  next_roll, temperatures,
-}
+import ./annealing { Settings, Temperature, Tour, allowance, chosen, next_roll, temperatures }
 import ./household { Who }
+import ./opening { Opening, handicap }
 import ./puzzle { Owner, Puzzle, Slot, cost_of, is_open, is_valid, may_own, open_of, owner_at }
 
 pub spec data State { owners: List<Owner?>, roll: u32, tour: Tour }
@@ -12,63 +10,67 @@ pub spec data State { owners: List<Owner?>, roll: u32, tour: Tour }
 // The chart that the search with this number ends with.
 pub spec fn outcome(puzzle: Puzzle, settings: Settings, number: Size) -> [Owner?] {
   opaque
-  first = start(puzzle, first_roll(settings.seed, number), Tour(settings.seed))
+  first = start(puzzle, Opening.of(settings.seed, number), Tour(settings.seed))
   cooled(puzzle, first, settings.tries * open_of(puzzle).size, temperatures.size).owners
 }
 
-pub spec fn start(puzzle: Puzzle, roll: u32, tour: Tour) -> State {
-  State { ..evened(puzzle, roll), tour }
+pub spec fn start(puzzle: Puzzle, opening: Opening, tour: Tour) -> State {
+  State { ..evened(puzzle, opening), tour }
 }
 
 // Before it joins the shared tour, a search takes a cold step for each open slot, on one of its
 // own.
-pub spec fn evened(puzzle: Puzzle, roll: u32) -> State {
-  steps(puzzle, dealt(puzzle, roll), 0, open_of(puzzle).size)
+pub spec fn evened(puzzle: Puzzle, opening: Opening) -> State {
+  steps(puzzle, dealt(puzzle, opening), 0, open_of(puzzle).size)
 }
 
 // Each slot takes one roll, whether or not it has a candidate.
-spec fn dealt(puzzle: Puzzle, roll: u32) -> State {
+spec fn dealt(puzzle: Puzzle, opening: Opening) -> State {
   count = puzzle.slots.size
-  State { owners: first_owners(puzzle, roll, count), roll: rolled(roll, count), tour: Tour(roll) }
+  State {
+    owners: first_owners(puzzle, opening, count),
+    roll: rolled(opening.roll, count),
+    tour: Tour(opening.roll),
+  }
 }
 
-pub spec fn first_owners(puzzle: Puzzle, roll: u32, count: Int) -> [Owner?] {
+pub spec fn first_owners(puzzle: Puzzle, opening: Opening, count: Int) -> [Owner?] {
   require 0 <= count <= puzzle.slots.size
   claim result.size == count
 
   if count == 0 { return [] }
-  owner = first_owner(puzzle.slots[count - 1], roll, rolled(roll, count))
-  first_owners(puzzle, roll, count - 1) + [owner]
+  owner = first_owner(puzzle.slots[count - 1], opening, rolled(opening.roll, count))
+  first_owners(puzzle, opening, count - 1) + [owner]
 }
 
-pub spec fn first_owner(slot: Slot, first: u32, roll: u32) -> Owner? {
+pub spec fn first_owner(slot: Slot, opening: Opening, roll: u32) -> Owner? {
   opaque
 
   claim may_own(slot.terms.candidates, result)
 
   terms = slot.terms.value
-  if is_loyal(first) and slot.holder is some(who) and terms.candidates.has(who) {
+  if opening.is_loyal and slot.holder is some(who) and terms.candidates.has(who) {
     return Owner(who)
   }
 
   if terms.candidates.is_empty() { return none }
-  Owner(keenest(slot, first, roll, terms.candidates.size))
+  Owner(keenest(slot, opening, roll, terms.candidates.size))
 }
 
 // Of the first `count` candidates, it's the first whose reluctance is the least.
-pub spec fn keenest(slot: Slot, first: u32, roll: u32, count: Int) -> Who {
+pub spec fn keenest(slot: Slot, opening: Opening, roll: u32, count: Int) -> Who {
   require 1 <= count <= slot.terms.candidates.size
   claim slot.terms.candidates.has(result)
 
   last = slot.terms.candidates[count - 1]
   if count == 1 { return last }
-  earlier = keenest(slot, first, roll, count - 1)
-  is_keener = reluctance(slot, first, roll, last) < reluctance(slot, first, roll, earlier)
+  earlier = keenest(slot, opening, roll, count - 1)
+  is_keener = reluctance(slot, opening, roll, last) < reluctance(slot, opening, roll, earlier)
   if is_keener { last } else { earlier }
 }
 
-spec fn reluctance(slot: Slot, first: u32, roll: u32, who: Who) -> Int {
-  leaning(first) * slot.weights[who] + handicap(roll, who)
+spec fn reluctance(slot: Slot, opening: Opening, roll: u32, who: Who) -> Int {
+  opening.leaning.eighths * slot.weights[who] + handicap(roll, who)
 }
 
 pub spec fn rolled(roll: u32, count: Int) -> u32 {
@@ -126,23 +128,23 @@ pub spec fn taker_of(candidates: [Who], owner: Who, choice: Int) -> Owner {
 pub proof fn outcome_is_valid(puzzle: Puzzle, settings: Settings, number: Size) {
   claim is_valid(puzzle, outcome(puzzle, settings, number))
 
-  roll = first_roll(settings.seed, number)
-  start_is_valid(puzzle, roll)
-  first = start(puzzle, roll, Tour(settings.seed))
+  opening = Opening.of(settings.seed, number)
+  start_is_valid(puzzle, opening)
+  first = start(puzzle, opening, Tour(settings.seed))
   cooling_is_valid(puzzle, first, settings.tries * open_of(puzzle).size, temperatures.size)
 }
 
-pub proof fn start_is_valid(puzzle: Puzzle, roll: u32) {
-  claim is_valid(puzzle, evened(puzzle, roll).owners)
+pub proof fn start_is_valid(puzzle: Puzzle, opening: Opening) {
+  claim is_valid(puzzle, evened(puzzle, opening).owners)
 
   prove every count in 0..=puzzle.slots.size {
     every at in 0..count {
-      first_owners(puzzle, roll, count)[at]
-        == first_owner(puzzle.slots[at], roll, rolled(roll, at + 1))
+      first_owners(puzzle, opening, count)[at]
+        == first_owner(puzzle.slots[at], opening, rolled(opening.roll, at + 1))
     }
   }
 
-  steps_are_valid(puzzle, dealt(puzzle, roll), 0, open_of(puzzle).size)
+  steps_are_valid(puzzle, dealt(puzzle, opening), 0, open_of(puzzle).size)
 }
 
 proof fn cooling_is_valid(puzzle: Puzzle, state: State, step_count: Int, stage_count: Int) {

@@ -1,14 +1,14 @@
 // One search, written plainly. It defines what each lane of the vector version has to do.
 import ./amounts { BySibling }
 import ./annealing {
-  Settings, Temperature, Tour, allowance, choose, chosen, first_roll, handicap, is_loyal, leaning,
-  next_roll, temperatures,
+  Settings, Temperature, Tour, allowance, choose, chosen, next_roll, temperatures,
 }
 import ./household { Who, max_siblings }
 import ./model {
   State, cooled, evened, first_owner, first_owners, keenest, outcome, rolled, steps, taker_of,
   tried,
 }
+import ./opening { Opening, handicap }
 import ./puzzle {
   Owner, Owners, Puzzle, Slot, are_balances, cost_of, effect_of_move, is_open, long_run_cost,
   long_runs_near, open_of, point_cost, unevenness,
@@ -18,12 +18,12 @@ import ./puzzle {
 pub fn anneal(puzzle: Puzzle, settings: Settings, number: Size) -> Owners {
   claim result == outcome(puzzle, settings, number)
 
-  var search = Search.start(puzzle, first_roll(settings.seed, number)), tour = Tour(settings.seed)
+  var search = Search.evened(puzzle, Opening.of(settings.seed, number)), tour = Tour(settings.seed)
   open_slots = puzzle.open_slots()
   step_count = settings.tries * open_slots.size
-  spec first = search.state(tour)
+  spec start = search.state(tour)
   for stage, temperature in temperatures {
-    invariant identical(search.state(tour), cooled(puzzle, first, step_count, stage))
+    invariant identical(search.state(tour), cooled(puzzle, start, step_count, stage))
 
     search.walk(puzzle, open_slots, edit tour, temperature, step_count)
   }
@@ -39,14 +39,15 @@ pub spec fn Search.is_sound(self, puzzle: Puzzle) -> Bool {
   @owners.size == puzzle.slots.size and are_balances(puzzle, @owners, @balances)
 }
 
-// The first owners are seldom even, and until they are, almost any job that's offered to someone
-// who is behind will move, even one that they hate. On the shared tour, every search would make
-// that same mistake, so each first evens its chart on a short tour of its own.
-pub fn Search.start(puzzle: Puzzle, first: u32) -> Search {
+// Returns a search that's ready to cool. The chart that it's dealt is seldom even, and until it is,
+// almost any job that's offered to someone who is behind will move, even one that they hate. On the
+// shared tour, every search would make that same mistake, so each first evens its chart on a
+// short tour of its own.
+pub fn Search.evened(puzzle: Puzzle, opening: Opening) -> Search {
   claim result.is_sound(puzzle)
-  claim result.owners == evened(puzzle, first).owners, result.roll == evened(puzzle, first).roll
+  claim result.owners == evened(puzzle, opening).owners, result.roll == evened(puzzle, opening).roll
 
-  var search = Search.new(puzzle, first), tour = Tour(first)
+  var search = Search.dealt(puzzle, opening), tour = Tour(opening.roll)
   open_slots = puzzle.open_slots()
   search.walk(puzzle, open_slots, edit tour, 0, open_slots.size)
   search
@@ -55,37 +56,37 @@ pub fn Search.start(puzzle: Puzzle, first: u32) -> Search {
 // Gives each job to one of those whom the search leans to, or leaves it with its holder. A heavy
 // job has to start in the right hands, since moving one upsets an even chart by more than any
 // temperature allows.
-pub fn Search.new(puzzle: Puzzle, first: u32) -> Search {
-  claim result.owners == first_owners(puzzle, first, puzzle.slots.size)
-  claim result.roll == rolled(first, puzzle.slots.size), result.is_sound(puzzle)
+pub fn Search.dealt(puzzle: Puzzle, opening: Opening) -> Search {
+  claim result.owners == first_owners(puzzle, opening, puzzle.slots.size)
+  claim result.roll == rolled(opening.roll, puzzle.slots.size), result.is_sound(puzzle)
 
-  var owners: Owners = List.filled(puzzle.slots.size, none), roll = first
+  var owners: Owners = List.filled(puzzle.slots.size, none), roll = opening.roll
   for at, slot in puzzle.slots {
-    invariant roll == rolled(first, at), owners.size == puzzle.slots.size
-    invariant owners[..at] == first_owners(puzzle, first, at)
+    invariant roll == rolled(opening.roll, at), owners.size == puzzle.slots.size
+    invariant owners[..at] == first_owners(puzzle, opening, at)
 
     roll = next_roll(roll)
-    owners[at] = choose_owner(slot, first, roll)
+    owners[at] = choose_owner(slot, opening, roll)
   }
 
   Search { balances: puzzle.balances(owners), owners, roll }
 }
 
-fn choose_owner(slot: Slot, first: u32, roll: u32) -> Owner? {
-  claim result == first_owner(slot, first, roll)
+fn choose_owner(slot: Slot, opening: Opening, roll: u32) -> Owner? {
+  claim result == first_owner(slot, opening, roll)
 
   terms = slot.terms.value
-  if is_loyal(first) and slot.holder is some(who) and terms.candidates.has(who) {
+  if opening.is_loyal and slot.holder is some(who) and terms.candidates.has(who) {
     return Owner(who)
   }
 
   var owner = try terms.candidates.first()
   for at in 1..terms.candidates.size {
     // So far, it's the model's choice among the candidates before this one.
-    invariant owner == keenest(slot, first, roll, at)
+    invariant owner == keenest(slot, opening, roll, at)
 
     rival = terms.candidates[at]
-    saving = i128(leaning(first)) * (slot.weights[owner] - slot.weights[rival])
+    saving = i128(opening.leaning.eighths) * (slot.weights[owner] - slot.weights[rival])
     if saving > handicap(roll, rival) - handicap(roll, owner) { owner = rival }
   }
 
@@ -101,13 +102,13 @@ fn Search.walk(
   temperature: Temperature,
   step_count: Int,
 ) {
-  spec first = (old self).state(old tour)
+  spec start = (old self).state(old tour)
   proved require @is_sound(puzzle), open_slots == open_of(puzzle)
   proved require step_count == 0 or (step_count > 0 and open_slots.size > 0)
-  claim @is_sound(puzzle), identical(@state(tour), steps(puzzle, first, temperature, step_count))
+  claim @is_sound(puzzle), identical(@state(tour), steps(puzzle, start, temperature, step_count))
 
   for done in 0..step_count {
-    invariant identical(@state(tour), steps(puzzle, first, temperature, done))
+    invariant identical(@state(tour), steps(puzzle, start, temperature, done))
 
     proof unfold model.step(puzzle, @state(tour), temperature)
     @try_change(puzzle, open_slots[tour.next(open_slots.size)], temperature)

@@ -1,12 +1,13 @@
 import random
 import ./chart { Chart }
 import ./earlier { Earlier }
+import ./opening { Leaning }
 import ./puzzle { widen }
 import ./samples
 
 test "a reassignment reports just what it adds to the whole chart's cost" (seed: u64) {
   puzzle = Puzzle.of(samples.any_household(seed))
-  var search = Search.new(puzzle, first_roll(seed, 0)), rng = random.new(seed)
+  var search = Search.dealt(puzzle, Opening.of(seed, 0)), rng = random.new(seed)
   for _ in 0..30 {
     at = rng.choice(puzzle.open_slots()) else return
     taker = rng.choice(puzzle.slots[at].terms.candidates) else panic("the slot is open")
@@ -28,9 +29,11 @@ test "a search ends with a chart that follows the rules" (seed: u64) {
 }
 
 // Looks at those of the first 256 searches that lean this way.
-fn owners_of_first_job(puzzle: Puzzle, way: Int) -> Owners {
-  rolls = List.filled_by(256, number => first_roll(1, number))
-  rolls.filter(roll => leaning(roll) == way).map(roll => Search.new(puzzle, roll).owners[0])
+fn owners_of_first_job(puzzle: Puzzle, leaning: Leaning) -> Owners {
+  openings = List.filled_by(256, number => Opening.of(1, number))
+  openings
+    .filter(opening => opening.leaning == leaning)
+    .map(opening => Search.dealt(puzzle, opening).owners[0])
 }
 
 test "searches differ on who starts with a job, and seldom pick someone who hates it" {
@@ -44,7 +47,8 @@ test "searches differ on who starts with a job, and seldom pick someone who hate
     ],
   )
   puzzle = Puzzle.of(home)
-  (usual, contrary) = (owners_of_first_job(puzzle, 8), owners_of_first_job(puzzle, -8))
+  (usual, contrary) =
+    (owners_of_first_job(puzzle, :minds_least), owners_of_first_job(puzzle, :minds_most))
   expect not usual.has(0) and usual.has(1) and usual.has(2)
   expect contrary.size == 32 and contrary.all(owner => owner == 0)
 }
@@ -56,6 +60,6 @@ test "in a mend, some searches start with a hated job where it was, and some don
     "score drain 1;score cat 2",
   )
   puzzle = Puzzle.of(home, Earlier { owners: samples.turns("drain", [0]) })
-  owners = owners_of_first_job(puzzle, 8)
+  owners = owners_of_first_job(puzzle, :minds_least)
   expect 100 < owners.count(owner => owner == 0) < 156
 }

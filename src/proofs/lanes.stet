@@ -162,17 +162,17 @@ proof fn runs_are_counted(
 
 // One step.
 
-proof fn start_is_sound(puzzle: Puzzle, roll: u32, start: plain.Search, tilts: Trio) {
+proof fn start_is_sound(puzzle: Puzzle, opening: Opening, start: plain.Search, tilts: Trio) {
   spec balances = start.balances
 
-  require start.is_sound(puzzle), start.owners == model.evened(puzzle, roll).owners
+  require start.is_sound(puzzle), start.owners == model.evened(puzzle, opening).owners
   require every pair in 0..tilt_count {
     tilts[pair] == balances[0] + balances[pair + 1] - balances.sum().floor_div(2)
   }
 
   claim is_valid_chart(puzzle, start.owners), has_tilts(puzzle, start.owners, tilts)
 
-  model.start_is_valid(puzzle, roll)
+  model.start_is_valid(puzzle, opening)
   moves.total_is_kept(puzzle, start.owners, puzzle.slots.size)
 }
 
