@@ -11,6 +11,19 @@ pub fn add(first: BySibling, second: BySibling) -> BySibling {
   [first[0] + second[0], first[1] + second[1], first[2] + second[2], first[3] + second[3]]
 }
 
+// The sum of their squares says how uneven the amounts are.
+pub fn squares(amounts: BySibling) -> Int {
+  claim result == sum_of_squares(amounts)
+
+  amounts.sum(amount => amount * amount)
+}
+
+pub spec fn sum_of_squares(amounts: BySibling) -> Int {
+  square(amounts[0]) + square(amounts[1]) + square(amounts[2]) + square(amounts[3])
+}
+
+pub spec fn square(number: Int) -> Int { number * number }
+
 pub spec fn team_sum(team: Team, amounts: BySibling) -> Int {
   Int(team[0]) * amounts[0]
     + Int(team[1]) * amounts[1]

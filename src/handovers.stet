@@ -4,11 +4,11 @@
 // refunds, a sibling who seemed to be behind may be ahead, with a job that a small child needs. So
 // jobs are then handed over for as long as that's clearly better by the printed credits. No
 // handover may make those less even, or it would buy breaks in a child's runs with a debt.
-import ./amounts { BySibling, add }
+import ./amounts { BySibling, add, squares, sum_of_squares }
+import ./assignment { Assignment }
 import ./household { Who, max_siblings }
-import ./plain { Search }
 import ./prices { average_job }
-import ./puzzle { Owner, Owners, Puzzle, is_valid, square }
+import ./puzzle { Owner, Owners, Puzzle, is_valid }
 import ./refunds { Ledger }
 
 // A chart's unevenness is the sum of the squares of its printed credits. This cost has those in
@@ -19,12 +19,7 @@ pub fn Standing.of(puzzle: Puzzle, owners: [Owner?], credits: BySibling) -> Stan
   claim result.unevenness == sum_of_squares(credits)
 
   unevenness = squares(credits)
-  Standing { unevenness, cost: puzzle.cost(owners) - squares(puzzle.balances(owners)) + unevenness }
-}
-
-pub spec fn sum_of_squares(credits: BySibling) -> Int {
-  opaque
-  square(credits[0]) + square(credits[1]) + square(credits[2]) + square(credits[3])
+  Standing { unevenness, cost: puzzle.work(owners) + unevenness }
 }
 
 pub fn Standing.beats(self, other: Standing) -> Bool {
@@ -47,7 +42,7 @@ pub fn propose(puzzle: Puzzle, take owners: Owners, ledger: Ledger) -> Owners {
 
   balances = puzzle.balances(owners)
   standing = Standing.of(puzzle, owners, estimate_credits(puzzle, balances, ledger))
-  var draft = Draft { search: Search { owners, balances, roll: 0 }, ledger, standing }
+  var draft = Draft { chart: Assignment { owners, balances }, ledger, standing }
   open_slots = puzzle.open_slots()
   loop {
     before = draft.standing
@@ -63,14 +58,14 @@ pub fn propose(puzzle: Puzzle, take owners: Owners, ledger: Ledger) -> Owners {
       }
     }
 
-    if draft.standing == before { return draft.search.owners }
+    if draft.standing == before { return draft.chart.owners }
   }
 }
 
-type Draft { search: Search, ledger: Ledger, standing: Standing }
+type Draft { chart: Assignment, ledger: Ledger, standing: Standing }
 
 spec fn Draft.is_sound(self, puzzle: Puzzle) -> Bool {
-  @search.is_sound(puzzle) and is_valid(puzzle, @search.owners)
+  @chart.is_sound(puzzle) and is_valid(puzzle, @chart.owners)
 }
 
 // Gives each slot to its taker, if they may have it, and keeps all of that or none.
@@ -82,7 +77,7 @@ fn Draft.offer(edit self, puzzle: Puzzle, slots: [Size], taker_of: fn(Size) -> W
   for at in slots {
     invariant every job in given { job.is_allowed(puzzle) }
 
-    (some(owner), some(to)) = (@search.owners[at], taker_of(at)) else continue
+    (some(owner), some(to)) = (@chart.owners[at], taker_of(at)) else continue
     if to != owner and puzzle.slots[at].terms.candidates.has(to) {
       given.push(Handover { at, from: owner, to })
     }
@@ -90,10 +85,8 @@ fn Draft.offer(edit self, puzzle: Puzzle, slots: [Size], taker_of: fn(Size) -> W
 
   if given.is_empty() { return }
 
-  // This leaves out the balances' part of the cost, so it's just the work and the long runs.
-  var added = squares(@search.balances)
-  for job in given { added += @search.reassign(puzzle, job.at, job.to) }
-  added -= squares(@search.balances)
+  var added = 0
+  for job in given { added += @chart.reassign(puzzle, job.at, job.to) }
 
   // Most offers add more than even credits could save, and their refunds needn't be worked out.
   if added < @standing.unevenness {
@@ -103,7 +96,7 @@ fn Draft.offer(edit self, puzzle: Puzzle, slots: [Size], taker_of: fn(Size) -> W
       ledger.enter(puzzle.slots[job.at].terms, job.to, 1)
     }
 
-    unevenness = squares(estimate_credits(puzzle, @search.balances, ledger))
+    unevenness = squares(estimate_credits(puzzle, @chart.balances, ledger))
     after = Standing {
       unevenness,
       cost: @standing.cost - @standing.unevenness + unevenness + added,
@@ -116,7 +109,7 @@ fn Draft.offer(edit self, puzzle: Puzzle, slots: [Size], taker_of: fn(Size) -> W
     }
   }
 
-  for job in given { _ = @search.reassign(puzzle, job.at, job.from) }
+  for job in given { _ = @chart.reassign(puzzle, job.at, job.from) }
 }
 
 data Handover { at: Size, from: Who, to: Who }
@@ -132,5 +125,3 @@ fn estimate_credits(puzzle: Puzzle, balances: BySibling, ledger: Ledger) -> BySi
   for who in 0..max_siblings { earned[who] -= puzzle.opening_credits[who] }
   add(balances, refunds.gains(ledger.estimate(earned)))
 }
-
-fn squares(amounts: BySibling) -> Int { amounts.sum(amount => amount * amount) }

@@ -5,9 +5,11 @@
 // change by its own dice. There's no branch that depends on a lane, and no gather.
 part proofs/lane_terms, proofs/lanes
 
+import ./amounts
 import ./annealing {
   Settings, Temperature, Tour, allowance, chosen, largest_allowance, next_roll, temperatures,
 }
+import ./assignment { Assignment }
 import ./dice { Dice, Heat }
 import ./household { Who }
 import ./model { State, cooled, outcome, step, steps, taker_of, tried }
@@ -112,9 +114,9 @@ fn Group.new(puzzle: Puzzle, board: Board, seed: u64, first: u32) -> Group {
   claim never panics except [
     Puzzle.balances,
     plain.Search.try_change,
-    plain.Search.reassign,
-    plain.Search.cost_near,
+    Assignment.reassign,
     prelude.Slice.sum,
+    amounts.squares,
   ]
   claim identical(result.puzzle, puzzle)
   claim every lane in 0..lane_count {
@@ -143,11 +145,11 @@ fn Group.new(puzzle: Puzzle, board: Board, seed: u64, first: u32) -> Group {
     start = plain.Search.evened(puzzle, opening)
     spec states += [model.start(puzzle, opening, tour)]
     rolls[lane] = next_roll(start.roll)
-    proof moves.balances_fit(puzzle, start.owners, start.balances)
-    tilts.put(lane, tilts_of(start.balances))
+    proof moves.balances_fit(puzzle, start.chart.owners, start.chart.balances)
+    tilts.put(lane, tilts_of(start.chart.balances))
     spec earlier_rows = rows
-    write_marks(edit rows, puzzle, start.owners, lane)
-    proof start_is_sound(puzzle, opening, start, tilts.trio(lane % 4, lane / 4))
+    write_marks(edit rows, puzzle, start.chart.owners, lane)
+    proof start_is_sound(puzzle, opening, start.chart, tilts.trio(lane % 4, lane / 4))
     prove every done in 0..lane { has_marks(puzzle, states[done].owners, rows, done) } by {
       unfold has_marks(puzzle, states[done].owners, earlier_rows, done)
       unfold has_marks(puzzle, states[done].owners, rows, done)

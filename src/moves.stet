@@ -8,7 +8,7 @@
 // Every change in cost is even, so the tables hold half of it.
 part proofs/moves
 
-import ./amounts { BySibling }
+import ./amounts { BySibling, square }
 import ./annealing { largest_allowance }
 import ./dice { Chooser, most_choices }
 import ./household { Who, max_siblings }
@@ -17,7 +17,7 @@ import ./plain
 import ./prices { Terms }
 import ./puzzle {
   Owner, Puzzle, Slot, Weights, are_balances, balance_before, balance_of, effect_of_move,
-  long_run_cost, open_of, point_cost, square, unevenness,
+  long_run_cost, open_of, point_cost, unevenness,
 }
 import ./vectors { high_half, low_half, pack }
 

@@ -14,7 +14,7 @@ test "the tables say just what each move does to the tilts and the cost" (seed: 
   siblings[0].credit += extra  // This makes the total odd as often as it's even.
   puzzle = Puzzle.of(Household { ..home, siblings })
   board = Board.of(puzzle) else panic("a sample fits")
-  start = plain.Search.dealt(puzzle, Opening.of(seed, 0))
+  start = plain.Search.dealt(puzzle, Opening.of(seed, 0)).chart
   tilts = tilts_of(start.balances)
   for position, at in puzzle.open_slots() {
     moves = board.moves[board.open_slots[position].moves]

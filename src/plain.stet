@@ -1,18 +1,16 @@
 // One search, written plainly. It defines what each lane of the vector version has to do.
-import ./amounts { BySibling }
+import ./amounts { squares }
 import ./annealing {
   Settings, Temperature, Tour, allowance, choose, chosen, next_roll, temperatures,
 }
-import ./household { Who, max_siblings }
+import ./assignment { Assignment }
+import ./household { Who }
 import ./model {
   State, cooled, evened, first_owner, first_owners, keenest, outcome, rolled, steps, taker_of,
   tried,
 }
 import ./opening { Opening, handicap }
-import ./puzzle {
-  Owner, Owners, Puzzle, Slot, are_balances, cost_of, effect_of_move, is_open, long_run_cost,
-  long_runs_near, open_of, point_cost, unevenness,
-}
+import ./puzzle { Owner, Owners, Puzzle, Slot, cost_of, is_open, open_of }
 
 // Returns the chart that the search with this number ends with.
 pub fn anneal(puzzle: Puzzle, settings: Settings, number: Size) -> Owners {
@@ -28,15 +26,13 @@ pub fn anneal(puzzle: Puzzle, settings: Settings, number: Size) -> Owners {
     search.walk(puzzle, open_slots, edit tour, temperature, step_count)
   }
 
-  search.owners
+  search.chart.owners
 }
 
-pub data Search { owners: Owners, balances: BySibling, roll: u32 }
+pub data Search { chart: Assignment, roll: u32 }
 
-spec fn Search.state(self, tour: Tour) -> State { State { owners: @owners, roll: @roll, tour } }
-
-pub spec fn Search.is_sound(self, puzzle: Puzzle) -> Bool {
-  @owners.size == puzzle.slots.size and are_balances(puzzle, @owners, @balances)
+spec fn Search.state(self, tour: Tour) -> State {
+  State { owners: @chart.owners, roll: @roll, tour }
 }
 
 // Returns a search that's ready to cool. The chart that it's dealt is seldom even, and until it is,
@@ -44,8 +40,9 @@ pub spec fn Search.is_sound(self, puzzle: Puzzle) -> Bool {
 // shared tour, every search would make that same mistake, so each first evens its chart on a
 // short tour of its own.
 pub fn Search.evened(puzzle: Puzzle, opening: Opening) -> Search {
-  claim result.is_sound(puzzle)
-  claim result.owners == evened(puzzle, opening).owners, result.roll == evened(puzzle, opening).roll
+  claim result.chart.is_sound(puzzle)
+  claim result.chart.owners == evened(puzzle, opening).owners,
+    result.roll == evened(puzzle, opening).roll
 
   var search = Search.dealt(puzzle, opening), tour = Tour(opening.roll)
   open_slots = puzzle.open_slots()
@@ -57,8 +54,8 @@ pub fn Search.evened(puzzle: Puzzle, opening: Opening) -> Search {
 // job has to start in the right hands, since moving one upsets an even chart by more than any
 // temperature allows.
 pub fn Search.dealt(puzzle: Puzzle, opening: Opening) -> Search {
-  claim result.owners == first_owners(puzzle, opening, puzzle.slots.size)
-  claim result.roll == rolled(opening.roll, puzzle.slots.size), result.is_sound(puzzle)
+  claim result.chart.owners == first_owners(puzzle, opening, puzzle.slots.size)
+  claim result.roll == rolled(opening.roll, puzzle.slots.size), result.chart.is_sound(puzzle)
 
   var owners: Owners = List.filled(puzzle.slots.size, none), roll = opening.roll
   for at, slot in puzzle.slots {
@@ -69,7 +66,7 @@ pub fn Search.dealt(puzzle: Puzzle, opening: Opening) -> Search {
     owners[at] = choose_owner(slot, opening, roll)
   }
 
-  Search { balances: puzzle.balances(owners), owners, roll }
+  Search { chart: Assignment.of(puzzle, owners), roll }
 }
 
 fn choose_owner(slot: Slot, opening: Opening, roll: u32) -> Owner? {
@@ -103,9 +100,10 @@ fn Search.walk(
   step_count: Int,
 ) {
   spec start = (old self).state(old tour)
-  proved require @is_sound(puzzle), open_slots == open_of(puzzle)
+  proved require @chart.is_sound(puzzle), open_slots == open_of(puzzle)
   proved require step_count == 0 or (step_count > 0 and open_slots.size > 0)
-  claim @is_sound(puzzle), identical(@state(tour), steps(puzzle, start, temperature, step_count))
+  claim @chart.is_sound(puzzle),
+    identical(@state(tour), steps(puzzle, start, temperature, step_count))
 
   for done in 0..step_count {
     invariant identical(@state(tour), steps(puzzle, start, temperature, done))
@@ -116,15 +114,17 @@ fn Search.walk(
 }
 
 inline fn Search.try_change(edit self, puzzle: Puzzle, at: Size, temperature: Temperature) {
-  proved require @is_sound(puzzle), is_open(puzzle, at)
-  claim @is_sound(puzzle), @roll == next_roll(old @roll)
-  claim @owners == tried(puzzle, old @owners, at, @roll, temperature)
+  proved require @chart.is_sound(puzzle), is_open(puzzle, at)
+  claim @chart.is_sound(puzzle), @roll == next_roll(old @roll)
+  claim @chart.owners == tried(puzzle, old @chart.owners, at, @roll, temperature)
 
   @roll = next_roll(@roll)
-  owner = @owners[at] else panic("an open slot always has an owner")
+  owner = @chart.owners[at] else panic("an open slot always has an owner")
   taker = choose_taker(puzzle.slots[at].terms.candidates, owner, @roll)
-  if @reassign(puzzle, at, taker) > allowance(@roll, temperature) {
-    _ = @reassign(puzzle, at, owner)
+  squares_before = squares(@chart.balances)
+  added_work = @chart.reassign(puzzle, at, taker)
+  if added_work + (squares(@chart.balances) - squares_before) > allowance(@roll, temperature) {
+    _ = @chart.reassign(puzzle, at, owner)
   }
 }
 
@@ -143,36 +143,4 @@ pub fn taker_at(candidates: [Who], owner: Who, choice: Int) -> Who {
 
   picked = candidates[choice]
   if picked == owner { candidates[candidates.size - 1] } else { picked }
-}
-
-// Gives a slot to `taker`, and returns how much that added to the cost.
-pub fn Search.reassign(edit self, puzzle: Puzzle, at: Size, taker: Who) -> Int {
-  proved require @is_sound(puzzle), at < puzzle.slots.size
-  claim @is_sound(puzzle), @roll == old @roll
-  claim @owners == (old @owners).with_item_at(at, Owner(taker))
-  claim result == cost_of(puzzle, @owners) - cost_of(puzzle, old @owners)
-
-  owner = @owners[at] else panic("an open slot always has an owner")
-  proof effect_of_move(puzzle, @owners, at, owner, Owner(taker))
-  before = @cost_near(puzzle, at)
-  (terms, weights) = (puzzle.slots[at].terms, puzzle.slots[at].weights)
-  @owners[at] = Owner(taker)
-  for who in 0..max_siblings {
-    @balances[who] += terms.transfers[taker][who] - terms.transfers[owner][who]
-  }
-
-  @cost_near(puzzle, at) - before + point_cost * (weights[taker] - weights[owner])
-}
-
-// Returns the cost of the balances, and of the runs that a slot can be part of.
-fn Search.cost_near(self, puzzle: Puzzle, at: Size) -> Int {
-  proved require @is_sound(puzzle)
-  claim result == unevenness(puzzle, @owners) + long_run_cost * long_runs_near(puzzle, @owners, at)
-
-  var cost = @balances.sum(balance => balance * balance)
-  for turn in at..at + 3 {
-    if puzzle.is_in_long_run(@owners, turn) { cost += long_run_cost }
-  }
-
-  cost
 }

@@ -1,21 +1,8 @@
-import random
 import ./chart { Chart }
 import ./earlier { Earlier }
 import ./opening { Leaning }
 import ./puzzle { widen }
 import ./samples
-
-test "a reassignment reports just what it adds to the whole chart's cost" (seed: u64) {
-  puzzle = Puzzle.of(samples.any_household(seed))
-  var search = Search.dealt(puzzle, Opening.of(seed, 0)), rng = random.new(seed)
-  for _ in 0..30 {
-    at = rng.choice(puzzle.open_slots()) else return
-    taker = rng.choice(puzzle.slots[at].terms.candidates) else panic("the slot is open")
-    before = puzzle.cost(search.owners)
-    added = search.reassign(puzzle, at, taker)
-    expect puzzle.cost(search.owners) == before + added
-  }
-}
 
 test "any candidate but the owner can be chosen to take a slot" {
   takers = [0, 0x5556, 0xffff].map(roll => Int(choose_taker([0, 1, 2, 3], 1, u32(roll))))
@@ -33,7 +20,7 @@ fn owners_of_first_job(puzzle: Puzzle, leaning: Leaning) -> Owners {
   openings = List.filled_by(256, number => Opening.of(1, number))
   openings
     .filter(opening => opening.leaning == leaning)
-    .map(opening => Search.dealt(puzzle, opening).owners[0])
+    .map(opening => Search.dealt(puzzle, opening).chart.owners[0])
 }
 
 test "searches differ on who starts with a job, and seldom pick someone who hates it" {

@@ -1,7 +1,7 @@
 // The month as the searches see it, and the cost that they try to lower.
 part proofs/puzzle
 
-import ./amounts { BySibling }
+import ./amounts { BySibling, square, squares }
 import ./credits
 import ./earlier { Earlier }
 import ./household { Household, Job, Who, able_keeper, jobs_of, max_siblings }
@@ -155,9 +155,16 @@ pub fn Puzzle.is_in_long_run(self, owners: [Owner?], at: Int) -> Bool {
 pub fn Puzzle.cost(self, owners: [Owner?]) -> Int {
   claim result == cost_of(self, owners)
 
-  var cost = @balances(owners).sum(balance => balance * balance)
+  squares(@balances(owners)) + @work(owners)
+}
+
+// Returns the cost of the work and the long runs, which is all of the cost but the balances'.
+pub fn Puzzle.work(self, owners: [Owner?]) -> Int {
+  claim result == work_of(self, owners)
+
+  var cost = 0
   for at, slot in @slots {
-    invariant cost == unevenness(self, owners) + work_before(self, owners, at)
+    invariant cost == work_before(self, owners, at)
 
     if owners[at] is some(owner) { cost += point_cost * slot.weights[owner] }
     if @is_in_long_run(owners, at) { cost += long_run_cost }
@@ -215,8 +222,6 @@ pub spec fn are_balances(puzzle: Puzzle, owners: [Owner?], balances: BySibling) 
   every who in 0..max_siblings { balances[who] == balance_of(puzzle, owners, who) }
 }
 
-pub spec fn square(number: Int) -> Int { number * number }
-
 pub spec fn unevenness(puzzle: Puzzle, owners: [Owner?]) -> Int {
   square(balance_of(puzzle, owners, 0))
     + square(balance_of(puzzle, owners, 1))
@@ -241,7 +246,10 @@ pub spec fn long_runs_near(puzzle: Puzzle, owners: [Owner?], at: Int) -> Int {
     + long_runs_at(puzzle, owners, at + 2)
 }
 
-// This is the cost of the work and the long runs.
+pub spec fn work_of(puzzle: Puzzle, owners: [Owner?]) -> Int {
+  work_before(puzzle, owners, puzzle.slots.size)
+}
+
 spec fn work_before(puzzle: Puzzle, owners: [Owner?], end: Int) -> Int {
   require end <= puzzle.slots.size
 
@@ -255,7 +263,7 @@ spec fn work_before(puzzle: Puzzle, owners: [Owner?], end: Int) -> Int {
 
 pub spec fn cost_of(puzzle: Puzzle, owners: [Owner?]) -> Int {
   opaque
-  unevenness(puzzle, owners) + work_before(puzzle, owners, puzzle.slots.size)
+  unevenness(puzzle, owners) + work_of(puzzle, owners)
 }
 
 // What giving one job to `taker` does to the balances and to the whole chart's cost.
@@ -277,6 +285,10 @@ pub proof fn effect_of_move(puzzle: Puzzle, owners: [Owner?], at: Int, owner: Ow
     == unevenness(puzzle, moved)
       - unevenness(puzzle, owners)
       + point_cost * (weights[taker] - weights[owner])
+      + long_run_cost * (long_runs_near(puzzle, moved, at) - long_runs_near(puzzle, owners, at))
+
+  claim work_of(puzzle, moved) - work_of(puzzle, owners)
+    == point_cost * (weights[taker] - weights[owner])
       + long_run_cost * (long_runs_near(puzzle, moved, at) - long_runs_near(puzzle, owners, at))
 
   work_moves(puzzle, owners, at, owner, taker, owners.size)

@@ -2,11 +2,12 @@
 part proofs/search
 
 import parallel
+import ./amounts { sum_of_squares }
 import ./annealing { Count, Settings }
 import ./chart { Chart, Entry, are_allowed, is_allowed }
 import ./credits
 import ./earlier { Earlier }
-import ./handovers { Standing, sum_of_squares }
+import ./handovers { Standing }
 import ./household { Household, Job, Who, is_candidate }
 import ./lanes
 import ./loudness { is_louder }

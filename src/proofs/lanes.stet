@@ -162,7 +162,7 @@ proof fn runs_are_counted(
 
 // One step.
 
-proof fn start_is_sound(puzzle: Puzzle, opening: Opening, start: plain.Search, tilts: Trio) {
+proof fn start_is_sound(puzzle: Puzzle, opening: Opening, start: Assignment, tilts: Trio) {
   spec balances = start.balances
 
   require start.is_sound(puzzle), start.owners == model.evened(puzzle, opening).owners
