@@ -15,7 +15,8 @@ pub fn add(first: BySibling, second: BySibling) -> BySibling {
 pub fn squares(amounts: BySibling) -> Int {
   claim result == sum_of_squares(amounts)
 
-  amounts.sum(amount => amount * amount)
+  [first, second, third, fourth] = amounts
+  first * first + second * second + third * third + fourth * fourth
 }
 
 pub spec fn sum_of_squares(amounts: BySibling) -> Int {

@@ -5,7 +5,7 @@
 // change by its own dice. There's no branch that depends on a lane, and no gather.
 part proofs/lane_terms, proofs/lanes
 
-import ./amounts
+import ./amounts { squares }
 import ./annealing {
   Settings, Temperature, Tour, allowance, chosen, largest_allowance, next_roll, temperatures,
 }
@@ -18,7 +18,7 @@ import ./moves {
   row_of, spread_of, tilt_count, tilt_of, tilts_of,
 }
 import ./opening { Opening }
-import ./plain
+import ./plain { Search }
 import ./puzzle {
   Owner, Owners, Puzzle, cost_of, is_by_chore, is_open, is_valid, long_run_cost, long_runs_at,
   long_runs_near, open_of, owner_at, point_cost, unevenness, effect_of_move,
@@ -111,13 +111,16 @@ pub fn Group.chart(self, puzzle: Puzzle, lane: Lane) -> Owners {
 // Each lane starts just where the plain search with its number does.
 fn Group.new(puzzle: Puzzle, board: Board, seed: u64, first: u32) -> Group {
   proved require board.is_of(puzzle)
-  claim never panics except [
-    Puzzle.balances,
-    plain.Search.try_change,
-    Assignment.reassign,
-    prelude.Slice.sum,
-    amounts.squares,
-  ]
+
+  // These plain functions also serve puzzles of any size, so they aren't proved never to panic.
+  // They can't for one that has a board, whatever the chart is:
+  // - Each balance is within 2^30 of 0 (`moves.balances_fit`), so four squares fit in an Int.
+  // - The cost of a weight fits in 32 bits (`moves.saving_is_enough`, `moves.is_small`).
+  // - An open slot always has an owner (`model.steps_are_valid`).
+  // In lanes.tests, "the charts agree at" the largest credit and the most lopsided scores that fit
+  // try the first two, and "each lane ends with the plain search's chart" tries the third.
+  claim never panics except [Puzzle.balances, Assignment.reassign, Search.try_change, squares]
+
   claim identical(result.puzzle, puzzle)
   claim every lane in 0..lane_count {
     identical(
@@ -142,7 +145,7 @@ fn Group.new(puzzle: Puzzle, board: Board, seed: u64, first: u32) -> Group {
     }
 
     opening = Opening.of(seed, Int(first) + lane)
-    start = plain.Search.evened(puzzle, opening)
+    start = Search.evened(puzzle, opening)
     spec states += [model.start(puzzle, opening, tour)]
     rolls[lane] = next_roll(start.roll)
     proof moves.balances_fit(puzzle, start.chart.owners, start.chart.balances)

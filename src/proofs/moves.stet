@@ -199,7 +199,7 @@ proof fn change_fits(
 
 pub proof fn balances_fit(puzzle: Puzzle, owners: [Owner?], balances: BySibling) {
   require is_small(puzzle), are_balances(puzzle, owners, balances)
-  claim every who in 0..max_siblings { i32.min_value() <= balances[who] <= i32.max_value() }
+  claim every who in 0..max_siblings { -largest_tilt <= balances[who] <= largest_tilt }
   claim every pair in 0..tilt_count {
     -largest_tilt <= balances[0] + balances[pair + 1] - balances.sum().floor_div(2) <= largest_tilt
   }
