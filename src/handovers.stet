@@ -4,25 +4,51 @@
 // refunds, a sibling who seemed to be behind may be ahead, with a job that a small child needs. So
 // jobs are then handed over for as long as that's clearly better by the printed credits. No
 // handover may make those less even, or it would buy breaks in a child's runs with a debt.
+part proofs/handovers
+
 import ./amounts { BySibling, add, squares, sum_of_squares }
 import ./assignment { Assignment }
-import ./household { Who, max_siblings }
+import ./chart { Chart }
+import ./charting { chart_of, honors_keepers, keeps_the_past }
+import ./credits
+import ./earlier { Earlier }
+import ./household { Household, Who, max_siblings }
+import ./loudness { is_louder }
 import ./prices { average_job }
 import ./puzzle { Owner, Owners, Puzzle, is_valid }
 import ./refunds { Ledger }
 
+// Returns the chart that the searches found, or one that handovers have made better.
+pub fn improve(home: Household, earlier: Earlier, puzzle: Puzzle, found: Owners) -> Chart {
+  spec first = chart_of(home, earlier, puzzle, found)
+  proved require earlier.fits(home), puzzle.is_of(home, earlier), is_valid(puzzle, found)
+  claim result.home == home, keeps_the_past(earlier, result), honors_keepers(earlier, result)
+
+  // The printed credits are never less even for it.
+  claim sum_of_squares(credits.of(result)) <= sum_of_squares(credits.of(first))
+
+  searched = chart_of(home, earlier, puzzle, found)
+  ledger = Ledger.of(searched.entries, credits.refund_terms(searched))
+  owners = propose(puzzle, found, ledger)
+  if owners == found { return searched }
+  proposed = chart_of(home, earlier, puzzle, owners)
+  before = Standing.of(puzzle, found, credits.of(searched))
+  after = Standing.of(puzzle, owners, credits.of(proposed))
+  if after.beats(before) { proposed } else { searched }
+}
+
 // A chart's unevenness is the sum of the squares of its printed credits. This cost has those in
 // place of the balances.
-pub data Standing { unevenness: Int, cost: Int }
+data Standing { unevenness: Int, cost: Int }
 
-pub fn Standing.of(puzzle: Puzzle, owners: [Owner?], credits: BySibling) -> Standing {
-  claim result.unevenness == sum_of_squares(credits)
+fn Standing.of(puzzle: Puzzle, owners: [Owner?], printed: BySibling) -> Standing {
+  claim result.unevenness == sum_of_squares(printed)
 
-  unevenness = squares(credits)
+  unevenness = squares(printed)
   Standing { unevenness, cost: puzzle.work(owners) + unevenness }
 }
 
-pub fn Standing.beats(self, other: Standing) -> Bool {
+fn Standing.beats(self, other: Standing) -> Bool {
   @unevenness <= other.unevenness and @cost < other.cost
 }
 
@@ -36,7 +62,7 @@ fn Standing.is_far_below(self, other: Standing) -> Bool {
 
 // `ledger` is that of the chart that `owners` make. The refunds are only estimated, so the result
 // may not really beat that chart.
-pub fn propose(puzzle: Puzzle, take owners: Owners, ledger: Ledger) -> Owners {
+fn propose(puzzle: Puzzle, take owners: Owners, ledger: Ledger) -> Owners {
   proved require is_valid(puzzle, owners)
   claim is_valid(puzzle, result)
 

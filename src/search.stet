@@ -1,22 +1,24 @@
-// Runs many independent searches on all cores, and keeps the best chart.
+// Finds a chart in two stages. Many independent searches run on all cores, and the cheapest of
+// their charts is kept. Then handovers.stet improves that by the credits that will really be
+// printed.
 part proofs/search
 
 import parallel
 import ./amounts { sum_of_squares }
 import ./annealing { Count, Settings }
-import ./chart { Chart, Entry, are_allowed, is_allowed }
+import ./chart { Chart }
+import ./charting { chart_of, honors_keepers, keeps_the_past }
 import ./credits
 import ./earlier { Earlier }
-import ./handovers { Standing }
-import ./household { Household, Job, Who, is_candidate }
+import ./handovers
+import ./household { Household }
 import ./lanes
 import ./loudness { is_louder }
 import ./model { outcome }
 import ./moves { Board }
 import ./plain
 import ./prices { Terms, has_terms }
-import ./puzzle { Owner, Owners, Puzzle, as_who, cost_of, is_valid, may_own, widen }
-import ./refunds { Ledger }
+import ./puzzle { Owners, Puzzle, cost_of, is_valid }
 import ./vectors { lane_count }
 
 const parallel_parts = 64
@@ -42,26 +44,7 @@ pub fn best_chart(
   claim sum_of_squares(credits.of(result)) <= sum_of_squares(credits.of(searched))
 
   puzzle = Puzzle.of(home, earlier)
-  hand_over(home, earlier, puzzle, cheapest_owners(puzzle, settings, version))
-}
-
-// The days that are over stay as they were.
-pub spec fn keeps_the_past(earlier: Earlier, chart: Chart) -> Bool {
-  every entry in chart.entries {
-    if entry.job.date.day <= earlier.after {
-      entry.owner == earlier.owner_of(chart.home, entry.job)
-    }
-  }
-}
-
-// A keeper has every coming job of their chore that they're home and old enough for.
-pub spec fn honors_keepers(earlier: Earlier, chart: Chart) -> Bool {
-  every entry in chart.entries {
-    keeper = chart.home.chores.get(entry.job.chore)?.keeper
-    if entry.job.date.day > earlier.after and keeper is some(who) {
-      (entry.owner == who) == is_candidate(chart.home, entry.job, who)
-    }
-  }
+  handovers.improve(home, earlier, puzzle, cheapest_owners(puzzle, settings, version))
 }
 
 // Returns the first of the cheapest of the searches' charts, which doesn't depend on the version.
@@ -71,37 +54,6 @@ fn cheapest_owners(puzzle: Puzzle, settings: Settings, version: Version) -> Owne
 
   proof model.outcome_is_valid(puzzle, settings, number)
   best_owners(puzzle, if version is :lanes { Board.of(puzzle) } else { none }, settings)
-}
-
-// Returns the chart that the searches found, or one that handovers have made better.
-fn hand_over(home: Household, earlier: Earlier, puzzle: Puzzle, found: Owners) -> Chart {
-  spec first = chart_of(home, earlier, puzzle, found)
-  proved require earlier.fits(home), puzzle.is_of(home, earlier), is_valid(puzzle, found)
-  claim result.home == home, keeps_the_past(earlier, result), honors_keepers(earlier, result)
-
-  // The printed credits are never less even for it.
-  claim sum_of_squares(credits.of(result)) <= sum_of_squares(credits.of(first))
-
-  searched = chart_of(home, earlier, puzzle, found)
-  ledger = Ledger.of(searched.entries, credits.refund_terms(searched))
-  owners = handovers.propose(puzzle, found, ledger)
-  if owners == found { return searched }
-  proposed = chart_of(home, earlier, puzzle, owners)
-  before = Standing.of(puzzle, found, credits.of(searched))
-  after = Standing.of(puzzle, owners, credits.of(proposed))
-  if after.beats(before) { proposed } else { searched }
-}
-
-fn chart_of(home: Household, earlier: Earlier, puzzle: Puzzle, found: Owners) -> Chart {
-  proved require earlier.fits(home), puzzle.is_of(home, earlier), is_valid(puzzle, found)
-  claim Chart.of never returned none
-  claim result.home == home, keeps_the_past(earlier, result), honors_keepers(earlier, result)
-  claim result.entries.size == found.size
-  claim every at, entry in result.entries { entry.owner == as_who(found[at]) }
-
-  owners = widen(found)
-  proof valid_is_allowed(home, earlier, puzzle, found, owners)
-  Chart.of(home, owners) else panic("a search only gives a job to one of its candidates")
 }
 
 // Returns whether `best_chart` has to use the plain version, even if it's asked for the lanes.
@@ -163,7 +115,14 @@ pub proof fn loudness_gains_nothing(
 
   puzzle = Puzzle.of(modest, earlier)
   same_puzzle(modest, loud, factors, earlier, puzzle, Puzzle.of(loud, earlier))
-  same_handovers(modest, loud, factors, earlier, puzzle, cheapest_owners(puzzle, settings, version))
+  handovers.ignore_loudness(
+    modest,
+    loud,
+    factors,
+    earlier,
+    puzzle,
+    cheapest_owners(puzzle, settings, version),
+  )
 }
 
 // Shares the searches out among the cores, in whole groups if there's a board.

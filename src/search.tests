@@ -1,5 +1,5 @@
 import ./household { Chore, Who }
-import ./puzzle { Owner }
+import ./puzzle { Owner, widen }
 import ./samples
 
 fn owners_of(chart: Chart) -> Owners {
