@@ -2,14 +2,18 @@
 import ./amounts { BySibling }
 import ./household { Who, max_siblings }
 import ./puzzle {
-  Owner, Owners, Puzzle, are_balances, effect_of_move, long_run_cost, long_runs_near, point_cost,
-  work_of,
+  Owner, Owners, Puzzle, are_balances, effect_of_move, is_valid, long_run_cost, long_runs_near,
+  point_cost, work_of,
 }
 
 pub data Assignment { owners: Owners, balances: BySibling }
 
 pub spec fn Assignment.is_sound(self, puzzle: Puzzle) -> Bool {
   @owners.size == puzzle.slots.size and are_balances(puzzle, @owners, @balances)
+}
+
+pub spec fn Assignment.is_valid(self, puzzle: Puzzle) -> Bool {
+  @is_sound(puzzle) and is_valid(puzzle, @owners)
 }
 
 pub fn Assignment.of(puzzle: Puzzle, take owners: Owners) -> Assignment {
