@@ -11,10 +11,15 @@ pub fn chart_of(home: Household, earlier: Earlier, puzzle: Puzzle, found: Owners
   claim result.home == home, keeps_the_past(earlier, result), honors_keepers(earlier, result)
   claim result.entries.size == found.size
   claim every at, entry in result.entries { entry.owner == as_who(found[at]) }
+  claim owners_of(result) == found
 
   owners = widen(found)
   proof valid_is_allowed(home, earlier, puzzle, found, owners)
   Chart.of(home, owners) else panic("a search only gives a job to one of its candidates")
+}
+
+pub spec fn owners_of(chart: Chart) -> [Owner?] {
+  chart.entries.map(entry => if entry.owner is some(who) { some(Owner(who)) } else { none })
 }
 
 // The days that are over stay as they were.

@@ -9,13 +9,13 @@ part proofs/handovers
 import ./amounts { BySibling, add, squares, sum_of_squares }
 import ./assignment { Assignment }
 import ./chart { Chart }
-import ./charting { chart_of, honors_keepers, keeps_the_past }
+import ./charting { chart_of, honors_keepers, keeps_the_past, owners_of }
 import ./credits
 import ./earlier { Earlier }
 import ./household { Household, Who, max_siblings }
 import ./loudness { is_louder }
 import ./prices { average_job }
-import ./puzzle { Owner, Owners, Puzzle, is_valid }
+import ./puzzle { Owner, Owners, Puzzle, is_valid, work_of }
 import ./refunds { Ledger }
 
 // Returns the chart that the searches found, or one that handovers have made better.
@@ -24,7 +24,10 @@ pub fn improve(home: Household, earlier: Earlier, puzzle: Puzzle, found: Owners)
   proved require earlier.fits(home), puzzle.is_of(home, earlier), is_valid(puzzle, found)
   claim result.home == home, keeps_the_past(earlier, result), honors_keepers(earlier, result)
 
-  // The printed credits are never less even for it.
+  // Handovers are only kept if the chart is cheaper for them, and its credits are no less even.
+  claim result == first
+    or printed_cost(puzzle, result, credits.of(result))
+      < printed_cost(puzzle, first, credits.of(first))
   claim sum_of_squares(credits.of(result)) <= sum_of_squares(credits.of(first))
 
   searched = chart_of(home, earlier, puzzle, found)
@@ -35,6 +38,11 @@ pub fn improve(home: Household, earlier: Earlier, puzzle: Puzzle, found: Owners)
   before = Standing.of(credits.of(searched), puzzle.work(found))
   after = Standing.of(credits.of(proposed), puzzle.work(owners))
   if after.beats(before) { proposed } else { searched }
+}
+
+// A chart's cost, with the credits that it prints in place of its balances.
+pub spec fn printed_cost(puzzle: Puzzle, finished: Chart, printed: BySibling) -> Int {
+  sum_of_squares(printed) + work_of(puzzle, owners_of(finished))
 }
 
 // A chart's unevenness is the sum of the squares of its printed credits, and `work` is the rest of

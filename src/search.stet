@@ -10,7 +10,7 @@ import ./chart { Chart }
 import ./charting { chart_of, honors_keepers, keeps_the_past }
 import ./credits
 import ./earlier { Earlier }
-import ./handovers
+import ./handovers { printed_cost }
 import ./household { Household }
 import ./lanes
 import ./loudness { is_louder }
@@ -40,7 +40,12 @@ pub fn best_chart(
   claim Chart.of never returned none
   claim result.home == home, keeps_the_past(earlier, result), honors_keepers(earlier, result)
 
-  // Its printed credits are no less even than those of the searches' cheapest chart.
+  // It's the searches' cheapest chart, or else cheaper than that by the printed credits.
+  claim result == searched
+    or printed_cost(whole, result, credits.of(result))
+      < printed_cost(whole, searched, credits.of(searched))
+
+  // And those are no less even.
   claim sum_of_squares(credits.of(result)) <= sum_of_squares(credits.of(searched))
 
   puzzle = Puzzle.of(home, earlier)

@@ -194,7 +194,8 @@ test "handovers never leave a chart less even or dearer than the searches did" (
   home = each(drawn, samples.with_keepers(drawn, seed))
   earlier = if seed % 2 == 1 { samples.any_earlier(home, seed) } else { Earlier {} }
   puzzle = Puzzle.of(home, earlier)
-  before = as_printed(home, puzzle, cheapest_owners(puzzle, quick, :lanes))
-  after = as_printed(home, puzzle, owners_of(best_chart(home, quick, :lanes, earlier)))
-  expect after.0 <= before.0 and after.1 <= before.1
+  searched = cheapest_owners(puzzle, quick, :lanes)
+  owners = owners_of(best_chart(home, quick, :lanes, earlier))
+  (before, after) = (as_printed(home, puzzle, searched), as_printed(home, puzzle, owners))
+  expect owners == searched or (after.0 <= before.0 and after.1 < before.1)
 }
