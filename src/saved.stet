@@ -1,5 +1,5 @@
 // Reads back the title and the table of days from an earlier run's saved output.
-import time { Date }
+import time { Date, YearMonth }
 import ./earlier { JobName, Table }
 import ./household { Household }
 import ./input { File }
@@ -8,40 +8,17 @@ import ./report
 // The table has to be for this household's month and siblings, but may have other chores.
 pub fn parse(file: File, home: Household) -> Table {
   lines = file.texts().map(line => line.trim())
-  start = lines.find_where(is_title) else fail file.mistake("there's no chart in it")
+  title_at = find_title(file, lines, home.month)
+  check_header(file, lines.get(title_at + 1), home)
+  read_days(file, lines[title_at + 2..], home)
+}
+
+fn find_title(file: File, lines: [Str], month: YearMonth) -> Int {
+  at = lines.find_where(is_title) else fail file.mistake("there's no chart in it")
   if lines.count(is_title) > 1 { fail file.mistake("there's more than one chart in it") }
-  if lines[start] != report.title(home.month) {
-    fail file.mistake("its title isn't `{report.title(home.month)}`")
-  }
-
-  names = home.siblings.map(sibling => sibling.name).join(" ")
-  header = lines.get(start + 1) else fail file.mistake("its table is missing")
-  if header.words().list().join(" ") != "Day {names}" {
-    fail file.mistake("its table's columns aren't `Day {names}`")
-  }
-
-  rest = lines[start + 2..]
-  rows = rest[..rest.find_where(line => not begins_with_weekday(line)) else rest.size]
-  var owners: Table = Map()
-  dates = household.days_of(home.month)
-  for at, date in dates {
-    row = rows.get(at) else fail file.mistake("its table stops before day {date.day}")
-    cells = parse_row(row, date, home.siblings.size)
-      else fail file.mistake("its table has no whole row for day {date.day}")
-    for who, chores in cells {
-      for chore in chores {
-        if owners.put(JobName { day: date.day, chore }, who) is not none {
-          fail file.mistake("{chore} on day {date.day} is in its table twice")
-        }
-      }
-    }
-  }
-
-  if rows.get(dates.size) is some(line) and is_row(line) {
-    fail file.mistake("its table goes on past the month's last day")
-  }
-
-  owners
+  title = report.title(month)
+  if lines[at] != title { fail file.mistake("its title isn't `{title}`") }
+  at
 }
 
 // A note may begin like a title, so the whole line has to be one.
@@ -51,31 +28,79 @@ fn is_title(line: Str) -> Bool {
   time.month_names.has(month) and is_number(year)
 }
 
-fn begins_with_weekday(line: Str) -> Bool { report.weekdays.has(line.cut(' ').0) }
-
-// Tells a row from a note, given that the line begins with a weekday.
-fn is_row(line: Str) -> Bool {
-  (_, some(after_weekday)) = line.cut(' ') else return false
-  (day, cells) = after_weekday.trim_start().cut_text("  ")
-  is_number(day) and cells is not none
+fn check_header(file: File, line: Str?, home: Household) {
+  header = line else fail file.mistake("its table is missing")
+  names = home.siblings.map(sibling => sibling.name).join(" ")
+  if header.words().list().join(" ") != "Day {names}" {
+    fail file.mistake("its table's columns aren't `Day {names}`")
+  }
 }
 
-fn is_number(word: Str) -> Bool {
-  not word.is_empty() and word.bytes.all(byte => byte.is_digit())
+// `lines` have to begin with a row for each day, and the next one can't be a row.
+fn read_days(file: File, lines: [Str], home: Household) -> Table {
+  var owners: Table = Map()
+  dates = household.days_of(home.month)
+  for at, date in dates {
+    for who, chores in read_day(file, shape_of(lines.get(at)), date, home.siblings.size) {
+      for chore in chores {
+        if owners.put(JobName { day: date.day, chore }, who) is not none {
+          fail file.mistake("{chore} on day {date.day} is in its table twice")
+        }
+      }
+    }
+  }
+
+  if shape_of(lines.get(dates.size)) is :row(_) {
+    fail file.mistake("its table goes on past the month's last day")
+  }
+
+  owners
 }
 
-// Returns the chores in each sibling's cell. Names have no spaces, so two in a row end a cell, and
-// a name may end with a comma of its own.
-fn parse_row(row: Str, date: Date, sibling_count: Int) -> List<List<Str>>? {
-  after_weekday = try row.strip_prefix(report.weekdays[date.weekday() - 1])
-  cells = try after_weekday.trim_start().strip_prefix("{date.day}  ")
+// Returns the chores in each sibling's cell.
+fn read_day(file: File, shape: Shape, date: Date, sibling_count: Int) -> List<List<Str>> {
+  if shape is :no_row { fail file.mistake("its table stops before day {date.day}") }
+  if shape is :row(row) and row.is_for(date) and row.chores() is some(cells) {
+    if cells.size == sibling_count { return cells }
+  }
+
+  fail file.mistake("its table has no whole row for day {date.day}")
+}
+
+// A row begins with a weekday as the table writes it, a number and two spaces.
+type Row { weekday: Str, day: Str, cells: Str }
+
+type Shape =
+  | row(Row)
+  | almost_a_row  // It only has the weekday, so it's damaged if it's in the table, or else a note.
+  | no_row
+
+// `line` is none past the end of the file.
+fn shape_of(line: Str?) -> Shape {
+  (weekday, rest) = (line else return :no_row).cut(' ')
+  if not report.weekdays.has(weekday) { return :no_row }
+  (day, some(cells)) = (rest else "").trim_start().cut_text("  ") else return :almost_a_row
+  if is_number(day) { :row(Row { weekday, day, cells }) } else { :almost_a_row }
+}
+
+fn Row.is_for(self, date: Date) -> Bool {
+  @weekday == report.weekdays[date.weekday() - 1] and @day == "{date.day}"
+}
+
+// Returns the chores in each cell, or none if one isn't a list of names. Names have no spaces, so
+// two in a row end a cell, and a name may end with a comma of its own.
+fn Row.chores(self) -> List<List<Str>>? {
   var parsed = List<List<Str>>()
-  for cell in cells.split_text("  ").map(padded => padded.trim()) {
+  for cell in @cells.split_text("  ").map(padded => padded.trim()) {
     if cell.is_empty() { continue }
     chores = if report.is_empty_cell(cell) { [] } else { cell.split_text(", ") }
     if chores.any(chore => chore.words().count() != 1) { return none }
     parsed.push(chores)
   }
 
-  if parsed.size == sibling_count { parsed } else { none }
+  parsed
+}
+
+fn is_number(word: Str) -> Bool {
+  not word.is_empty() and word.bytes.all(byte => byte.is_digit())
 }

@@ -69,6 +69,10 @@ test "mistakes in a saved chart" {
     (last_row, "Sun 28  -  -  -\n", "its table has no whole row for day 28"),
     (last_row, "Sun 28  -  -\nMon 29  -  -\n", "its table goes on past the month's last day"),
     ("Wed  3", "Wed 31", "its table has no whole row for day 3"),
+    ("Wed  3", "Wed 03", "its table has no whole row for day 3"),
+    ("Wed  3", "Wed\nWed  3", "its table has no whole row for day 3"),
+    ("Wed  3", "Wed is bin day\nWed  3", "its table has no whole row for day 3"),
+    ("Wed  3", "Wednesday  3", "its table stops before day 3"),
     ("Wed  3", "Thu  3", "its table has no whole row for day 3"),
     ("cat, mow", "cat mow", "its table has no whole row for day 1"),
     ("cat, mow", "cat, cat", "cat on day 1 is in its table twice"),
