@@ -1,4 +1,4 @@
-// The tests in runs/ use this to run the real main on a simulated machine.
+// The main_*.tests files use this to run the real main on a simulated machine.
 import server/scenarios { CommandResult, run_command }
 
 // Runs the command on a household's file and its sheets, in which `;` stands for the end of a line.

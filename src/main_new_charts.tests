@@ -1,7 +1,7 @@
 // Who gets what in a new chart, and the credits that it leaves.
 import server/scenarios
-import ../main { run }
-import ./helpers { printed, quickly, twin_sheets, twins }
+import ./main { run }
+import ./main_helpers { printed, quickly, twin_sheets, twins }
 
 test "the seed chooses the chart, and the order of the sheets doesn't" with scenarios {
   first = run(twins, twin_sheets, "{quickly} --seed 7")

@@ -1,7 +1,7 @@
 // Mending a saved chart.
 import server/scenarios { CommandResult }
-import ../main { run }
-import ./helpers { printed, refused, twin_sheets, twins, with_idle_days }
+import ./main { run }
+import ./main_helpers { printed, refused, twin_sheets, twins, with_idle_days }
 
 const trio = "month 2027-02;sibling Ann born 2010-01-01;sibling Ben born 2012-01-01;"
   + "sibling Cleo born 2014-01-01;chore dishes 1 8 15 16 22 23;chore cat 2 9 15 17 24 25;"

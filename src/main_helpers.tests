@@ -1,10 +1,10 @@
-// The usual family of these tests, and the results that they expect.
+// The usual family of main's tests, and the results that they expect.
 import time { YearMonth }
 import server/scenarios { CommandResult }
-import ../household
-import ../main { run }
-import ../report
-import ../samples
+import ./household
+import ./main { run }
+import ./report
+import ./samples
 
 pub const twins = "month 2027-02;{samples.twin_lines};chore cat daily"
 pub const twin_sheets: [Str; 2] = ["sheet Ann;score cat 1", "sheet Ben;score cat 50"]

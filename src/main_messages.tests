@@ -1,7 +1,7 @@
 // What goes to standard error, and the exit codes.
 import server/scenarios { CommandResult }
-import ../main { run }
-import ./helpers { quickly, refused, twin_sheets, twins, twins_chart }
+import ./main { run }
+import ./main_helpers { quickly, refused, twin_sheets, twins, twins_chart }
 
 test "each way to fail has its exit code" with scenarios {
   expect run(twins, twin_sheets[..1]) == refused("house: Ben has no sheet")

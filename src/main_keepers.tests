@@ -1,7 +1,7 @@
 // Kept chores, in new charts and in mends.
 import server/scenarios { CommandResult }
-import ../main { run }
-import ./helpers { printed, refused, with_idle_days }
+import ./main { run }
+import ./main_helpers { printed, refused, with_idle_days }
 
 const ben_keeps_cat = "month 2027-03;sibling Ann born 2010-05-14;sibling Ben born 2012-05-14;"
   + "chore cat 1 2 3 4 age 0;chore dishes 1 3 age 0;chore trash 2 age 0;credit Ann 0;"
