@@ -81,3 +81,13 @@ kill $!
 
 # Only Ann may clean the oven, and she's away.
 grep -qx 'Sat 13  oven  nobody at home is old enough' first
+
+# README.md shows what the example prints, and what its mend changes.
+{ cat "$example/ann.txt"; echo "away 2027-02-18"; } > ann
+"$PROGRAM" "$example/household.txt" ann "$example/ben.txt" "$example/cleo.txt" "$example/dev.txt" \
+  --mend first --after 14 > mended
+shown() { sed -n "/^    $1/,/$2/s/^    //p" "$example/../README.md"; }
+shown "Chores for" "credit Dev" | grep -vx '\.\.\.' > readme
+sed '/^Wed  3/,/^Sun 28/d; /^$/d' first | diff readme -
+shown Changes '^$' > readme
+sed -n '/^Changes/,/^$/{/./p;}' mended | diff readme -
