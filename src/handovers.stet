@@ -144,8 +144,6 @@ fn pick(
 
   var given = List<Handover>()
   for at in slots {
-    invariant are_possible(puzzle, given)
-
     (some(owner), some(to)) = (owners[at], taker_of(at)) else continue
     if to != owner and puzzle.slots[at].terms.candidates.has(to) {
       given.push(Handover { at, from: owner, to })

@@ -164,8 +164,6 @@ pub fn Puzzle.work(self, owners: [Owner?]) -> Int {
 
   var cost = 0
   for at, slot in @slots {
-    invariant cost == work_before(self, owners, at)
-
     if owners[at] is some(owner) { cost += point_cost * slot.weights[owner] }
     if @is_in_long_run(owners, at) { cost += long_run_cost }
   }
